@@ -1,0 +1,37 @@
+// A straight line from keys to positions, in exact arithmetic.
+
+must only panic explicitly
+
+// These ranges hold any line that's drawn through Int keys, at positions and errors that are Sizes.
+// They also keep every product below within an i128.
+pub type Rise = Int where 0 <= it <= 1 << 60
+pub type Run = i128 where 1 <= it <= 1 << 65
+pub type Offset = i128 where -(1 << 125) <= it <= 1 << 125
+
+// Its height at a key is the fraction (offset + rise * (key - origin)) / run. It never falls, which
+// is what lets it place the keys that lie between the fitted ones.
+pub data Line { origin: Int, offset: Offset, rise: Rise, run: Run }
+
+pub const flat_line = Line { origin: 0, offset: 0, rise: 0, run: 1 }
+
+// The line's height at a key, rounded down.
+pub fn Line.predict(self, key: Int) -> i128 { @numerator(key).floor_div(@run) }
+
+// Counts how many keys in a row are predicted within the error, if the first of them is at the
+// given position.
+pub fn Line.count_fitting(self, keys: [Int], first_position: Size, error: Size) -> Size {
+  for at, key in keys {
+    if not @fits(key, first_position + at, error) { return at }
+  }
+
+  keys.size
+}
+
+// This multiplies where `predict` divides, which is quicker and gives the same verdict.
+fn Line.fits(self, key: Int, position: Int, error: Size) -> Bool {
+  require 0 <= position <= 1 << 57
+
+  @run * (position - error) <= @numerator(key) < @run * (position + error + 1)
+}
+
+fn Line.numerator(self, key: Int) -> i128 { @offset + (i128(key) - @origin) * @rise }
