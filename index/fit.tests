@@ -1,0 +1,80 @@
+import random
+
+// Whether any line at all passes within the error of every key's position. One does unless the
+// middle one of some three keys is over twice the error away from the chord between the other two.
+fn some_line_fits(keys: [Int], error: Size) -> Bool {
+  for last in 0..keys.size {
+    for middle in 0..last {
+      for first in 0..middle {
+        width = i128(keys[last]) - keys[first]
+        on_chord = (i128(keys[middle]) - keys[first]) * (last - first)
+        if (width * (middle - first) - on_chord).abs() > width * 2 * error { return false }
+      }
+    }
+  }
+
+  true
+}
+
+fn expect_longest_piece(keys: [Int], error: Size) {
+  piece = first_piece(keys, error)
+  for at in 0..piece.size { expect (piece.line.predict(keys[at]) - at).abs() <= error }
+  expect piece.size == keys.size or not some_line_fits(keys[..piece.size + 1], error)
+}
+
+test "evenly spaced keys are one piece, and are predicted exactly" {
+  step = each(1, 7, 1 << 50)
+  keys = List.filled_by(1000, i => Int.min_value() + i * step)
+  piece = first_piece(keys, each(0, 1, 64, 1 << 56))
+  expect piece.size == 1000
+  for at, key in keys { expect piece.line.predict(key) == at }
+}
+
+test "a piece ends where the rate changes" {
+  expect first_piece([0, 10, 20, 30, 31, 32, 33], 0).size == 4
+  expect first_piece([0, 10, 20, 30, 31, 32, 33], 2).size == 7
+}
+
+test "no keys and one key are whole pieces" {
+  expect first_piece([], 0).size == 0
+  expect first_piece([each(Int.min_value(), 0, Int.max_value())], 0).size == 1
+}
+
+test "every set of keys at the ends and the middle of the range gets its longest piece" {
+  least = Int.min_value()
+  most = Int.max_value()
+  candidates = [least, least + 1, least + 2, -1, 0, 1, most - 2, most - 1, most]
+  error = each(0, 1, 2, 1 << 56)
+  for chosen in 0..1 << candidates.size {
+    var keys = List<Int>()
+    for at, key in candidates {
+      if (chosen >> at) % 2 == 1 { keys.push(key) }
+    }
+
+    expect_longest_piece(keys, error)
+  }
+}
+
+type SmallError = Int where 0 <= it <= 3
+
+test "any keys get their longest piece" (keys: Set<Int>, error: SmallError) {
+  expect_longest_piece(keys.keys().sorted(), error)
+}
+
+// These pieces are long enough for the hulls to grow and be rolled along.
+test "keys with uneven gaps get their longest piece" (seed: u32, error: SmallError) {
+  var rng = random.new(seed), keys: List<Int> = [0]
+  widest_gap = 1 << rng.below(50)
+  for at in 0..60 {
+    keys.push(keys[at] + 1 + rng.below(widest_gap) * rng.below(3))
+  }
+
+  expect_longest_piece(keys, error)
+}
+
+test "keys on a curve get their longest piece" {
+  keys = List.filled_by(80, i => i * i)
+  error = each(0..8)
+  expect_longest_piece(keys, error)
+  expect_longest_piece(keys.reversed().map(key => -key), error)
+}
