@@ -1,0 +1,55 @@
+const least = Int.min_value()
+const most = Int.max_value()
+
+// Each key's value is its place in the list.
+fn numbered(keys: [Int], error: Size) -> PredictMap<Int> {
+  PredictMap.of_pairs(List.filled_by(keys.size, at => (keys[at], at)), error)
+}
+
+test "an empty map finds nothing" {
+  map = PredictMap<Text>.new(4)
+  expect map.is_empty() and not map.has(each(least, 0, most))
+}
+
+test "pairs may come in any order, and a repeated key keeps its last value" {
+  map = PredictMap<Text>.of_pairs([(30, "c"), (10, "old"), (20, "b"), (10, "a")], 0)
+  expect map.size == 3
+  expect map.get(10) == "a" and map.get(20) == "b" and map.get(30) == "c" and not map.has(15)
+}
+
+test "a value can be changed in place" {
+  var map = PredictMap<Text>.of_pairs([(1, "a")], 0)
+  if edit map.get(1) is some(value) { value.add("b") }
+  expect map.get(1) == "ab"
+}
+
+test "steady keys need one segment, and a change of rate starts another" {
+  steady = List.filled_by(10_000, i => i * 60)
+  expect numbered(steady, 0).segment_count() == 1
+
+  map = numbered(steady + List.filled_by(10_000, i => 600_000 + i), 8)
+  expect map.segment_count() == 2
+  expect map.prediction(609_999)?.segment == 1 and map.prediction(1) is none
+}
+
+test "keys at the extremes are predicted within the error, and found" {
+  keys = [least, least + 1, least + 2, -1, 0, 1, most - 2, most - 1, most]
+  error = each(0, 1, 2, 1 << 56)
+  map = numbered(keys, error)
+  for at, key in keys {
+    prediction = try map.prediction(key)
+    expect (prediction.predicted - prediction.actual).abs() <= error
+    expect map.get(key) == at
+  }
+
+  expect [least + 3, -2, 2, most - 3].all(key => not map.has(key))
+}
+
+type SmallError = Int where 0 <= it <= 3
+
+test "a fitted map agrees with a Map" (pairs: List<(Int, u8)>, other: Int, error: SmallError) {
+  model = Map.of_pairs(pairs)
+  map = PredictMap.of_pairs(pairs, error)
+  expect map.size == model.size and map.get(other) == model.get(other)
+  for key, value in model { expect map.get(key) == value }
+}
