@@ -42,10 +42,30 @@ pub fn PredictMap.get(self, key: Int) -> edit V? { @segments[@owner_of(key)].get
 
 pub fn PredictMap.has(self, key: Int) -> Bool { @get(key) is not none }
 
+// Sets a key's value. Returns the value that it replaces, or none if the key is new.
+pub fn PredictMap.put(edit self, key: Int, take value: V) -> ignorable V? {
+  at = @owner_of(key)
+  previous = @segments[at].put(key, value)
+  if previous is none { @size += 1 }
+  previous
+}
+
+// Removes a key and returns its value, or returns none if it isn't there.
+pub fn PredictMap.remove(edit self, key: Int) -> ignorable V? {
+  at = @owner_of(key)
+  previous = try @segments[at].remove(key)
+  @size -= 1
+  previous
+}
+
 pub fn PredictMap.segment_count(self) -> Size { @segments.size }
 
-// Shows how well a key is predicted. It returns none unless the key is fitted.
+// The number of new and removed keys that are waiting for a refit.
+pub fn PredictMap.pending(self) -> Int { @segments.sum(segment => segment.pending()) }
+
+// Shows how well a key is predicted. It returns none if the key is absent, or is still waiting.
 pub fn PredictMap.prediction(self, key: Int) -> Prediction? {
+  if not @has(key) { return none }
   at = @owner_of(key)
   segment = @segments[at]
   Prediction { segment: at, predicted: segment.guess(key), actual: try segment.position_of(key) }

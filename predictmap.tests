@@ -53,3 +53,24 @@ test "a fitted map agrees with a Map" (pairs: List<(Int, u8)>, other: Int, error
   expect map.size == model.size and map.get(other) == model.get(other)
   for key, value in model { expect map.get(key) == value }
 }
+
+test "a new key waits in the buffer, where it can be replaced or removed" {
+  var map = numbered([10, 20, 30], 0)
+  expect map.put(15, 7) is none and map.put(15, 8) == 7
+  expect map.get(15) == 8 and map.size == 4 and map.pending() == 1 and map.prediction(15) is none
+  expect map.remove(15) == 8 and map.remove(15) is none
+  expect map.size == 3 and map.pending() == 0
+}
+
+test "a removed key keeps its place until a refit, and can come back to it" {
+  var map = numbered([10, 20, 30], 0)
+  expect map.remove(20) == 1 and map.remove(20) is none
+  expect not map.has(20) and map.size == 2 and map.pending() == 1 and map.prediction(20) is none
+  expect map.prediction(30) == Prediction { segment: 0, predicted: 2, actual: 2 }
+  expect map.put(20, 9) is none and map.get(20) == 9 and map.pending() == 0
+}
+
+test "replacing a fitted key's value leaves nothing to refit" {
+  var map = numbered([10, 20, 30], 0)
+  expect map.put(20, 9) == 1 and map.get(20) == 9 and map.size == 3 and map.pending() == 0
+}

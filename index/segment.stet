@@ -6,7 +6,15 @@ import ./fit
 import ./line { Line }
 import ./slots { Slots }
 
-pub type Segment<V: Owned> { pub readonly line: Line, error: Size, pub readonly fitted: Slots<V> }
+// No edit moves a fitted key, so the line stays right until the next refit. A new key waits in
+// `added`, and a removed one leaves a hole.
+pub type Segment<V: Owned> {
+  pub readonly line: Line,
+  error: Size,
+  pub readonly fitted: Slots<V>,
+  pub readonly added: Slots<V> = Slots.new(),
+  holes: Size = 0,
+}
 
 // Cuts the slots into as few segments as the error allows. There's always at least one.
 pub fn fit_segments<V: Owned>(take slots: Slots<V>, error: Size) -> List<Box<Segment<V>>> {
@@ -22,7 +30,26 @@ pub fn fit_segments<V: Owned>(take slots: Slots<V>, error: Size) -> List<Box<Seg
   }
 }
 
-pub fn Segment.get(self, key: Int) -> edit V? { @fitted.value_at(try @position_of(key)) }
+// The number of edits that are waiting for a refit.
+pub fn Segment.pending(self) -> Int { @added.keys.size + @holes }
+
+pub fn Segment.get(self, key: Int) -> edit V? {
+  if @position_of(key) is some(at) { @fitted.value_at(at) } else { @added.get(key) }
+}
+
+pub fn Segment.put(edit self, key: Int, take value: V) -> V? {
+  at = @position_of(key) else return @added.put(key, value)
+  previous = @fitted.replace_at(at, value)
+  if previous is none { @holes -= 1 }
+  previous
+}
+
+pub fn Segment.remove(edit self, key: Int) -> V? {
+  at = @position_of(key) else return @added.remove(key)
+  previous = @fitted.replace_at(at, none)
+  if previous is not none { @holes += 1 }
+  previous
+}
 
 // Where the line expects a key to be among the fitted ones.
 pub fn Segment.guess(self, key: Int) -> Size {

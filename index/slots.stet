@@ -29,6 +29,37 @@ pub fn Slots.value_at(self, at: Size) -> edit V? {
   try @values[at]
 }
 
+// Counts the keys that are less than this one.
+pub fn Slots.rank(self, key: Int) -> Size { @keys.partition_point(other => other < key) }
+
+pub fn Slots.get(self, key: Int) -> edit V? {
+  at = @rank(key)
+  if @keys.get(at) == key { @value_at(at) } else { none }
+}
+
+// Returns what the slot held. Passing none leaves a hole.
+pub fn Slots.replace_at(edit self, at: Size, take value: V?) -> V? {
+  require at < @keys.size
+
+  replace(edit @values[at], value)
+}
+
+pub fn Slots.put(edit self, key: Int, take value: V) -> V? {
+  at = @rank(key)
+  if @keys.get(at) == key { return @replace_at(at, value) }
+  @keys.insert(at, key)
+  @values.insert(at, value)
+  none
+}
+
+// Removes the key's whole slot, so the later ones move down.
+pub fn Slots.remove(edit self, key: Int) -> V? {
+  at = @rank(key)
+  if @keys.get(at) != key { return none }
+  @keys.remove(at)
+  @values.remove(at)
+}
+
 // The key has to be greater than all the others.
 pub fn Slots.push(edit self, key: Int, take value: V) {
   @keys.push(key)

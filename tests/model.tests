@@ -1,0 +1,70 @@
+// Runs the same steps on a PredictMap and on an ordinary sorted map, and compares them.
+import predictmap { PredictMap }
+import random
+import sorted { SortedMap }
+
+type SmallError = Int where 0 <= it <= 3
+
+// Keys come from three small clusters, so that steps often meet, and reach both ends of the range.
+type Near = Int where 0 <= it < 12
+type Spot = bottom(Near) | middle(Near) | top(Near)
+
+fn Spot.key(self) -> Int {
+  match self {
+    :bottom(n) => Int.min_value() + n
+    :middle(n) => n * n - 30
+    :top(n) => Int.max_value() - n
+  }
+}
+
+type Step = put(Spot, u8) | remove(Spot)
+
+type Both { map: PredictMap<u8>, model: SortedMap<Int, u8> }
+
+fn Both.new(keys: [Int], error: Size) -> Both {
+  var model = SortedMap<Int, u8>.new()
+  for key in keys { _ = model.put(key, 0) }
+  Both { map: PredictMap.of_pairs(keys.map(key => (key, u8(0))), error), model }
+}
+
+fn Both.put(edit self, key: Int, value: u8) {
+  expect @map.put(key, value) == @model.put(key, value)
+}
+
+fn Both.remove(edit self, key: Int) { expect @map.remove(key) == @model.remove(key) }
+
+fn Both.expect_same(self, probes: [Int]) {
+  expect @map.size == @model.size
+  for key in probes + @model.keys() {
+    expect @map.get(key) == @model.get(key)
+    if @map.prediction(key) is some(prediction) {
+      expect (prediction.predicted - prediction.actual).abs() <= @map.error
+    }
+  }
+}
+
+test "any steps agree with a sorted map" (start: List<Spot>, steps: List<Step>, error: SmallError) {
+  var both = Both.new(start.map(spot => spot.key()), error)
+  spots = List.filled_by(12, n => n).flat_map(n => [Spot.bottom(n), :middle(n), :top(n)])
+  for step in steps {
+    match step {
+      :put(spot, value) => both.put(spot.key(), value)
+      :remove(spot) => both.remove(spot.key())
+    }
+
+    both.expect_same(spots.map(spot => spot.key()))
+  }
+}
+
+test "a map that grows and then drains agrees with a sorted map" (seed: u32, error: SmallError) {
+  var rng = random.new(seed)
+  var both = Both.new(List.filled_by(rng.below(200), _ => rng.below(600)), error)
+  for puts_in_ten in [9, 5, 1, 0, 0] {
+    for _ in 0..300 {
+      key = rng.below(600)
+      if rng.below(10) < puts_in_ten { both.put(key, u8(rng.below(256))) } else { both.remove(key) }
+    }
+
+    both.expect_same(List.filled_by(600, key => key))
+  }
+}
