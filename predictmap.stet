@@ -1,7 +1,8 @@
 // A sorted map with Int keys, indexed by a few straight lines that predict where each key is.
 //
 // The keys are cut into segments, each with a line that predicts every key's position to within an
-// error that you choose. A lookup finds the segment, and then searches only around the guess.
+// error that you choose. A lookup finds the segment, and then searches only around the guess. New
+// and removed keys wait in their segment, until there are enough of them to refit it.
 
 pub module
 
@@ -10,29 +11,47 @@ must only panic explicitly
 import ./index/segment { Segment, fit_segments }
 import ./index/slots { Slots }
 
+// No list is longer than this.
+const any_size: Size = 1 << 56
+
 // Each segment owns the keys from the boundary before it, up to but not including the one after it.
 // So every Int has an owner, and even an empty map has one segment. They're boxed so that adding
 // one moves little memory.
 pub type PredictMap<V: Owned> {
   pub readonly error: Size,
+  pub readonly options: Options,
   pub readonly size: Size,
   boundaries: List<Int>,
   segments: List<Box<Segment<V>>>,
 } where segments.size == boundaries.size + 1
 
+pub data Options {
+  // The most new and removed keys that may wait in one segment. One more sets off a refit.
+  buffer_size: Size = 64,
+
+  // The most keys that a local refit puts in one segment. It keeps the next refit there short.
+  refit_size: Size = 2048,
+} where refit_size > 0
+
 // Where a fitted key was expected, and where it is. Positions count from its segment's first key.
 pub data Prediction { segment: Size, predicted: Size, actual: Size }
 
 // Makes an empty map. `error` is how many positions a prediction may be off by.
-pub fn PredictMap.new(error: Size) -> PredictMap<V> { PredictMap.of_pairs([], error) }
+pub fn PredictMap.new(error: Size, options: Options = Options {}) -> PredictMap<V> {
+  PredictMap.of_pairs([], error, options)
+}
 
 // Fits a map to some entries, with as few segments as the error allows. They may come in any order,
 // and if a key is repeated, its last value wins.
-pub fn PredictMap.of_pairs(take pairs: List<(Int, V)>, error: Size) -> PredictMap<V> {
+pub fn PredictMap.of_pairs(
+  take pairs: List<(Int, V)>,
+  error: Size,
+  options: Options = Options {},
+) -> PredictMap<V> {
   slots = Slots.of_pairs(pairs)
   size = slots.keys.size
-  segments = fit_segments(slots, error)
-  PredictMap { error, size, boundaries: boundaries_between(segments), segments }
+  segments = fit_segments(slots, error, any_size)
+  PredictMap { error, options, size, boundaries: boundaries_between(segments), segments }
 }
 
 pub fn PredictMap.is_empty(self) -> Bool { @size == 0 }
@@ -47,6 +66,7 @@ pub fn PredictMap.put(edit self, key: Int, take value: V) -> ignorable V? {
   at = @owner_of(key)
   previous = @segments[at].put(key, value)
   if previous is none { @size += 1 }
+  @refit_if_needed(at)
   previous
 }
 
@@ -55,8 +75,22 @@ pub fn PredictMap.remove(edit self, key: Int) -> ignorable V? {
   at = @owner_of(key)
   previous = try @segments[at].remove(key)
   @size -= 1
+  @refit_if_needed(at)
   previous
 }
+
+// Absorbs every waiting edit now, by a local refit wherever there is one.
+pub fn PredictMap.refit(edit self) {
+  // It goes backward, since a refit renumbers the later segments.
+  var end = @segments.size
+  while end > 0 {
+    end -= 1
+    if @segments[end].pending() > 0 { end = @refit_around(end) }
+  }
+}
+
+// Fits the whole map again, with as few segments as the error allows.
+pub fn PredictMap.rebuild(edit self) { @refit_range(0, @segments.size, any_size) }
 
 pub fn PredictMap.segment_count(self) -> Size { @segments.size }
 
@@ -73,6 +107,40 @@ pub fn PredictMap.prediction(self, key: Int) -> Prediction? {
 
 fn PredictMap.owner_of(self, key: Int) -> Size {
   @boundaries.partition_point(boundary => boundary <= key)
+}
+
+fn PredictMap.refit_if_needed(edit self, at: Size) {
+  require at < @segments.size
+
+  if @segments[at].needs_refit(@options.buffer_size) { _ = @refit_around(at) }
+}
+
+// Refits a segment, and returns the position of the first one that it changed. A short neighbor is
+// taken in too, or the scraps that refits and removals leave would pile up.
+fn PredictMap.refit_around(edit self, at: Size) -> Size {
+  require at < @segments.size
+
+  start = if at > 0 and @is_short(at - 1) { at - 1 } else { at }
+  end = if at + 1 < @segments.size and @is_short(at + 1) { at + 2 } else { at + 1 }
+  @refit_range(start, end, @options.refit_size)
+  start
+}
+
+fn PredictMap.is_short(self, at: Size) -> Bool {
+  require at < @segments.size
+
+  @segments[at].fitted.keys.size * 2 <= @options.refit_size
+}
+
+// Replaces some segments with new ones, which own the same stretch of keys.
+fn PredictMap.refit_range(edit self, start: Size, end: Size, max_size: Size) {
+  require start < end <= @segments.size, max_size > 0
+
+  var slots = Slots<V>.new()
+  for at in start..end { @segments[at].move_all(edit slots) }
+  segments = fit_segments(slots, @error, max_size)
+  @boundaries.replace_range(start, end - 1, boundaries_between(segments))
+  @segments.replace_range(start, end, segments)
 }
 
 fn boundaries_between<V: Owned>(segments: [Box<Segment<V>>]) -> List<Int> {

@@ -1,3 +1,5 @@
+import random
+
 const least = Int.min_value()
 const most = Int.max_value()
 
@@ -73,4 +75,47 @@ test "a removed key keeps its place until a refit, and can come back to it" {
 test "replacing a fitted key's value leaves nothing to refit" {
   var map = numbered([10, 20, 30], 0)
   expect map.put(20, 9) == 1 and map.get(20) == 9 and map.size == 3 and map.pending() == 0
+}
+
+test "the edit that overfills a buffer sets off a refit" {
+  var map = PredictMap<Int>.new(0, Options { buffer_size: 3 })
+  for key in [40, 10, 30] { map.put(key, key) }
+  expect map.pending() == 3
+  map.put(20, 20)
+  expect map.pending() == 0
+  expect map.prediction(30) == Prediction { segment: 0, predicted: 2, actual: 2 }
+}
+
+test "a refit cuts a long segment, and a rebuild joins it again" {
+  var map = numbered(List.filled_by(10_000, i => i * 60), 4)
+  map.put(1, 0)
+  map.refit()
+  expect map.segments.map(segment => segment.fitted.keys.size) == [2048, 2048, 2048, 2048, 1809]
+  map.rebuild()
+  expect map.segment_count() == 1 and map.size == 10_001
+}
+
+test "removing every key clears the segments away" {
+  keys = List.filled_by(500, i => i * i)
+  var map = numbered(keys, each(0, 2))
+  expect map.segment_count() > 5
+  for key in if each(true, false) { keys } else { keys.reversed() } { map.remove(key) }
+  expect map.segment_count() == 1 and map.pending() == 0
+}
+
+test "scattered edits don't leave a pile of short segments" {
+  var rng = random.new(1), map = PredictMap<Int>.new(4, Options { buffer_size: 8 })
+  for _ in 0..10_000 { map.put(rng.below(1 << 40), 0) }
+  after_edits = map.segment_count()
+  map.rebuild()
+  expect after_edits < 2 * map.segment_count()
+}
+
+// It can't be copied, so this only compiles if the map moves its values.
+unique type Ticket { number: Int }
+
+test "values that can't be copied survive a refit" {
+  var map = PredictMap<Ticket>.new(0)
+  for key in 0..100 { _ = map.put(key * key, Ticket { number: key }) }
+  expect map.remove(49)?.number == 7
 }

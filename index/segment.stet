@@ -16,13 +16,19 @@ pub type Segment<V: Owned> {
   holes: Size = 0,
 }
 
-// Cuts the slots into as few segments as the error allows. There's always at least one.
-pub fn fit_segments<V: Owned>(take slots: Slots<V>, error: Size) -> List<Box<Segment<V>>> {
+// Cuts the slots into as few segments as the error and the size allow. There's always at least one.
+pub fn fit_segments<V: Owned>(
+  take slots: Slots<V>,
+  error: Size,
+  max_size: Size,
+) -> List<Box<Segment<V>>> {
+  require max_size > 0
+
   var segments = List<Box<Segment<V>>>(), start: Size = 0
   loop {
     decreases slots.keys.size - start
 
-    piece = fit.first_piece(slots.keys[start..], error)
+    piece = fit.first_piece(slots.keys[start..].first_items(max_size), error)
     fitted = slots.move_out(start, start + piece.size)
     segments.push(Box.of(Segment { line: piece.line, error, fitted }))
     start += piece.size
@@ -32,6 +38,11 @@ pub fn fit_segments<V: Owned>(take slots: Slots<V>, error: Size) -> List<Box<Seg
 
 // The number of edits that are waiting for a refit.
 pub fn Segment.pending(self) -> Int { @added.keys.size + @holes }
+
+// A segment that's mostly holes needs one too, or a short one would never be cleared away.
+pub fn Segment.needs_refit(self, buffer_size: Size) -> Bool {
+  @pending() > buffer_size or @holes * 2 > @fitted.keys.size
+}
 
 pub fn Segment.get(self, key: Int) -> edit V? {
   if @position_of(key) is some(at) { @fitted.value_at(at) } else { @added.get(key) }
@@ -49,6 +60,21 @@ pub fn Segment.remove(edit self, key: Int) -> V? {
   previous = @fitted.replace_at(at, none)
   if previous is not none { @holes += 1 }
   previous
+}
+
+// Moves every entry to the end of `out`, in order. The segment is only fit to be dropped afterward.
+pub fn Segment.move_all(edit self, edit out: Slots<V>) {
+  var next: Size = 0
+  for at in 0..@added.keys.size {
+    while next < @fitted.keys.size and @fitted.keys[next] < @added.keys[at] {
+      @fitted.move_one(next, edit out)
+      next += 1
+    }
+
+    @added.move_one(at, edit out)
+  }
+
+  for at in next..@fitted.keys.size { @fitted.move_one(at, edit out) }
 }
 
 // Where the line expects a key to be among the fitted ones.

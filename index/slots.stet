@@ -66,6 +66,13 @@ pub fn Slots.push(edit self, key: Int, take value: V) {
   @values.push(value)
 }
 
+// Moves one slot to the end of some others, unless it's a hole, and leaves a hole behind.
+pub fn Slots.move_one(edit self, at: Size, edit out: Slots<V>) {
+  require at < @keys.size
+
+  if @values[at].take() is some(value) { out.push(@keys[at], value) }
+}
+
 // Moves a range of the slots to new ones, and leaves holes behind.
 pub fn Slots.move_out(edit self, start: Size, end: Size) -> Slots<V> {
   require start <= end <= @keys.size

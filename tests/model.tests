@@ -1,9 +1,11 @@
 // Runs the same steps on a PredictMap and on an ordinary sorted map, and compares them.
-import predictmap { PredictMap }
+import predictmap { Options, PredictMap }
 import random
 import sorted { SortedMap }
 
-type SmallError = Int where 0 <= it <= 3
+// These are small, so that a few steps are enough to split and join segments.
+data Setup { error: Size, buffer_size: Size, refit_size: Size }
+  where error <= 3 and buffer_size <= 5 and 1 <= refit_size <= 40
 
 // Keys come from three small clusters, so that steps often meet, and reach both ends of the range.
 type Near = Int where 0 <= it < 12
@@ -17,14 +19,15 @@ fn Spot.key(self) -> Int {
   }
 }
 
-type Step = put(Spot, u8) | remove(Spot)
+type Step = put(Spot, u8) | remove(Spot) | refit | rebuild
 
 type Both { map: PredictMap<u8>, model: SortedMap<Int, u8> }
 
-fn Both.new(keys: [Int], error: Size) -> Both {
+fn Both.new(keys: [Int], setup: Setup) -> Both {
   var model = SortedMap<Int, u8>.new()
   for key in keys { _ = model.put(key, 0) }
-  Both { map: PredictMap.of_pairs(keys.map(key => (key, u8(0))), error), model }
+  options = Options { buffer_size: setup.buffer_size, refit_size: setup.refit_size }
+  Both { map: PredictMap.of_pairs(keys.map(key => (key, u8(0))), setup.error, options), model }
 }
 
 fn Both.put(edit self, key: Int, value: u8) {
@@ -32,6 +35,11 @@ fn Both.put(edit self, key: Int, value: u8) {
 }
 
 fn Both.remove(edit self, key: Int) { expect @map.remove(key) == @model.remove(key) }
+
+fn Both.refit(edit self) {
+  @map.refit()
+  expect @map.pending() == 0 and @model.keys().all(key => @map.prediction(key) is not none)
+}
 
 fn Both.expect_same(self, probes: [Int]) {
   expect @map.size == @model.size
@@ -43,22 +51,24 @@ fn Both.expect_same(self, probes: [Int]) {
   }
 }
 
-test "any steps agree with a sorted map" (start: List<Spot>, steps: List<Step>, error: SmallError) {
-  var both = Both.new(start.map(spot => spot.key()), error)
+test "any steps agree with a sorted map" (start: List<Spot>, steps: List<Step>, setup: Setup) {
+  var both = Both.new(start.map(spot => spot.key()), setup)
   spots = List.filled_by(12, n => n).flat_map(n => [Spot.bottom(n), :middle(n), :top(n)])
   for step in steps {
     match step {
       :put(spot, value) => both.put(spot.key(), value)
       :remove(spot) => both.remove(spot.key())
+      :refit => both.refit()
+      :rebuild => both.map.rebuild()
     }
 
     both.expect_same(spots.map(spot => spot.key()))
   }
 }
 
-test "a map that grows and then drains agrees with a sorted map" (seed: u32, error: SmallError) {
+test "a map that grows and then drains agrees with a sorted map" (seed: u32, setup: Setup) {
   var rng = random.new(seed)
-  var both = Both.new(List.filled_by(rng.below(200), _ => rng.below(600)), error)
+  var both = Both.new(List.filled_by(rng.below(200), _ => rng.below(600)), setup)
   for puts_in_ten in [9, 5, 1, 0, 0] {
     for _ in 0..300 {
       key = rng.below(600)
@@ -67,4 +77,7 @@ test "a map that grows and then drains agrees with a sorted map" (seed: u32, err
 
     both.expect_same(List.filled_by(600, key => key))
   }
+
+  both.refit()
+  both.expect_same([])
 }
