@@ -8,7 +8,7 @@ pub module
 
 must only panic explicitly
 
-import ./index/segment { Segment, fit_segments }
+import ./index/segment { Cursor, Segment, fit_segments }
 import ./index/slots { Slots }
 
 // No list is longer than this.
@@ -32,6 +32,30 @@ pub data Options {
   // The most keys that a local refit puts in one segment. It keeps the next refit there short.
   refit_size: Size = 2048,
 } where refit_size > 0
+
+// A key, and its value borrowed from the map.
+pub type Entry<V: Owned> = segment.Entry<V>
+
+// Goes through a range of entries in ascending order. It borrows the map, which can't change
+// meanwhile.
+pub type Scan<V: Owned> { segments: [Box<Segment<V>>], at: Size, cursor: Cursor, high: Int }
+
+pub Scan<V> is Iterator {
+  fn next(edit self) -> Entry<V>? {
+    while @at < @segments.size {
+      decreases @segments.size - @at
+
+      if @segments[@at].next_entry(edit @cursor) is some(entry) {
+        return if entry.key <= @high { entry } else { none }
+      }
+
+      @at += 1
+      @cursor = Cursor {}
+    }
+
+    none
+  }
+}
 
 // Where a fitted key was expected, and where it is. Positions count from its segment's first key.
 pub data Prediction { segment: Size, predicted: Size, actual: Size }
@@ -60,6 +84,16 @@ pub fn PredictMap.is_empty(self) -> Bool { @size == 0 }
 pub fn PredictMap.get(self, key: Int) -> edit V? { @segments[@owner_of(key)].get(key) }
 
 pub fn PredictMap.has(self, key: Int) -> Bool { @get(key) is not none }
+
+// Scans the entries from `low` to `high`. Both are included, so that a scan can reach the greatest
+// Int. There are none if `low` is above `high`.
+pub fn PredictMap.between(self, low: Int, high: Int) -> Scan<V> {
+  at = @owner_of(low)
+  Scan { segments: @segments, at, cursor: @segments[at].cursor_at(low), high }
+}
+
+// Scans every entry.
+pub fn PredictMap.iter(self) -> Scan<V> { @between(Int.min_value(), Int.max_value()) }
 
 // Sets a key's value. Returns the value that it replaces, or none if the key is new.
 pub fn PredictMap.put(edit self, key: Int, take value: V) -> ignorable V? {

@@ -119,3 +119,19 @@ test "values that can't be copied survive a refit" {
   for key in 0..100 { _ = map.put(key * key, Ticket { number: key }) }
   expect map.remove(49)?.number == 7
 }
+
+test "a scan includes both ends, merges waiting keys and skips removed ones" {
+  var map = PredictMap<Text>.of_pairs([(10, "a"), (20, "b"), (30, "c"), (99, "d"), (100, "e")], 0)
+  map.put(25, "new")
+  map.remove(20)
+  if each(true, false) { map.refit() }
+  expect map.between(10, 99).map(entry => "{entry.key}{entry.value}")
+    == ["10a", "25new", "30c", "99d"]
+  expect map.between(11, 24).count() == 0 and map.between(30, 10).count() == 0
+}
+
+test "a scan reaches the least and the greatest Int" {
+  map = numbered([least, 0, most], 0)
+  expect map.iter().map(entry => entry.key) == [least, 0, most]
+  expect map.between(most, most).count() == 1 and map.between(least, least).count() == 1
+}

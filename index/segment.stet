@@ -16,6 +16,11 @@ pub type Segment<V: Owned> {
   holes: Size = 0,
 }
 
+// A place in a segment's order: the number of fitted slots and of added ones that come before it.
+pub data Cursor { fitted: Size = 0, added: Size = 0 }
+
+pub data Entry<V: Owned> { key: Int, value: read V }
+
 // Cuts the slots into as few segments as the error and the size allow. There's always at least one.
 pub fn fit_segments<V: Owned>(
   take slots: Slots<V>,
@@ -60,6 +65,28 @@ pub fn Segment.remove(edit self, key: Int) -> V? {
   previous = @fitted.replace_at(at, none)
   if previous is not none { @holes += 1 }
   previous
+}
+
+// The place just before the first key that's at least this one.
+pub fn Segment.cursor_at(self, key: Int) -> Cursor {
+  Cursor { fitted: @rank(key), added: @added.rank(key) }
+}
+
+// Returns the first entry after the cursor, and moves the cursor past it.
+pub fn Segment.next_entry(self, edit cursor: Cursor) -> Entry<V>? {
+  loop {
+    decreases @fitted.keys.size - cursor.fitted + @added.keys.size - cursor.added
+
+    waiting = @added.keys.get(cursor.added)
+    if @fitted.keys.get(cursor.fitted) is some(key) and key <= (waiting else key) {
+      cursor.fitted += 1
+      if @fitted.value_at(cursor.fitted - 1) is some(value) { return Entry { key, value } }
+    } else {
+      key = try waiting
+      cursor.added += 1
+      if @added.value_at(cursor.added - 1) is some(value) { return Entry { key, value } }
+    }
+  }
 }
 
 // Moves every entry to the end of `out`, in order. The segment is only fit to be dropped afterward.

@@ -19,7 +19,7 @@ fn Spot.key(self) -> Int {
   }
 }
 
-type Step = put(Spot, u8) | remove(Spot) | refit | rebuild
+type Step = put(Spot, u8) | remove(Spot) | scan(Spot, Spot) | refit | rebuild
 
 type Both { map: PredictMap<u8>, model: SortedMap<Int, u8> }
 
@@ -36,6 +36,11 @@ fn Both.put(edit self, key: Int, value: u8) {
 
 fn Both.remove(edit self, key: Int) { expect @map.remove(key) == @model.remove(key) }
 
+fn Both.scan(self, low: Int, high: Int) {
+  expected = @model.iter().at_least(low).at_most(high).map((key, value) => (key, value))
+  expect @map.between(low, high).map(entry => (entry.key, u8(entry.value))) == expected
+}
+
 fn Both.refit(edit self) {
   @map.refit()
   expect @map.pending() == 0 and @model.keys().all(key => @map.prediction(key) is not none)
@@ -43,6 +48,7 @@ fn Both.refit(edit self) {
 
 fn Both.expect_same(self, probes: [Int]) {
   expect @map.size == @model.size
+  expect @map.iter().map(entry => entry.key) == @model.keys()
   for key in probes + @model.keys() {
     expect @map.get(key) == @model.get(key)
     if @map.prediction(key) is some(prediction) {
@@ -58,6 +64,7 @@ test "any steps agree with a sorted map" (start: List<Spot>, steps: List<Step>, 
     match step {
       :put(spot, value) => both.put(spot.key(), value)
       :remove(spot) => both.remove(spot.key())
+      :scan(low, high) => both.scan(low.key(), high.key())
       :refit => both.refit()
       :rebuild => both.map.rebuild()
     }
@@ -73,6 +80,7 @@ test "a map that grows and then drains agrees with a sorted map" (seed: u32, set
     for _ in 0..300 {
       key = rng.below(600)
       if rng.below(10) < puts_in_ten { both.put(key, u8(rng.below(256))) } else { both.remove(key) }
+      both.scan(key - rng.below(20), key + rng.below(20))
     }
 
     both.expect_same(List.filled_by(600, key => key))
