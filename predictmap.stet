@@ -8,8 +8,15 @@ pub module
 
 must only panic explicitly
 
+import ./index/line
 import ./index/segment { Cursor, Segment, fit_segments }
 import ./index/slots { Slots }
+
+pub type Run = line.Run
+
+pub type Rise = line.Rise
+
+pub type Offset = line.Offset
 
 // No list is longer than this.
 const any_size: Size = 1 << 56
@@ -56,6 +63,13 @@ pub Scan<V> is Iterator {
     none
   }
 }
+
+// `predict(key)` gives its height at a key: (offset + rise * (key - origin)) / run, rounded down.
+pub type Line = line.Line
+
+// Describes a segment. It owns the keys from `start` up to the next segment's, and `fitted` counts
+// those that its line was fitted to, even if some have been removed since.
+pub data Outline { start: Int, line: Line, fitted: Size, pending: Int }
 
 // Where a fitted key was expected, and where it is. Positions count from its segment's first key.
 pub data Prediction { segment: Size, predicted: Size, actual: Size }
@@ -127,6 +141,16 @@ pub fn PredictMap.refit(edit self) {
 pub fn PredictMap.rebuild(edit self) { @refit_range(0, @segments.size, any_size) }
 
 pub fn PredictMap.segment_count(self) -> Size { @segments.size }
+
+// Describes each segment, in order.
+pub fn PredictMap.outlines(self) -> List<Outline> {
+  List.filled_by(@segments.size, at => Outline {
+    start: if at == 0 { Int.min_value() } else { @boundaries[at - 1] },
+    line: @segments[at].line,
+    fitted: @segments[at].fitted.keys.size,
+    pending: @segments[at].pending(),
+  })
+}
 
 // The number of new and removed keys that are waiting for a refit.
 pub fn PredictMap.pending(self) -> Int { @segments.sum(segment => segment.pending()) }

@@ -90,7 +90,7 @@ test "a refit cuts a long segment, and a rebuild joins it again" {
   var map = numbered(List.filled_by(10_000, i => i * 60), 4)
   map.put(1, 0)
   map.refit()
-  expect map.segments.map(segment => segment.fitted.keys.size) == [2048, 2048, 2048, 2048, 1809]
+  expect map.outlines().map(outline => outline.fitted) == [2048, 2048, 2048, 2048, 1809]
   map.rebuild()
   expect map.segment_count() == 1 and map.size == 10_001
 }
@@ -134,4 +134,16 @@ test "a scan reaches the least and the greatest Int" {
   map = numbered([least, 0, most], 0)
   expect map.iter().map(entry => entry.key) == [least, 0, most]
   expect map.between(most, most).count() == 1 and map.between(least, least).count() == 1
+}
+
+test "a refit leaves distant segments' lines and waiting edits alone" {
+  var map = numbered(List.filled_by(400, i => i * i), 1)
+  for outline in map.outlines()[1..] { map.put(outline.start + 1, 0) }
+  before = map.outlines()
+
+  // With the one that's waiting already, these just overfill the fifth segment's buffer.
+  for key in before[5].start - 64..before[5].start { map.put(key, 0) }
+  after = map.outlines()
+  expect after.starts_with(before[..3]) and after.ends_with(before[6..])
+  expect after.count(outline => outline.pending == 0) == after.size - (before.size - 4)
 }

@@ -1,5 +1,5 @@
 // Runs the same steps on a PredictMap and on an ordinary sorted map, and compares them.
-import predictmap { Options, PredictMap }
+import predictmap { Options, Outline, PredictMap }
 import random
 import sorted { SortedMap }
 
@@ -31,10 +31,25 @@ fn Both.new(keys: [Int], setup: Setup) -> Both {
 }
 
 fn Both.put(edit self, key: Int, value: u8) {
+  before = @map.outlines()
   expect @map.put(key, value) == @model.put(key, value)
+  @expect_local_change(before, key)
 }
 
-fn Both.remove(edit self, key: Int) { expect @map.remove(key) == @model.remove(key) }
+fn Both.remove(edit self, key: Int) {
+  before = @map.outlines()
+  expect @map.remove(key) == @model.remove(key)
+  @expect_local_change(before, key)
+}
+
+// Only the key's own segment and the two beside it may change, and no buffer may be left overfull.
+fn Both.expect_local_change(self, before: [Outline], key: Int) {
+  owner = before.count(outline => outline.start <= key) - 1
+  after = @map.outlines()
+  expect after.starts_with(before[..max(owner - 1, 0)])
+  expect after.ends_with(before[min(owner + 2, before.size)..])
+  expect after.all(outline => outline.pending <= @map.options.buffer_size)
+}
 
 fn Both.scan(self, low: Int, high: Int) {
   expected = @model.iter().at_least(low).at_most(high).map((key, value) => (key, value))
