@@ -1,8 +1,10 @@
 // Cuts sorted keys into the fewest pieces that lines can predict within an error.
 //
-// Each key is a gate that a line has to pass through, from its position minus the error up to its
-// position plus the error. O'Rourke's algorithm keeps the steepest and the shallowest line through
-// all the gates so far, and stops at the first gate that lies outside both. It takes linear time.
+// Each key is a gate that a line has to pass through. The gate's bottom is the key's position minus
+// the error. Predictions are rounded down, so its top is the position plus the error plus one, and
+// the line has to stay strictly under that. O'Rourke's algorithm keeps the steepest and the
+// shallowest line through all the gates so far, and stops at the first gate that lies outside both.
+// It takes linear time.
 
 must only panic explicitly
 
@@ -55,10 +57,13 @@ fn line_between(origin: Int, steep: (Point, Point), shallow: (Point, Point)) -> 
   rise = Rise.of(b.y - a.y + d.y - c.y) else panic("the errors in the two rises cancel out")
   run = Run.of(i128(b.x) - a.x + d.x - c.x) else panic("each line's points go from left to right")
   offset = i128(a.y) * b.x - i128(b.y) * a.x + i128(c.y) * d.x - i128(d.y) * c.x
-  Line { origin, offset, rise, run }
+
+  // The average only touches a top if the lines cross there. It then clears all the bottoms, so it
+  // can be lowered by the smallest step.
+  Line { origin, offset: if b == c { offset - 1 } else { offset }, rise, run }
 }
 
-type Height = Int where -(1 << 57) <= it <= 1 << 57
+type Height = Int where -(1 << 58) <= it <= 1 << 58
 
 // x is the distance from the piece's first key, which needs all 64 bits.
 data Point { x: u64, y: Height }
@@ -66,7 +71,7 @@ data Gate { bottom: Point, top: Point }
 
 fn gate(origin: Int, key: Int, position: Size, error: Size) -> Gate {
   x = u64.of(i128(key) - origin) else panic("the keys are ascending")
-  Gate { bottom: Point { x, y: position - error }, top: Point { x, y: position + error } }
+  Gate { bottom: Point { x, y: position - error }, top: Point { x, y: position + error + 1 } }
 }
 
 fn Point.flipped(self) -> Point { Point { x: @x, y: -@y } }
@@ -89,7 +94,8 @@ fn Steepest.new(first: Gate, second: Gate) -> Steepest {
   steepest
 }
 
-fn Steepest.passes_under(self, next: Gate) -> Bool { next.bottom.side(@start, @end) > 0 }
+// Just touching is too little, since this line is only a limit. It touches a top itself.
+fn Steepest.passes_under(self, next: Gate) -> Bool { next.bottom.side(@start, @end) >= 0 }
 
 fn Steepest.passes_over(self, next: Gate) -> Bool { next.top.side(@start, @end) < 0 }
 

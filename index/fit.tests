@@ -1,14 +1,14 @@
 import random
 
-// Whether any line at all passes within the error of every key's position. One does unless the
-// middle one of some three keys is over twice the error away from the chord between the other two.
+// Whether any line at all, rounded down, is within the error of every key's position. One is unless
+// the middle one of some three keys is a whole gate's height from the chord between the other two.
 fn some_line_fits(keys: [Int], error: Size) -> Bool {
   for last in 0..keys.size {
     for middle in 0..last {
       for first in 0..middle {
         width = i128(keys[last]) - keys[first]
         on_chord = (i128(keys[middle]) - keys[first]) * (last - first)
-        if (width * (middle - first) - on_chord).abs() > width * 2 * error { return false }
+        if (width * (middle - first) - on_chord).abs() >= width * (2 * error + 1) { return false }
       }
     }
   }
@@ -31,8 +31,20 @@ test "evenly spaced keys are one piece, and are predicted exactly" {
 }
 
 test "a piece ends where the rate changes" {
-  expect first_piece([0, 10, 20, 30, 31, 32, 33], 0).size == 4
+  expect first_piece([0, 10, 20, 30, 31, 32, 33], 0).size == 5
   expect first_piece([0, 10, 20, 30, 31, 32, 33], 2).size == 7
+}
+
+test "jitter that rounding absorbs needs no error" {
+  expect first_piece(List.filled_by(1000, i => i * 100 + i * i % 90), 0).size == 1000
+}
+
+// Small gaps give the most ties, where a line just touches a gate.
+test "every set of keys below 12 gets its longest piece" {
+  error = each(0, 1)
+  for chosen in 0..1 << 12 {
+    expect_longest_piece(List.filled_by(12, i => i).filter(i => (chosen >> i) % 2 == 1), error)
+  }
 }
 
 test "no keys and one key are whole pieces" {
