@@ -36,7 +36,8 @@ pub data Options {
   // The most new and removed keys that may wait in one segment. One more sets off a refit.
   buffer_size: Size = 64,
 
-  // The most keys that a local refit puts in one segment. It keeps the next refit there short.
+  // The most keys that a local refit puts in one segment. It keeps the next refit there short. A
+  // segment can still grow past it, by new keys at its end that its line already predicts.
   refit_size: Size = 2048,
 } where refit_size > 0
 
@@ -178,6 +179,7 @@ fn PredictMap.refit_if_needed(edit self, at: Size) {
 fn PredictMap.refit_around(edit self, at: Size) -> Size {
   require at < @segments.size
 
+  if @segments[at].extend_along_line() { return at }
   start = if at > 0 and @is_short(at - 1) { at - 1 } else { at }
   end = if at + 1 < @segments.size and @is_short(at + 1) { at + 2 } else { at + 1 }
   @refit_range(start, end, @options.refit_size)

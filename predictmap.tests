@@ -147,3 +147,11 @@ test "a refit leaves distant segments' lines and waiting edits alone" {
   expect after.starts_with(before[..3]) and after.ends_with(before[6..])
   expect after.count(outline => outline.pending == 0) == after.size - (before.size - 4)
 }
+
+test "keys that keep arriving at a steady rate stay in one segment" {
+  var map = PredictMap<Int>.new(0)
+  for at in 0..10_000 { map.put(at * 60, at) }
+  map.refit()
+  expect map.segment_count() == 1
+  expect map.prediction(599_940) == Prediction { segment: 0, predicted: 9999, actual: 9999 }
+}

@@ -15,11 +15,24 @@ pub data Piece { line: Line, size: Size }
 
 // Takes as many keys from the front as one line can predict. The keys have to be ascending.
 pub fn first_piece(keys: [Int], error: Size) -> Piece {
+  // Keys often follow their chord, and trying it costs far less than the search does.
+  shortcut = chord(keys)
+  if shortcut.count_fitting(keys, 0, error) == keys.size {
+    return Piece { line: shortcut, size: keys.size }
+  }
+
   // The piece only takes keys that are seen to fit, so the error holds whatever line is proposed.
   line = propose_line(keys, error)
   size = line.count_fitting(keys, 0, error)
   if size == 0 and keys.size > 0 { panic("a proposed line fits at least its first key") }
   Piece { line, size }
+}
+
+// The line from the first key to the last, raised by a half so that it rounds to the nearest.
+fn chord(keys: [Int]) -> Line {
+  if keys.size < 2 { return flat_line }
+  run = Run.of(i128(keys[keys.size - 1]) - keys[0]) else panic("the keys are ascending")
+  Line { origin: keys[0], offset: run / 2, rise: keys.size - 1, run }
 }
 
 fn propose_line(keys: [Int], error: Size) -> Line {

@@ -18,6 +18,9 @@ fn some_line_fits(keys: [Int], error: Size) -> Bool {
 
 fn expect_longest_piece(keys: [Int], error: Size) {
   piece = first_piece(keys, error)
+
+  // The search has to do as well by itself, even where the chord would have spared it.
+  expect propose_line(keys, error).count_fitting(keys, 0, error) == piece.size
   for at in 0..piece.size { expect (piece.line.predict(keys[at]) - at).abs() <= error }
   expect piece.size == keys.size or not some_line_fits(keys[..piece.size + 1], error)
 }

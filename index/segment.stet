@@ -89,6 +89,16 @@ pub fn Segment.next_entry(self, edit cursor: Cursor) -> Entry<V>? {
   }
 }
 
+// Absorbs the waiting keys if they only carry on along the line, as new timestamps often do. That
+// takes no longer in a long segment than in a short one. Returns whether it did.
+pub fn Segment.extend_along_line(edit self) -> Bool {
+  last = @fitted.keys.last() else return false
+  if @holes > 0 or @added.keys.any(key => key < last) { return false }
+  if @line.count_fitting(@added.keys, @fitted.keys.size, @error) < @added.keys.size { return false }
+  @fitted.append(replace(edit @added, Slots.new()))
+  true
+}
+
 // Moves every entry to the end of `out`, in order. The segment is only fit to be dropped afterward.
 pub fn Segment.move_all(edit self, edit out: Slots<V>) {
   var next: Size = 0

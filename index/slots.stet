@@ -66,6 +66,12 @@ pub fn Slots.push(edit self, key: Int, take value: V) {
   @values.push(value)
 }
 
+// The new keys have to be greater than all the others.
+pub fn Slots.append(edit self, take more: Slots<V>) {
+  @keys.append(take more.keys)
+  @values.append(take more.values)
+}
+
 // Moves one slot to the end of some others, unless it's a hole, and leaves a hole behind.
 pub fn Slots.move_one(edit self, at: Size, edit out: Slots<V>) {
   require at < @keys.size
