@@ -15,6 +15,9 @@ pub data Piece { line: Line, size: Size }
 
 // Takes as many keys from the front as one line can predict. The keys have to be ascending.
 pub fn first_piece(keys: [Int], error: Size) -> Piece {
+  claim min(keys.size, 1) <= result.size <= keys.size
+  claim every at in 0..result.size { result.line.is_near(keys[at], at, error) }
+
   // Keys often follow their chord, and trying it costs far less than the search does.
   shortcut = chord(keys)
   if shortcut.count_fitting(keys, 0, error) == keys.size {

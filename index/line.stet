@@ -15,11 +15,19 @@ pub data Line { origin: Int, offset: Offset, rise: Rise, run: Run }
 pub const flat_line = Line { origin: 0, offset: 0, rise: 0, run: 1 }
 
 // The line's height at a key, rounded down.
-pub fn Line.predict(self, key: Int) -> i128 { @numerator(key).floor_div(@run) }
+pub fn Line.predict(self, key: Int) -> i128 {
+  claim result == @height(key)
+
+  @numerator(key).floor_div(@run)
+}
 
 // Counts how many keys in a row are predicted within the error, if the first of them is at the
 // given position.
 pub fn Line.count_fitting(self, keys: [Int], first_position: Size, error: Size) -> Size {
+  claim result <= keys.size
+  claim every at in 0..result { @is_near(keys[at], first_position + at, error) }
+  claim result == keys.size or not @is_near(keys[result], first_position + result, error)
+
   for at, key in keys {
     if not @fits(key, first_position + at, error) { return at }
   }
@@ -30,8 +38,22 @@ pub fn Line.count_fitting(self, keys: [Int], first_position: Size, error: Size) 
 // This multiplies where `predict` divides, which is quicker and gives the same verdict.
 fn Line.fits(self, key: Int, position: Int, error: Size) -> Bool {
   require 0 <= position <= 1 << 57
+  claim result == @is_near(key, position, error)
 
   @run * (position - error) <= @numerator(key) < @run * (position + error + 1)
 }
 
 fn Line.numerator(self, key: Int) -> i128 { @offset + (i128(key) - @origin) * @rise }
+
+// The same as `predict`, in numbers that have no limit.
+pub spec fn Line.height(self, key: Int) -> Int {
+  (@offset + (key - @origin) * @rise).floor_div(@run)
+}
+
+pub spec fn Line.is_near(self, key: Int, position: Int, error: Int) -> Bool {
+  position - error <= @height(key) <= position + error
+}
+
+pub proof fn never_falls(line: Line, left: Int, right: Int) {
+  claim if left <= right { line.height(left) <= line.height(right) }
+}
