@@ -9,7 +9,7 @@ pub module
 must only panic explicitly
 
 import ./index/line
-import ./index/segment { Cursor, Segment, fit_segments }
+import ./index/segment { Cursor, Segment }
 import ./index/slots { Slots }
 
 pub type Run = line.Run
@@ -87,10 +87,7 @@ pub fn PredictMap.of_pairs(
   error: Size,
   options: Options = Options {},
 ) -> PredictMap<V> {
-  slots = Slots.of_pairs(pairs)
-  size = slots.keys.size
-  segments = fit_segments(slots, error, any_size)
-  PredictMap { error, options, size, boundaries: boundaries_between(segments), segments }
+  PredictMap.fit(Slots.of_pairs(pairs), error, options, any_size)
 }
 
 pub fn PredictMap.is_empty(self) -> Bool { @size == 0 }
@@ -198,11 +195,29 @@ fn PredictMap.refit_range(edit self, start: Size, end: Size, max_size: Size) {
 
   var slots = Slots<V>.new()
   for at in start..end { @segments[at].move_all(edit slots) }
-  segments = fit_segments(slots, @error, max_size)
-  @boundaries.replace_range(start, end - 1, boundaries_between(segments))
-  @segments.replace_range(start, end, segments)
+  part = PredictMap.fit(slots, @error, @options, max_size)
+  @boundaries.replace_range(start, end - 1, take part.boundaries)
+  @segments.replace_range(start, end, take part.segments)
 }
 
-fn boundaries_between<V: Owned>(segments: [Box<Segment<V>>]) -> List<Int> {
-  segments[1..].map(segment => segment.fitted.keys[0])
+// Cuts the slots into as few segments as the error and the size allow.
+fn PredictMap.fit(
+  take slots: Slots<V>,
+  error: Size,
+  options: Options,
+  max_size: Size,
+) -> PredictMap<V> {
+  require max_size > 0
+
+  var boundaries = List<Int>(), segments = List<Box<Segment<V>>>(), start: Size = 0
+  loop {
+    decreases slots.keys.size - start
+
+    segment = Segment.fit(edit slots, start, error, max_size)
+    start += segment.fitted.keys.size
+    segments.push(Box.of(segment))
+    boundaries.push(slots.keys.get(start) else break)
+  }
+
+  PredictMap { error, options, size: slots.keys.size, boundaries, segments }
 }

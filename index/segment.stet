@@ -3,42 +3,44 @@
 must only panic explicitly
 
 import ./fit
-import ./line { Line }
-import ./slots { Slots }
+import ./line { Line, never_falls }
+import ./slots { Slots, is_rank }
 
 // No edit moves a fitted key, so the line stays right until the next refit. A new key waits in
 // `added`, and a removed one leaves a hole.
 pub type Segment<V: Owned> {
   pub readonly line: Line,
-  error: Size,
+  pub readonly error: Size,
   pub readonly fitted: Slots<V>,
   pub readonly added: Slots<V> = Slots.new(),
-  holes: Size = 0,
+  pub readonly holes: Size = 0,
 }
+  // Every fitted key is within the error of its predicted position.
+  claim every at, key in @fitted.keys { @line.is_near(key, at, @error) }
+
+  claim every key in @added.keys { not @fitted.keys.has(key) }
+  claim @added.is_full()
+  claim @holes == @fitted.values.count(value => value is none)
 
 // A place in a segment's order: the number of fitted slots and of added ones that come before it.
 pub data Cursor { fitted: Size = 0, added: Size = 0 }
 
 pub data Entry<V: Owned> { key: Int, value: read V }
 
-// Cuts the slots into as few segments as the error and the size allow. There's always at least one.
-pub fn fit_segments<V: Owned>(
-  take slots: Slots<V>,
-  error: Size,
-  max_size: Size,
-) -> List<Box<Segment<V>>> {
-  require max_size > 0
+// Moves as many slots from `start` on into a segment as the error and the size allow.
+pub fn Segment.fit(edit slots: Slots<V>, start: Size, error: Size, max_size: Size) -> Segment<V> {
+  require start <= slots.keys.size, max_size > 0
+  proved require every at in start..slots.keys.size { slots.values[at] is not none }
+  spec end = start + result.fitted.keys.size
+  claim min(start + 1, slots.keys.size) <= end <= slots.keys.size
+  claim result.error == error and result.holes == 0 and result.added.keys.size == 0
+  claim result.fitted.keys == slots.keys[start..end]
+  claim identical(result.fitted.values, (old slots.values)[start..end])
+  claim slots.keys == old slots.keys
+  claim every at in end..slots.keys.size { identical(slots.values[at], (old slots.values)[at]) }
 
-  var segments = List<Box<Segment<V>>>(), start: Size = 0
-  loop {
-    decreases slots.keys.size - start
-
-    piece = fit.first_piece(slots.keys[start..].first_items(max_size), error)
-    fitted = slots.move_out(start, start + piece.size)
-    segments.push(Box.of(Segment { line: piece.line, error, fitted }))
-    start += piece.size
-    if start == slots.keys.size { return segments }
-  }
+  piece = fit.first_piece(slots.keys[start..].first_items(max_size), error)
+  Segment { line: piece.line, error, fitted: slots.move_out(start, start + piece.size) }
 }
 
 // The number of edits that are waiting for a refit.
@@ -54,6 +56,13 @@ pub fn Segment.get(self, key: Int) -> edit V? {
 }
 
 pub fn Segment.put(edit self, key: Int, take value: V) -> V? {
+  claim identical(result, (old self).value_of(key))
+  claim @differs_only_at(old self, key, some(old value))
+  claim @size() == (old self).size() + Int(result is none)
+  claim every other: Int {
+    if @has_slot(other) { other == key or (old self).has_slot(other) }
+  }
+
   at = @position_of(key) else return @added.put(key, value)
   previous = @fitted.replace_at(at, value)
   if previous is none { @holes -= 1 }
@@ -61,6 +70,14 @@ pub fn Segment.put(edit self, key: Int, take value: V) -> V? {
 }
 
 pub fn Segment.remove(edit self, key: Int) -> V? {
+  claim identical(result, (old self).value_of(key))
+  claim @differs_only_at(old self, key, none)
+  claim @size() == (old self).size() - Int(result is not none)
+  claim if result is none { @pending() == (old self).pending() }
+  claim every other: Int {
+    if @has_slot(other) { (old self).has_slot(other) }
+  }
+
   at = @position_of(key) else return @added.remove(key)
   previous = @fitted.replace_at(at, none)
   if previous is not none { @holes += 1 }
@@ -92,6 +109,13 @@ pub fn Segment.next_entry(self, edit cursor: Cursor) -> Entry<V>? {
 // Absorbs the waiting keys if they only carry on along the line, as new timestamps often do. That
 // takes no longer in a long segment than in a short one. Returns whether it did.
 pub fn Segment.extend_along_line(edit self) -> Bool {
+  claim if result { @pending() == 0 } else { identical(self, old self) }
+  claim @size() == (old self).size()
+  claim every key: Int { identical(@value_of(key), (old self).value_of(key)) }
+  claim every key: Int {
+    if @has_slot(key) { (old self).has_slot(key) }
+  }
+
   last = @fitted.keys.last() else return false
   if @holes > 0 or @added.keys.any(key => key < last) { return false }
   if @line.count_fitting(@added.keys, @fitted.keys.size, @error) < @added.keys.size { return false }
@@ -99,19 +123,22 @@ pub fn Segment.extend_along_line(edit self) -> Bool {
   true
 }
 
-// Moves every entry to the end of `out`, in order. The segment is only fit to be dropped afterward.
+// Moves every entry to the end of `out`, in order, and leaves the segment empty.
 pub fn Segment.move_all(edit self, edit out: Slots<V>) {
-  var next: Size = 0
-  for at in 0..@added.keys.size {
-    while next < @fitted.keys.size and @fitted.keys[next] < @added.keys[at] {
-      @fitted.move_one(next, edit out)
-      next += 1
+  proved require out.is_full()
+  proved require every earlier in out.keys {
+    every key: Int {
+      if @has_slot(key) { earlier < key }
     }
-
-    @added.move_one(at, edit out)
   }
 
-  for at in next..@fitted.keys.size { @fitted.move_one(at, edit out) }
+  claim out.is_full() and out.keys.size == old out.keys.size + (old self).size()
+  claim every key: Int {
+    identical(out.value_of(key), (old out).value_of(key) else (old self).value_of(key))
+  }
+
+  @holes = 0
+  out.append_merged(replace(edit @fitted, Slots.new()), replace(edit @added, Slots.new()))
 }
 
 // Where the line expects a key to be among the fitted ones.
@@ -120,14 +147,57 @@ pub fn Segment.guess(self, key: Int) -> Size {
 }
 
 pub fn Segment.position_of(self, key: Int) -> Size? {
+  claim if result is some(at) {
+    at < @fitted.keys.size and @fitted.keys[at] == key
+  } else {
+    not @fitted.keys.has(key)
+  }
+
   at = @rank(key)
   if @fitted.keys.get(at) == key { at } else { none }
 }
 
 // Counts the fitted keys that are less than this one, by searching only around the guess.
 fn Segment.rank(self, key: Int) -> Size {
+  claim is_rank(@fitted.keys, key, result)
+
   guess = @guess(key)
   low = max(guess - @error, 0)
   high = min(guess + @error + 1, @fitted.keys.size)
+
+  // The keys just outside the window are predicted on either side of the guess, and the line never
+  // falls, so they're on either side of this key.
+  prove if low > 0 { @fitted.keys[low - 1] < key } by {
+    never_falls(@line, key, @fitted.keys[low - 1])
+  }
+
+  prove if high < @fitted.keys.size { key < @fitted.keys[high] } by {
+    never_falls(@line, @fitted.keys[high], key)
+  }
+
   low + @fitted.keys[low..high].partition_point(other => other < key)
 }
+
+// The claims above are written in these terms.
+
+pub spec fn Segment.value_of(self, key: Int) -> V? {
+  @fitted.value_of(key) else @added.value_of(key)
+}
+
+pub spec fn Segment.has_slot(self, key: Int) -> Bool {
+  @fitted.keys.has(key) or @added.keys.has(key)
+}
+
+pub spec fn Segment.size(self) -> Int {
+  claim result >= 0
+
+  @fitted.keys.size - @holes + @added.keys.size
+}
+
+pub spec fn Segment.differs_only_at(self, before: Segment<V>, key: Int, value: V?) -> Bool {
+  every other: Int {
+    identical(@value_of(other), if other == key { value } else { before.value_of(other) })
+  }
+}
+
+pub proof fn Segment.get_is_right(self, key: Int) { claim identical(@get(key), @value_of(key)) }

@@ -3,18 +3,21 @@
 must only panic explicitly
 
 // The keys have a list of their own, so that a search reads as little memory as it can.
-pub type Slots<V: Owned> { pub readonly keys: List<Int>, values: List<V?> }
+pub type Slots<V: Owned> { pub readonly keys: List<Int>, pub readonly values: List<V?> }
   where values.size == keys.size
+  claim is_ascending(@keys)
 
 pub fn Slots.new() -> Slots<V> { Slots { keys: [], values: [] } }
 
 // The pairs may come in any order. If a key is repeated, its last value wins.
 pub fn Slots.of_pairs(take pairs: List<(Int, V)>) -> Slots<V> {
+  claim result.is_full()
+
   pairs.sort_by_int(pair => pair.0)
   var slots = Slots<V>.new()
   for (key, value) in take pairs {
     if slots.keys.last() == key {
-      slots.values[slots.keys.size - 1] = value
+      _ = slots.replace_at(slots.keys.size - 1, value)
     } else {
       slots.push(key, value)
     }
@@ -30,7 +33,11 @@ pub fn Slots.value_at(self, at: Size) -> edit V? {
 }
 
 // Counts the keys that are less than this one.
-pub fn Slots.rank(self, key: Int) -> Size { @keys.partition_point(other => other < key) }
+pub fn Slots.rank(self, key: Int) -> Size {
+  claim is_rank(@keys, key, result)
+
+  @keys.partition_point(other => other < key)
+}
 
 pub fn Slots.get(self, key: Int) -> edit V? {
   at = @rank(key)
@@ -40,11 +47,21 @@ pub fn Slots.get(self, key: Int) -> edit V? {
 // Returns what the slot held. Passing none leaves a hole.
 pub fn Slots.replace_at(edit self, at: Size, take value: V?) -> V? {
   require at < @keys.size
+  claim @keys == old @keys and identical(@values, (old @values).with_item_at(at, old value))
+  claim identical(result, (old @values)[at])
+  claim @differs_only_at(old self, @keys[at], old value)
 
   replace(edit @values[at], value)
 }
 
 pub fn Slots.put(edit self, key: Int, take value: V) -> V? {
+  claim identical(result, (old self).value_of(key))
+  claim @differs_only_at(old self, key, some(old value))
+  claim every other in @keys { other == key or (old @keys).has(other) }
+  claim if (old self).is_full() {
+    @is_full() and @keys.size == old @keys.size + Int(result is none)
+  }
+
   at = @rank(key)
   if @keys.get(at) == key { return @replace_at(at, value) }
   @keys.insert(at, key)
@@ -54,37 +71,139 @@ pub fn Slots.put(edit self, key: Int, take value: V) -> V? {
 
 // Removes the key's whole slot, so the later ones move down.
 pub fn Slots.remove(edit self, key: Int) -> V? {
+  claim identical(result, (old self).value_of(key))
+  claim @differs_only_at(old self, key, none)
+  claim every other in @keys { (old @keys).has(other) }
+  claim if (old self).is_full() {
+    @is_full() and @keys.size == old @keys.size - Int(result is not none)
+  }
+
   at = @rank(key)
   if @keys.get(at) != key { return none }
   @keys.remove(at)
   @values.remove(at)
 }
 
-// The key has to be greater than all the others.
-pub fn Slots.push(edit self, key: Int, take value: V) {
+fn Slots.push(edit self, key: Int, take value: V) {
+  proved require every other in @keys { other < key }
+  claim @keys == old @keys + [key] and identical(@values, old @values + [some(old value)])
+  claim @differs_only_at(old self, key, some(old value))
+
   @keys.push(key)
   @values.push(value)
 }
 
-// The new keys have to be greater than all the others.
 pub fn Slots.append(edit self, take more: Slots<V>) {
+  proved require every key in @keys {
+    every later in more.keys { key < later }
+  }
+
+  claim @keys == old @keys + old more.keys and identical(@values, old @values + old more.values)
+  claim every key: Int {
+    identical(@value_of(key), (old self).value_of(key) else (old more).value_of(key))
+  }
+
   @keys.append(take more.keys)
   @values.append(take more.values)
 }
 
-// Moves one slot to the end of some others, unless it's a hole, and leaves a hole behind.
-pub fn Slots.move_one(edit self, at: Size, edit out: Slots<V>) {
-  require at < @keys.size
+// Appends the entries of two others in order, and leaves out their holes.
+pub fn Slots.append_merged(edit self, take left: Slots<V>, take right: Slots<V>) {
+  proved require @is_full()
+  proved require every key in right.keys { not left.keys.has(key) }
+  proved require every key in @keys {
+    left.keys.all(later => key < later) and right.keys.all(later => key < later)
+  }
 
-  if @values[at].take() is some(value) { out.push(@keys[at], value) }
+  claim @is_full()
+    and @keys.size == old @keys.size + filled(old left.values) + filled(old right.values)
+  claim every key: Int {
+    identical(
+      @value_of(key),
+      (old self).value_of(key) else (old left).value_of(key) else (old right).value_of(key),
+    )
+  }
+
+  var in_left: Size = 0, in_right: Size = 0
+  while in_left < left.keys.size or in_right < right.keys.size {
+    decreases left.keys.size - in_left + right.keys.size - in_right
+    invariant in_left <= left.keys.size and in_right <= right.keys.size
+    invariant left.keeps_from(old left, in_left) and right.keeps_from(old right, in_right)
+    invariant every key in @keys { in_left == left.keys.size or key < left.keys[in_left] }
+    invariant every key in @keys { in_right == right.keys.size or key < right.keys[in_right] }
+    invariant @is_full()
+    invariant @keys.size
+      == old @keys.size
+        + filled((old left.values)[..in_left])
+        + filled((old right.values)[..in_right])
+    invariant every key: Int {
+      identical(
+        @value_of(key),
+        (old self).value_of(key)
+          else (old left).value_before(key, in_left)
+          else (old right).value_before(key, in_right),
+      )
+    }
+
+    if in_right == right.keys.size
+        or (in_left < left.keys.size and left.keys[in_left] < right.keys[in_right]) {
+      if left.values[in_left].take() is some(value) { @push(left.keys[in_left], value) }
+      in_left += 1
+    } else {
+      if right.values[in_right].take() is some(value) { @push(right.keys[in_right], value) }
+      in_right += 1
+    }
+  }
 }
 
 // Moves a range of the slots to new ones, and leaves holes behind.
 pub fn Slots.move_out(edit self, start: Size, end: Size) -> Slots<V> {
   require start <= end <= @keys.size
+  claim result.keys == @keys[start..end] and identical(result.values, (old @values)[start..end])
+  claim @keys == old @keys
+    and every at in end..@keys.size { identical(@values[at], (old @values)[at]) }
 
   var values = List<V?>()
   values.reserve_exact(end - start)
   for at in start..end { values.push(@values[at].take()) }
   Slots { keys: copy @keys[start..end], values }
 }
+
+// The claims above are written in these terms.
+
+pub spec fn is_ascending(keys: [Int]) -> Bool {
+  every j in 0..keys.size {
+    every i in 0..j { keys[i] < keys[j] }
+  }
+}
+
+// Whether the keys that are less than this one are just the first `rank` of them.
+pub spec fn is_rank(keys: [Int], key: Int, rank: Int) -> Bool {
+  0 <= rank <= keys.size and every at in 0..keys.size { (keys[at] < key) == (at < rank) }
+}
+
+pub spec fn Slots.value_of(self, key: Int) -> V? {
+  if @keys.find(key) is some(at) { @values[at] } else { none }
+}
+
+pub spec fn Slots.is_full(self) -> Bool {
+  every value in @values { value is not none }
+}
+
+pub spec fn Slots.differs_only_at(self, before: Slots<V>, key: Int, value: V?) -> Bool {
+  every other: Int {
+    identical(@value_of(other), if other == key { value } else { before.value_of(other) })
+  }
+}
+
+pub spec fn Slots.keeps_from(self, before: Slots<V>, start: Int) -> Bool {
+  @keys == before.keys
+    and every at in 0..@keys.size { at < start or identical(@values[at], before.values[at]) }
+}
+
+// The key's value, if it's in one of the first few slots.
+spec fn Slots.value_before(self, key: Int, end: Int) -> V? {
+  if @keys.find(key) is some(at) and at < end { @values[at] } else { none }
+}
+
+spec fn filled<V: Exact>(values: [V?]) -> Int { values.size - values.count(value => value is none) }
