@@ -10,7 +10,7 @@ must only panic explicitly
 
 import ./index/line
 import ./index/segment { Cursor, Segment }
-import ./index/slots { Slots, is_ascending }
+import ./index/slots { Slots, is_ascending, last_value }
 
 part refitting, scanning
 
@@ -31,6 +31,10 @@ pub type PredictMap<V: Owned> {
   claim every at, segment in @segments { keeps_to(segment, @boundaries, at) }
   claim every segment in @segments { segment.error == @error }
   claim @size == total_size(@segments)
+  claim every pub method except [get] { @error == old @error and @options == old @options }
+  claim every pub method except [get] {
+    if (old self).has_small_buffers() { @has_small_buffers() }
+  }
 
 pub data Options {
   // The most new and removed keys that may wait in one segment. One more sets off a refit.
@@ -56,6 +60,9 @@ pub data Prediction { segment: Size, predicted: Size, actual: Size }
 
 // Makes an empty map. `error` is how many positions a prediction may be off by.
 pub fn PredictMap.new(error: Size, options: Options = Options {}) -> PredictMap<V> {
+  claim result.error == error and result.options == options and result.has_small_buffers()
+  claim result.size == 0 and every key: Int { result.value_of(key) is none }
+
   PredictMap.of_pairs([], error, options)
 }
 
@@ -66,6 +73,10 @@ pub fn PredictMap.of_pairs(
   error: Size,
   options: Options = Options {},
 ) -> PredictMap<V> {
+  claim result.error == error and result.options == options and result.has_small_buffers()
+  claim result.size <= old pairs.size
+  claim every key: Int { identical(result.value_of(key), last_value(old pairs, key)) }
+
   PredictMap.fit(Slots.of_pairs(pairs), error, options, any_size)
 }
 
@@ -81,6 +92,7 @@ pub fn PredictMap.put(edit self, key: Int, take value: V) -> ignorable V? {
   claim identical(result, (old self).value_of(key))
   claim @differs_only_at(old self, key, some(old value))
   claim @size == old @size + Int(result is none)
+  claim @keeps_distant_segments(old self, owner(old @boundaries, key))
 
   at = @owner_of(key)
   previous = @segments[at].put(key, value)
@@ -94,6 +106,7 @@ pub fn PredictMap.remove(edit self, key: Int) -> ignorable V? {
   claim identical(result, (old self).value_of(key))
   claim @differs_only_at(old self, key, none)
   claim @size == old @size - Int(result is not none)
+  claim @keeps_distant_segments(old self, owner(old @boundaries, key))
 
   at = @owner_of(key)
   previous = try @segments[at].remove(key)
@@ -151,6 +164,12 @@ pub fn PredictMap.pending(self) -> Int {
 
 // Shows how well a key is predicted. It returns none if the key is absent, or is still waiting.
 pub fn PredictMap.prediction(self, key: Int) -> Prediction? {
+  claim if result is some(found) { (found.predicted - found.actual).abs() <= @error }
+  claim if result is some(found) { @segments[found.segment].fitted.keys[found.actual] == key }
+  claim (result is not none)
+    == (@segments[owner(@boundaries, key)].fitted.value_of(key) is not none)
+
+  proof @get_is_right(key)
   if not @has(key) { return none }
   at = @owner_of(key)
   segment = @segments[at]
@@ -178,6 +197,22 @@ pub spec fn PredictMap.differs_only_at(self, before: PredictMap<V>, key: Int, va
 
 pub spec fn PredictMap.has_same_entries(self, before: PredictMap<V>) -> Bool {
   @size == before.size and every key: Int { identical(@value_of(key), before.value_of(key)) }
+}
+
+// Whether all the segments but this one and its two neighbors are as they were, with their lines,
+// entries and waiting edits.
+pub spec fn PredictMap.keeps_distant_segments(self, before: PredictMap<V>, at: Int) -> Bool {
+  growth = @segments.size - before.segments.size
+  every other in 0..before.segments.size {
+    (other >= at - 1
+        or (other < @segments.size and identical(@segments[other], before.segments[other])))
+      and (other <= at + 1
+        or (other + growth >= 0 and identical(@segments[other + growth], before.segments[other])))
+  }
+}
+
+pub spec fn PredictMap.has_small_buffers(self) -> Bool {
+  every segment in @segments { segment.pending() <= @options.buffer_size }
 }
 
 spec fn owner(boundaries: [Int], key: Int) -> Int {

@@ -4,7 +4,12 @@ part of predictmap
 
 fn PredictMap.refit_if_needed(edit self, at: Size) {
   require at < @segments.size
-  claim @has_same_entries(old self)
+  claim @has_same_entries(old self) and @keeps_distant_segments(old self, at)
+  claim if every other, segment in old @segments {
+    other == at or segment.pending() <= @options.buffer_size
+  } {
+    @has_small_buffers()
+  }
 
   if @segments[at].needs_refit(@options.buffer_size) { _ = @refit_around(at) }
 }

@@ -11,11 +11,25 @@ pub fn Slots.new() -> Slots<V> { Slots { keys: [], values: [] } }
 
 // The pairs may come in any order. If a key is repeated, its last value wins.
 pub fn Slots.of_pairs(take pairs: List<(Int, V)>) -> Slots<V> {
-  claim result.is_full()
+  claim result.is_full() and result.keys.size <= old pairs.size
+  claim every key: Int { identical(result.value_of(key), last_value(old pairs, key)) }
 
   pairs.sort_by_int(pair => pair.0)
+  spec sorted = pairs
+  prove every key: Int {
+    identical(last_value(sorted, key), last_value(old pairs, key))
+  } by {
+    sorting_keeps_last(sorted, old pairs, key)
+  }
+
   var slots = Slots<V>.new()
-  for (key, value) in take pairs {
+  for at, (key, value) in take pairs {
+    invariant slots.is_full() and slots.keys.size <= at
+    invariant every other in slots.keys { at > 0 and other <= sorted[at - 1].0 }
+    invariant every other: Int {
+      identical(slots.value_of(other), last_value(sorted[..at], other))
+    }
+
     if slots.keys.last() == key {
       _ = slots.replace_at(slots.keys.size - 1, value)
     } else {
@@ -207,3 +221,13 @@ spec fn Slots.value_before(self, key: Int, end: Int) -> V? {
 }
 
 spec fn filled<V: Exact>(values: [V?]) -> Int { values.size - values.count(value => value is none) }
+
+// The value in the last pair that has this key.
+pub spec fn last_value<V: Exact>(pairs: [(Int, V)], key: Int) -> V? {
+  if pairs.find_last_where(pair => pair.0 == key) is some(at) { some(pairs[at].1) } else { none }
+}
+
+proof fn sorting_keeps_last<V: Exact>(sorted: [(Int, V)], pairs: [(Int, V)], key: Int) {
+  require keeps_ties(sorted, pairs, (a, b) => a.0 < b.0)
+  claim identical(last_value(sorted, key), last_value(pairs, key))
+}
