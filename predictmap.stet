@@ -124,7 +124,8 @@ pub fn PredictMap.refit(edit self) {
   var end = @segments.size
   while end > 0 {
     decreases end
-    invariant end <= @segments.size and @has_same_entries(old self)
+    invariant end <= @segments.size
+    invariant @has_same_entries(old self)
     invariant every at in end..@segments.size { @segments[at].pending() == 0 }
 
     end -= 1
@@ -177,7 +178,8 @@ pub fn PredictMap.prediction(self, key: Int) -> Prediction? {
 }
 
 fn PredictMap.owner_of(self, key: Int) -> Size {
-  claim result < @segments.size and owns(@boundaries, result, key)
+  claim result < @segments.size
+  claim owns(@boundaries, result, key)
 
   @boundaries.partition_point(boundary => boundary <= key)
 }

@@ -20,6 +20,7 @@ fn PredictMap.refit_around(edit self, at: Size) -> Size {
   require at < @segments.size
   claim @has_same_entries(old self)
   claim at - 1 <= result <= at
+  claim result < @segments.size
   claim @only_refitted(old self, result, at + 1) or @only_refitted(old self, result, at + 2)
 
   if @segments[at].extend_along_line() { return at }

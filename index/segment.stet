@@ -86,13 +86,35 @@ pub fn Segment.remove(edit self, key: Int) -> V? {
 
 // The place just before the first key that's at least this one.
 pub fn Segment.cursor_at(self, key: Int) -> Cursor {
+  claim every other: Int {
+    identical(@value_after(result, other), if other >= key { @value_of(other) } else { none })
+  }
+
   Cursor { fitted: @rank(key), added: @added.rank(key) }
 }
 
 // Returns the first entry after the cursor, and moves the cursor past it.
 pub fn Segment.next_entry(self, edit cursor: Cursor) -> Entry<V>? {
+  claim if result is some(entry) {
+    @has_slot(entry.key) and identical(@value_after(old cursor, entry.key), some(entry.value))
+  }
+
+  claim every key: Int {
+    if result is some(entry) and key >= entry.key {
+      identical(
+        @value_after(cursor, key),
+        if key == entry.key { none } else { @value_after(old cursor, key) },
+      )
+    } else {
+      @value_after(old cursor, key) is none and @value_after(cursor, key) is none
+    }
+  }
+
   loop {
     decreases @fitted.keys.size - cursor.fitted + @added.keys.size - cursor.added
+    invariant every key: Int {
+      identical(@value_after(cursor, key), @value_after(old cursor, key))
+    }
 
     waiting = @added.keys.get(cursor.added)
     if @fitted.keys.get(cursor.fitted) is some(key) and key <= (waiting else key) {
@@ -182,6 +204,10 @@ fn Segment.rank(self, key: Int) -> Size {
 
 pub spec fn Segment.value_of(self, key: Int) -> V? {
   @fitted.value_of(key) else @added.value_of(key)
+}
+
+pub spec fn Segment.value_after(self, cursor: Cursor, key: Int) -> V? {
+  @fitted.value_from(key, cursor.fitted) else @added.value_from(key, cursor.added)
 }
 
 pub spec fn Segment.has_slot(self, key: Int) -> Bool {

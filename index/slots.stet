@@ -215,6 +215,11 @@ pub spec fn Slots.keeps_from(self, before: Slots<V>, start: Int) -> Bool {
     and every at in 0..@keys.size { at < start or identical(@values[at], before.values[at]) }
 }
 
+// The key's value, if it's in the slot at `start` or a later one.
+pub spec fn Slots.value_from(self, key: Int, start: Int) -> V? {
+  if @keys.find(key) is some(at) and at >= start { @values[at] } else { none }
+}
+
 // The key's value, if it's in one of the first few slots.
 spec fn Slots.value_before(self, key: Int, end: Int) -> V? {
   if @keys.find(key) is some(at) and at < end { @values[at] } else { none }

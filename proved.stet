@@ -1,0 +1,59 @@
+// This file is only here for its proofs. It restates the main rules through the calls that a user
+// makes, and has no "pub module" line, so users can't import it.
+import ./predictmap { PredictMap }
+
+// A whole scan gives just the entries that `get` finds in its range, each once and in order.
+pub fn scan_all(map: PredictMap<Int>, low: Int, high: Int) -> List<(Int, Int)> {
+  claim every j in 0..result.size {
+    every i in 0..j { result[i].0 < result[j].0 }
+  }
+
+  claim every pair in result { low <= pair.0 <= high and map.get(pair.0) == pair.1 }
+  claim every key in low..=high {
+    if map.has(key) {
+      any pair in result { pair.0 == key }
+    }
+  }
+
+  prove every key: Int { identical(map.get(key), map.value_of(key)) } by { map.get_is_right(key) }
+  var scan = map.between(low, high), pairs = List<(Int, Int)>()
+  loop {
+    invariant every j in 0..pairs.size {
+      every i in 0..j { pairs[i].0 < pairs[j].0 }
+    }
+
+    invariant every pair in pairs { low <= pair.0 <= high and map.value_of(pair.0) == pair.1 }
+    invariant every key: Int {
+      if pairs.size > 0 and key <= pairs[pairs.size - 1].0 {
+        scan.value_ahead(key) is none
+          and (key < low or map.value_of(key) is none or any pair in pairs { pair.0 == key })
+      } else {
+        scan.value_ahead(key) == if low <= key <= high { map.value_of(key) } else { none }
+      }
+    }
+
+    entry = scan.next() else return pairs
+    pairs.push((entry.key, entry.value))
+  }
+}
+
+pub type Change = put(Int, Text) | remove(Int) | refit | rebuild
+
+// A stored value is still found after any edits to other keys, and any refits.
+pub fn put_then_change(edit map: PredictMap<Text>, key: Int, value: Text, changes: [Change]) {
+  claim map.get(key) == value
+
+  map.put(key, value)
+  for change in changes {
+    invariant map.value_of(key) == value
+
+    match change {
+      :put(other, text) => if other != key { map.put(other, text) }
+      :remove(other) => if other != key { map.remove(other) }
+      :refit => map.refit()
+      :rebuild => map.rebuild()
+    }
+  }
+
+  proof map.get_is_right(key)
+}
