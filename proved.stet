@@ -15,14 +15,9 @@ pub fn scan_all(map: PredictMap<Int>, low: Int, high: Int) -> List<(Int, Int)> {
     }
   }
 
-  prove every key: Int { identical(map.get(key), map.value_of(key)) } by { map.get_is_right(key) }
+  prove every key: Int { identical(map.get(key), map.value_of(key)) }
   var scan = map.between(low, high), pairs = List<(Int, Int)>()
   loop {
-    invariant every j in 0..pairs.size {
-      every i in 0..j { pairs[i].0 < pairs[j].0 }
-    }
-
-    invariant every pair in pairs { low <= pair.0 <= high and map.value_of(pair.0) == pair.1 }
     invariant every key: Int {
       if pairs.size > 0 and key <= pairs[pairs.size - 1].0 {
         scan.value_ahead(key) is none

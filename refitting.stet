@@ -124,9 +124,7 @@ fn PredictMap.fit(
     }
 
     invariant is_ascending(boundaries)
-    invariant every boundary in boundaries { slots.keys.has(boundary) and slots.keys[0] < boundary }
     invariant every at, segment in segments { keeps_to(segment, boundaries, at) }
-    invariant every segment in segments { segment.error == error and segment.pending() == 0 }
     invariant every segment in segments {
       every key: Int {
         if segment.has_slot(key) { slots.keys.has(key) }

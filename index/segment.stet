@@ -187,12 +187,13 @@ fn Segment.rank(self, key: Int) -> Size {
   low = max(guess - @error, 0)
   high = min(guess + @error + 1, @fitted.keys.size)
 
-  // The keys just outside the window are predicted on either side of the guess, and the line never
-  // falls, so they're on either side of this key.
+  // The key just below the window is predicted below the guess. The line never falls, so that key
+  // is less than this one.
   prove if low > 0 { @fitted.keys[low - 1] < key } by {
     never_falls(@line, key, @fitted.keys[low - 1])
   }
 
+  // Likewise above it.
   prove if high < @fitted.keys.size { key < @fitted.keys[high] } by {
     never_falls(@line, @fitted.keys[high], key)
   }

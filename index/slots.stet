@@ -16,11 +16,6 @@ pub fn Slots.of_pairs(take pairs: List<(Int, V)>) -> Slots<V> {
 
   pairs.sort_by_int(pair => pair.0)
   spec sorted = pairs
-  prove every key: Int {
-    identical(last_value(sorted, key), last_value(old pairs, key))
-  } by {
-    sorting_keeps_last(sorted, old pairs, key)
-  }
 
   var slots = Slots<V>.new()
   for at, (key, value) in take pairs {
@@ -141,11 +136,9 @@ pub fn Slots.append_merged(edit self, take left: Slots<V>, take right: Slots<V>)
   var in_left: Size = 0, in_right: Size = 0
   while in_left < left.keys.size or in_right < right.keys.size {
     decreases left.keys.size - in_left + right.keys.size - in_right
-    invariant in_left <= left.keys.size and in_right <= right.keys.size
     invariant left.keeps_from(old left, in_left) and right.keeps_from(old right, in_right)
     invariant every key in @keys { in_left == left.keys.size or key < left.keys[in_left] }
     invariant every key in @keys { in_right == right.keys.size or key < right.keys[in_right] }
-    invariant @is_full()
     invariant @keys.size
       == old @keys.size
         + filled((old left.values)[..in_left])
@@ -230,9 +223,4 @@ spec fn filled<V: Exact>(values: [V?]) -> Int { values.size - values.count(value
 // The value in the last pair that has this key.
 pub spec fn last_value<V: Exact>(pairs: [(Int, V)], key: Int) -> V? {
   if pairs.find_last_where(pair => pair.0 == key) is some(at) { some(pairs[at].1) } else { none }
-}
-
-proof fn sorting_keeps_last<V: Exact>(sorted: [(Int, V)], pairs: [(Int, V)], key: Int) {
-  require keeps_ties(sorted, pairs, (a, b) => a.0 < b.0)
-  claim identical(last_value(sorted, key), last_value(pairs, key))
 }
