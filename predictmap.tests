@@ -136,6 +136,15 @@ test "a scan reaches the least and the greatest Int" {
   expect map.between(most, most).count() == 1 and map.between(least, least).count() == 1
 }
 
+test "asking for a refit leaves the segments far from any edit alone" {
+  var map = numbered(List.filled_by(400, i => i * i), 1)
+  before = map.outlines()
+  for key in before[5].start + 1..before[5].start + 20 { map.put(key, 0) }
+  map.refit()
+  after = map.outlines()
+  expect after != before and after.starts_with(before[..4]) and after.ends_with(before[7..])
+}
+
 test "a refit leaves distant segments' lines and waiting edits alone" {
   var map = numbered(List.filled_by(400, i => i * i), 1)
   for outline in map.outlines()[1..] { map.put(outline.start + 1, 0) }
