@@ -81,11 +81,11 @@ fn run(shape: Shape, count: Size, error: Size) {
 }
 
 fn main() -> u8 {
-  [count, error] = Env.args().filter_map(arg => Size.of(try arg.to_int())) else {
-    Log.line("usage: bench KEYS ERROR")
-    return 2
+  if Env.args().map(arg => Size.of(try arg.to_int())) is [some(count), some(error)] and count > 0 {
+    for shape in Shape.all { run(shape, count, error) }
+    return 0
   }
 
-  for shape in Shape.all { run(shape, count, error) }
-  0
+  Log.line("usage: bench KEYS ERROR, with at least one key")
+  2
 }

@@ -9,12 +9,14 @@
 must only panic explicitly
 
 import ./line { Line, Rise, Run, flat_line }
+import ./slots { is_ascending }
 
 // Some keys in a row, and the line that predicts their positions, counting from the first of them.
 pub data Piece { line: Line, size: Size }
 
-// Takes as many keys from the front as one line can predict. The keys have to be ascending.
+// Takes as many keys from the front as one line can predict.
 pub fn first_piece(keys: [Int], error: Size) -> Piece {
+  proved require is_ascending(keys)
   claim min(keys.size, 1) <= result.size <= keys.size
   claim every at in 0..result.size { result.line.is_near(keys[at], at, error) }
 
