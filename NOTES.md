@@ -17,3 +17,12 @@
 5. A refit leaves distant segments as they were.
 6. When a whole map is fitted, a new segment only starts where no line could meet the error.
 7. Only a few edits ever wait in one segment.
+
+## Other rules that a user would notice
+- A prediction is the line's height rounded down, and then kept within the segment's positions.
+- Positions count from the segment's first fitted key, and include holes until the next refit.
+- Replacing a key's value happens in place, and doesn't count as a waiting edit.
+- A segment is also refitted when over half of its fitted keys have been removed.
+- A neighbor is short, and so joins a refit, if it has at most half of `refit_size` keys.
+- An empty map has one segment, with no keys.
+- A scan whose low end is above its high end is empty.
