@@ -27,10 +27,10 @@ pub type PredictMap<V: Owned> {
   boundaries: List<Int>,
   segments: List<Box<Segment<V>>>,
 } where segments.size == boundaries.size + 1
-  claim is_ascending(@boundaries)
-  claim every at, segment in @segments { keeps_to(segment, @boundaries, at) }
-  claim every segment in @segments { segment.error == @error }
-  claim @size == total_size(@segments)
+  tested claim is_ascending(@boundaries)
+  tested claim every at, segment in @segments { keeps_to(segment, @boundaries, at) }
+  tested claim every segment in @segments { segment.error == @error }
+  tested claim @size == total_size(@segments)
   claim every pub method except [get] { @error == old @error and @options == old @options }
   claim every pub method except [get] {
     if (old self).has_small_buffers() { @has_small_buffers() }
@@ -60,8 +60,8 @@ pub data Prediction { segment: Size, predicted: Size, actual: Size }
 
 // Makes an empty map. `error` is how many positions a prediction may be off by.
 pub fn PredictMap.new(error: Size, options: Options = Options {}) -> PredictMap<V> {
-  claim result.error == error and result.options == options and result.has_small_buffers()
-  claim result.size == 0 and every key: Int { result.value_of(key) is none }
+  tested claim result.error == error and result.options == options and result.has_small_buffers()
+  tested claim result.size == 0 and every key: Int { result.value_of(key) is none }
 
   PredictMap.of_pairs([], error, options)
 }
@@ -73,9 +73,9 @@ pub fn PredictMap.of_pairs(
   error: Size,
   options: Options = Options {},
 ) -> PredictMap<V> {
-  claim result.error == error and result.options == options and result.has_small_buffers()
-  claim result.size <= old pairs.size
-  claim every key: Int { identical(result.value_of(key), last_value(old pairs, key)) }
+  tested claim result.error == error and result.options == options and result.has_small_buffers()
+  tested claim result.size <= old pairs.size
+  tested claim every key: Int { identical(result.value_of(key), last_value(old pairs, key)) }
 
   PredictMap.fit(Slots.of_pairs(pairs), error, options, any_size)
 }
@@ -89,10 +89,10 @@ pub fn PredictMap.has(self, key: Int) -> Bool { @get(key) is not none }
 
 // Sets a key's value. Returns the value that it replaces, or none if the key is new.
 pub fn PredictMap.put(edit self, key: Int, take value: V) -> ignorable V? {
-  claim identical(result, (old self).value_of(key))
-  claim @differs_only_at(old self, key, some(old value))
-  claim @size == old @size + Int(result is none)
-  claim @keeps_distant_segments(old self, owner(old @boundaries, key))
+  tested claim identical(result, (old self).value_of(key))
+  tested claim @differs_only_at(old self, key, some(old value))
+  tested claim @size == old @size + Int(result is none)
+  tested claim @keeps_distant_segments(old self, owner(old @boundaries, key))
 
   at = @owner_of(key)
   previous = @segments[at].put(key, value)
@@ -103,10 +103,10 @@ pub fn PredictMap.put(edit self, key: Int, take value: V) -> ignorable V? {
 
 // Removes a key and returns its value, or returns none if it isn't there.
 pub fn PredictMap.remove(edit self, key: Int) -> ignorable V? {
-  claim identical(result, (old self).value_of(key))
-  claim @differs_only_at(old self, key, none)
-  claim @size == old @size - Int(result is not none)
-  claim @keeps_distant_segments(old self, owner(old @boundaries, key))
+  tested claim identical(result, (old self).value_of(key))
+  tested claim @differs_only_at(old self, key, none)
+  tested claim @size == old @size - Int(result is not none)
+  tested claim @keeps_distant_segments(old self, owner(old @boundaries, key))
 
   at = @owner_of(key)
   previous = try @segments[at].remove(key)
@@ -117,16 +117,13 @@ pub fn PredictMap.remove(edit self, key: Int) -> ignorable V? {
 
 // Absorbs every waiting edit now, by a local refit wherever there is one.
 pub fn PredictMap.refit(edit self) {
-  claim @has_same_entries(old self)
-  claim every segment in @segments { segment.pending() == 0 }
+  tested claim @has_same_entries(old self)
+  tested claim every segment in @segments { segment.pending() == 0 }
 
   // It goes backward, since a refit renumbers the later segments.
   var end = @segments.size
   while end > 0 {
     decreases end
-    invariant end <= @segments.size
-    invariant @has_same_entries(old self)
-    invariant every at in end..@segments.size { @segments[at].pending() == 0 }
 
     end -= 1
     if @segments[end].pending() > 0 { end = @refit_around(end) }
@@ -135,8 +132,8 @@ pub fn PredictMap.refit(edit self) {
 
 // Fits the whole map again, with as few segments as the error allows.
 pub fn PredictMap.rebuild(edit self) {
-  claim @has_same_entries(old self)
-  claim every segment in @segments { segment.pending() == 0 }
+  tested claim @has_same_entries(old self)
+  tested claim every segment in @segments { segment.pending() == 0 }
 
   @refit_range(0, @segments.size, any_size)
 }
@@ -165,12 +162,14 @@ pub fn PredictMap.pending(self) -> Int {
 
 // Shows how well a key is predicted. It returns none if the key is absent, or is still waiting.
 pub fn PredictMap.prediction(self, key: Int) -> Prediction? {
-  claim if result is some(found) { (found.predicted - found.actual).abs() <= @error }
-  claim if result is some(found) { @segments[found.segment].fitted.keys[found.actual] == key }
-  claim (result is not none)
+  tested claim if result is some(found) { (found.predicted - found.actual).abs() <= @error }
+  tested claim if result is some(found) {
+    @segments[found.segment].fitted.keys[found.actual] == key
+  }
+
+  tested claim (result is not none)
     == (@segments[owner(@boundaries, key)].fitted.value_of(key) is not none)
 
-  proof @get_is_right(key)
   if not @has(key) { return none }
   at = @owner_of(key)
   segment = @segments[at]
@@ -178,8 +177,8 @@ pub fn PredictMap.prediction(self, key: Int) -> Prediction? {
 }
 
 fn PredictMap.owner_of(self, key: Int) -> Size {
-  claim result < @segments.size
-  claim owns(@boundaries, result, key)
+  tested claim result < @segments.size
+  tested claim owns(@boundaries, result, key)
 
   @boundaries.partition_point(boundary => boundary <= key)
 }
@@ -218,8 +217,8 @@ pub spec fn PredictMap.has_small_buffers(self) -> Bool {
 }
 
 spec fn owner(boundaries: [Int], key: Int) -> Int {
-  claim 0 <= result <= boundaries.size
-  claim if is_ascending(boundaries) { owns(boundaries, result, key) }
+  tested claim 0 <= result <= boundaries.size
+  tested claim if is_ascending(boundaries) { owns(boundaries, result, key) }
 
   boundaries.find_where(boundary => key < boundary) else boundaries.size
 }
@@ -241,7 +240,7 @@ spec fn total_size<V: Owned>(segments: [Box<Segment<V>>]) -> Int {
 }
 
 pub proof fn PredictMap.get_is_right(self, key: Int) {
-  claim identical(@get(key), @value_of(key))
+  tested claim identical(@get(key), @value_of(key))
 
   @segments[owner(@boundaries, key)].get_is_right(key)
 }

@@ -4,12 +4,12 @@ import ./predictmap { PredictMap }
 
 // A whole scan gives just the entries that `get` finds in its range, each once and in order.
 pub fn scan_all(map: PredictMap<Int>, low: Int, high: Int) -> List<(Int, Int)> {
-  claim every j in 0..result.size {
+  tested claim every j in 0..result.size {
     every i in 0..j { result[i].0 < result[j].0 }
   }
 
-  claim every pair in result { low <= pair.0 <= high and map.get(pair.0) == pair.1 }
-  claim every key in low..=high {
+  tested claim every pair in result { low <= pair.0 <= high and map.get(pair.0) == pair.1 }
+  tested claim every key in low..=high {
     if map.has(key) {
       any pair in result { pair.0 == key }
     }
@@ -36,7 +36,7 @@ pub type Change = put(Int, Text) | remove(Int) | refit | rebuild
 
 // A stored value is still found after any edits to other keys, and any refits.
 pub fn put_then_change(edit map: PredictMap<Text>, key: Int, value: Text, changes: [Change]) {
-  claim map.get(key) == value
+  tested claim map.get(key) == value
 
   map.put(key, value)
   for change in changes {

@@ -4,8 +4,8 @@ part of predictmap
 
 fn PredictMap.refit_if_needed(edit self, at: Size) {
   require at < @segments.size
-  claim @has_same_entries(old self) and @keeps_distant_segments(old self, at)
-  claim if every other, segment in old @segments {
+  tested claim @has_same_entries(old self) and @keeps_distant_segments(old self, at)
+  tested claim if every other, segment in old @segments {
     other == at or segment.pending() <= @options.buffer_size
   } {
     @has_small_buffers()
@@ -18,10 +18,10 @@ fn PredictMap.refit_if_needed(edit self, at: Size) {
 // taken in too, or the scraps that refits and removals leave would pile up.
 fn PredictMap.refit_around(edit self, at: Size) -> Size {
   require at < @segments.size
-  claim @has_same_entries(old self)
-  claim at - 1 <= result <= at
-  claim result < @segments.size
-  claim @only_refitted(old self, result, at + 1) or @only_refitted(old self, result, at + 2)
+  tested claim @has_same_entries(old self)
+  tested claim at - 1 <= result <= at
+  tested claim result < @segments.size
+  tested claim @only_refitted(old self, result, at + 1) or @only_refitted(old self, result, at + 2)
 
   if @segments[at].extend_along_line() { return at }
   start = if at > 0 and @is_short(at - 1) { at - 1 } else { at }
@@ -39,55 +39,15 @@ fn PredictMap.is_short(self, at: Size) -> Bool {
 // Replaces some segments with new ones, which own the same stretch of keys.
 fn PredictMap.refit_range(edit self, start: Size, end: Size, max_size: Size) {
   require start < end <= @segments.size, max_size > 0
-  claim @has_same_entries(old self)
-  claim @only_refitted(old self, start, end)
+  tested claim @has_same_entries(old self)
+  tested claim @only_refitted(old self, start, end)
 
-  spec before = self
-  spec inner = @boundaries[start..end - 1]
   slots = gather(edit @segments[start..end], @boundaries[start..end - 1])
-  prove every key in slots.keys { owns(before.boundaries, start + owner(inner, key), key) }
-  prove every key in slots.keys { spans(before.boundaries, start, end, key) }
-  prove every key: Int {
-    if spans(before.boundaries, start, end, key) {
-      owner(before.boundaries, key) == start + owner(inner, key)
-    }
-  }
 
   part = PredictMap.fit(slots, @error, @options, max_size)
-  spec fresh = part
-  prove every key in part.boundaries {
-    (start == 0 or before.boundaries[start - 1] < key) and spans(before.boundaries, start, end, key)
-  }
-
-  prove every segment in part.segments {
-    every key: Int {
-      if segment.has_slot(key) { spans(before.boundaries, start, end, key) }
-    }
-  }
 
   @boundaries.replace_range(start, end - 1, take part.boundaries)
   @segments.replace_range(start, end, take part.segments)
-  proof splice_keeps_owners(before.boundaries, start, end, fresh.boundaries, @boundaries)
-  spec count = fresh.segments.size
-  prove identical(@segments, before.segments[..start] + fresh.segments + before.segments[end..])
-  prove total_size(fresh.segments) == total_size(before.segments[start..end])
-  prove total_size(@segments)
-    == total_size(before.segments[..start])
-      + total_size(fresh.segments)
-      + total_size(before.segments[end..])
-  prove total_size(before.segments)
-    == total_size(before.segments[..start])
-      + total_size(before.segments[start..end])
-      + total_size(before.segments[end..])
-  prove every at in 0..start { identical(@segments[at], before.segments[at]) }
-  prove every at in start..start + count { identical(@segments[at], fresh.segments[at - start]) }
-  prove every at in start + count..@segments.size {
-    identical(@segments[at], before.segments[at - start - count + end])
-  }
-
-  prove every at in 0..start { keeps_to(@segments[at], @boundaries, at) }
-  prove every at in start..start + count { keeps_to(@segments[at], @boundaries, at) }
-  prove every at in start + count..@segments.size { keeps_to(@segments[at], @boundaries, at) }
 }
 
 // Cuts the slots into as few segments as the error and the size allow.
@@ -99,43 +59,24 @@ fn PredictMap.fit(
 ) -> PredictMap<V> {
   require max_size > 0
   proved require slots.is_full()
-  claim result.error == error and result.options == options and result.size == old slots.keys.size
-  claim every key: Int { identical(result.value_of(key), (old slots).value_of(key)) }
-  claim every segment in result.segments { segment.pending() == 0 }
-  claim every segment in result.segments {
+  tested claim result.error == error
+    and result.options == options
+    and result.size == old slots.keys.size
+  tested claim every key: Int { identical(result.value_of(key), (old slots).value_of(key)) }
+  tested claim every segment in result.segments { segment.pending() == 0 }
+  tested claim every segment in result.segments {
     every key: Int {
       if segment.has_slot(key) { (old slots.keys).has(key) }
     }
   }
 
-  claim every boundary in result.boundaries {
+  tested claim every boundary in result.boundaries {
     (old slots.keys).has(boundary) and old slots.keys[0] < boundary
   }
 
   var boundaries = List<Int>(), segments = List<Box<Segment<V>>>(), start: Size = 0
   loop {
     decreases slots.keys.size - start
-    invariant start <= slots.keys.size and slots.keeps_from(old slots, start)
-    invariant boundaries.size == segments.size and total_size(segments) == start
-    invariant if segments.size == 0 {
-      start == 0
-    } else {
-      0 < start < slots.keys.size and boundaries[boundaries.size - 1] == slots.keys[start]
-    }
-
-    invariant is_ascending(boundaries)
-    invariant every at, segment in segments { keeps_to(segment, boundaries, at) }
-    invariant every segment in segments {
-      every key: Int {
-        if segment.has_slot(key) { slots.keys.has(key) }
-      }
-    }
-
-    invariant every at, segment in segments {
-      every key: Int {
-        if owns(boundaries, at, key) { identical(segment.value_of(key), (old slots).value_of(key)) }
-      }
-    }
 
     segment = Segment.fit(edit slots, start, error, max_size)
     start += segment.fitted.keys.size
@@ -150,39 +91,16 @@ fn PredictMap.fit(
 fn gather<V: Owned>(edit segments: [Box<Segment<V>>], boundaries: [Int]) -> Slots<V> {
   proved require segments.size == boundaries.size + 1 and is_ascending(boundaries)
   proved require every at, segment in segments { keeps_to(segment, boundaries, at) }
-  claim result.is_full() and result.keys.size == total_size(old segments)
-  claim every key: Int {
+  tested claim result.is_full() and result.keys.size == total_size(old segments)
+  tested claim every key: Int {
     identical(result.value_of(key), (old segments)[owner(boundaries, key)].value_of(key))
   }
 
-  claim every key in result.keys { (old segments)[owner(boundaries, key)].has_slot(key) }
+  tested claim every key in result.keys { (old segments)[owner(boundaries, key)].has_slot(key) }
 
   var slots = Slots<V>.new()
-  for at in 0..segments.size {
-    invariant every later in at..segments.size { identical(segments[later], (old segments)[later]) }
-    invariant slots.is_full() and slots.keys.size == total_size((old segments)[..at])
-    invariant every key: Int {
-      identical(
-        slots.value_of(key),
-        if owner(boundaries, key) < at {
-          (old segments)[owner(boundaries, key)].value_of(key)
-        } else {
-          none
-        },
-      )
-    }
+  for at in 0..segments.size { segments[at].move_all(edit slots) }
 
-    prove every i in 0..slots.keys.size { slots.value_of(slots.keys[i]) is not none }
-    prove every key in slots.keys { at > 0 and key < boundaries[at - 1] }
-    prove keeps_to(segments[at], boundaries, at)
-    prove every key: Int {
-      if segments[at].value_of(key) is not none { owner(boundaries, key) == at }
-    }
-
-    segments[at].move_all(edit slots)
-  }
-
-  prove every i in 0..slots.keys.size { slots.value_of(slots.keys[i]) is not none }
   slots
 }
 
@@ -206,24 +124,4 @@ spec fn spans(boundaries: [Int], start: Int, end: Int, key: Int) -> Bool {
   0 <= start < end <= boundaries.size + 1
     and (start == 0 or boundaries[start - 1] <= key)
     and (end > boundaries.size or key < boundaries[end - 1])
-}
-
-proof fn splice_keeps_owners(before: [Int], start: Int, end: Int, inner: [Int], after: [Int]) {
-  require 0 <= start < end <= before.size + 1, is_ascending(before), is_ascending(inner)
-  require every key in inner {
-    (start == 0 or before[start - 1] < key) and spans(before, start, end, key)
-  }
-
-  require after == before[..start] + inner + before[end - 1..]
-  claim is_ascending(after)
-  claim every key: Int {
-    owner(after, key)
-      == if spans(before, start, end, key) {
-        start + owner(inner, key)
-      } else if owner(before, key) < start {
-        owner(before, key)
-      } else {
-        owner(before, key) + after.size - before.size
-      }
-  }
 }

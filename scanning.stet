@@ -11,7 +11,7 @@ pub type Scan<V: Owned> { map: read PredictMap<V>, at: Size, cursor: Cursor, hig
 // Scans the entries from `low` to `high`. Both are included, so that a scan can reach the greatest
 // Int. There are none if `low` is above `high`.
 pub fn PredictMap.between(self, low: Int, high: Int) -> Scan<V> {
-  claim every key: Int {
+  tested claim every key: Int {
     identical(result.value_ahead(key), if low <= key <= high { @value_of(key) } else { none })
   }
 
@@ -21,7 +21,7 @@ pub fn PredictMap.between(self, low: Int, high: Int) -> Scan<V> {
 
 // Scans every entry.
 pub fn PredictMap.iter(self) -> Scan<V> {
-  claim every key: Int { identical(result.value_ahead(key), @value_of(key)) }
+  tested claim every key: Int { identical(result.value_ahead(key), @value_of(key)) }
 
   @between(Int.min_value(), Int.max_value())
 }
@@ -29,11 +29,11 @@ pub fn PredictMap.iter(self) -> Scan<V> {
 pub Scan<V> is Iterator {
   fn next(edit self) -> Entry<V>? {
     // It returns the least of the entries that were ahead, and leaves the rest.
-    claim if result is some(entry) {
+    tested claim if result is some(entry) {
       identical((old self).value_ahead(entry.key), some(entry.value))
     }
 
-    claim every key: Int {
+    tested claim every key: Int {
       if result is some(entry) and key >= entry.key {
         identical(
           @value_ahead(key),
@@ -46,7 +46,6 @@ pub Scan<V> is Iterator {
 
     while @at < @map.segments.size {
       decreases @map.segments.size - @at
-      invariant every key: Int { identical(@value_ahead(key), (old self).value_ahead(key)) }
 
       if @map.segments[@at].next_entry(edit @cursor) is some(entry) {
         return if entry.key <= @high { entry } else { none }

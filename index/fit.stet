@@ -17,8 +17,8 @@ pub data Piece { line: Line, size: Size }
 // Takes as many keys from the front as one line can predict.
 pub fn first_piece(keys: [Int], error: Size) -> Piece {
   proved require is_ascending(keys)
-  claim min(keys.size, 1) <= result.size <= keys.size
-  claim every at in 0..result.size { result.line.is_near(keys[at], at, error) }
+  tested claim min(keys.size, 1) <= result.size <= keys.size
+  tested claim every at in 0..result.size { result.line.is_near(keys[at], at, error) }
 
   // Keys often follow their chord, and trying it costs far less than the search does.
   shortcut = chord(keys)

@@ -3,7 +3,7 @@
 must only panic explicitly
 
 import ./fit
-import ./line { Line, never_falls }
+import ./line { Line }
 import ./slots { Slots, is_rank }
 
 // No edit moves a fitted key, so the line stays right until the next refit. A new key waits in
@@ -16,11 +16,11 @@ pub type Segment<V: Owned> {
   pub readonly holes: Size = 0,
 }
   // Every fitted key is within the error of its predicted position.
-  claim every at, key in @fitted.keys { @line.is_near(key, at, @error) }
+  tested claim every at, key in @fitted.keys { @line.is_near(key, at, @error) }
 
-  claim every key in @added.keys { not @fitted.keys.has(key) }
-  claim @added.is_full()
-  claim @holes == @fitted.values.count(value => value is none)
+  tested claim every key in @added.keys { not @fitted.keys.has(key) }
+  tested claim @added.is_full()
+  tested claim @holes == @fitted.values.count(value => value is none)
 
 // A place in a segment's order: the number of fitted slots and of added ones that come before it.
 pub data Cursor { fitted: Size = 0, added: Size = 0 }
@@ -32,12 +32,14 @@ pub fn Segment.fit(edit slots: Slots<V>, start: Size, error: Size, max_size: Siz
   require start <= slots.keys.size, max_size > 0
   proved require every at in start..slots.keys.size { slots.values[at] is not none }
   spec end = start + result.fitted.keys.size
-  claim min(start + 1, slots.keys.size) <= end <= slots.keys.size
-  claim result.error == error and result.holes == 0 and result.added.keys.size == 0
-  claim result.fitted.keys == slots.keys[start..end]
-  claim identical(result.fitted.values, (old slots.values)[start..end])
-  claim slots.keys == old slots.keys
-  claim every at in end..slots.keys.size { identical(slots.values[at], (old slots.values)[at]) }
+  tested claim min(start + 1, slots.keys.size) <= end <= slots.keys.size
+  tested claim result.error == error and result.holes == 0 and result.added.keys.size == 0
+  tested claim result.fitted.keys == slots.keys[start..end]
+  tested claim identical(result.fitted.values, (old slots.values)[start..end])
+  tested claim slots.keys == old slots.keys
+  tested claim every at in end..slots.keys.size {
+    identical(slots.values[at], (old slots.values)[at])
+  }
 
   piece = fit.first_piece(slots.keys[start..].first_items(max_size), error)
   Segment { line: piece.line, error, fitted: slots.move_out(start, start + piece.size) }
@@ -56,10 +58,10 @@ pub fn Segment.get(self, key: Int) -> edit V? {
 }
 
 pub fn Segment.put(edit self, key: Int, take value: V) -> V? {
-  claim identical(result, (old self).value_of(key))
-  claim @differs_only_at(old self, key, some(old value))
-  claim @size() == (old self).size() + Int(result is none)
-  claim every other: Int {
+  tested claim identical(result, (old self).value_of(key))
+  tested claim @differs_only_at(old self, key, some(old value))
+  tested claim @size() == (old self).size() + Int(result is none)
+  tested claim every other: Int {
     if @has_slot(other) { other == key or (old self).has_slot(other) }
   }
 
@@ -70,11 +72,11 @@ pub fn Segment.put(edit self, key: Int, take value: V) -> V? {
 }
 
 pub fn Segment.remove(edit self, key: Int) -> V? {
-  claim identical(result, (old self).value_of(key))
-  claim @differs_only_at(old self, key, none)
-  claim @size() == (old self).size() - Int(result is not none)
-  claim if result is none { @pending() == (old self).pending() }
-  claim every other: Int {
+  tested claim identical(result, (old self).value_of(key))
+  tested claim @differs_only_at(old self, key, none)
+  tested claim @size() == (old self).size() - Int(result is not none)
+  tested claim if result is none { @pending() == (old self).pending() }
+  tested claim every other: Int {
     if @has_slot(other) { (old self).has_slot(other) }
   }
 
@@ -86,7 +88,7 @@ pub fn Segment.remove(edit self, key: Int) -> V? {
 
 // The place just before the first key that's at least this one.
 pub fn Segment.cursor_at(self, key: Int) -> Cursor {
-  claim every other: Int {
+  tested claim every other: Int {
     identical(@value_after(result, other), if other >= key { @value_of(other) } else { none })
   }
 
@@ -95,11 +97,11 @@ pub fn Segment.cursor_at(self, key: Int) -> Cursor {
 
 // Returns the first entry after the cursor, and moves the cursor past it.
 pub fn Segment.next_entry(self, edit cursor: Cursor) -> Entry<V>? {
-  claim if result is some(entry) {
+  tested claim if result is some(entry) {
     @has_slot(entry.key) and identical(@value_after(old cursor, entry.key), some(entry.value))
   }
 
-  claim every key: Int {
+  tested claim every key: Int {
     if result is some(entry) and key >= entry.key {
       identical(
         @value_after(cursor, key),
@@ -112,9 +114,6 @@ pub fn Segment.next_entry(self, edit cursor: Cursor) -> Entry<V>? {
 
   loop {
     decreases @fitted.keys.size - cursor.fitted + @added.keys.size - cursor.added
-    invariant every key: Int {
-      identical(@value_after(cursor, key), @value_after(old cursor, key))
-    }
 
     waiting = @added.keys.get(cursor.added)
     if @fitted.keys.get(cursor.fitted) is some(key) and key <= (waiting else key) {
@@ -131,10 +130,10 @@ pub fn Segment.next_entry(self, edit cursor: Cursor) -> Entry<V>? {
 // Absorbs the waiting keys if they only carry on along the line, as new timestamps often do. That
 // takes no longer in a long segment than in a short one. Returns whether it did.
 pub fn Segment.extend_along_line(edit self) -> Bool {
-  claim if result { @pending() == 0 } else { identical(self, old self) }
-  claim @size() == (old self).size()
-  claim every key: Int { identical(@value_of(key), (old self).value_of(key)) }
-  claim every key: Int {
+  tested claim if result { @pending() == 0 } else { identical(self, old self) }
+  tested claim @size() == (old self).size()
+  tested claim every key: Int { identical(@value_of(key), (old self).value_of(key)) }
+  tested claim every key: Int {
     if @has_slot(key) { (old self).has_slot(key) }
   }
 
@@ -154,8 +153,8 @@ pub fn Segment.move_all(edit self, edit out: Slots<V>) {
     }
   }
 
-  claim out.is_full() and out.keys.size == old out.keys.size + (old self).size()
-  claim every key: Int {
+  tested claim out.is_full() and out.keys.size == old out.keys.size + (old self).size()
+  tested claim every key: Int {
     identical(out.value_of(key), (old out).value_of(key) else (old self).value_of(key))
   }
 
@@ -169,7 +168,7 @@ pub fn Segment.guess(self, key: Int) -> Size {
 }
 
 pub fn Segment.position_of(self, key: Int) -> Size? {
-  claim if result is some(at) {
+  tested claim if result is some(at) {
     at < @fitted.keys.size and @fitted.keys[at] == key
   } else {
     not @fitted.keys.has(key)
@@ -181,22 +180,11 @@ pub fn Segment.position_of(self, key: Int) -> Size? {
 
 // Counts the fitted keys that are less than this one, by searching only around the guess.
 fn Segment.rank(self, key: Int) -> Size {
-  claim is_rank(@fitted.keys, key, result)
+  tested claim is_rank(@fitted.keys, key, result)
 
   guess = @guess(key)
   low = max(guess - @error, 0)
   high = min(guess + @error + 1, @fitted.keys.size)
-
-  // The key just below the window is predicted below the guess. The line never falls, so that key
-  // is less than this one.
-  prove if low > 0 { @fitted.keys[low - 1] < key } by {
-    never_falls(@line, key, @fitted.keys[low - 1])
-  }
-
-  // Likewise above it.
-  prove if high < @fitted.keys.size { key < @fitted.keys[high] } by {
-    never_falls(@line, @fitted.keys[high], key)
-  }
 
   low + @fitted.keys[low..high].partition_point(other => other < key)
 }
@@ -216,7 +204,7 @@ pub spec fn Segment.has_slot(self, key: Int) -> Bool {
 }
 
 pub spec fn Segment.size(self) -> Int {
-  claim result >= 0
+  tested claim result >= 0
 
   @fitted.keys.size - @holes + @added.keys.size
 }

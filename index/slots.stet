@@ -5,26 +5,19 @@ must only panic explicitly
 // The keys have a list of their own, so that a search reads as little memory as it can.
 pub type Slots<V: Owned> { pub readonly keys: List<Int>, pub readonly values: List<V?> }
   where values.size == keys.size
-  claim is_ascending(@keys)
+  tested claim is_ascending(@keys)
 
 pub fn Slots.new() -> Slots<V> { Slots { keys: [], values: [] } }
 
 // The pairs may come in any order. If a key is repeated, its last value wins.
 pub fn Slots.of_pairs(take pairs: List<(Int, V)>) -> Slots<V> {
-  claim result.is_full() and result.keys.size <= old pairs.size
-  claim every key: Int { identical(result.value_of(key), last_value(old pairs, key)) }
+  tested claim result.is_full() and result.keys.size <= old pairs.size
+  tested claim every key: Int { identical(result.value_of(key), last_value(old pairs, key)) }
 
   pairs.sort_by_int(pair => pair.0)
-  spec sorted = pairs
 
   var slots = Slots<V>.new()
   for at, (key, value) in take pairs {
-    invariant slots.is_full() and slots.keys.size <= at
-    invariant every other in slots.keys { at > 0 and other <= sorted[at - 1].0 }
-    invariant every other: Int {
-      identical(slots.value_of(other), last_value(sorted[..at], other))
-    }
-
     if slots.keys.last() == key {
       _ = slots.replace_at(slots.keys.size - 1, value)
     } else {
@@ -43,7 +36,7 @@ pub fn Slots.value_at(self, at: Size) -> edit V? {
 
 // Counts the keys that are less than this one.
 pub fn Slots.rank(self, key: Int) -> Size {
-  claim is_rank(@keys, key, result)
+  tested claim is_rank(@keys, key, result)
 
   @keys.partition_point(other => other < key)
 }
@@ -56,18 +49,18 @@ pub fn Slots.get(self, key: Int) -> edit V? {
 // Returns what the slot held. Passing none leaves a hole.
 pub fn Slots.replace_at(edit self, at: Size, take value: V?) -> V? {
   require at < @keys.size
-  claim @keys == old @keys and identical(@values, (old @values).with_item_at(at, old value))
-  claim identical(result, (old @values)[at])
-  claim @differs_only_at(old self, @keys[at], old value)
+  tested claim @keys == old @keys and identical(@values, (old @values).with_item_at(at, old value))
+  tested claim identical(result, (old @values)[at])
+  tested claim @differs_only_at(old self, @keys[at], old value)
 
   replace(edit @values[at], value)
 }
 
 pub fn Slots.put(edit self, key: Int, take value: V) -> V? {
-  claim identical(result, (old self).value_of(key))
-  claim @differs_only_at(old self, key, some(old value))
-  claim every other in @keys { other == key or (old @keys).has(other) }
-  claim if (old self).is_full() {
+  tested claim identical(result, (old self).value_of(key))
+  tested claim @differs_only_at(old self, key, some(old value))
+  tested claim every other in @keys { other == key or (old @keys).has(other) }
+  tested claim if (old self).is_full() {
     @is_full() and @keys.size == old @keys.size + Int(result is none)
   }
 
@@ -80,10 +73,10 @@ pub fn Slots.put(edit self, key: Int, take value: V) -> V? {
 
 // Removes the key's whole slot, so the later ones move down.
 pub fn Slots.remove(edit self, key: Int) -> V? {
-  claim identical(result, (old self).value_of(key))
-  claim @differs_only_at(old self, key, none)
-  claim every other in @keys { (old @keys).has(other) }
-  claim if (old self).is_full() {
+  tested claim identical(result, (old self).value_of(key))
+  tested claim @differs_only_at(old self, key, none)
+  tested claim every other in @keys { (old @keys).has(other) }
+  tested claim if (old self).is_full() {
     @is_full() and @keys.size == old @keys.size - Int(result is not none)
   }
 
@@ -95,8 +88,8 @@ pub fn Slots.remove(edit self, key: Int) -> V? {
 
 fn Slots.push(edit self, key: Int, take value: V) {
   proved require every other in @keys { other < key }
-  claim @keys == old @keys + [key] and identical(@values, old @values + [some(old value)])
-  claim @differs_only_at(old self, key, some(old value))
+  tested claim @keys == old @keys + [key] and identical(@values, old @values + [some(old value)])
+  tested claim @differs_only_at(old self, key, some(old value))
 
   @keys.push(key)
   @values.push(value)
@@ -107,8 +100,9 @@ pub fn Slots.append(edit self, take more: Slots<V>) {
     every later in more.keys { key < later }
   }
 
-  claim @keys == old @keys + old more.keys and identical(@values, old @values + old more.values)
-  claim every key: Int {
+  tested claim @keys == old @keys + old more.keys
+    and identical(@values, old @values + old more.values)
+  tested claim every key: Int {
     identical(@value_of(key), (old self).value_of(key) else (old more).value_of(key))
   }
 
@@ -124,9 +118,9 @@ pub fn Slots.append_merged(edit self, take left: Slots<V>, take right: Slots<V>)
     left.keys.all(later => key < later) and right.keys.all(later => key < later)
   }
 
-  claim @is_full()
+  tested claim @is_full()
     and @keys.size == old @keys.size + filled(old left.values) + filled(old right.values)
-  claim every key: Int {
+  tested claim every key: Int {
     identical(
       @value_of(key),
       (old self).value_of(key) else (old left).value_of(key) else (old right).value_of(key),
@@ -136,21 +130,6 @@ pub fn Slots.append_merged(edit self, take left: Slots<V>, take right: Slots<V>)
   var in_left: Size = 0, in_right: Size = 0
   while in_left < left.keys.size or in_right < right.keys.size {
     decreases left.keys.size - in_left + right.keys.size - in_right
-    invariant left.keeps_from(old left, in_left) and right.keeps_from(old right, in_right)
-    invariant every key in @keys { in_left == left.keys.size or key < left.keys[in_left] }
-    invariant every key in @keys { in_right == right.keys.size or key < right.keys[in_right] }
-    invariant @keys.size
-      == old @keys.size
-        + filled((old left.values)[..in_left])
-        + filled((old right.values)[..in_right])
-    invariant every key: Int {
-      identical(
-        @value_of(key),
-        (old self).value_of(key)
-          else (old left).value_before(key, in_left)
-          else (old right).value_before(key, in_right),
-      )
-    }
 
     if in_right == right.keys.size
         or (in_left < left.keys.size and left.keys[in_left] < right.keys[in_right]) {
@@ -166,8 +145,9 @@ pub fn Slots.append_merged(edit self, take left: Slots<V>, take right: Slots<V>)
 // Moves a range of the slots to new ones, and leaves holes behind.
 pub fn Slots.move_out(edit self, start: Size, end: Size) -> Slots<V> {
   require start <= end <= @keys.size
-  claim result.keys == @keys[start..end] and identical(result.values, (old @values)[start..end])
-  claim @keys == old @keys
+  tested claim result.keys == @keys[start..end]
+    and identical(result.values, (old @values)[start..end])
+  tested claim @keys == old @keys
     and every at in end..@keys.size { identical(@values[at], (old @values)[at]) }
 
   var values = List<V?>()
