@@ -1,0 +1,193 @@
+// Values by position, some of which have been removed and left holes.
+//
+// An optional would double the size of an Int, and a V can't be copied or made up to fill a hole.
+// So a removal moves the list's last item into the gap, and notes where it went. Only the last few
+// positions, one for each hole, are then away from their own slots.
+
+pub type Values<V: Owned> {
+  pub readonly items: List<V>,
+
+  // For each position past the end of `items`, starting from the last, the slot that its item was
+  // moved to. If that's past the end too, the item has been moved on from there.
+  moved: List<Size> = [],
+
+  // A bit for each hole. It may stop short after the last one.
+  hole_bits: List<u64> = [],
+}
+
+// Some new items in a row that all go in before position `at`. They start at `first` in their list.
+pub data Splice { at: Size, first: Size }
+
+// Up to this many splices, shifting the later items for each is faster than moving them one by one.
+const few_splices = 12
+
+pub fn Values.of(take items: List<V>) -> Values<V> { Values { items } }
+
+// Counts the positions, including the holes.
+pub fn Values.size(self) -> Size { @items.size + @moved.size }
+
+pub fn Values.hole_count(self) -> Size { @moved.size }
+
+pub inline fn Values.get(self, at: Size) -> edit V? {
+  if @moved.is_empty() { @items[at] } else if @is_hole(at) { none } else { @items[@slot_of(at)] }
+}
+
+// Returns what the position held, or none if it was a hole.
+pub fn Values.put(edit self, at: Size, take value: V) -> V? {
+  if not @is_hole(at) { return replace(edit @items[@slot_of(at)], value) }
+  @fill(at, value)
+  none
+}
+
+// Leaves a hole, and returns what the position held.
+pub inline fn Values.remove(edit self, at: Size) -> V? {
+  if @is_hole(at) { return none }
+  if at / 64 >= @hole_bits.size { @hole_bits.grow_to(at / 64 + 1, 0) }
+  @hole_bits[at / 64] |= bit_of(at)
+  slot = @slot_of(at)
+  @moved.push(slot)
+  @items.swap_remove(slot)
+}
+
+pub inline fn Values.is_hole(self, at: Size) -> Bool {
+  @hole_bits.get(at / 64) is some(word) and (word & bit_of(at)) != 0
+}
+
+// Where a position's value is in `items`. It mustn't be a hole.
+pub inline fn Values.slot_of(self, at: Size) -> Size {
+  var slot = at
+  while slot >= @items.size { slot = @moved[@size() - 1 - slot] }
+  slot
+}
+
+// The holes' positions, in ascending order.
+pub fn Values.holes(self) -> List<Size> {
+  var holes = List<Size>()
+  holes.reserve(@moved.size)
+  for index, word in @hole_bits {
+    var rest = word
+    while rest != 0 {
+      holes.push(index * 64 + rest.trailing_zeros())
+      rest &= rest - 1
+    }
+  }
+
+  holes
+}
+
+// Closes the holes if they came from removing the first values in order. Returns whether it did.
+pub fn Values.close_leading_holes(edit self) -> Bool {
+  count = @moved.size
+  if count > @items.size or not count.all_below(at => @moved[at] == at and @is_hole(at)) {
+    return false
+  }
+
+  // The holes hold the last values, backward.
+  var rest = @items.split_off(count)
+  @items.reverse()
+  rest.reserve_exact(count)
+  rest.append(@items.take())
+  @items = rest
+  @moved.clear()
+  @hole_bits.clear()
+  true
+}
+
+// Closes the holes, given the list of them.
+pub fn Values.close_holes(edit self, holes: [Size]) {
+  var kept = List<V>(), lodgers = List<V?>()
+  kept.reserve_exact(@items.size)
+  lodgers.reserve(holes.size)
+  slots = List.filled_by(holes.size, i => {
+    at = @items.size + i
+    if @is_hole(at) { none } else { some(@slot_of(at)) }
+  })
+
+  var next_hole = holes.first() else -1
+  for slot, value in take @items.take() {
+    if slot == next_hole {
+      lodgers.push(value)
+      next_hole = holes.get(lodgers.size) else -1
+    } else {
+      kept.push(value)
+    }
+  }
+
+  for found in slots {
+    slot = found else continue
+    lodger = lodgers[holes.partition_point(hole => hole < slot)].take()
+    kept.push(lodger else panic("each hole holds one position's value"))
+  }
+
+  self = Values.of(kept)
+}
+
+// Moves all of `added` in. The splices go from its last items to its first.
+pub fn Values.splice_in(edit self, splices: [Splice], edit added: List<V>) {
+  require @hole_count() == 0
+
+  if splices.size <= few_splices {
+    for splice in splices {
+      @items.replace_range(splice.at, splice.at, added.split_off(splice.first))
+    }
+
+    return
+  }
+
+  var merged = List<V>(), left = splices.size, next_at = splices[left - 1].at
+  count = added.size
+  merged.reserve_exact(@items.size + count)
+  added.reverse()
+  for at, value in take @items.take() {
+    if at == next_at {
+      left -= 1
+      next = splices.get(left - 1) else Splice { at: 0, first: count }
+      next_at = next.at
+      while added.size > count - next.first and added.pop() is some(item) { merged.push(item) }
+    }
+
+    merged.push(value)
+  }
+
+  while added.pop() is some(item) { merged.push(item) }
+  @items = merged
+}
+
+pub fn Values.append(edit self, take more: List<V>) {
+  require @hole_count() == 0
+
+  @items.append(more)
+}
+
+pub fn Values.split_off(edit self, at: Size) -> List<V> {
+  require @hole_count() == 0
+
+  @items.split_off(at)
+}
+
+pub fn Values.shrink_to_fit(edit self) { @items.shrink_to_fit() }
+
+// Gives the list its last slot back, and then swaps the value to where its position will find it.
+fn Values.fill(edit self, at: Size, take value: V) {
+  last = @size() - 1
+  for index in reverse 0..@moved.size {
+    if @moved[index] >= @items.size { @moved[index] = @moved[last - @moved[index]] }
+  }
+
+  restored = @items.size
+  away = @moved.pop() else panic("there's a hole to fill")
+  slot = if @is_hole(restored) { restored } else { away }
+  @items.push(value)
+  @items.swap(restored, slot)
+  @hole_bits[at / 64] &= ~bit_of(at)
+  if at > restored {
+    @moved[last - at] = slot
+  } else {
+    @items.swap(at, slot)
+    for edit lodging in @moved {
+      if lodging == at { lodging = slot }
+    }
+  }
+}
+
+inline fn bit_of(at: Size) -> u64 { u64(1) << (at % 64) }
