@@ -1,0 +1,216 @@
+// Ascending keys, kept in half the space when they're close enough together.
+
+import hint
+import ./values { Splice }
+
+// Keys that span less than 2^32 are kept as `offsets` from `base`, and others are kept `whole`. The
+// list that isn't in use is empty.
+pub type Keys {
+  pub readonly base: Int = 0,
+  pub readonly offsets: List<u32> = [],
+  pub readonly whole: List<Int> = [],
+}
+
+pub fn Keys.new() -> Keys { Keys {} }
+
+// Collects the items' keys, or returns none unless each is greater than the one before.
+pub fn Keys.of<T>(items: [T], key_of: fn(T) -> Int) -> Keys? {
+  if items.is_empty() { return Keys {} }
+  base = key_of(items[0])
+  for at in 1..items.size {
+    if key_of(items[at]) <= key_of(items[at - 1]) { return none }
+  }
+
+  if not is_narrow(base, key_of(items[items.size - 1])) { return Keys { whole: items.map(key_of) } }
+  Keys { base, offsets: items.map(item => u32(key_of(item) - base)) }
+}
+
+pub inline fn Keys.size(self) -> Size { @offsets.size + @whole.size }
+
+pub inline fn Keys.at(self, at: Size) -> Int {
+  if at < @offsets.size { @base + @offsets[at] } else { @whole[at] }
+}
+
+pub inline fn Keys.is_at(self, key: Int, at: Size) -> Bool { at < @size() and @at(at) == key }
+
+// Counts the keys that are less than this one.
+pub fn Keys.rank(self, key: Int) -> Size { @rank_within(key, 0, @size()) }
+
+// The same, by a search that starts at a guess. The answer is right however poor that is.
+pub inline fn Keys.rank_near(self, key: Int, guess: Int) -> Size {
+  if @offset_of(key) is some(offset) and @rank_beside(offset, guess) is some(at) { return at }
+  @gallop(key, guess)
+}
+
+pub inline fn Keys.find_near(self, key: Int, guess: Int) -> Size? {
+  if @offset_of(key) is some(offset) and @rank_beside(offset, guess) is some(at) {
+    return if @offsets[at] == offset { at } else { none }
+  }
+
+  at = @gallop(key, guess)
+  if @is_at(key, at) { at } else { none }
+}
+
+// Copies some of the keys.
+pub fn Keys.part(self, start: Size, end: Size) -> Keys {
+  if @whole.is_empty() {
+    return Keys { base: @base, offsets: copy @offsets[start..end] }
+  }
+
+  Keys.of(@whole[start..end], key => key) else panic("the keys are ascending")
+}
+
+// Adds keys that are all greater than these.
+pub fn Keys.append(edit self, more: Keys) {
+  if more.size() == 0 { return }
+  if not @make_room(more.at(0), more.at(more.size() - 1)) {
+    @whole.extend(more.whole)
+    for offset in more.offsets { @whole.push(more.base + offset) }
+  } else if more.base == @base and more.whole.is_empty() {
+    @offsets.extend(more.offsets)
+  } else {
+    for at in 0..more.size() { @offsets.push(u32(more.at(at) - @base)) }
+  }
+}
+
+// Merges in some ascending keys that aren't here yet. Returns where they went, from last to first.
+pub fn Keys.merge(edit self, added: [Int]) -> List<Splice> {
+  var splices = List<Splice>(), first: Size = added.size
+  while first > 0 {
+    at = @rank(added[first - 1])
+    first -= 1
+    if at == 0 {
+      first = 0
+    } else if first > 0 and added[first - 1] > @at(at - 1) {
+      before = @at(at - 1)
+      first = added[..first].partition_point(key => key < before)
+    }
+
+    splices.push(Splice { at, first })
+  }
+
+  if added.is_empty() { return splices }
+  if @make_room(added[0], added[added.size - 1]) {
+    base = @base
+    splice_in(edit @offsets, splices, added, key => u32(key - base))
+  } else {
+    splice_in(edit @whole, splices, added, key => key)
+  }
+
+  splices
+}
+
+// Removes the keys at some ascending positions.
+pub fn Keys.remove_all(edit self, holes: [Size]) {
+  if @whole.is_empty() { close_up(edit @offsets, holes) } else { close_up(edit @whole, holes) }
+}
+
+pub fn Keys.remove_first(edit self, count: Size) {
+  if @whole.is_empty() { @offsets.remove_range(0, count) } else { @whole.remove_range(0, count) }
+}
+
+// Keeps the first few keys, and switches to offsets if that's now possible.
+pub fn Keys.truncate(edit self, size: Size) {
+  @offsets.truncate(size)
+  @whole.truncate(size)
+  if @whole.last() is some(last) and is_narrow(@whole[0], last) { self = @part(0, @size()) }
+}
+
+pub fn Keys.shrink_to_fit(edit self) {
+  @offsets.shrink_to_fit()
+  @whole.shrink_to_fit()
+}
+
+inline fn Keys.offset_of(self, key: Int) -> u32? { u32.of(try key.checked_sub(@base)) }
+
+// Finds an offset's rank without a branch, if it's from one below the guess to two above it.
+inline fn Keys.rank_beside(self, offset: u32, guess: Int) -> Size? {
+  if guess < 1 or guess > @offsets.size - 3 { return none }
+  near = @offsets[guess - 1..guess + 3]
+  if offset < near[0] or offset > near[3] { return none }
+  guess - 1 + Int(near[0] < offset) + Int(near[1] < offset) + Int(near[2] < offset)
+}
+
+// Steps away from the guess by more and more until it has passed the key, and searches the last
+// step.
+fn Keys.gallop(self, key: Int, guess: Int) -> Size {
+  hint.no_inline()
+  size = @size()
+  var low: Size = guess.clamp(0, size), high = low, step: Size = 4
+  while high < size and @at(high) < key {
+    (low, high) = (high + 1, min(high + step, size))
+    step *= 4
+  }
+
+  while low > 0 and @at(low - 1) >= key {
+    (low, high) = (max(low - step, 0), low - 1)
+    step *= 4
+  }
+
+  @rank_within(key, low, high)
+}
+
+inline fn Keys.rank_within(self, key: Int, low: Size, high: Size) -> Size {
+  if not @whole.is_empty() {
+    return low + @whole[low..high].partition_point(other => other < key)
+  }
+
+  offset = @offset_of(key) else return if key < @base { low } else { high }
+  low + @offsets[low..high].partition_point(other => other < offset)
+}
+
+// Gets ready for new keys from `low` to `high`. Returns whether they're to be kept as offsets.
+fn Keys.make_room(edit self, low: Int, high: Int) -> Bool {
+  if not @whole.is_empty() { return false }
+  if low >= @base and is_narrow(@base, high) { return true }
+
+  base = @base
+  first = if @offsets.first() is some(offset) { min(base + offset, low) } else { low }
+  last = if @offsets.last() is some(offset) { max(base + offset, high) } else { high }
+  if not is_narrow(first, last) {
+    self = Keys { whole: @offsets.map(offset => base + offset) }
+    return false
+  }
+
+  self = Keys { base: first, offsets: @offsets.map(offset => u32(base + offset - first)) }
+  true
+}
+
+inline fn is_narrow(first: Int, last: Int) -> Bool { i128(last) - first <= u32.max_value() }
+
+fn splice_in<T: Plain>(edit items: List<T>, splices: [Splice], added: [Int], code: fn(Int) -> T) {
+  var end = items.size, added_end = added.size
+  items.grow_by(added.size, code(added[0]))
+  for splice in splices {
+    items.copy_items(splice.at, splice.at + added_end, end - splice.at)
+    edit gap = items[splice.at + splice.first..splice.at + added_end]
+    for at, key in added[splice.first..added_end] { gap[at] = code(key) }
+    (end, added_end) = (splice.at, splice.first)
+  }
+}
+
+fn close_up<T: Plain>(edit items: List<T>, holes: [Size]) {
+  for earlier, hole in holes {
+    end = holes.get(earlier + 1) else items.size
+    items.copy_items(hole + 1, hole - earlier, end - hole - 1)
+  }
+
+  items.truncate(items.size - holes.size)
+}
+
+// The claims of other modules are written in these terms.
+
+pub spec fn Keys.is_valid(self) -> Bool {
+  (@offsets.is_empty() or @whole.is_empty())
+    and (every offset in @offsets { @base + offset <= Int.max_value() })
+    and (every at in 1..@offsets.size { @offsets[at - 1] < @offsets[at] })
+    and (every at in 1..@whole.size { @whole[at - 1] < @whole[at] })
+}
+
+pub spec fn Keys.find(self, key: Int) -> Int? {
+  if @whole.is_empty() {
+    @offsets.find_where(offset => @base + offset == key)
+  } else {
+    @whole.find(key)
+  }
+}
