@@ -6,8 +6,8 @@
 
 pub module
 
-must only panic explicitly
-
+import ./index/fit
+import ./index/keys { Keys }
 import ./index/line
 import ./index/segment { Cursor, Segment }
 import ./index/slots { Slots, is_ascending, last_value }

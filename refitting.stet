@@ -75,13 +75,11 @@ fn PredictMap.fit(
   }
 
   var boundaries = List<Int>(), segments = List<Box<Segment<V>>>(), start: Size = 0
-  loop {
-    decreases slots.keys.size - start
-
-    segment = Segment.fit(edit slots, start, error, max_size)
-    start += segment.fitted.keys.size
-    segments.push(Box.of(segment))
-    boundaries.push(slots.keys.get(start) else break)
+  keys = Keys.of(slots.keys, key => key) else panic("the keys are ascending")
+  for piece in fit.cut(keys, error, max_size) {
+    if start > 0 { boundaries.push(slots.keys[start]) }
+    segments.push(Box.of(Segment.fit(edit slots, start, error, piece)))
+    start += piece.size
   }
 
   PredictMap { error, options, size: slots.keys.size, boundaries, segments }
@@ -117,11 +115,4 @@ spec fn PredictMap.only_refitted(self, before: PredictMap<V>, start: Int, end: I
     and (every at in end + growth..@segments.size {
       identical(@segments[at], before.segments[at - growth])
     })
-}
-
-// Whether one of the segments from `start` up to `end` owns the key.
-spec fn spans(boundaries: [Int], start: Int, end: Int, key: Int) -> Bool {
-  0 <= start < end <= boundaries.size + 1
-    and (start == 0 or boundaries[start - 1] <= key)
-    and (end > boundaries.size or key < boundaries[end - 1])
 }

@@ -1,4 +1,7 @@
 import random
+import ./keys { keys_of }
+
+fn piece_of(keys: [Int], error: Size) -> Piece { first_piece(keys_of(keys), 0, keys.size, error) }
 
 // Whether any line at all, rounded down, is within the error of every key's position. One is unless
 // the middle one of some three keys is a whole gate's height from the chord between the other two.
@@ -17,10 +20,14 @@ fn some_line_fits(keys: [Int], error: Size) -> Bool {
 }
 
 fn expect_longest_piece(keys: [Int], error: Size) {
-  piece = first_piece(keys, error)
+  piece = piece_of(keys, error)
 
   // The search has to do as well by itself, even where the chord would have spared it.
-  expect propose_line(keys, error).count_fitting(keys, 0, error) == piece.size
+  if keys.size >= 2 {
+    searched = longest_piece(keys_of(keys), 0, keys.size, error)
+    expect searched.size == piece.size and searched.line.count_fitting(keys, 0, error) == piece.size
+  }
+
   for at in 0..piece.size { expect (piece.line.predict(keys[at]) - at).abs() <= error }
   expect piece.size == keys.size or not some_line_fits(keys[..piece.size + 1], error)
 }
@@ -28,18 +35,18 @@ fn expect_longest_piece(keys: [Int], error: Size) {
 test "evenly spaced keys are one piece, and are predicted exactly" {
   step = each(1, 7, 1 << 50)
   keys = List.filled_by(1000, i => Int.min_value() + i * step)
-  piece = first_piece(keys, each(0, 1, 64, 1 << 56))
+  piece = piece_of(keys, each(0, 1, 64, 1 << 56))
   expect piece.size == 1000
   for at, key in keys { expect piece.line.predict(key) == at }
 }
 
 test "a piece ends where the rate changes" {
-  expect first_piece([0, 10, 20, 30, 31, 32, 33], 0).size == 5
-  expect first_piece([0, 10, 20, 30, 31, 32, 33], 2).size == 7
+  expect piece_of([0, 10, 20, 30, 31, 32, 33], 0).size == 5
+  expect piece_of([0, 10, 20, 30, 31, 32, 33], 2).size == 7
 }
 
 test "jitter that rounding absorbs needs no error" {
-  expect first_piece(List.filled_by(1000, i => i * 100 + i * i % 90), 0).size == 1000
+  expect piece_of(List.filled_by(1000, i => i * 100 + i * i % 90), 0).size == 1000
 }
 
 // Small gaps give the most ties, where a line just touches a gate.
@@ -51,8 +58,8 @@ test "every set of keys below 12 gets its longest piece" {
 }
 
 test "no keys and one key are whole pieces" {
-  expect first_piece([], 0).size == 0
-  expect first_piece([each(Int.min_value(), 0, Int.max_value())], 0).size == 1
+  expect piece_of([], 0).size == 0
+  expect piece_of([each(Int.min_value(), 0, Int.max_value())], 0).size == 1
 }
 
 test "every set of keys at the ends and the middle of the range gets its longest piece" {

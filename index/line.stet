@@ -36,7 +36,7 @@ pub fn Line.count_fitting(self, keys: [Int], first_position: Size, error: Size) 
 }
 
 // This multiplies where `predict` divides, which is quicker and gives the same verdict.
-fn Line.fits(self, key: Int, position: Int, error: Size) -> Bool {
+internal fn Line.fits(self, key: Int, position: Int, error: Size) -> Bool {
   require 0 <= position <= 1 << 57
   claim result == @is_near(key, position, error)
 

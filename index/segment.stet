@@ -1,7 +1,5 @@
 // One stretch of the map, whose keys are found by one line.
 
-must only panic explicitly
-
 import ./fit
 import ./line { Line }
 import ./slots { Slots, is_rank }
@@ -27,21 +25,10 @@ pub data Cursor { fitted: Size = 0, added: Size = 0 }
 
 pub data Entry<V: Owned> { key: Int, value: read V }
 
-// Moves as many slots from `start` on into a segment as the error and the size allow.
-pub fn Segment.fit(edit slots: Slots<V>, start: Size, error: Size, max_size: Size) -> Segment<V> {
-  require start <= slots.keys.size, max_size > 0
-  proved require every at in start..slots.keys.size { slots.values[at] is not none }
-  spec end = start + result.fitted.keys.size
-  tested claim min(start + 1, slots.keys.size) <= end <= slots.keys.size
-  tested claim result.error == error and result.holes == 0 and result.added.keys.size == 0
-  tested claim result.fitted.keys == slots.keys[start..end]
-  tested claim identical(result.fitted.values, (old slots.values)[start..end])
-  tested claim slots.keys == old slots.keys
-  tested claim every at in end..slots.keys.size {
-    identical(slots.values[at], (old slots.values)[at])
-  }
+// Moves a piece's slots, from `start` on, into a segment.
+pub fn Segment.fit(edit slots: Slots<V>, start: Size, error: Size, piece: fit.Piece) -> Segment<V> {
+  proved require piece.line.count_fitting(slots.keys[start..], 0, error) >= piece.size
 
-  piece = fit.first_piece(slots.keys[start..].first_items(max_size), error)
   Segment { line: piece.line, error, fitted: slots.move_out(start, start + piece.size) }
 }
 

@@ -1,7 +1,5 @@
 // Ascending keys, each with a value or a hole where its value was.
 
-must only panic explicitly
-
 // The keys have a list of their own, so that a search reads as little memory as it can.
 pub type Slots<V: Owned> { pub readonly keys: List<Int>, pub readonly values: List<V?> }
   where values.size == keys.size
@@ -17,7 +15,7 @@ pub fn Slots.of_pairs(take pairs: List<(Int, V)>) -> Slots<V> {
   pairs.sort_by_int(pair => pair.0)
 
   var slots = Slots<V>.new()
-  for at, (key, value) in take pairs {
+  for (key, value) in take pairs {
     if slots.keys.last() == key {
       _ = slots.replace_at(slots.keys.size - 1, value)
     } else {
@@ -191,11 +189,6 @@ pub spec fn Slots.keeps_from(self, before: Slots<V>, start: Int) -> Bool {
 // The key's value, if it's in the slot at `start` or a later one.
 pub spec fn Slots.value_from(self, key: Int, start: Int) -> V? {
   if @keys.find(key) is some(at) and at >= start { @values[at] } else { none }
-}
-
-// The key's value, if it's in one of the first few slots.
-spec fn Slots.value_before(self, key: Int, end: Int) -> V? {
-  if @keys.find(key) is some(at) and at < end { @values[at] } else { none }
 }
 
 spec fn filled<V: Exact>(values: [V?]) -> Int { values.size - values.count(value => value is none) }

@@ -126,4 +126,25 @@ test "generated runs of edits are the same" (seed: u32) {
   }
 }
 
+// Small gaps give ties, and a lone glitch or a short burst falls between the sampled keys.
+test "long pieces get the same lines" (seed: u32) {
+  var rng = random.new(seed), key = -1000
+  shape = rng.below(6)
+  period = 1 + rng.below(700)
+  keys = List.filled_by(rng.below(3000), at => {
+    key += match shape {
+      0 => 1 + rng.below(3)
+      1 => 10 + Int(at % period == 0)
+      2 => if at % period == 0 { 15 } else if at % period == 1 { 5 } else { 10 }
+      3 => if at % period < 20 { 1 } else { 100 }
+      4 => 10_000 + at * (period % 7)
+      else => 1 + rng.below(1 << (period % 40))
+    }
+
+    key
+  })
+
+  _ = Both.new(keys, try rng.choice([0, 1, 2, 8, 32, 100]))
+}
+
 test "any pairs are fitted the same" (keys: List<Int>, error: u8) { _ = Both.new(keys, error % 4) }
