@@ -10,9 +10,8 @@ import ./index/fit
 import ./index/keys { Keys }
 import ./index/line
 import ./index/segment { Cursor, Segment }
-import ./index/slots { Slots, is_ascending, last_value }
 
-part refitting, scanning
+part loading, refitting, scanning
 
 // No list is longer than this.
 const any_size: Size = 1 << 56
@@ -28,8 +27,12 @@ pub type PredictMap<V: Owned> {
   segments: List<Box<Segment<V>>>,
 } where segments.size == boundaries.size + 1
   tested claim is_ascending(@boundaries)
+  tested claim every segment in @segments { segment.is_valid() }
+
+  // Every fitted key is within the error of its predicted position.
+  tested claim every segment in @segments { segment.is_within(@error) }
+
   tested claim every at, segment in @segments { keeps_to(segment, @boundaries, at) }
-  tested claim every segment in @segments { segment.error == @error }
   tested claim @size == total_size(@segments)
   claim every pub method except [get] { @error == old @error and @options == old @options }
   claim every pub method except [get] {
@@ -77,7 +80,10 @@ pub fn PredictMap.of_pairs(
   tested claim result.size <= old pairs.size
   tested claim every key: Int { identical(result.value_of(key), last_value(old pairs, key)) }
 
-  PredictMap.fit(Slots.of_pairs(pairs), error, options, any_size)
+  segments = segments_of(pairs, error)
+  size: Size = segments.sum(segment => segment.keys.size())
+  boundaries = segments[1..].map(segment => segment.keys.at(0))
+  PredictMap { error, options, size, boundaries, segments }
 }
 
 pub fn PredictMap.is_empty(self) -> Bool { @size == 0 }
@@ -145,7 +151,7 @@ pub fn PredictMap.outlines(self) -> List<Outline> {
   List.filled_by(@segments.size, at => Outline {
     start: if at == 0 { Int.min_value() } else { @boundaries[at - 1] },
     line: @segments[at].line,
-    fitted: @segments[at].fitted.keys.size,
+    fitted: @segments[at].keys.size(),
     pending: @segments[at].pending(),
   })
 }
@@ -163,12 +169,10 @@ pub fn PredictMap.pending(self) -> Int {
 // Shows how well a key is predicted. It returns none if the key is absent, or is still waiting.
 pub fn PredictMap.prediction(self, key: Int) -> Prediction? {
   tested claim if result is some(found) { (found.predicted - found.actual).abs() <= @error }
-  tested claim if result is some(found) {
-    @segments[found.segment].fitted.keys[found.actual] == key
-  }
+  tested claim if result is some(found) { @segments[found.segment].keys.at(found.actual) == key }
 
   tested claim (result is not none)
-    == (@segments[owner(@boundaries, key)].fitted.value_of(key) is not none)
+    == (@segments[owner(@boundaries, key)].fitted_value_of(key) is not none)
 
   if not @has(key) { return none }
   at = @owner_of(key)
@@ -230,9 +234,19 @@ spec fn owns(boundaries: [Int], at: Int, key: Int) -> Bool {
 }
 
 spec fn keeps_to<V: Owned>(segment: Segment<V>, boundaries: [Int], at: Int) -> Bool {
-  every key: Int {
-    if segment.has_slot(key) { owns(boundaries, at, key) }
-  }
+  segment.lies_between(
+    boundaries.get(at - 1) else Int.min_value(),
+    if at < boundaries.size { boundaries[at] - 1 } else { Int.max_value() },
+  )
+}
+
+spec fn is_ascending(keys: [Int]) -> Bool {
+  every at in 1..keys.size { keys[at - 1] < keys[at] }
+}
+
+// The value in the last pair that has this key.
+spec fn last_value<V: Exact>(pairs: [(Int, V)], key: Int) -> V? {
+  if pairs.find_last_where(pair => pair.0 == key) is some(at) { some(pairs[at].1) } else { none }
 }
 
 spec fn total_size<V: Owned>(segments: [Box<Segment<V>>]) -> Int {
@@ -241,6 +255,4 @@ spec fn total_size<V: Owned>(segments: [Box<Segment<V>>]) -> Int {
 
 pub proof fn PredictMap.get_is_right(self, key: Int) {
   tested claim identical(@get(key), @value_of(key))
-
-  @segments[owner(@boundaries, key)].get_is_right(key)
 }

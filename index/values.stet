@@ -165,6 +165,12 @@ pub fn Values.split_off(edit self, at: Size) -> List<V> {
   @items.split_off(at)
 }
 
+pub fn Values.take_all(edit self) -> List<V> {
+  require @hole_count() == 0
+
+  @items.take()
+}
+
 pub fn Values.shrink_to_fit(edit self) { @items.shrink_to_fit() }
 
 // Gives the list its last slot back, and then swaps the value to where its position will find it.
@@ -191,3 +197,31 @@ fn Values.fill(edit self, at: Size, take value: V) {
 }
 
 inline fn bit_of(at: Size) -> u64 { u64(1) << (at % 64) }
+
+// The claims of other modules are written in these terms.
+
+// Each hole has a bit and a note, and each of the other positions has a slot of its own.
+pub spec fn Values.is_valid(self) -> Bool {
+  size = @items.size + @moved.size
+  @hole_bits.sum(word => word.count_ones()) == @moved.size
+    and (every at in size..@hole_bits.size * 64 { not @is_hole(at) })
+    and (every index, slot in @moved { slot < size - index })
+    and (every at in @items.size..size {
+      @is_hole(at)
+        or (@final_slot(at) is some(slot)
+          and @is_hole(slot)
+          and every other in @items.size..at { @is_hole(other) or @final_slot(other) != slot })
+    })
+}
+
+pub spec fn Values.value_at(self, at: Int) -> V? {
+  if not @is_hole(at) and @final_slot(at) is some(slot) { some(@items[slot]) } else { none }
+}
+
+spec fn Values.final_slot(self, at: Int) -> Int? {
+  decreases at
+
+  if at < @items.size { return at }
+  next = try @moved.get(@items.size + @moved.size - 1 - at)
+  if next < at { @final_slot(next) } else { none }
+}
