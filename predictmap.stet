@@ -6,6 +6,7 @@
 
 pub module
 
+import ./index/directory { Directory }
 import ./index/fit
 import ./index/keys { Keys }
 import ./index/line
@@ -16,23 +17,22 @@ part loading, refitting, scanning
 // No list is longer than this.
 const any_size: Size = 1 << 56
 
-// Each segment owns the keys from the boundary before it, up to but not including the one after it.
-// So every Int has an owner, and even an empty map has one segment. They're boxed so that adding
+// Every Int has a segment that owns it, so even an empty map has one. They're boxed so that adding
 // one moves little memory.
 pub type PredictMap<V: Owned> {
   pub readonly error: Size,
   pub readonly options: Options,
   pub readonly size: Size,
-  boundaries: List<Int>,
+  directory: Directory,
   segments: List<Box<Segment<V>>>,
-} where segments.size == boundaries.size + 1
-  tested claim is_ascending(@boundaries)
+} where segments.size == directory.boundaries.size + 1
+  tested claim @directory.is_valid()
   tested claim every segment in @segments { segment.is_valid() }
 
   // Every fitted key is within the error of its predicted position.
   tested claim every segment in @segments { segment.is_within(@error) }
 
-  tested claim every at, segment in @segments { keeps_to(segment, @boundaries, at) }
+  tested claim every at, segment in @segments { keeps_to(segment, @directory.boundaries, at) }
   tested claim @size == total_size(@segments)
   claim every pub method except [get] { @error == old @error and @options == old @options }
   claim every pub method except [get] {
@@ -82,14 +82,14 @@ pub fn PredictMap.of_pairs(
 
   segments = segments_of(pairs, error)
   size: Size = segments.sum(segment => segment.keys.size())
-  boundaries = segments[1..].map(segment => segment.keys.at(0))
-  PredictMap { error, options, size, boundaries, segments }
+  directory = Directory.of(segments[1..].map(segment => segment.keys.at(0)))
+  PredictMap { error, options, size, directory, segments }
 }
 
 pub fn PredictMap.is_empty(self) -> Bool { @size == 0 }
 
 // Returns the value itself and not a copy, so "if edit map.get(key) is some(value)" can change it.
-pub fn PredictMap.get(self, key: Int) -> edit V? { @segments[@owner_of(key)].get(key) }
+pub fn PredictMap.get(self, key: Int) -> edit V? { @segments[@directory.owner_of(key)].get(key) }
 
 pub fn PredictMap.has(self, key: Int) -> Bool { @get(key) is not none }
 
@@ -98,9 +98,9 @@ pub fn PredictMap.put(edit self, key: Int, take value: V) -> ignorable V? {
   tested claim identical(result, (old self).value_of(key))
   tested claim @differs_only_at(old self, key, some(old value))
   tested claim @size == old @size + Int(result is none)
-  tested claim @keeps_distant_segments(old self, owner(old @boundaries, key))
+  tested claim @keeps_distant_segments(old self, owner(old @directory.boundaries, key))
 
-  at = @owner_of(key)
+  at = @directory.owner_of(key)
   previous = @segments[at].put(key, value)
   if previous is none { @size += 1 }
   @refit_if_needed(at)
@@ -112,9 +112,9 @@ pub fn PredictMap.remove(edit self, key: Int) -> ignorable V? {
   tested claim identical(result, (old self).value_of(key))
   tested claim @differs_only_at(old self, key, none)
   tested claim @size == old @size - Int(result is not none)
-  tested claim @keeps_distant_segments(old self, owner(old @boundaries, key))
+  tested claim @keeps_distant_segments(old self, owner(old @directory.boundaries, key))
 
-  at = @owner_of(key)
+  at = @directory.owner_of(key)
   previous = try @segments[at].remove(key)
   @size -= 1
   @refit_if_needed(at)
@@ -149,7 +149,7 @@ pub fn PredictMap.segment_count(self) -> Size { @segments.size }
 // Describes each segment, in order.
 pub fn PredictMap.outlines(self) -> List<Outline> {
   List.filled_by(@segments.size, at => Outline {
-    start: if at == 0 { Int.min_value() } else { @boundaries[at - 1] },
+    start: if at == 0 { Int.min_value() } else { @directory.boundaries[at - 1] },
     line: @segments[at].line,
     fitted: @segments[at].keys.size(),
     pending: @segments[at].pending(),
@@ -172,26 +172,19 @@ pub fn PredictMap.prediction(self, key: Int) -> Prediction? {
   tested claim if result is some(found) { @segments[found.segment].keys.at(found.actual) == key }
 
   tested claim (result is not none)
-    == (@segments[owner(@boundaries, key)].fitted_value_of(key) is not none)
+    == (@segments[owner(@directory.boundaries, key)].fitted_value_of(key) is not none)
 
   if not @has(key) { return none }
-  at = @owner_of(key)
+  at = @directory.owner_of(key)
   segment = @segments[at]
   Prediction { segment: at, predicted: segment.guess(key), actual: try segment.position_of(key) }
-}
-
-fn PredictMap.owner_of(self, key: Int) -> Size {
-  tested claim result < @segments.size
-  tested claim owns(@boundaries, result, key)
-
-  @boundaries.partition_point(boundary => boundary <= key)
 }
 
 // The claims above are written in these terms.
 
 // What `get` finds.
 pub spec fn PredictMap.value_of(self, key: Int) -> V? {
-  @segments[owner(@boundaries, key)].value_of(key)
+  @segments[owner(@directory.boundaries, key)].value_of(key)
 }
 
 pub spec fn PredictMap.differs_only_at(self, before: PredictMap<V>, key: Int, value: V?) -> Bool {

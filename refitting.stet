@@ -43,7 +43,7 @@ fn PredictMap.refit_range(edit self, start: Size, end: Size, max_size: Size) {
   tested claim @only_refitted(old self, start, end)
 
   others = @segments[start].refit(edit @segments[start + 1..end], @error, max_size)
-  @boundaries.replace_range(start, end - 1, others.map(segment => segment.keys.at(0)))
+  @directory.replace(start, end - 1, others.map(segment => segment.keys.at(0)))
   @segments.replace_range(start + 1, end, others)
 }
 

@@ -15,7 +15,7 @@ pub fn PredictMap.between(self, low: Int, high: Int) -> Scan<V> {
     identical(result.value_ahead(key), if low <= key <= high { @value_of(key) } else { none })
   }
 
-  at = @owner_of(low)
+  at = @directory.owner_of(low)
   Scan { map: self, at, cursor: @segments[at].cursor_at(low), high }
 }
 
@@ -61,7 +61,7 @@ pub Scan<V> is Iterator {
 
 // The key's value, if the scan has yet to return it.
 pub spec fn Scan.value_ahead(self, key: Int) -> V? {
-  at = owner(@map.boundaries, key)
+  at = owner(@map.directory.boundaries, key)
   if key > @high or at < @at { return none }
   @map.segments[at].value_after(if at == @at { @cursor } else { Cursor {} }, key)
 }

@@ -176,7 +176,10 @@ fn Keys.make_room(edit self, low: Int, high: Int) -> Bool {
   true
 }
 
-inline fn is_narrow(first: Int, last: Int) -> Bool { i128(last) - first <= u32.max_value() }
+// How far a key is above another, or 0 if it isn't. That can take all 64 bits.
+pub inline fn distance(from: Int, to: Int) -> u64 { u64(i128(max(to, from)) - from) }
+
+inline fn is_narrow(first: Int, last: Int) -> Bool { distance(first, last) <= u32.max_value() }
 
 fn splice_in<T: Plain>(edit items: List<T>, splices: [Splice], added: [Int], code: fn(Int) -> T) {
   var end = items.size, added_end = added.size
