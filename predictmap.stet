@@ -177,7 +177,7 @@ pub fn PredictMap.prediction(self, key: Int) -> Prediction? {
   if not @has(key) { return none }
   at = @directory.owner_of(key)
   segment = @segments[at]
-  Prediction { segment: at, predicted: segment.guess(key), actual: try segment.position_of(key) }
+  Prediction { segment: at, predicted: segment.predict(key), actual: try segment.position_of(key) }
 }
 
 // The claims above are written in these terms.

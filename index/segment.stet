@@ -2,6 +2,7 @@
 
 import ./buffer { Buffer }
 import ./fit
+import ./guide { Guide }
 import ./keys { Keys }
 import ./line { Line }
 import ./values { Values }
@@ -9,6 +10,7 @@ import ./values { Values }
 // No edit moves a fitted key, so the line stays right until the next refit. A new key waits in
 // `added`, and a removed one leaves a hole in `values`.
 pub type Segment<V: Owned> {
+  guide: Guide,
   pub readonly keys: Keys,
   pub readonly values: Values<V>,
   pub readonly added: Buffer<V> = Buffer {},
@@ -21,7 +23,7 @@ pub data Cursor { fitted: Size = 0, added: Size = 0 }
 pub data Entry<V: Owned> { key: Int, value: read V }
 
 pub fn Segment.new(line: Line, take keys: Keys, take values: List<V>) -> Segment<V> {
-  Segment { line, keys, values: Values.of(values) }
+  Segment { guide: Guide.new(line, keys), line, keys, values: Values.of(values) }
 }
 
 // The number of edits that are waiting for a refit.
@@ -46,7 +48,7 @@ pub fn Segment.remove(edit self, key: Int) -> V? {
 
 // The place just before the first key that's at least this one.
 pub fn Segment.cursor_at(self, key: Int) -> Cursor {
-  Cursor { fitted: @keys.rank_near(key, @guess(key)), added: @added.rank(key) }
+  Cursor { fitted: @keys.rank_near(key, @guide.guess(key)), added: @added.rank(key) }
 }
 
 // Returns the first entry after the cursor, and moves the cursor past it.
@@ -74,6 +76,7 @@ pub fn Segment.extend_along_line(edit self, error: Size) -> Bool {
   if @added.keys.first() is some(first) and first < @keys.at(size - 1) { return false }
   if @line.count_fitting(@added.keys, size, error) < @added.keys.size { return false }
   @absorb_edits()
+  @guide.measure(@keys)
   true
 }
 
@@ -104,6 +107,7 @@ pub fn Segment.refit(
   given_up = @keys.size() - end
   @keys.truncate(end)
   @line = pieces[0].line
+  @guide = Guide.new(@line, @keys)
 
   // A segment that only gives up a few keys is likely to grow again, unless it's full.
   if given_up > 0 and (end == max_size or given_up > end / 4) {
@@ -132,11 +136,17 @@ fn Segment.absorb_edits(edit self) {
 }
 
 // Where the line expects a key to be among the fitted ones.
-pub fn Segment.guess(self, key: Int) -> Size {
+pub fn Segment.predict(self, key: Int) -> Size {
   Size(@line.predict(key).clamp(0, max(@keys.size() - 1, 0)))
 }
 
-pub inline fn Segment.position_of(self, key: Int) -> Size? { @keys.find_near(key, @guess(key)) }
+pub inline fn Segment.position_of(self, key: Int) -> Size? {
+  guess = @guide.guess(key)
+
+  // The value is then on its way from memory while the keys are.
+  @values.items.prefetch(guess)
+  @keys.find_near(key, guess)
+}
 
 // The map's claims are written in these terms.
 
