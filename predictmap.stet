@@ -6,6 +6,7 @@
 
 pub module
 
+import hint
 import ./index/directory { Directory }
 import ./index/fit
 import ./index/keys { Keys }

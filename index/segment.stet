@@ -22,6 +22,12 @@ pub data Cursor { fitted: Size = 0, added: Size = 0 }
 
 pub data Entry<V: Owned> { key: Int, value: read V }
 
+// Some entries in a row, whose values are side by side. As in Keys, one list of keys is empty.
+pub data Run<V: Owned> { base: Int, offsets: [u32], whole: [Int], values: [V] }
+
+// Past this many entries, the processor has seen for itself that a scan is coming.
+const most_prefetched = 256
+
 pub fn Segment.new(line: Line, take keys: Keys, take values: List<V>) -> Segment<V> {
   Segment { guide: Guide.new(line, keys), line, keys, values: Values.of(values) }
 }
@@ -47,24 +53,62 @@ pub fn Segment.remove(edit self, key: Int) -> V? {
 }
 
 // The place just before the first key that's at least this one.
-pub fn Segment.cursor_at(self, key: Int) -> Cursor {
+pub inline fn Segment.cursor_at(self, key: Int) -> Cursor {
   Cursor { fitted: @keys.rank_near(key, @guide.guess(key)), added: @added.rank(key) }
 }
 
-// Returns the first entry after the cursor, and moves the cursor past it.
-pub fn Segment.next_entry(self, edit cursor: Cursor) -> Entry<V>? {
-  loop {
-    waiting = @added.keys.get(cursor.added)
-    if cursor.fitted < @keys.size()
-        and (waiting is none or @keys.at(cursor.fitted) < (waiting else 0)) {
-      cursor.fitted += 1
-      value = @values.get(cursor.fitted - 1) else continue
-      return Entry { key: @keys.at(cursor.fitted - 1), value }
+// The place just after the last key that's at most this one.
+pub inline fn Segment.cursor_after(self, key: Int) -> Cursor {
+  if key == Int.max_value() { @end() } else { @cursor_at(key + 1) }
+}
+
+pub inline fn Segment.end(self) -> Cursor {
+  Cursor { fitted: @keys.size(), added: @added.keys.size }
+}
+
+// Asks memory for the start of a range all at once, so that a scan doesn't wait for each part in
+// turn.
+pub inline fn Segment.prefetch(self, low: Int, high: Int) {
+  start = @guide.guess(low)
+  end = min(min(@guide.guess(high), start + most_prefetched), @keys.size())
+  for at in start..end + 16 by 16 {
+    @keys.offsets.prefetch(at)
+    @values.items.prefetch(at)
+    @values.items.prefetch(at + 8)
+  }
+}
+
+// Returns the first entries from the cursor up to `end`, and moves the cursor past them.
+pub inline fn Segment.next_run(self, edit cursor: Cursor, end: Cursor) -> Run<V>? {
+  from self
+
+  while cursor.fitted < end.fitted and @values.is_hole(cursor.fitted) { cursor.fitted += 1 }
+  at = cursor.fitted
+  var stop = end.fitted
+  if cursor.added < end.added {
+    waiting = @added.keys[cursor.added..end.added]
+    if at >= end.fitted or waiting[0] < @keys.at(at) {
+      count = if at < end.fitted {
+        waiting.partition_point(key => key < @keys.at(at))
+      } else {
+        waiting.size
+      }
+
+      values = @added.values[cursor.added..][..count]
+      cursor.added += count
+      return Run { base: 0, offsets: @keys.offsets[..0], whole: waiting[..count], values }
     }
 
-    key = try waiting
-    cursor.added += 1
-    return Entry { key, value: @added.values[cursor.added - 1] }
+    stop = @keys.rank_near(waiting[0], @guide.guess(waiting[0]))
+  }
+
+  if at >= stop { return none }
+  values = @values.run(at, stop)
+  cursor.fitted += values.size
+  if @keys.whole.is_empty() {
+    Run { base: @keys.base, offsets: @keys.offsets[at..cursor.fitted], whole: @keys.whole, values }
+  } else {
+    Run { base: 0, offsets: @keys.offsets, whole: @keys.whole[at..cursor.fitted], values }
   }
 }
 
@@ -177,12 +221,8 @@ pub spec fn Segment.value_of(self, key: Int) -> V? {
   @fitted_value_of(key) else @added.value_of(key)
 }
 
-pub spec fn Segment.value_after(self, cursor: Cursor, key: Int) -> V? {
-  if (@keys.find(key) else -1) >= cursor.fitted or (@added.keys.find(key) else -1) >= cursor.added {
-    @value_of(key)
-  } else {
-    none
-  }
+pub spec fn Segment.is_after(self, cursor: Cursor, key: Int) -> Bool {
+  (@keys.find(key) else -1) >= cursor.fitted or (@added.keys.find(key) else -1) >= cursor.added
 }
 
 pub spec fn Segment.size(self) -> Int { @values.items.size + @added.keys.size }

@@ -21,6 +21,8 @@ pub data Splice { at: Size, first: Size }
 // Up to this many splices, shifting the later items for each is faster than moving them one by one.
 const few_splices = 12
 
+const longest_run = 1024
+
 pub fn Values.of(take items: List<V>) -> Values<V> { Values { items } }
 
 // Counts the positions, including the holes.
@@ -54,10 +56,28 @@ pub inline fn Values.is_hole(self, at: Size) -> Bool {
 }
 
 // Where a position's value is in `items`. It mustn't be a hole.
-pub inline fn Values.slot_of(self, at: Size) -> Size {
+inline fn Values.slot_of(self, at: Size) -> Size {
   var slot = at
   while slot >= @items.size { slot = @moved[@size() - 1 - slot] }
   slot
+}
+
+// Some values from `at` on that are side by side in `items`, stopping before `end` or any hole.
+// There's at least one, so `at` mustn't be a hole.
+pub inline fn Values.run(self, at: Size, end: Size) -> [V] {
+  if @moved.is_empty() { return @items[at..end] }
+  if at >= @items.size { return @items[@slot_of(at)..][..1] }
+
+  // It looks only so far for a hole, since the caller may not want many values.
+  stop = min(min(end, @items.size), at + longest_run)
+  for index in at / 64..min(stop.ceil_div(64), @hole_bits.size) {
+    word = @hole_bits[index] & if index == at / 64 { ~(bit_of(at) - 1) } else { u64.max_value() }
+    if word != 0 {
+      return @items[at..min(index * 64 + word.trailing_zeros(), stop)]
+    }
+  }
+
+  @items[at..stop]
 }
 
 // The holes' positions, in ascending order.
