@@ -11,7 +11,7 @@ import ./index/directory { Directory }
 import ./index/fit
 import ./index/keys { Keys }
 import ./index/line
-import ./index/segment { Cursor, Segment }
+import ./index/segment { Cursor, Gap, Segment }
 
 part loading, refitting, scanning
 
@@ -26,6 +26,12 @@ pub type PredictMap<V: Owned> {
   pub readonly size: Size,
   directory: Directory,
   segments: List<Box<Segment<V>>>,
+
+  // Keys often arrive in order and leave in order, so the next one's place is noted after each
+  // edit.
+  gap: Gap = Gap {},
+  gap_owner: Size = 0,
+  next_removal: (Size, Size) = (0, 0),  // A segment and a position, which are only a guess.
 } where segments.size == directory.boundaries.size + 1
   tested claim @directory.is_valid()
   tested claim every segment in @segments { segment.is_valid() }
@@ -35,6 +41,8 @@ pub type PredictMap<V: Owned> {
 
   tested claim every at, segment in @segments { keeps_to(segment, @directory.boundaries, at) }
   tested claim @size == total_size(@segments)
+  tested claim @gap.low >= @gap.high
+    or is_gap_of(@segments, @directory.boundaries, @gap_owner, @gap)
   claim every pub method except [get] { @error == old @error and @options == old @options }
   claim every pub method except [get] {
     if (old self).has_small_buffers() { @has_small_buffers() }
@@ -95,31 +103,32 @@ pub fn PredictMap.get(self, key: Int) -> edit V? { @segments[@directory.owner_of
 pub fn PredictMap.has(self, key: Int) -> Bool { @get(key) is not none }
 
 // Sets a key's value. Returns the value that it replaces, or none if the key is new.
-pub fn PredictMap.put(edit self, key: Int, take value: V) -> ignorable V? {
+pub inline fn PredictMap.put(edit self, key: Int, take value: V) -> ignorable V? {
   tested claim identical(result, (old self).value_of(key))
   tested claim @differs_only_at(old self, key, some(old value))
   tested claim @size == old @size + Int(result is none)
   tested claim @keeps_distant_segments(old self, owner(old @directory.boundaries, key))
 
-  at = @directory.owner_of(key)
-  previous = @segments[at].put(key, value)
-  if previous is none { @size += 1 }
-  @refit_if_needed(at)
-  previous
+  if (key <= @gap.low) | (key >= @gap.high) { return @search_and_put(key, value) }
+  @segments[@gap_owner].put_in_gap(edit @gap, key, value)
+  @size += 1
+  @refit_if_needed(@gap_owner)
+  none
 }
 
 // Removes a key and returns its value, or returns none if it isn't there.
-pub fn PredictMap.remove(edit self, key: Int) -> ignorable V? {
+pub inline fn PredictMap.remove(edit self, key: Int) -> ignorable V? {
   tested claim identical(result, (old self).value_of(key))
   tested claim @differs_only_at(old self, key, none)
   tested claim @size == old @size - Int(result is not none)
   tested claim @keeps_distant_segments(old self, owner(old @directory.boundaries, key))
 
-  at = @directory.owner_of(key)
-  previous = try @segments[at].remove(key)
-  @size -= 1
-  @refit_if_needed(at)
-  previous
+  (at, position) = @next_removal
+  if at < @segments.size and @segments[at].keys.is_at(key, position) {
+    @remove_fitted(at, position)
+  } else {
+    @search_and_remove(key)
+  }
 }
 
 // Absorbs every waiting edit now, by a local refit wherever there is one.
@@ -179,6 +188,36 @@ pub fn PredictMap.prediction(self, key: Int) -> Prediction? {
   at = @directory.owner_of(key)
   segment = @segments[at]
   Prediction { segment: at, predicted: segment.predict(key), actual: try segment.position_of(key) }
+}
+
+fn PredictMap.search_and_put(edit self, key: Int, take value: V) -> V? {
+  hint.no_inline()
+  at = @directory.owner_of(key)
+  (previous, gap) = @segments[at].put(key, value)
+  if previous is none { @size += 1 }
+  @gap = Gap { ..gap, high: min(gap.high, @directory.boundaries.get(at) else gap.high) }
+  @gap_owner = at
+  @refit_if_needed(at)
+  previous
+}
+
+fn PredictMap.search_and_remove(edit self, key: Int) -> V? {
+  hint.no_inline()
+  at = @directory.owner_of(key)
+  if @segments[at].position_of(key) is some(position) { return @remove_fitted(at, position) }
+  previous = try @segments[at].remove_waiting(key)
+  @size -= 1
+  @gap = Gap {}
+  @refit_if_needed(at)
+  previous
+}
+
+inline fn PredictMap.remove_fitted(edit self, at: Size, position: Size) -> V? {
+  previous = try @segments[at].remove_fitted(position)
+  @size -= 1
+  @next_removal = (at, position + 1)
+  @refit_if_needed(at)
+  previous
 }
 
 // The claims above are written in these terms.
@@ -241,6 +280,15 @@ spec fn is_ascending(keys: [Int]) -> Bool {
 // The value in the last pair that has this key.
 spec fn last_value<V: Exact>(pairs: [(Int, V)], key: Int) -> V? {
   if pairs.find_last_where(pair => pair.0 == key) is some(at) { some(pairs[at].1) } else { none }
+}
+
+spec fn is_gap_of<V: Owned>(
+  segments: [Box<Segment<V>>],
+  boundaries: [Int],
+  at: Int,
+  gap: Gap,
+) -> Bool {
+  owns(boundaries, at, gap.low) and owns(boundaries, at, gap.high - 1) and segments[at].has_gap(gap)
 }
 
 spec fn total_size<V: Owned>(segments: [Box<Segment<V>>]) -> Int {

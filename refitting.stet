@@ -2,7 +2,7 @@
 
 part of predictmap
 
-fn PredictMap.refit_if_needed(edit self, at: Size) {
+inline fn PredictMap.refit_if_needed(edit self, at: Size) {
   require at < @segments.size
   tested claim @has_same_entries(old self) and @keeps_distant_segments(old self, at)
   tested claim if every other, segment in old @segments {
@@ -23,6 +23,8 @@ fn PredictMap.refit_around(edit self, at: Size) -> Size {
   tested claim result < @segments.size
   tested claim @only_refitted(old self, result, at + 1) or @only_refitted(old self, result, at + 2)
 
+  hint.no_inline()
+  @gap = Gap {}
   if @segments[at].extend_along_line(@error) { return at }
   start = if at > 0 and @is_short(at - 1) { at - 1 } else { at }
   end = if at + 1 < @segments.size and @is_short(at + 1) { at + 2 } else { at + 1 }
@@ -42,6 +44,7 @@ fn PredictMap.refit_range(edit self, start: Size, end: Size, max_size: Size) {
   tested claim @has_same_entries(old self)
   tested claim @only_refitted(old self, start, end)
 
+  @gap = Gap {}
   others = @segments[start].refit(edit @segments[start + 1..end], @error, max_size)
   @directory.replace(start, end - 1, others.map(segment => segment.keys.at(0)))
   @segments.replace_range(start + 1, end, others)

@@ -11,12 +11,14 @@ pub fn Buffer.get(self, key: Int) -> edit V? {
   if @keys.get(at) == key { @values[at] } else { none }
 }
 
-pub fn Buffer.put(edit self, key: Int, take value: V) -> V? {
-  at = @rank(key)
-  if @keys.get(at) == key { return replace(edit @values[at], value) }
-  @keys.insert(at, key)
-  @values.insert(at, value)
-  none
+pub inline fn Buffer.insert(edit self, at: Size, key: Int, take value: V) {
+  if at == @keys.size {
+    @keys.push(key)
+    @values.push(value)
+  } else {
+    @keys.insert(at, key)
+    @values.insert(at, value)
+  }
 }
 
 pub fn Buffer.remove(edit self, key: Int) -> V? {

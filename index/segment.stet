@@ -20,6 +20,10 @@ pub type Segment<V: Owned> {
 // A place in a segment's order: the number of fitted slots and of added ones that come before it.
 pub data Cursor { fitted: Size = 0, added: Size = 0 }
 
+// The segment has no keys strictly between `low` and `high`, and one would go at `place` in its
+// buffer.
+pub data Gap { low: Int = 0, high: Int = 0, place: Size = 0 }
+
 pub data Entry<V: Owned> { key: Int, value: read V }
 
 // Some entries in a row, whose values are side by side. As in Keys, one list of keys is empty.
@@ -44,13 +48,30 @@ pub inline fn Segment.get(self, key: Int) -> edit V? {
   if @position_of(key) is some(at) { @values.get(at) } else { @added.get(key) }
 }
 
-pub fn Segment.put(edit self, key: Int, take value: V) -> V? {
-  if @position_of(key) is some(at) { @values.put(at, value) } else { @added.put(key, value) }
+// Sets a key's value, and returns the old one. If the key has to wait, it also returns the gap
+// after it.
+pub inline fn Segment.put(edit self, key: Int, take value: V) -> (V?, Gap) {
+  at = @keys.rank_near(key, @guide.guess(key))
+  if @keys.is_at(key, at) { return (@values.put(at, value), Gap {}) }
+  place = @added.rank(key)
+  next = @added.keys.get(place)
+  if next == key { return (replace(edit @added.values[place], value), Gap {}) }
+
+  @added.insert(place, key, value)
+  high =
+    min(if at < @keys.size() { @keys.at(at) } else { Int.max_value() }, next else Int.max_value())
+  (none, Gap { low: key, high, place: place + 1 })
 }
 
-pub fn Segment.remove(edit self, key: Int) -> V? {
-  if @position_of(key) is some(at) { @values.remove(at) } else { @added.remove(key) }
+// Adds a key that's in the gap, and leaves the gap after it.
+pub inline fn Segment.put_in_gap(edit self, edit gap: Gap, key: Int, take value: V) {
+  @added.insert(gap.place, key, value)
+  (gap.low, gap.place) = (key, gap.place + 1)
 }
+
+pub inline fn Segment.remove_fitted(edit self, at: Size) -> V? { @values.remove(at) }
+
+pub fn Segment.remove_waiting(edit self, key: Int) -> V? { @added.remove(key) }
 
 // The place just before the first key that's at least this one.
 pub inline fn Segment.cursor_at(self, key: Int) -> Cursor {
@@ -211,6 +232,14 @@ pub spec fn Segment.is_within(self, error: Int) -> Bool {
 pub spec fn Segment.lies_between(self, low: Int, high: Int) -> Bool {
   (every at in 0..@keys.size() { low <= @keys.at(at) <= high })
     and every key in @added.keys { low <= key <= high }
+}
+
+pub spec fn Segment.has_gap(self, gap: Gap) -> Bool {
+  gap.place <= @added.keys.size
+    and (every at in 0..@keys.size() { @keys.at(at) <= gap.low or gap.high <= @keys.at(at) })
+    and every at, key in @added.keys {
+      if at < gap.place { key <= gap.low } else { gap.high <= key }
+    }
 }
 
 pub spec fn Segment.fitted_value_of(self, key: Int) -> V? {
