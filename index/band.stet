@@ -1,4 +1,7 @@
-// Tests many keys against one line, 64 at a time, in exact arithmetic.
+// Tests many keys against one line, 16 at a time, in exact arithmetic.
+//
+// The keys ascend, so a block's first and last ones limit where the others can be. If the error is
+// large, that's enough to pass most blocks.
 
 import ./keys { Keys }
 import ./line { Line, Run }
@@ -30,41 +33,52 @@ pub fn Band.holds(self, keys: Keys, start: Size, end: Size) -> Bool {
 // Sets a bit for each position whose key is outside. Returns whether any of them is new.
 pub fn Band.mark_outliers(self, keys: Keys, start: Size, end: Size, edit marks: [u64]) -> Bool {
   var unmarked: u64 = 0
-  _ = @visit_outliers(keys, start, end, (block, outliers) => {
-    unmarked |= outliers & ~marks[block]
-    marks[block] |= outliers
+  _ = @visit_outliers(keys, start, end, (first, outliers) => {
+    bits = u64(outliers) << (first % 64)
+    unmarked |= bits & ~marks[first / 64]
+    marks[first / 64] |= bits
     true
   })
 
   unmarked != 0
 }
 
-// Passes `visit` each block of 64 positions that has outliers, with a bit for each, for as long as
-// it returns true. Returns whether it got to the end.
+// Passes `visit` the first position of each block that has outliers, and a bit for each, for as
+// long as it returns true. Returns whether it got to the end.
 fn Band.visit_outliers(
   self,
   keys: Keys,
   start: Size,
   end: Size,
-  visit: fn(Size, u64) -> Bool,
+  visit: fn(Size, u16) -> Bool,
 ) -> Bool {
   count = end - start
-  if 64 <= count <= most_small and keys.whole.is_empty() and @small(keys.base) is some(small) {
+  if 16 <= count <= most_small and keys.whole.is_empty() and @small(keys.base) is some(small) {
     return small.visit_outliers(keys.offsets[start..end], visit)
   }
 
-  for first in 0..count by 64 {
-    var outliers: u64 = 0, level = @run * first - @offset
-    for bit in 0..min(count - first, 64) {
-      height = (i128(keys.at(start + first + bit)) - @origin) * @rise - level
-      outliers |= u64(Int((height < 0) | (height >= @width))) << bit
-      level += @run
+  for first in 0..count by 16 {
+    last = min(first + 16, count) - 1
+    if @rise >= 0
+        and @height(keys.at(start + first), last) >= 0
+        and @height(keys.at(start + last), first) < @width {
+      continue
     }
 
-    if outliers != 0 and not visit(first / 64, outliers) { return false }
+    var outliers: u16 = 0
+    for at in first..last + 1 {
+      height = @height(keys.at(start + at), at)
+      outliers |= u16(Int((height < 0) | (height >= @width))) << (at - first)
+    }
+
+    if outliers != 0 and not visit(first, outliers) { return false }
   }
 
   true
+}
+
+inline fn Band.height(self, key: Int, position: Int) -> i128 {
+  @offset + (i128(key) - @origin) * @rise - @run * position
 }
 
 // A band for offsets from a base, whose arithmetic fits in a vector's 64-bit lanes. One that
@@ -73,40 +87,49 @@ data SmallBand { offset: Small, rise: SmallRise, run: SmallRun, width: SmallWidt
 
 type Small = Int where -(1 << 61) <= it <= 1 << 61
 type SmallWidth = Int where 0 <= it <= 1 << 61
-type SmallRise = Int where 0 <= it <= 1 << 28
-type SmallRun = Int where 0 <= it <= 1 << 33
+type SmallRise = u32 where it <= 1 << 28
+type SmallRun = Int where -(1 << 33) <= it <= 1 << 33
 
 const most_small = 1 << 27
 
 fn Band.small(self, base: Int) -> SmallBand? {
-  rise = try SmallRise.of(@rise)
+  offset = @offset + (i128(base) - @origin) * @rise
+
+  // Unsigned lanes multiply faster, so a falling band is measured from its other side.
+  falls = @rise < 0
   SmallBand {
-    offset: try Small.of(@offset + (i128(base) - @origin) * rise),
-    rise,
-    run: try SmallRun.of(@run),
+    offset: try Small.of(if falls { @width - 1 - offset } else { offset }),
+    rise: try SmallRise.of(@rise.abs()),
+    run: try SmallRun.of(if falls { -@run } else { @run }),
     width: try SmallWidth.of(@width),
   }
 }
 
-simd fn SmallBand.visit_outliers(self, offsets: [u32], visit: fn(Size, u64) -> Bool) -> Bool {
-  require 64 <= offsets.size <= most_small
+simd fn SmallBand.visit_outliers(self, offsets: [u32], visit: fn(Size, u16) -> Bool) -> Bool {
+  require 16 <= offsets.size <= most_small
 
-  var steps: [Small; 64] = [0; 64]
-  for k in 0..64 { steps[k] = k * @run }
-  for first in 0..offsets.size by 64 {
+  var steps: [Small; 16] = [0; 16]
+  for k in 0..16 { steps[k] = k * @run }
+  (least, most) = (max(15 * @run, 0), @width + min(15 * @run, 0))
+  for first in 0..offsets.size by 16 {
     // A short last block is tested as the end of a whole one.
-    from = min(first, offsets.size - 64)
-    block = offsets[from..from + 64]
+    from = min(first, offsets.size - 16)
+    block = offsets[from..from + 16]
     level = @offset - from * @run
-    var outliers: u64 = 0
-    for k in 0..64 {
-      height = level + Int(block[k]) * @rise - steps[k]
-      outliers |= if (height < 0) | (height >= @width) { u64(1) << k } else { 0 }
+    if level + @lift(block[0]) >= least and level + @lift(block[15]) < most { continue }
+
+    // A negative height wraps to a large one, so one test finds the outliers on both sides.
+    var outliers: u16 = 0
+    for k in 0..16 {
+      height = level + @lift(block[k]) - steps[k]
+      outliers |= if u64.wrap(height) >= u64(@width) { u16(1) << k } else { 0 }
     }
 
     outliers >>= first - from
-    if outliers != 0 and not visit(first / 64, outliers) { return false }
+    if outliers != 0 and not visit(first, outliers) { return false }
   }
 
   true
 }
+
+inline fn SmallBand.lift(self, offset: u32) -> Int { Int(u64(offset) * u64(@rise)) }
