@@ -30,17 +30,12 @@ pub fn Band.holds(self, keys: Keys, start: Size, end: Size) -> Bool {
   @visit_outliers(keys, start, end, (_, _) => false)
 }
 
-// Sets a bit for each position whose key is outside. Returns whether any of them is new.
-pub fn Band.mark_outliers(self, keys: Keys, start: Size, end: Size, edit marks: [u64]) -> Bool {
-  var unmarked: u64 = 0
+// Sets a bit for each position whose key is outside.
+pub fn Band.mark_outliers(self, keys: Keys, start: Size, end: Size, edit marks: [u64]) {
   _ = @visit_outliers(keys, start, end, (first, outliers) => {
-    bits = u64(outliers) << (first % 64)
-    unmarked |= bits & ~marks[first / 64]
-    marks[first / 64] |= bits
+    marks[first / 64] |= u64(outliers) << (first % 64)
     true
   })
-
-  unmarked != 0
 }
 
 // Passes `visit` the first position of each block that has outliers, and a bit for each, for as

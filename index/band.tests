@@ -19,13 +19,11 @@ test "a band's outliers are the keys that its line predicts badly" (seed: u32) {
 
   var marks = List.filled(5, u64(0))
   band = Band.around(line, error)
-  has_outliers = band.mark_outliers(keys_of(list), start, end, edit marks)
+  band.mark_outliers(keys_of(list), start, end, edit marks)
   for at in 0..5 * 64 {
     expect ((marks[at / 64] >> (at % 64)) % 2 == 1)
       == (at < end - start and (line.predict(list[start + at]) - at).abs() > error)
   }
 
-  expect has_outliers == marks.any(word => word != 0)
-  expect band.holds(keys_of(list), start, end) == not has_outliers
-  expect not band.mark_outliers(keys_of(list), start, end, edit marks)
+  expect band.holds(keys_of(list), start, end) == marks.all(word => word == 0)
 }

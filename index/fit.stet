@@ -3,8 +3,8 @@
 // Each key is a gate that a line has to pass through, and a corridor keeps the steepest and the
 // shallowest line through some gates. Only the four gates that those lines touch decide the answer.
 // So the corridor is given a sample of the gates, and both lines are then tested on every key,
-// which is far quicker. The gates that they miss or touch join the sample, until there are no more.
-// That ends with just the lines that it would have found by going through every gate.
+// which is far quicker. The gates that they miss or touch are the next sample, until none of them
+// is new. That ends with just the lines that it would have found by going through every gate.
 
 import ./band { Band }
 import ./corridor { Corridor }
@@ -69,7 +69,7 @@ fn longest_piece(keys: Keys, start: Size, end: Size, error: Size) -> Piece {
 // Finds the longest piece of up to `window` keys, of which there are at least two.
 fn search(keys: Keys, start: Size, window: Size, error: Size) -> Piece {
   origin = keys.at(start)
-  var sample = first_sample(window), size = window
+  var sample = first_sample(window), outliers = List.filled(sample.size, u64(0)), size = window
   var corridor = Corridor.new(distance(origin, keys.at(start + window - 1)), window, error)
   for round in 1..=most_rounds {
     if round == most_rounds { sample.fill(u64.max_value()) }
@@ -91,9 +91,12 @@ fn search(keys: Keys, start: Size, window: Size, error: Size) -> Piece {
 
     if passed == size { break }
     (steep, shallow) = corridor.bands()
-    steep_missed = steep.mark_outliers(keys, start, start + size, edit sample)
-    shallow_missed = shallow.mark_outliers(keys, start, start + size, edit sample)
-    if not steep_missed and not shallow_missed { break }
+    outliers.fill(0)
+    steep.mark_outliers(keys, start, start + size, edit outliers)
+    shallow.mark_outliers(keys, start, start + size, edit outliers)
+    if sample.size.all_below(at => (outliers[at] & ~sample[at]) == 0) { break }
+    swap(edit sample, edit outliers)
+    mark(edit sample, size - 1)
   }
 
   Piece { line: corridor.middle_line(origin), size }
@@ -102,7 +105,7 @@ fn search(keys: Keys, start: Size, window: Size, error: Size) -> Piece {
 // A bit for each position. A wider stride has fewer gates, but leaves more for the second sample.
 fn first_sample(size: Size) -> List<u64> {
   var sample = List.filled(size.ceil_div(64), u64(0)), at: Size = 1
-  stride = 4 << (size.bit_width() / 2)
+  stride = 2 << (size.bit_width() / 2)
   mark(edit sample, 0)
   while at < size {
     mark(edit sample, at)
