@@ -38,16 +38,22 @@ pub fn Keys.rank(self, key: Int) -> Size { @rank_within(key, 0, @size()) }
 
 // The same, by a search that starts at a guess. The answer is right however poor that is.
 pub inline fn Keys.rank_near(self, key: Int, guess: Int) -> Size {
-  if @offset_of(key) is some(offset) and @rank_beside(offset, guess) is some(at) { return at }
+  if @offset_of(key) is some(offset) and @rank_around(offset, guess) is some(at) { return at }
   @gallop(key, guess)
 }
 
+// Finds a key that's very likely to be right by the guess, if it's there at all.
 pub inline fn Keys.find_near(self, key: Int, guess: Int) -> Size? {
   if @offset_of(key) is some(offset) and @rank_beside(offset, guess) is some(at) {
     return if @offsets[at] == offset { at } else { none }
   }
 
-  at = @gallop(key, guess)
+  @find_further(key, guess)
+}
+
+fn Keys.find_further(self, key: Int, guess: Int) -> Size? {
+  hint.no_inline()
+  at = @rank_near(key, guess)
   if @is_at(key, at) { at } else { none }
 }
 
@@ -87,6 +93,12 @@ pub fn Keys.merge(edit self, added: [Int]) -> List<Splice> {
     }
 
     splices.push(Splice { at, first })
+
+    // The new keys are scattered, so it's quicker to fetch all the keys than to wait on each
+    // search.
+    if splices.size == 4 {
+      for index in 0..at by 16 { @offsets.prefetch(index) }
+    }
   }
 
   if added.is_empty() { return splices }
@@ -129,6 +141,17 @@ inline fn Keys.rank_beside(self, offset: u32, guess: Int) -> Size? {
   near = @offsets[guess - 1..guess + 3]
   if offset < near[0] or offset > near[3] { return none }
   guess - 1 + Int(near[0] < offset) + Int(near[1] < offset) + Int(near[2] < offset)
+}
+
+// The same for 16 positions on either side, whose few cache lines are all fetched at once.
+inline fn Keys.rank_around(self, offset: u32, guess: Int) -> Size? {
+  if @offsets.size < 32 { return none }
+  start = guess.clamp(16, @offsets.size - 16) - 16
+  near = @offsets[start..start + 32]
+  if offset < near[0] or offset > near[31] { return none }
+  var below = 0
+  for step in [16, 8, 4, 2, 1] { below += step * Int(near[below + step - 1] < offset) }
+  start + below
 }
 
 // Steps away from the guess by more and more until it has passed the key, and searches the last

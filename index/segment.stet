@@ -45,7 +45,11 @@ pub inline fn Segment.needs_refit(self, buffer_size: Size) -> Bool {
 }
 
 pub inline fn Segment.get(self, key: Int) -> edit V? {
-  if @position_of(key) is some(at) { @values.get(at) } else { @added.get(key) }
+  guess = @guide.guess(key)
+
+  // The value is then on its way from memory while the keys are.
+  @values.items.prefetch(guess)
+  if @keys.find_near(key, guess) is some(at) { @values.get(at) } else { @added.get(key) }
 }
 
 // Sets a key's value, and returns the old one. If the key has to wait, it also returns the gap
@@ -205,12 +209,12 @@ pub fn Segment.predict(self, key: Int) -> Size {
   Size(@line.predict(key).clamp(0, max(@keys.size() - 1, 0)))
 }
 
+// Edits roughen the keys, so this expects less of the guess than `get` does.
 pub inline fn Segment.position_of(self, key: Int) -> Size? {
   guess = @guide.guess(key)
-
-  // The value is then on its way from memory while the keys are.
-  @values.items.prefetch(guess)
-  @keys.find_near(key, guess)
+  for step in [-8, 0, 8] { @values.items.prefetch(guess + step) }
+  at = @keys.rank_near(key, guess)
+  if @keys.is_at(key, at) { at } else { none }
 }
 
 // The map's claims are written in these terms.

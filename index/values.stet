@@ -115,31 +115,30 @@ pub fn Values.close_leading_holes(edit self) -> Bool {
 
 // Closes the holes, given the list of them.
 pub fn Values.close_holes(edit self, holes: [Size]) {
-  var kept = List<V>(), lodgers = List<V?>()
-  kept.reserve_exact(@items.size)
-  lodgers.reserve(holes.size)
   slots = List.filled_by(holes.size, i => {
     at = @items.size + i
     if @is_hole(at) { none } else { some(@slot_of(at)) }
   })
 
-  var next_hole = holes.first() else -1
-  for slot, value in take @items.take() {
-    if slot == next_hole {
+  var lodgers = List<V?>(), next_hole = holes.first() else @items.size
+  lodgers.reserve(holes.size)
+  start = min(next_hole, @items.size)
+  for index, value in take @items.split_off(start) {
+    if start + index == next_hole {
       lodgers.push(value)
       next_hole = holes.get(lodgers.size) else -1
     } else {
-      kept.push(value)
+      @items.push(value)
     }
   }
 
   for found in slots {
     slot = found else continue
     lodger = lodgers[holes.partition_point(hole => hole < slot)].take()
-    kept.push(lodger else panic("each hole holds one position's value"))
+    @items.push(lodger else panic("each hole holds one position's value"))
   }
 
-  self = Values.of(kept)
+  self = Values.of(@items.take())
 }
 
 // Moves all of `added` in. The splices go from its last items to its first.
@@ -154,23 +153,23 @@ pub fn Values.splice_in(edit self, splices: [Splice], edit added: List<V>) {
     return
   }
 
-  var merged = List<V>(), left = splices.size, next_at = splices[left - 1].at
-  count = added.size
-  merged.reserve_exact(@items.size + count)
+  var left = splices.size, next_at = splices[left - 1].at
+  (start, count) = (next_at, added.size)
+  later = @items.split_off(start)
+  @items.reserve_exact(later.size + count)
   added.reverse()
-  for at, value in take @items.take() {
-    if at == next_at {
+  for index, value in take later {
+    if start + index == next_at {
       left -= 1
       next = splices.get(left - 1) else Splice { at: 0, first: count }
       next_at = next.at
-      while added.size > count - next.first and added.pop() is some(item) { merged.push(item) }
+      while added.size > count - next.first and added.pop() is some(item) { @items.push(item) }
     }
 
-    merged.push(value)
+    @items.push(value)
   }
 
-  while added.pop() is some(item) { merged.push(item) }
-  @items = merged
+  while added.pop() is some(item) { @items.push(item) }
 }
 
 pub fn Values.append(edit self, take more: List<V>) {
