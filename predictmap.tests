@@ -164,3 +164,24 @@ test "keys that keep arriving at a steady rate stay in one segment" {
   expect map.segment_count() == 1
   expect map.prediction(599_940) == Prediction { segment: 0, predicted: 9999, actual: 9999 }
 }
+
+test "keys are fitted the same in batches of any size" (seed: u32, batch: SmallError) {
+  var rng = random.new(seed), key = 0
+  pairs = List.filled_by(rng.below(200), _ => {
+    key += 1 + rng.below(1 << rng.below(4))
+    (key, 0)
+  })
+
+  error = rng.below(4)
+  in_batches = try fit_keys(pairs, error, 1 + 9 * batch)
+  at_once = try fit_keys(pairs, error, 200)
+  expect in_batches.map(it => (it.line, it.keys.size()))
+    == at_once.map(it => (it.line, it.keys.size()))
+}
+
+test "a key that's out of order is noticed in any batch" {
+  var pairs = List.filled_by(40, at => (at * at, 0))
+  at = each(1..40)
+  pairs[at].0 = pairs[at - 1].0
+  expect fit_keys(pairs, 0, each(1, 5, 8)) is none
+}

@@ -17,12 +17,25 @@ pub fn Keys.new() -> Keys { Keys {} }
 pub fn Keys.of<T>(items: [T], key_of: fn(T) -> Int) -> Keys? {
   if items.is_empty() { return Keys {} }
   base = key_of(items[0])
-  for at in 1..items.size {
-    if key_of(items[at]) <= key_of(items[at - 1]) { return none }
+  last = key_of(items[items.size - 1])
+  if not is_narrow(base, last) {
+    whole = items.map(key_of)
+    return if (whole.size - 1).all_below(at => whole[at] < whole[at + 1]) {
+      Keys { whole }
+    } else {
+      none
+    }
   }
 
-  if not is_narrow(base, key_of(items[items.size - 1])) { return Keys { whole: items.map(key_of) } }
-  Keys { base, offsets: items.map(item => u32(key_of(item) - base)) }
+  var offsets = List.filled(items.size, u32(0)), previous = base
+  for at in 1..items.size {
+    key = key_of(items[at])
+    if key <= previous or key > last { return none }
+    offsets[at] = u32(key - base)
+    previous = key
+  }
+
+  Keys { base, offsets }
 }
 
 pub inline fn Keys.size(self) -> Size { @offsets.size + @whole.size }
