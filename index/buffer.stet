@@ -11,6 +11,14 @@ pub fn Buffer.get(self, key: Int) -> edit V? {
   if @keys.get(at) == key { @values[at] } else { none }
 }
 
+// Asks memory for all of a buffer of the usual size.
+pub inline fn Buffer.prefetch(self) {
+  for at in 0..min(@keys.size, 64) by 8 {
+    @keys.prefetch(at)
+    @values.prefetch(at)
+  }
+}
+
 pub inline fn Buffer.insert(edit self, at: Size, key: Int, take value: V) {
   if at == @keys.size {
     @keys.push(key)

@@ -49,8 +49,15 @@ pub fn Directory.replace(edit self, start: Size, end: Size, take boundaries: Lis
   @growth += max(change, 0)
   if @growth > @boundaries.size / 4 { return @lay_out() }
   @recount(first, last)
-  if change != 0 {
-    for edit count in @counts[last + 1..] { count = u32(count + change) }
+  if change != 0 { add_to_each(edit @counts[last + 1..], i32(change)) }
+}
+
+simd fn add_to_each(edit counts: [u32], change: i32) {
+  amount = u32(Int(change).abs())
+  if change > 0 {
+    for edit count in counts { count += amount }
+  } else {
+    for edit count in counts { count -= amount }
   }
 }
 

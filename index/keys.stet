@@ -96,13 +96,14 @@ pub fn Keys.append(edit self, more: Keys) {
 pub fn Keys.merge(edit self, added: [Int]) -> List<Splice> {
   var splices = List<Splice>(), first: Size = added.size
   while first > 0 {
-    at = @rank(added[first - 1])
+    key = added[first - 1]
+    at = if @size() > 0 and key > @at(@size() - 1) { @size() } else { @rank(key) }
     first -= 1
     if at == 0 {
       first = 0
     } else if first > 0 and added[first - 1] > @at(at - 1) {
       before = @at(at - 1)
-      first = added[..first].partition_point(key => key < before)
+      first = added[..first].partition_point(other => other < before)
     }
 
     splices.push(Splice { at, first })

@@ -35,6 +35,25 @@ pub fn Line.count_fitting(self, keys: [Int], first_position: Size, error: Size) 
   keys.size
 }
 
+// Whether some ascending keys are all predicted within the error, if the first of them is at the
+// given position.
+internal fn Line.fits_all(self, keys: [Int], first_position: Size, error: Size) -> Bool {
+  for first in 0..keys.size by 16 {
+    // The line never falls, so a block fits if each end would fit in the other's position.
+    last = min(first + 16, keys.size) - 1
+    if @fits(keys[first], first_position + last, error)
+        and @fits(keys[last], first_position + first, error) {
+      continue
+    }
+
+    for at in first..last + 1 {
+      if not @fits(keys[at], first_position + at, error) { return false }
+    }
+  }
+
+  true
+}
+
 // This multiplies where `predict` divides, which is quicker and gives the same verdict.
 internal fn Line.fits(self, key: Int, position: Int, error: Size) -> Bool {
   require 0 <= position <= 1 << 57

@@ -21,3 +21,14 @@ test "the count stops at the first key that's predicted badly" {
 test "a key fits just if its prediction is near" (line: Line, key: Int, at: Size, error: Size) {
   expect line.fits(key, at, error) == ((line.predict(key) - at).abs() <= error)
 }
+
+test "all the keys fit just if the count reaches the end" (gaps: List<u8>, error: u8) {
+  var key = 100
+  keys = gaps.repeat(3).map(gap => {
+    key += 1 + gap % 30
+    key
+  })
+
+  expect tenths.fits_all(keys, 2, error % 40)
+    == (tenths.count_fitting(keys, 2, error % 40) == keys.size)
+}

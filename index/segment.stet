@@ -48,13 +48,15 @@ pub inline fn Segment.get(self, key: Int) -> edit V? {
   guess = @guide.guess(key)
 
   // The value is then on its way from memory while the keys are.
-  @values.items.prefetch(guess)
+  @values.items.prefetch(guess - 1)
+  @values.items.prefetch(guess + 1)
   if @keys.find_near(key, guess) is some(at) { @values.get(at) } else { @added.get(key) }
 }
 
 // Sets a key's value, and returns the old one. If the key has to wait, it also returns the gap
 // after it.
 pub inline fn Segment.put(edit self, key: Int, take value: V) -> (V?, Gap) {
+  @added.prefetch()
   at = @keys.rank_near(key, @guide.guess(key))
   if @keys.is_at(key, at) { return (@values.put(at, value), Gap {}) }
   place = @added.rank(key)
@@ -143,7 +145,7 @@ pub fn Segment.extend_along_line(edit self, error: Size) -> Bool {
   size = @keys.size()
   if size == 0 or @values.hole_count() > 0 { return false }
   if @added.keys.first() is some(first) and first < @keys.at(size - 1) { return false }
-  if @line.count_fitting(@added.keys, size, error) < @added.keys.size { return false }
+  if not @line.fits_all(@added.keys, size, error) { return false }
   @absorb_edits()
   @guide.measure(@keys)
   true
@@ -170,6 +172,14 @@ pub fn Segment.refit(
     start: Size = end - piece.size
     others.push(Box.of(Segment.new(piece.line, @keys.part(start, end), @values.split_off(start))))
     end = start
+  }
+
+  // New keys mostly go to the last segment, so it gets the last empty buffer and the room in that.
+  if edit others.first() is some(last) {
+    swap(
+      edit last.added,
+      edit if following.is_empty() { @added } else { following[following.size - 1].added },
+    )
   }
 
   others.reverse()
@@ -212,7 +222,7 @@ pub fn Segment.predict(self, key: Int) -> Size {
 // Edits roughen the keys, so this expects less of the guess than `get` does.
 pub inline fn Segment.position_of(self, key: Int) -> Size? {
   guess = @guide.guess(key)
-  for step in [-8, 0, 8] { @values.items.prefetch(guess + step) }
+  @values.prefetch_for_removal(guess)
   at = @keys.rank_near(key, guess)
   if @keys.is_at(key, at) { at } else { none }
 }

@@ -51,6 +51,14 @@ pub inline fn Values.remove(edit self, at: Size) -> V? {
   @items.swap_remove(slot)
 }
 
+// Asks memory for all that a removal near this position will touch.
+pub inline fn Values.prefetch_for_removal(self, near: Int) {
+  for step in [-8, 0, 8] { @items.prefetch(near + step) }
+  @items.prefetch(@items.size - 1)
+  @hole_bits.prefetch(near >> 6)
+  @moved.prefetch(@moved.size)
+}
+
 pub inline fn Values.is_hole(self, at: Size) -> Bool {
   @hole_bits.get(at / 64) is some(word) and (word & bit_of(at)) != 0
 }
