@@ -55,6 +55,17 @@ pub inline fn Keys.rank_near(self, key: Int, guess: Int) -> Size {
   @gallop(key, guess)
 }
 
+// The same, for a key that's very likely to be right by the guess.
+pub inline fn Keys.rank_close(self, key: Int, guess: Int) -> Size {
+  if @offset_of(key) is some(offset) and @rank_beside(offset, guess) is some(at) { return at }
+  @rank_further(key, guess)
+}
+
+fn Keys.rank_further(self, key: Int, guess: Int) -> Size {
+  hint.no_inline()
+  @rank_near(key, guess)
+}
+
 // Finds a key that's very likely to be right by the guess, if it's there at all.
 pub inline fn Keys.find_near(self, key: Int, guess: Int) -> Size? {
   if @offset_of(key) is some(offset) and @rank_beside(offset, guess) is some(at) {

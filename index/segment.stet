@@ -81,7 +81,7 @@ pub fn Segment.remove_waiting(edit self, key: Int) -> V? { @added.remove(key) }
 
 // The place just before the first key that's at least this one.
 pub inline fn Segment.cursor_at(self, key: Int) -> Cursor {
-  Cursor { fitted: @keys.rank_near(key, @guide.guess(key)), added: @added.rank(key) }
+  Cursor { fitted: @keys.rank_close(key, @guide.guess(key)), added: @added.rank(key) }
 }
 
 // The place just after the last key that's at most this one.
@@ -96,12 +96,12 @@ pub inline fn Segment.end(self) -> Cursor {
 // Asks memory for the start of a range all at once, so that a scan doesn't wait for each part in
 // turn.
 pub inline fn Segment.prefetch(self, low: Int, high: Int) {
-  start = @guide.guess(low)
-  end = min(min(@guide.guess(high), start + most_prefetched), @keys.size())
+  start = @guide.guess(low) - 1
+  end = min(min(@guide.guess(high) + 1, start + most_prefetched), @keys.size())
   for at in start..end + 16 by 16 {
-    @keys.offsets.prefetch(at)
-    @values.items.prefetch(at)
-    @values.items.prefetch(at + 8)
+    @keys.offsets.prefetch(min(at, end))
+    @values.items.prefetch(min(at, end))
+    @values.items.prefetch(min(at + 8, end))
   }
 }
 
