@@ -27,8 +27,7 @@ pub type PredictMap<V: Owned> {
   directory: Directory,
   segments: List<Box<Segment<V>>>,
 
-  // Keys often arrive in order and leave in order, so the next one's place is noted after each
-  // edit.
+  // Keys often arrive in order and leave in order, so each edit notes the next one's place.
   gap: Gap = Gap {},
   gap_owner: Size = 0,
   next_removal: (Size, Size) = (0, 0),  // A segment and a position, which are only a guess.
@@ -72,8 +71,8 @@ pub data Prediction { segment: Size, predicted: Size, actual: Size }
 
 // Makes an empty map. `error` is how many positions a prediction may be off by.
 pub fn PredictMap.new(error: Size, options: Options = Options {}) -> PredictMap<V> {
-  tested claim result.error == error and result.options == options and result.has_small_buffers()
-  tested claim result.size == 0 and every key: Int { result.value_of(key) is none }
+  claim result.error == error and result.options == options and result.has_small_buffers()
+  claim result.size == 0 and every key: Int { result.value_of(key) is none }
 
   PredictMap.of_pairs([], error, options)
 }
@@ -85,7 +84,7 @@ pub fn PredictMap.of_pairs(
   error: Size,
   options: Options = Options {},
 ) -> PredictMap<V> {
-  tested claim result.error == error and result.options == options and result.has_small_buffers()
+  claim result.error == error and result.options == options and result.has_small_buffers()
   tested claim result.size <= old pairs.size
   tested claim every key: Int { identical(result.value_of(key), last_value(old pairs, key)) }
 
@@ -100,19 +99,23 @@ pub fn PredictMap.is_empty(self) -> Bool { @size == 0 }
 // Returns the value itself and not a copy, so "if edit map.get(key) is some(value)" can change it.
 pub fn PredictMap.get(self, key: Int) -> edit V? { @segments[@directory.owner_of(key)].get(key) }
 
-pub fn PredictMap.has(self, key: Int) -> Bool { @get(key) is not none }
+pub fn PredictMap.has(self, key: Int) -> Bool {
+  tested claim result == (@value_of(key) is not none) and identical(@get(key), @value_of(key))
+
+  @get(key) is not none
+}
 
 // Sets a key's value. Returns the value that it replaces, or none if the key is new.
 pub inline fn PredictMap.put(edit self, key: Int, take value: V) -> ignorable V? {
   tested claim identical(result, (old self).value_of(key))
   tested claim @differs_only_at(old self, key, some(old value))
-  tested claim @size == old @size + Int(result is none)
+  claim @size == old @size + Int(result is none)
   tested claim @keeps_distant_segments(old self, owner(old @directory.boundaries, key))
 
   if (key <= @gap.low) | (key >= @gap.high) { return @search_and_put(key, value) }
   @segments[@gap_owner].put_in_gap(edit @gap, key, value)
   @size += 1
-  @refit_if_needed(@gap_owner)
+  if @segments[@gap_owner].needs_refit(@options.buffer_size) { @refit_around(@gap_owner) }
   none
 }
 
@@ -120,7 +123,7 @@ pub inline fn PredictMap.put(edit self, key: Int, take value: V) -> ignorable V?
 pub inline fn PredictMap.remove(edit self, key: Int) -> ignorable V? {
   tested claim identical(result, (old self).value_of(key))
   tested claim @differs_only_at(old self, key, none)
-  tested claim @size == old @size - Int(result is not none)
+  claim @size == old @size - Int(result is not none)
   tested claim @keeps_distant_segments(old self, owner(old @directory.boundaries, key))
 
   (at, position) = @next_removal
@@ -134,12 +137,14 @@ pub inline fn PredictMap.remove(edit self, key: Int) -> ignorable V? {
 // Absorbs every waiting edit now, by a local refit wherever there is one.
 pub fn PredictMap.refit(edit self) {
   tested claim @has_same_entries(old self)
-  tested claim every segment in @segments { segment.pending() == 0 }
+  claim every segment in @segments { segment.pending() == 0 }
 
   // It goes backward, since a refit renumbers the later segments.
   var end = @segments.size
   while end > 0 {
     decreases end
+    invariant end <= @segments.size
+    invariant every at in end..@segments.size { @segments[at].pending() == 0 }
 
     end -= 1
     if @segments[end].pending() > 0 { end = @refit_around(end) }
@@ -149,7 +154,7 @@ pub fn PredictMap.refit(edit self) {
 // Fits the whole map again, with as few segments as the error allows.
 pub fn PredictMap.rebuild(edit self) {
   tested claim @has_same_entries(old self)
-  tested claim every segment in @segments { segment.pending() == 0 }
+  claim every segment in @segments { segment.pending() == 0 }
 
   @refit_range(0, @segments.size, any_size)
 }
@@ -179,7 +184,7 @@ pub fn PredictMap.pending(self) -> Int {
 // Shows how well a key is predicted. It returns none if the key is absent, or is still waiting.
 pub fn PredictMap.prediction(self, key: Int) -> Prediction? {
   tested claim if result is some(found) { (found.predicted - found.actual).abs() <= @error }
-  tested claim if result is some(found) { @segments[found.segment].keys.at(found.actual) == key }
+  claim if result is some(found) { @segments[found.segment].keys.at(found.actual) == key }
 
   tested claim (result is not none)
     == (@segments[owner(@directory.boundaries, key)].fitted_value_of(key) is not none)
@@ -191,24 +196,30 @@ pub fn PredictMap.prediction(self, key: Int) -> Prediction? {
 }
 
 fn PredictMap.search_and_put(edit self, key: Int, take value: V) -> V? {
+  claim @size == old @size + Int(result is none)
+  claim if (old self).has_small_buffers() { @has_small_buffers() }
+
   hint.no_inline()
   at = @directory.owner_of(key)
   (previous, gap) = @segments[at].put(key, value)
   if previous is none { @size += 1 }
   @gap = Gap { ..gap, high: min(gap.high, @directory.boundaries.get(at) else gap.high) }
   @gap_owner = at
-  @refit_if_needed(at)
+  if @segments[at].needs_refit(@options.buffer_size) { @refit_around(at) }
   previous
 }
 
 fn PredictMap.search_and_remove(edit self, key: Int) -> V? {
+  claim @size == old @size - Int(result is not none)
+  claim if (old self).has_small_buffers() { @has_small_buffers() }
+
   hint.no_inline()
   at = @directory.owner_of(key)
   if @segments[at].position_of(key) is some(position) { return @remove_fitted(at, position) }
   previous = try @segments[at].remove_waiting(key)
   @size -= 1
   @gap = Gap {}
-  @refit_if_needed(at)
+  if @segments[at].needs_refit(@options.buffer_size) { @refit_around(at) }
   previous
 }
 
@@ -216,7 +227,7 @@ inline fn PredictMap.remove_fitted(edit self, at: Size, position: Size) -> V? {
   previous = try @segments[at].remove_fitted(position)
   @size -= 1
   @next_removal = (at, position + 1)
-  @refit_if_needed(at)
+  if @segments[at].needs_refit(@options.buffer_size) { @refit_around(at) }
   previous
 }
 
@@ -254,8 +265,8 @@ pub spec fn PredictMap.has_small_buffers(self) -> Bool {
 }
 
 spec fn owner(boundaries: [Int], key: Int) -> Int {
-  tested claim 0 <= result <= boundaries.size
-  tested claim if is_ascending(boundaries) { owns(boundaries, result, key) }
+  claim 0 <= result <= boundaries.size
+  claim if is_ascending(boundaries) { owns(boundaries, result, key) }
 
   boundaries.find_where(boundary => key < boundary) else boundaries.size
 }

@@ -1,4 +1,4 @@
-// This file is only here for its proofs. It restates the main rules through the calls that a user
+// This file is only here for its claims. It restates the main rules through the calls that a user
 // makes, and has no "pub module" line, so users can't import it.
 import ./predictmap { PredictMap }
 
@@ -15,18 +15,8 @@ pub fn scan_all(map: PredictMap<Int>, low: Int, high: Int) -> List<(Int, Int)> {
     }
   }
 
-  prove every key: Int { identical(map.get(key), map.value_of(key)) }
   var scan = map.between(low, high), pairs = List<(Int, Int)>()
   loop {
-    invariant every key: Int {
-      if pairs.size > 0 and key <= pairs[pairs.size - 1].0 {
-        scan.value_ahead(key) is none
-          and (key < low or map.value_of(key) is none or any pair in pairs { pair.0 == key })
-      } else {
-        scan.value_ahead(key) == if low <= key <= high { map.value_of(key) } else { none }
-      }
-    }
-
     entry = scan.next() else return pairs
     pairs.push((entry.key, entry.value))
   }
@@ -40,8 +30,6 @@ pub fn put_then_change(edit map: PredictMap<Text>, key: Int, value: Text, change
 
   map.put(key, value)
   for change in changes {
-    invariant map.value_of(key) == value
-
     match change {
       :put(other, text) => if other != key { map.put(other, text) }
       :remove(other) => if other != key { map.remove(other) }
@@ -49,6 +37,4 @@ pub fn put_then_change(edit map: PredictMap<Text>, key: Int, value: Text, change
       :rebuild => map.rebuild()
     }
   }
-
-  proof map.get_is_right(key)
 }

@@ -2,26 +2,14 @@
 
 part of predictmap
 
-inline fn PredictMap.refit_if_needed(edit self, at: Size) {
-  require at < @segments.size
-  tested claim @has_same_entries(old self) and @keeps_distant_segments(old self, at)
-  tested claim if every other, segment in old @segments {
-    other == at or segment.pending() <= @options.buffer_size
-  } {
-    @has_small_buffers()
-  }
-
-  if @segments[at].needs_refit(@options.buffer_size) { _ = @refit_around(at) }
-}
-
 // Refits a segment, and returns the position of the first one that it changed. A short neighbor is
 // taken in too, or the scraps that refits and removals leave would pile up.
-fn PredictMap.refit_around(edit self, at: Size) -> Size {
+fn PredictMap.refit_around(edit self, at: Size) -> ignorable Size {
   require at < @segments.size
   tested claim @has_same_entries(old self)
-  tested claim at - 1 <= result <= at
-  tested claim result < @segments.size
-  tested claim @only_refitted(old self, result, at + 1) or @only_refitted(old self, result, at + 2)
+  claim at - 1 <= result <= at
+  claim result < @segments.size
+  claim @only_refitted(old self, result, at + 1) or @only_refitted(old self, result, at + 2)
 
   hint.no_inline()
   @gap = Gap {}
@@ -42,7 +30,7 @@ fn PredictMap.is_short(self, at: Size) -> Bool {
 fn PredictMap.refit_range(edit self, start: Size, end: Size, max_size: Size) {
   require start < end <= @segments.size, max_size > 0
   tested claim @has_same_entries(old self)
-  tested claim @only_refitted(old self, start, end)
+  claim @only_refitted(old self, start, end)
 
   @gap = Gap {}
   others = @segments[start].refit(edit @segments[start + 1..end], @error, max_size)

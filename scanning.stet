@@ -47,8 +47,7 @@ pub Scan<V> is Iterator {
       }
     }
 
-    // All that's left to do for most entries is in this test, which is inlined in the caller's
-    // loop.
+    // Most entries need only this one test, which is inlined in the caller's loop.
     if @taken >= @run.offsets.size {
       if @taken >= @run.whole.size {
         (@run, @rest) = try @map.split_run(@rest)

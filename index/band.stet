@@ -88,16 +88,14 @@ type SmallRun = Int where -(1 << 33) <= it <= 1 << 33
 const most_small = 1 << 27
 
 fn Band.small(self, base: Int) -> SmallBand? {
-  offset = @offset + (i128(base) - @origin) * @rise
+  offset = try Small.of(@height(base, 0))
+  rise = try SmallRise.of(@rise.abs())
+  run = try SmallRun.of(@run)
+  width = try SmallWidth.of(@width)
+  if @rise >= 0 { return SmallBand { offset, rise, run, width } }
 
   // Unsigned lanes multiply faster, so a falling band is measured from its other side.
-  falls = @rise < 0
-  SmallBand {
-    offset: try Small.of(if falls { @width - 1 - offset } else { offset }),
-    rise: try SmallRise.of(@rise.abs()),
-    run: try SmallRun.of(if falls { -@run } else { @run }),
-    width: try SmallWidth.of(@width),
-  }
+  SmallBand { offset: try Small.of(width - 1 - offset), rise, run: -run, width }
 }
 
 simd fn SmallBand.visit_outliers(self, offsets: [u32], visit: fn(Size, u16) -> Bool) -> Bool {

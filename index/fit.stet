@@ -75,8 +75,7 @@ fn search(keys: Keys, start: Size, window: Size, error: Size) -> Piece {
     if round == most_rounds { sample.fill(u64.max_value()) }
     corridor.restart(origin, keys.at(start + 1))
 
-    // It goes through the sample until a gate is refused, and then bisects to find the first that
-    // is.
+    // It follows the sample until a gate is refused, and then bisects to find the first such gate.
     var last: Size = 1, passed: Size = 2
     while last + 1 < size {
       next = next_mark(sample, last + 1) else size

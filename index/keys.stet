@@ -50,25 +50,25 @@ pub inline fn Keys.is_at(self, key: Int, at: Size) -> Bool { at < @size() and @a
 pub fn Keys.rank(self, key: Int) -> Size { @rank_within(key, 0, @size()) }
 
 // The same, by a search that starts at a guess. The answer is right however poor that is.
-pub inline fn Keys.rank_near(self, key: Int, guess: Int) -> Size {
-  if @offset_of(key) is some(offset) and @rank_around(offset, guess) is some(at) { return at }
+pub inline fn Keys.rank_from(self, key: Int, guess: Int) -> Size {
+  if @offset_of(key) is some(offset) and @rank_among_32(offset, guess) is some(at) { return at }
   @gallop(key, guess)
 }
 
 // The same, for a key that's very likely to be right by the guess.
-pub inline fn Keys.rank_close(self, key: Int, guess: Int) -> Size {
-  if @offset_of(key) is some(offset) and @rank_beside(offset, guess) is some(at) { return at }
+pub inline fn Keys.rank_near(self, key: Int, guess: Int) -> Size {
+  if @offset_of(key) is some(offset) and @rank_among_4(offset, guess) is some(at) { return at }
   @rank_further(key, guess)
 }
 
 fn Keys.rank_further(self, key: Int, guess: Int) -> Size {
   hint.no_inline()
-  @rank_near(key, guess)
+  @rank_from(key, guess)
 }
 
-// Finds a key that's very likely to be right by the guess, if it's there at all.
+// Likewise, but it gives the key's position, or none if it isn't there.
 pub inline fn Keys.find_near(self, key: Int, guess: Int) -> Size? {
-  if @offset_of(key) is some(offset) and @rank_beside(offset, guess) is some(at) {
+  if @offset_of(key) is some(offset) and @rank_among_4(offset, guess) is some(at) {
     return if @offsets[at] == offset { at } else { none }
   }
 
@@ -77,7 +77,7 @@ pub inline fn Keys.find_near(self, key: Int, guess: Int) -> Size? {
 
 fn Keys.find_further(self, key: Int, guess: Int) -> Size? {
   hint.no_inline()
-  at = @rank_near(key, guess)
+  at = @rank_from(key, guess)
   if @is_at(key, at) { at } else { none }
 }
 
@@ -119,8 +119,7 @@ pub fn Keys.merge(edit self, added: [Int]) -> List<Splice> {
 
     splices.push(Splice { at, first })
 
-    // The new keys are scattered, so it's quicker to fetch all the keys than to wait on each
-    // search.
+    // The new keys are scattered, so fetching all the keys beats waiting in each search.
     if splices.size == 4 {
       for index in 0..at by 16 { @offsets.prefetch(index) }
     }
@@ -161,7 +160,7 @@ pub fn Keys.shrink_to_fit(edit self) {
 inline fn Keys.offset_of(self, key: Int) -> u32? { u32.of(try key.checked_sub(@base)) }
 
 // Finds an offset's rank without a branch, if it's from one below the guess to two above it.
-inline fn Keys.rank_beside(self, offset: u32, guess: Int) -> Size? {
+inline fn Keys.rank_among_4(self, offset: u32, guess: Int) -> Size? {
   if guess < 1 or guess > @offsets.size - 3 { return none }
   near = @offsets[guess - 1..guess + 3]
   if offset < near[0] or offset > near[3] { return none }
@@ -169,7 +168,7 @@ inline fn Keys.rank_beside(self, offset: u32, guess: Int) -> Size? {
 }
 
 // The same for 16 positions on either side, whose few cache lines are all fetched at once.
-inline fn Keys.rank_around(self, offset: u32, guess: Int) -> Size? {
+inline fn Keys.rank_among_32(self, offset: u32, guess: Int) -> Size? {
   if @offsets.size < 32 { return none }
   start = guess.clamp(16, @offsets.size - 16) - 16
   near = @offsets[start..start + 32]

@@ -34,7 +34,8 @@ test "a search finds the rank from any guess" {
     rank = list.count(other => other < key)
     expect keys.rank(key) == rank
     for guess in List.filled_by(46, at => at - 3) + [least, most] {
-      expect keys.rank_near(key, guess) == rank and keys.find_near(key, guess) == list.find(key)
+      expect keys.rank_from(key, guess) == rank and keys.rank_near(key, guess) == rank
+      expect keys.find_near(key, guess) == list.find(key)
     }
   }
 }

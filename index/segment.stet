@@ -57,16 +57,15 @@ pub inline fn Segment.get(self, key: Int) -> edit V? {
 // after it.
 pub inline fn Segment.put(edit self, key: Int, take value: V) -> (V?, Gap) {
   @added.prefetch()
-  at = @keys.rank_near(key, @guide.guess(key))
+  at = @keys.rank_from(key, @guide.guess(key))
   if @keys.is_at(key, at) { return (@values.put(at, value), Gap {}) }
   place = @added.rank(key)
   next = @added.keys.get(place)
   if next == key { return (replace(edit @added.values[place], value), Gap {}) }
 
   @added.insert(place, key, value)
-  high =
-    min(if at < @keys.size() { @keys.at(at) } else { Int.max_value() }, next else Int.max_value())
-  (none, Gap { low: key, high, place: place + 1 })
+  next_fitted = if at < @keys.size() { @keys.at(at) } else { Int.max_value() }
+  (none, Gap { low: key, high: min(next_fitted, next else next_fitted), place: place + 1 })
 }
 
 // Adds a key that's in the gap, and leaves the gap after it.
@@ -81,7 +80,7 @@ pub fn Segment.remove_waiting(edit self, key: Int) -> V? { @added.remove(key) }
 
 // The place just before the first key that's at least this one.
 pub inline fn Segment.cursor_at(self, key: Int) -> Cursor {
-  Cursor { fitted: @keys.rank_close(key, @guide.guess(key)), added: @added.rank(key) }
+  Cursor { fitted: @keys.rank_near(key, @guide.guess(key)), added: @added.rank(key) }
 }
 
 // The place just after the last key that's at most this one.
@@ -93,8 +92,7 @@ pub inline fn Segment.end(self) -> Cursor {
   Cursor { fitted: @keys.size(), added: @added.keys.size }
 }
 
-// Asks memory for the start of a range all at once, so that a scan doesn't wait for each part in
-// turn.
+// Asks memory for the start of a range all at once, so that a scan only waits once.
 pub inline fn Segment.prefetch(self, low: Int, high: Int) {
   start = @guide.guess(low) - 1
   end = min(min(@guide.guess(high) + 1, start + most_prefetched), @keys.size())
@@ -126,7 +124,7 @@ pub inline fn Segment.next_run(self, edit cursor: Cursor, end: Cursor) -> Run<V>
       return Run { base: 0, offsets: @keys.offsets[..0], whole: waiting[..count], values }
     }
 
-    stop = @keys.rank_near(waiting[0], @guide.guess(waiting[0]))
+    stop = @keys.rank_from(waiting[0], @guide.guess(waiting[0]))
   }
 
   if at >= stop { return none }
@@ -142,6 +140,8 @@ pub inline fn Segment.next_run(self, edit cursor: Cursor, end: Cursor) -> Run<V>
 // Absorbs the waiting keys if they only carry on along the line, as new timestamps often do. That
 // takes no longer in a long segment than in a short one. Returns whether it did.
 pub fn Segment.extend_along_line(edit self, error: Size) -> Bool {
+  claim if result { @pending() == 0 } else { identical(self, old self) }
+
   size = @keys.size()
   if size == 0 or @values.hole_count() > 0 { return false }
   if @added.keys.first() is some(first) and first < @keys.at(size - 1) { return false }
@@ -159,8 +159,14 @@ pub fn Segment.refit(
   error: Size,
   max_size: Size,
 ) -> List<Box<Segment<V>>> {
+  claim @pending() == 0 and every segment in result { segment.pending() == 0 }
+
   @absorb_edits()
-  for edit next in following {
+  for at in 0..following.size {
+    invariant @pending() == 0
+      and every earlier in 0..at { following[earlier].added.keys.is_empty() }
+
+    edit next = following[at]
     next.absorb_edits()
     @keys.append(replace(edit next.keys, Keys.new()))
     @values.append(next.values.take_all())
@@ -169,6 +175,8 @@ pub fn Segment.refit(
   pieces = fit.cut(@keys, error, max_size)
   var others = List<Box<Segment<V>>>(), end = @keys.size()
   for piece in reverse pieces[1..] {
+    invariant @pending() == 0 and every segment in others { segment.pending() == 0 }
+
     start: Size = end - piece.size
     others.push(Box.of(Segment.new(piece.line, @keys.part(start, end), @values.split_off(start))))
     end = start
@@ -199,6 +207,8 @@ pub fn Segment.refit(
 
 // This moves the keys, so the caller has to see that the line still fits them.
 fn Segment.absorb_edits(edit self) {
+  claim @pending() == 0
+
   count = @values.hole_count()
   if count > 0 and @values.close_leading_holes() {
     @keys.remove_first(count)
@@ -223,7 +233,7 @@ pub fn Segment.predict(self, key: Int) -> Size {
 pub inline fn Segment.position_of(self, key: Int) -> Size? {
   guess = @guide.guess(key)
   @values.prefetch_for_removal(guess)
-  at = @keys.rank_near(key, guess)
+  at = @keys.rank_from(key, guess)
   if @keys.is_at(key, at) { at } else { none }
 }
 

@@ -1,0 +1,22 @@
+// These run the functions beside them on maps that have entries, so that their claims are tested.
+
+type Near = Int where 0 <= it < 30
+
+test "a scan of an edited map" (
+  keys: List<Near>,
+  edits: List<(Near, Bool)>,
+  low: Near,
+  high: Near,
+) {
+  var map = PredictMap.of_pairs(keys.map(key => (Int(key), key + 100)), 0)
+  for (key, is_put) in edits {
+    if is_put { map.put(key, -key) } else { map.remove(key) }
+  }
+
+  _ = scan_all(map, low, high)
+}
+
+test "a value among others" (keys: List<Near>, key: Near, changes: List<Change>) {
+  var map = PredictMap<Text>.of_pairs(keys.map(other => (Int(other), "{other}")), 0)
+  put_then_change(edit map, key, "kept", changes + keys.map(other => Change.remove(other)))
+}
