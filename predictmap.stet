@@ -6,7 +6,6 @@
 
 pub module
 
-import hint
 import ./index/directory { Directory }
 import ./index/fit
 import ./index/keys { Keys }
@@ -199,7 +198,6 @@ fn PredictMap.search_and_put(edit self, key: Int, take value: V) -> V? {
   claim @size == old @size + Int(result is none)
   claim if (old self).has_small_buffers() { @has_small_buffers() }
 
-  hint.no_inline()
   at = @directory.owner_of(key)
   (previous, gap) = @segments[at].put(key, value)
   if previous is none { @size += 1 }
@@ -213,7 +211,6 @@ fn PredictMap.search_and_remove(edit self, key: Int) -> V? {
   claim @size == old @size - Int(result is not none)
   claim if (old self).has_small_buffers() { @has_small_buffers() }
 
-  hint.no_inline()
   at = @directory.owner_of(key)
   if @segments[at].position_of(key) is some(position) { return @remove_fitted(at, position) }
   previous = try @segments[at].remove_waiting(key)
@@ -306,6 +303,7 @@ spec fn total_size<V: Owned>(segments: [Box<Segment<V>>]) -> Int {
   segments.sum(segment => segment.size())
 }
 
+// Tests don't run a lemma, so `has` makes the same claim.
 pub proof fn PredictMap.get_is_right(self, key: Int) {
   tested claim identical(@get(key), @value_of(key))
 }

@@ -11,7 +11,6 @@ fn PredictMap.refit_around(edit self, at: Size) -> ignorable Size {
   claim result < @segments.size
   claim @only_refitted(old self, result, at + 1) or @only_refitted(old self, result, at + 2)
 
-  hint.no_inline()
   @gap = Gap {}
   if @segments[at].extend_along_line(@error) { return at }
   start = if at > 0 and @is_short(at - 1) { at - 1 } else { at }

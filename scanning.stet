@@ -79,7 +79,6 @@ fn PredictMap.span(self, low: Int, high: Int) -> Span {
 // Returns a span's first run and what comes after it. It's given a copy of the span, so that the
 // scan itself can stay in registers.
 fn PredictMap.split_run(self, span: Span) -> (segment.Run<V>, Span)? {
-  hint.no_inline()
   var rest = span
   loop {
     end = if rest.at == rest.last { rest.end } else { @segments[rest.at].end() }

@@ -1,6 +1,5 @@
 // Finds which segment owns a key, usually without a search.
 
-import hint
 import ./keys { distance }
 
 // Each segment owns the keys from the boundary before it, up to but not including the one after it.
@@ -66,7 +65,6 @@ inline fn Directory.bucket_of(self, key: Int) -> Size {
 }
 
 fn Directory.search(self, bucket: Size, key: Int) -> Size {
-  hint.no_inline()
   first: Size = @counts[bucket]
   first + @boundaries[first..@counts[bucket + 1]].partition_point(boundary => boundary <= key)
 }

@@ -1,6 +1,5 @@
 // Ascending keys, kept in half the space when they're close enough together.
 
-import hint
 import ./values { Splice }
 
 // Keys that span less than 2^32 are kept as `offsets` from `base`, and others are kept `whole`. The
@@ -50,19 +49,28 @@ pub inline fn Keys.is_at(self, key: Int, at: Size) -> Bool { at < @size() and @a
 pub fn Keys.rank(self, key: Int) -> Size { @rank_within(key, 0, @size()) }
 
 // The same, by a search that starts at a guess. The answer is right however poor that is.
-pub inline fn Keys.rank_from(self, key: Int, guess: Int) -> Size {
+pub fn Keys.rank_from(self, key: Int, guess: Int) -> Size {
   if @offset_of(key) is some(offset) and @rank_among_32(offset, guess) is some(at) { return at }
-  @gallop(key, guess)
+
+  // It steps away by more and more until it has passed the key, and then searches the last step.
+  size = @size()
+  var low: Size = guess.clamp(0, size), high = low, step: Size = 4
+  while high < size and @at(high) < key {
+    (low, high) = (high + 1, min(high + step, size))
+    step *= 4
+  }
+
+  while low > 0 and @at(low - 1) >= key {
+    (low, high) = (max(low - step, 0), low - 1)
+    step *= 4
+  }
+
+  @rank_within(key, low, high)
 }
 
 // The same, for a key that's very likely to be right by the guess.
 pub inline fn Keys.rank_near(self, key: Int, guess: Int) -> Size {
   if @offset_of(key) is some(offset) and @rank_among_4(offset, guess) is some(at) { return at }
-  @rank_further(key, guess)
-}
-
-fn Keys.rank_further(self, key: Int, guess: Int) -> Size {
-  hint.no_inline()
   @rank_from(key, guess)
 }
 
@@ -72,11 +80,6 @@ pub inline fn Keys.find_near(self, key: Int, guess: Int) -> Size? {
     return if @offsets[at] == offset { at } else { none }
   }
 
-  @find_further(key, guess)
-}
-
-fn Keys.find_further(self, key: Int, guess: Int) -> Size? {
-  hint.no_inline()
   at = @rank_from(key, guess)
   if @is_at(key, at) { at } else { none }
 }
@@ -176,25 +179,6 @@ inline fn Keys.rank_among_32(self, offset: u32, guess: Int) -> Size? {
   var below = 0
   for step in [16, 8, 4, 2, 1] { below += step * Int(near[below + step - 1] < offset) }
   start + below
-}
-
-// Steps away from the guess by more and more until it has passed the key, and searches the last
-// step.
-fn Keys.gallop(self, key: Int, guess: Int) -> Size {
-  hint.no_inline()
-  size = @size()
-  var low: Size = guess.clamp(0, size), high = low, step: Size = 4
-  while high < size and @at(high) < key {
-    (low, high) = (high + 1, min(high + step, size))
-    step *= 4
-  }
-
-  while low > 0 and @at(low - 1) >= key {
-    (low, high) = (max(low - step, 0), low - 1)
-    step *= 4
-  }
-
-  @rank_within(key, low, high)
 }
 
 inline fn Keys.rank_within(self, key: Int, low: Size, high: Size) -> Size {
