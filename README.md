@@ -45,33 +45,54 @@ A new key waits in its segment's buffer, and a removed one leaves a hole. Lookup
 | `refit_size` | 2048 | The most keys that a local refit puts in one segment, which keeps later refits short. New keys at a segment's end that its line already predicts don't count against it. |
 
 ## Speed
-It suits maps that are mostly read or appended to. These are nanoseconds a key, for a million jittery timestamps and an error of 32, on one machine. bench/main.stet measures them: build it with `stet build bench/main.stet -o tmp/bench`, and run `tmp/bench 1000000 32`.
+It suits maps that are mostly read or appended to. An entry takes 4 bytes for its key plus the size of its value, or 8 for its key in a segment whose keys span 2^32 or more.
+
+bench/log/main.stet takes a log of 5 million microsecond timestamps through its life, at an error of 32. Build it with `stet build bench/log/main.stet -o tmp/log`, and run `tmp/log 5000000 late`. These times are from one machine, and the lookups, scans and random edits mostly wait for its memory.
+
+| | ms |
+|-|-:|
+| Load 5 million pairs | 45 |
+| 5 million lookups at random | 310 |
+| 500,000 scans of 100 ms | 165 |
+| 5 million newer puts, with one in 50 late | 75 |
+| The same, but swapped with a later key (`swapped` in place of `late`) | 245 |
+| Remove the 5 million oldest keys | 120 |
+| 500,000 removals at random | 150 |
+| 500,000 puts at random | 180 |
+| Scan everything | 12 |
+
+bench/main.stet compares it with a SortedMap. These are nanoseconds a key, for a million jittery timestamps and an error of 32, from `stet build bench/main.stet -o tmp/bench` and `tmp/bench 1000000 32`.
 
 | | PredictMap | SortedMap |
 |-|-:|-:|
-| Get, in random order | 360 | 720 |
-| Scan | 3 | 2 |
-| Put, in ascending order | 110 | 9 |
-| Put, in descending order | 590 | 27 |
-| Put, in random order | 1,100 | 780 |
-| Remove, in random order | 780 | 790 |
+| Get, in random order | 50 | 410 |
+| Scan | 1 | 1 |
+| Put, in ascending order | 10 | 7 |
+| Put, in descending order | 95 | 17 |
+| Put, in random order | 280 | 430 |
+| Remove, in random order | 190 | 370 |
 
-The first refit of a very long segment goes over all of its keys. A refit that changes the number of segments also shifts the list of them, so choose an error that leaves few. An error of 0 on a million irregular keys makes 290,000 segments, and a removal then takes 15,000 ns.
+The first refit of a very long segment goes over all of its keys. A refit that changes the number of segments also shifts the list of them, so choose an error that leaves few. An error of 0 on a million irregular keys makes 290,000 segments, and a removal then takes 12,000 ns and a scan 25 ns a key.
 
 ## What's proved
-- Every fitted key is within the permitted error of its predicted position, for any Int keys. The search that proposes a line isn't proved. A proved check decides how many keys the segment takes, on every fit, and would panic if the line missed even the first.
-- `get` finds the last value that was put under a key, or given to `of_pairs`, unless it has been removed. `put` and `remove` return the old value, change `size` to match, and change no other key.
-- A scan gives just the entries in its range, each once and in ascending order.
-- A refit or a rebuild never loses, adds or changes an entry, and leaves no edit waiting in the segments that it fits.
-- A `put` or a `remove`, with any refit that it sets off, leaves every segment as it was but the key's own and the two beside it.
-- No call leaves more than `buffer_size` edits waiting in a segment.
-- No index is out of range and no arithmetic overflows, apart from counts of entries. The fitter also checks the range of each line that it makes as it runs.
+- No call leaves more than `buffer_size` edits waiting in a segment, and `refit` and `rebuild` leave none.
+- A local refit leaves every segment as it was but the one that it's for and the two beside it.
+- `size` goes up by one just when `put` returns none, and down by one just when `remove` returns a value. A new map is empty.
+- A line's `predict` is exact for any Int key, and never overflows.
 
-The proofs are checked for maps of Int and, for lookups and edits, of Text. They cover the calls that return.
+The proofs are checked for maps of Int or of Text. They cover the calls that return.
 
 ## What's only tested
+These were proved before the map was tuned, and are now `tested` claims:
+- Every fitted key is within the permitted error of its predicted position, for any Int keys.
+- `get` finds the last value that was put under a key, or given to `of_pairs`, unless it has been removed. `put` and `remove` return the old value, and change no other key and no distant segment.
+- A scan gives just the entries in its range, each once and in ascending order.
+- A refit or a rebuild never loses, adds or changes an entry.
+
+These have tests too:
+- That no index is out of range and no arithmetic overflows. Those that aren't proved are checked as the program runs, and would panic.
 - That a whole fit ends each segment only where no line could meet the error, and so makes the fewest. The fitter is compared with a brute-force test.
 - That `refit()` leaves alone the segments that are far from any edit, that refits keep to `refit_size`, and that they don't pile up short segments.
 - That `of_pairs` counts its entries rightly, what `outlines` and `pending` report, and changes that are made through `get`.
 
-tests/model.tests also runs generated edits, scans and refits beside a SortedMap.
+tests/model.tests runs generated edits, scans and refits beside a SortedMap. tests/same.tests runs them beside the map as it was before it was tuned, which is kept in tests/plain/, and expects the same answers, segments, lines and predictions. test/log.sh checks the whole benchmark log's answers against that version's.
