@@ -1,0 +1,39 @@
+// Checks the rules through the public calls, on segments far longer than generated steps make.
+import predictmap { PredictMap }
+
+const count = 100_000
+const next_key = count * 60
+
+fn steady_map(error: Size) -> PredictMap<Int> {
+  PredictMap.of_pairs(List.filled_by(count, at => (at * 60, -at * 60)), error)
+}
+
+// Each value is its key's negative, and no edit is waiting.
+fn expect_all_fitted(map: PredictMap<Int>, size: Int) {
+  expect map.size == size and map.iter().count() == size
+  for entry in map.iter() {
+    expect entry.value == -entry.key
+    expect map.prediction(entry.key) is some(found)
+      and (found.predicted - found.actual).abs() <= map.error
+  }
+}
+
+test "a long segment only takes the new keys that carry on along its line" {
+  var map = steady_map(8)
+  step = each(1, 60, 600)
+  for at in 0..=64 { map.put(next_key + at * step, -next_key - at * step) }
+  expect_all_fitted(map, count + 65)
+  expect (map.segment_count() == 1) == (step == 60)
+}
+
+test "a long segment keeps its entries and its error through scattered edits" {
+  var map = steady_map(8)
+  for key in 0..next_key by 60_000 {
+    map.remove(key)
+    for extra in 1..=20 { map.put(key + extra, -key - extra) }
+  }
+
+  map.refit()
+  expect_all_fitted(map, count + 100 * 19)
+  expect map.outlines().all(outline => outline.fitted <= map.options.refit_size)
+}
