@@ -7,7 +7,7 @@ const edges: List<Int> = [least, least + far - 1, -1, 0, 1, far - 1, far, most -
 
 pub fn keys_of(list: [Int]) -> Keys { Keys.of(list, key => key) else panic("they're ascending") }
 
-fn Keys.list(self) -> List<Int> { List.filled_by(@size(), at => @at(at)) }
+fn Keys.to_list(self) -> List<Int> { List.filled_by(@size(), at => @at(at)) }
 
 fn chosen_edges(bits: Int) -> List<Int> {
   edges.filter(key => (bits >> (edges.find(key) else 0)) % 2 == 1)
@@ -18,7 +18,7 @@ test "keys are kept as offsets just if they span less than 2^32" {
   var keys = keys_of([0, 1, far])
   expect keys.part(1, 3).offsets.size == 2
   keys.truncate(2)
-  expect keys.offsets.size == 2 and keys.list() == [0, 1]
+  expect keys.offsets.size == 2 and keys.to_list() == [0, 1]
 }
 
 test "keys that repeat or fall are refused" {
@@ -52,9 +52,9 @@ test "every two sets of edge keys merge, and come apart again" {
         expect all[splice.at + splice.first] == added[splice.first]
       }
 
-      expect keys.list() == all
+      expect keys.to_list() == all
       keys.remove_all(added.filter_map(key => Size.of(try all.find(key))))
-      expect keys.list() == kept
+      expect keys.to_list() == kept
     }
   }
 }
@@ -67,9 +67,9 @@ test "every set of edge keys can be cut anywhere and joined again" {
       rest = keys.part(cut, all.size)
       keys.truncate(cut)
       keys.append(rest)
-      expect keys.list() == all
+      expect keys.to_list() == all
       keys.remove_first(cut)
-      expect keys.list() == all[cut..]
+      expect keys.to_list() == all[cut..]
     }
   }
 }

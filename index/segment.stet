@@ -240,11 +240,10 @@ pub inline fn Segment.position_of(self, key: Int) -> Size? {
 // The map's claims are written in these terms.
 
 pub spec fn Segment.is_valid(self) -> Bool {
-  @keys.is_valid()
-    and @values.is_valid()
+  @values.is_valid()
     and @added.is_valid()
     and @values.size() == @keys.size()
-    and every key in @added.keys { @keys.find(key) is none }
+    and every key in @added.keys { @keys.list().find(key) is none }
 }
 
 // Whether every fitted key is within the error of its predicted position.
@@ -267,7 +266,7 @@ pub spec fn Segment.has_gap(self, gap: Gap) -> Bool {
 }
 
 pub spec fn Segment.fitted_value_of(self, key: Int) -> V? {
-  if @keys.find(key) is some(at) { @values.value_at(at) } else { none }
+  if @keys.list().find(key) is some(at) { @values.value_at(at) } else { none }
 }
 
 pub spec fn Segment.value_of(self, key: Int) -> V? {
@@ -275,7 +274,8 @@ pub spec fn Segment.value_of(self, key: Int) -> V? {
 }
 
 pub spec fn Segment.is_after(self, cursor: Cursor, key: Int) -> Bool {
-  (@keys.find(key) else -1) >= cursor.fitted or (@added.keys.find(key) else -1) >= cursor.added
+  (@keys.list().find(key) else -1) >= cursor.fitted
+    or (@added.keys.find(key) else -1) >= cursor.added
 }
 
 pub spec fn Segment.size(self) -> Int { @values.items.size + @added.keys.size }

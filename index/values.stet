@@ -4,6 +4,8 @@
 // So a removal moves the list's last item into the gap, and notes where it went. Only the last few
 // positions, one for each hole, are then away from their own slots.
 
+import ./splicing { Splice }
+
 pub type Values<V: Owned> {
   pub readonly items: List<V>,
 
@@ -14,9 +16,6 @@ pub type Values<V: Owned> {
   // A bit for each hole. It may stop short after the last one.
   hole_bits: List<u64> = [],
 }
-
-// Some new items in a row that all go in before position `at`. They start at `first` in their list.
-pub data Splice { at: Size, first: Size }
 
 // Up to this many splices, shifting the later items for each is faster than moving them one by one.
 const few_splices = 12

@@ -1,0 +1,27 @@
+// The terms in which claims speak of sorted keys and their values. None of this is compiled.
+
+pub spec fn is_ascending(keys: [Int]) -> Bool {
+  every j in 0..keys.size {
+    every i in 0..j { keys[i] < keys[j] }
+  }
+}
+
+// Whether the keys that are less than this one are just the first `rank` of them.
+pub spec fn is_rank(keys: [Int], key: Int, rank: Int) -> Bool {
+  0 <= rank <= keys.size and every at in 0..keys.size { (keys[at] < key) == (at < rank) }
+}
+
+// The value that's in the same position as the key.
+pub spec fn look_up<V: Exact>(keys: [Int], values: [V], key: Int) -> V? {
+  if keys.find(key) is some(at) and at < values.size { some(values[at]) } else { none }
+}
+
+pub proof fn look_up_joined<V: Exact>(keys: [Int], values: [V], more_keys: [Int], more: [V]) {
+  require keys.size == values.size
+  claim every key: Int {
+    identical(
+      look_up(keys + more_keys, values + more, key),
+      look_up(keys, values, key) else look_up(more_keys, more, key),
+    )
+  }
+}
