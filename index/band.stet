@@ -3,19 +3,28 @@
 // The keys ascend, so a block's first and last ones limit where the others can be. If the error is
 // large, that's enough to pass most blocks.
 
+must only panic explicitly
+
 import ./keys { Keys }
 import ./line { Line, Run }
 
 // A slope's rise may be negative here, since the shallowest line through a few gates falls.
 pub type SignedRise = Int where -(1 << 60) <= it <= 1 << 60
+pub type Wide = i128 where -(1 << 126) <= it <= 1 << 126
 
 // The key at a position is inside the band if this is at least 0 and less than `width`:
 //
 //     offset + rise * (key - origin) - run * position
-pub data Band { origin: Int, offset: i128, rise: SignedRise, run: Run, width: i128 }
+pub data Band { origin: Int, offset: Wide, rise: SignedRise, run: Run, width: Wide }
 
 // The band that holds just the keys that a line predicts within an error.
 pub fn Band.around(line: Line, error: Size) -> Band {
+  claim every key: Int {
+    every position: Size {
+      result.has(key, position) == line.is_near(key, position, error)
+    }
+  }
+
   Band {
     origin: line.origin,
     offset: line.offset + line.run * error,
@@ -27,11 +36,18 @@ pub fn Band.around(line: Line, error: Size) -> Band {
 
 // Whether it holds all the keys from `start` up to `end`. Positions count from `start`.
 pub fn Band.holds(self, keys: Keys, start: Size, end: Size) -> Bool {
+  proved require start <= end <= keys.size()
+  claim if result {
+    every at in 0..end - start { @has(keys.list()[start + at], at) }
+  }
+
   @visit_outliers(keys, start, end, (_, _) => false)
 }
 
 // Sets a bit for each position whose key is outside.
 pub fn Band.mark_outliers(self, keys: Keys, start: Size, end: Size, edit marks: [u64]) {
+  proved require start <= end <= keys.size(), end - start <= 64 * marks.size
+
   _ = @visit_outliers(keys, start, end, (first, outliers) => {
     marks[first / 64] |= u64(outliers) << (first % 64)
     true
@@ -39,7 +55,7 @@ pub fn Band.mark_outliers(self, keys: Keys, start: Size, end: Size, edit marks: 
 }
 
 // Passes `visit` the first position of each block that has outliers, and a bit for each, for as
-// long as it returns true. Returns whether it got to the end.
+// long as it returns true. Returns whether there were none.
 fn Band.visit_outliers(
   self,
   keys: Keys,
@@ -47,29 +63,54 @@ fn Band.visit_outliers(
   end: Size,
   visit: fn(Size, u16) -> Bool,
 ) -> Bool {
+  proved require start <= end <= keys.size()
+  claim if result {
+    every at in 0..end - start { @has(keys.list()[start + at], at) }
+  }
+
   count = end - start
   if 16 <= count <= most_small and keys.whole.is_empty() and @small(keys.base) is some(small) {
+    prove every at in 0..count {
+      small.has(keys.offsets[start..end][at], at) == @has(keys.list()[start + at], at)
+    }
+
     return small.visit_outliers(keys.offsets[start..end], visit)
   }
 
+  var holds_all = true
   for first in 0..count by 16 {
+    invariant if holds_all {
+      every at in 0..min(first, count) { @has(keys.list()[start + at], at) }
+    }
+
     last = min(first + 16, count) - 1
     if @rise >= 0
         and @height(keys.at(start + first), last) >= 0
         and @height(keys.at(start + last), first) < @width {
+      prove every at in first..last + 1 { @has(keys.list()[start + at], at) } by {
+        scaling_keeps_order(keys.list()[start + first], keys.list()[start + at], @rise)
+        scaling_keeps_order(keys.list()[start + at], keys.list()[start + last], @rise)
+      }
+
       continue
     }
 
     var outliers: u16 = 0
     for at in first..last + 1 {
+      invariant if outliers == 0 {
+        every other in first..at { @has(keys.list()[start + other], other) }
+      }
+
       height = @height(keys.at(start + at), at)
       outliers |= u16(Int((height < 0) | (height >= @width))) << (at - first)
     }
 
-    if outliers != 0 and not visit(first, outliers) { return false }
+    if outliers == 0 { continue }
+    if not visit(first, outliers) { return false }
+    holds_all = false
   }
 
-  true
+  holds_all
 }
 
 inline fn Band.height(self, key: Int, position: Int) -> i128 {
@@ -88,6 +129,8 @@ type SmallRun = Int where -(1 << 33) <= it <= 1 << 33
 const most_small = 1 << 27
 
 fn Band.small(self, base: Int) -> SmallBand? {
+  claim if result is some(small) { small.stands_for(self, base) }
+
   offset = try Small.of(@height(base, 0))
   rise = try SmallRise.of(@rise.abs())
   run = try SmallRun.of(@run)
@@ -100,29 +143,74 @@ fn Band.small(self, base: Int) -> SmallBand? {
 
 simd fn SmallBand.visit_outliers(self, offsets: [u32], visit: fn(Size, u16) -> Bool) -> Bool {
   require 16 <= offsets.size <= most_small
+  proved require every j in 0..offsets.size {
+    every i in 0..j { offsets[i] < offsets[j] }
+  }
+
+  claim if result {
+    every at, offset in offsets { @has(offset, at) }
+  }
 
   var steps: [Small; 16] = [0; 16]
   for k in 0..16 { steps[k] = k * @run }
   (least, most) = (max(15 * @run, 0), @width + min(15 * @run, 0))
+  var holds_all = true
   for first in 0..offsets.size by 16 {
+    invariant if holds_all {
+      every at in 0..min(first, offsets.size) { @has(offsets[at], at) }
+    }
+
     // A short last block is tested as the end of a whole one.
     from = min(first, offsets.size - 16)
     block = offsets[from..from + 16]
     level = @offset - from * @run
-    if level + @lift(block[0]) >= least and level + @lift(block[15]) < most { continue }
+    if level + @lift(block[0]) >= least and level + @lift(block[15]) < most {
+      prove every at in from..from + 16 { @has(offsets[at], at) } by {
+        scaling_keeps_order(block[0], offsets[at], @rise)
+        scaling_keeps_order(offsets[at], block[15], @rise)
+        prove min(15 * @run, 0) <= (at - from) * @run <= max(15 * @run, 0)
+      }
+
+      continue
+    }
 
     // A negative height wraps to a large one, so one test finds the outliers on both sides.
     var outliers: u16 = 0
     for k in 0..16 {
+      invariant every j in 0..k { has_bit(outliers, j) or @has(offsets[from + j], from + j) }
+
       height = level + @lift(block[k]) - steps[k]
       outliers |= if u64.wrap(height) >= u64(@width) { u16(1) << k } else { 0 }
     }
 
+    spec in_block = outliers
     outliers >>= first - from
-    if outliers != 0 and not visit(first, outliers) { return false }
+    prove if outliers == 0 {
+      every at in first..from + 16 { not has_bit(in_block, at - from) and @has(offsets[at], at) }
+    }
+
+    if outliers == 0 { continue }
+    if not visit(first, outliers) { return false }
+    holds_all = false
   }
 
-  true
+  holds_all
 }
 
 inline fn SmallBand.lift(self, offset: u32) -> Int { Int(u64(offset) * u64(@rise)) }
+
+// The claims above are written in these terms.
+
+pub spec fn Band.has(self, key: Int, position: Int) -> Bool {
+  0 <= @offset + (key - @origin) * @rise - @run * position < @width
+}
+
+spec fn SmallBand.has(self, offset: Int, position: Int) -> Bool {
+  0 <= @offset + offset * @rise - @run * position < @width
+}
+
+spec fn SmallBand.stands_for(self, band: Band, base: Int) -> Bool {
+  every offset: u32 {
+    every position: Size { @has(offset, position) == band.has(base + offset, position) }
+  }
+}

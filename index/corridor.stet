@@ -3,20 +3,41 @@
 // A gate's bottom is its key's position minus the error. Predictions are rounded down, so its top
 // is the position plus the error plus one, and a line has to stay strictly under that.
 
+must only panic explicitly
+
 import ./band { Band, SignedRise }
 import ./line { Line, Rise, Run }
 
 // The shallowest line is kept as the steepest one of a picture that's upside down.
-pub type Corridor { error: Size, is_small: Bool, steep: Steepest, shallow: Steepest }
+pub type Corridor {
+  error: Size,
+  is_small: Bool,
+  steep: Steepest,
+  shallow: Steepest,
+  frame: ProofOnly<Frame>,
+}
+  claim if @is_small { @frame.is_small() and @frame.flipped().is_small() }
+  claim @steep.hull.is_empty() or (@steep.is_in(@frame) and @shallow.is_in(@frame.flipped()))
 
-// It's for up to `count` keys, that span no more than `span`.
-pub fn Corridor.new(span: u64, count: Size, error: Size) -> Corridor {
-  is_small = i128(span) * (count + 2 * error + 1) <= Int.max_value()
-  Corridor { error, is_small, steep: Steepest.new(), shallow: Steepest.new() }
+// It's for up to `count` keys, from `low` to `high`.
+pub fn Corridor.new(low: Int, high: Int, count: Size, error: Size) -> Corridor {
+  claim result.is_for(low, high, count)
+
+  is_small = (i128(high) - low) * (count + 2 * error + 1) <= Int.max_value()
+  Corridor {
+    error,
+    is_small,
+    steep: Steepest.new(),
+    shallow: Steepest.new(),
+    frame: proof_only(Frame { left: low, right: high, bottom: -error, top: count + error + 1 }),
+  }
 }
 
 // Starts again, from the gates of the first two keys.
 pub fn Corridor.restart(edit self, first_key: Int, second_key: Int) {
+  proved require @is_for(first_key, second_key, 2), first_key < second_key
+  claim @is_started()
+
   (first, second) = (@gate(first_key, 0), @gate(second_key, 1))
   @steep.restart(first, second)
   @shallow.restart(first.flipped(), second.flipped())
@@ -25,6 +46,9 @@ pub fn Corridor.restart(edit self, first_key: Int, second_key: Int) {
 // Narrows it to go through a later key's gate too. If no line can, it returns false and changes
 // nothing.
 pub inline fn Corridor.pass(edit self, key: Int, position: Size) -> Bool {
+  proved require @is_started(), @is_for(key, key, position + 1)
+  claim @is_started()
+
   // Each call is compiled for its own width of arithmetic.
   upright = @gate(key, position)
   if @is_small { @pass_gate(upright, true) } else { @pass_gate(upright, false) }
@@ -57,6 +81,10 @@ inline fn Corridor.gate(self, key: Int, position: Size) -> Gate {
 }
 
 inline fn Corridor.pass_gate(edit self, upright: Gate, is_small: Bool) -> Bool {
+  proved require @is_started(), is_small == @is_small
+  proved require @frame.has(upright.bottom), @frame.has(upright.top)
+  claim @is_started()
+
   flipped = upright.flipped()
   if @steep.passes_under(upright, is_small) or @shallow.passes_under(flipped, is_small) {
     return false
@@ -99,6 +127,8 @@ fn Point.cross(self, right: Point, origin: Int) -> i128 {
 
 // Whether it's strictly below the line from left to right.
 inline fn Point.is_below(self, left: Point, right: Point, is_small: Bool) -> Bool {
+  proved require not is_small or is_small_triangle(self, left, right)
+
   if is_small {
     (right.x - left.x) * (@y - left.y) < (@x - left.x) * (right.y - left.y)
   } else {
@@ -150,4 +180,58 @@ inline fn Steepest.add_bottom(edit self, bottom: Point, is_small: Bool) {
 
   @hull.truncate(size)
   @hull.push(bottom)
+}
+
+// These show that 64 bits are enough wherever `is_small` says so.
+
+// A rectangle around all the gates.
+spec data Frame { left: Int, right: Int, bottom: Int, top: Int }
+
+spec fn Frame.flipped(self) -> Frame { Frame { ..self, bottom: -@top, top: -@bottom } }
+
+spec fn Frame.is_small(self) -> Bool {
+  @bottom < @top and (@right - @left) * (@top - @bottom) <= Int.max_value()
+}
+
+spec fn Frame.has(self, point: Point) -> Bool {
+  @left <= point.x <= @right and @bottom <= point.y <= @top
+}
+
+spec fn Steepest.is_in(self, frame: Frame) -> Bool {
+  frame.has(@start) and frame.has(@end) and every point in @hull { frame.has(point) }
+}
+
+pub spec fn Corridor.is_for(self, low: Int, high: Int, count: Int) -> Bool {
+  @frame.left <= low
+    and high <= @frame.right
+    and @frame.bottom <= -@error
+    and count + @error <= @frame.top
+}
+
+pub spec fn Corridor.is_started(self) -> Bool { not @steep.hull.is_empty() }
+
+spec fn is_small_triangle(point: Point, left: Point, right: Point) -> Bool {
+  opaque
+
+  (right.x - left.x).abs() <= Int.max_value()
+    and (point.x - left.x).abs() <= Int.max_value()
+    and ((right.x - left.x) * (point.y - left.y)).abs() <= Int.max_value()
+    and ((point.x - left.x) * (right.y - left.y)).abs() <= Int.max_value()
+}
+
+proof fn product_is_bounded(x: Int, y: Int, width: Int, height: Int) {
+  require x.abs() <= width, y.abs() <= height
+  claim (x * y).abs() <= width * height
+}
+
+proof fn small_frame_has_small_triangles(frame: Frame, point: Point, left: Point, right: Point) {
+  about frame.is_small(), is_small_triangle(point, left, right)
+  claim if frame.is_small() and frame.has(point) and frame.has(left) and frame.has(right) {
+    is_small_triangle(point, left, right)
+  } by {
+    (width, height) = (frame.right - frame.left, frame.top - frame.bottom)
+    product_is_bounded(width, 1, width, height)
+    product_is_bounded(right.x - left.x, point.y - left.y, width, height)
+    product_is_bounded(point.x - left.x, right.y - left.y, width, height)
+  }
 }

@@ -2,6 +2,8 @@
 
 must only panic explicitly
 
+import ./ordered { is_ascending }
+
 // These ranges hold any line that's drawn through Int keys, at positions and errors that are Sizes.
 // They also keep every product below within an i128.
 pub type Rise = Int where 0 <= it <= 1 << 60
@@ -38,15 +40,27 @@ pub fn Line.count_fitting(self, keys: [Int], first_position: Size, error: Size) 
 // Whether some ascending keys are all predicted within the error, if the first of them is at the
 // given position.
 internal fn Line.fits_all(self, keys: [Int], first_position: Size, error: Size) -> Bool {
+  proved require is_ascending(keys)
+  claim result == every at, key in keys { @is_near(key, first_position + at, error) }
+
   for first in 0..keys.size by 16 {
+    invariant every at, key in keys { at >= first or @is_near(key, first_position + at, error) }
+
     // The line never falls, so a block fits if each end would fit in the other's position.
     last = min(first + 16, keys.size) - 1
     if @fits(keys[first], first_position + last, error)
         and @fits(keys[last], first_position + first, error) {
+      prove every at in first..last + 1 { @is_near(keys[at], first_position + at, error) } by {
+        never_falls(self, keys[first], keys[at])
+        never_falls(self, keys[at], keys[last])
+      }
+
       continue
     }
 
     for at in first..last + 1 {
+      invariant every other in first..at { @is_near(keys[other], first_position + other, error) }
+
       if not @fits(keys[at], first_position + at, error) { return false }
     }
   }
@@ -66,11 +80,24 @@ fn Line.numerator(self, key: Int) -> i128 { @offset + (i128(key) - @origin) * @r
 
 // The same as `predict`, in numbers that have no limit.
 pub spec fn Line.height(self, key: Int) -> Int {
-  (@offset + (key - @origin) * @rise).floor_div(@run)
+  opaque
+
+  claim result * @run <= @offset + (key - @origin) * @rise < (result + 1) * @run
+
+  numerator = @offset + (key - @origin) * @rise
+  if numerator >= 0 { numerator / @run } else { -((@run - 1 - numerator) / @run) }
 }
 
 pub spec fn Line.is_near(self, key: Int, position: Int, error: Int) -> Bool {
   position - error <= @height(key) <= position + error
+}
+
+// Whether it predicts every key's position within the error. A Guide also relies on its being no
+// steeper than keys can be, and on its starting at the first key unless it's flat.
+pub spec fn Line.is_fitted_to(self, keys: [Int], error: Int) -> Bool {
+  (every at, key in keys { @is_near(key, at, error) })
+    and @rise <= @run
+    and (@rise == 0 or keys.first() == @origin)
 }
 
 pub proof fn never_falls(line: Line, left: Int, right: Int) {
