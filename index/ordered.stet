@@ -16,6 +16,16 @@ pub spec fn look_up<V: Exact>(keys: [Int], values: [V], key: Int) -> V? {
   if keys.find(key) is some(at) and at < values.size { some(values[at]) } else { none }
 }
 
+// The same items, as a list that could have holes.
+pub spec fn filled<V: Exact>(items: [V]) -> [V?] {
+  opaque
+
+  claim result.size == items.size
+  claim every at in 0..items.size { identical(result[at], some(items[at])) }
+
+  items.map(item => some(item))
+}
+
 pub proof fn look_up_joined<V: Exact>(keys: [Int], values: [V], more_keys: [Int], more: [V]) {
   require keys.size == values.size
   claim every key: Int {

@@ -240,8 +240,7 @@ pub inline fn Segment.position_of(self, key: Int) -> Size? {
 // The map's claims are written in these terms.
 
 pub spec fn Segment.is_valid(self) -> Bool {
-  @values.is_valid()
-    and @added.is_valid()
+  @added.is_valid()
     and @values.size() == @keys.size()
     and every key in @added.keys { @keys.list().find(key) is none }
 }
@@ -266,7 +265,7 @@ pub spec fn Segment.has_gap(self, gap: Gap) -> Bool {
 }
 
 pub spec fn Segment.fitted_value_of(self, key: Int) -> V? {
-  if @keys.list().find(key) is some(at) { @values.value_at(at) } else { none }
+  if @keys.list().find(key) is some(at) { @values.list()[at] } else { none }
 }
 
 pub spec fn Segment.value_of(self, key: Int) -> V? {

@@ -72,6 +72,10 @@ pub spec fn are_holes(holes: [Size], size: Int) -> Bool {
   is_ascending(holes) and every hole in holes { hole < size }
 }
 
+pub spec fn lists_holes<V: Exact>(holes: [Size], values: [V?]) -> Bool {
+  are_holes(holes, values.size) and every at, value in values { holes.has(at) == (value is none) }
+}
+
 pub spec fn closed_up<T: Exact>(items: [T], holes: [Size]) -> [T] {
   closed_part(items, holes, holes.size, items.size)
 }
@@ -143,6 +147,18 @@ pub proof fn splicing_ignores_base(
       splice.at,
       splice.first,
     )
+  }
+}
+
+// What going on by one position adds.
+pub proof fn closing_step<T: Exact>(items: [T], holes: [Size], count: Int, at: Int) {
+  require 0 <= at < items.size, 0 <= count <= holes.size, count == 0 or holes[count - 1] < at
+
+  spec so_far = closed_part(items, holes, count, at)
+  claim if count < holes.size and holes[count] == at {
+    identical(closed_part(items, holes, count + 1, at + 1), so_far)
+  } else {
+    identical(closed_part(items, holes, count, at + 1), so_far + [items[at]])
   }
 }
 

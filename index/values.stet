@@ -4,7 +4,11 @@
 // So a removal moves the list's last item into the gap, and notes where it went. Only the last few
 // positions, one for each hole, are then away from their own slots.
 
-import ./splicing { Splice }
+must only panic explicitly
+
+import ./marks { adds_mark, count_marked, is_marked }
+import ./ordered { filled, is_ascending, is_rank }
+import ./splicing { Splice, are_holes, are_splices, closed_part, closed_up, spliced, spliced_part }
 
 pub type Values<V: Owned> {
   pub readonly items: List<V>,
@@ -15,14 +19,25 @@ pub type Values<V: Owned> {
 
   // A bit for each hole. It may stop short after the last one.
   hole_bits: List<u64> = [],
+
+  // The slot that each of `moved` leads to in the end, or -1 if that's gone too.
+  final_slots: ProofOnly<List<Int>> = proof_only([]),
 }
+  claim @final_slots.size == @moved.size
+  claim counts_holes(@hole_bits, @items.size + @moved.size, @moved.size)
+  claim leads_to(@items.size, @moved, @final_slots)
+  claim lodges_in_holes(@items.size, @final_slots, @hole_bits)
 
 // Up to this many splices, shifting the later items for each is faster than moving them one by one.
 const few_splices = 12
 
 const longest_run = 1024
 
-pub fn Values.of(take items: List<V>) -> Values<V> { Values { items } }
+pub fn Values.of(take items: List<V>) -> Values<V> {
+  claim result.hole_count() == 0 and identical(result.items, old items)
+
+  Values { items }
+}
 
 // Counts the positions, including the holes.
 pub fn Values.size(self) -> Size { @items.size + @moved.size }
@@ -35,6 +50,11 @@ pub inline fn Values.get(self, at: Size) -> edit V? {
 
 // Returns what the position held, or none if it was a hole.
 pub fn Values.put(edit self, at: Size, take value: V) -> V? {
+  proved require at < @size()
+  claim identical(result, (old self).list()[at])
+  claim identical(@list(), (old self).list().with_item_at(at, some(old value)))
+  claim @items.size == old @items.size + Int(result is none)
+
   if not @is_hole(at) { return replace(edit @items[@slot_of(at)], value) }
   @fill(at, value)
   none
@@ -42,16 +62,33 @@ pub fn Values.put(edit self, at: Size, take value: V) -> V? {
 
 // Leaves a hole, and returns what the position held.
 pub inline fn Values.remove(edit self, at: Size) -> V? {
+  proved require at < @size()
+  claim identical(result, (old self).list()[at])
+  claim identical(@list(), (old self).list().with_item_at(at, none))
+  claim @items.size == old @items.size - Int(result is not none)
+
   if @is_hole(at) { return none }
-  if at / 64 >= @hole_bits.size { @hole_bits.grow_to(at / 64 + 1, 0) }
-  @hole_bits[at / 64] |= bit_of(at)
   slot = @slot_of(at)
+  spec last = @items.size - 1
+  spec size = @size()
+  spec target = if slot == last { -1 } else { slot }
+  mark(edit @hole_bits, at)
+  proof marks.one_more_mark(old @hole_bits, @hole_bits, at, size)
+  proof if @moved.is_empty() { marks.listed_marks(old @hole_bits, [], size) }
+  @final_slots = proof_only((@final_slots + [last]).map(it => if it == last { target } else { it }))
+  prove every other in 0..size {
+    was = final_slot(last + 1, old @final_slots, other)
+    final_slot(last, @final_slots, other) == if was == last { target } else { was }
+  }
+
   @moved.push(slot)
   @items.swap_remove(slot)
 }
 
 // Asks memory for all that a removal near this position will touch.
 pub inline fn Values.prefetch_for_removal(self, near: Int) {
+  require -(1 << 60) <= near <= 1 << 60
+
   for step in [-8, 0, 8] { @items.prefetch(near + step) }
   @items.prefetch(@items.size - 1)
   @hole_bits.prefetch(near >> 6)
@@ -59,26 +96,53 @@ pub inline fn Values.prefetch_for_removal(self, near: Int) {
 }
 
 pub inline fn Values.is_hole(self, at: Size) -> Bool {
+  claim result == is_marked(@hole_bits, at)
+  claim if at < @size() { result == (@list()[at] is none) }
+
+  proof marks.one_bit(@hole_bits.get(at / 64) else 0, at % 64)
+
   @hole_bits.get(at / 64) is some(word) and (word & bit_of(at)) != 0
 }
 
 // Where a position's value is in `items`. It mustn't be a hole.
 inline fn Values.slot_of(self, at: Size) -> Size {
+  proved require at < @size(), not is_marked(@hole_bits, at)
+  claim result < @items.size and result == final_slot(@items.size, @final_slots, at)
+
   var slot = at
-  while slot >= @items.size { slot = @moved[@size() - 1 - slot] }
+  while slot >= @items.size {
+    decreases slot
+    invariant slot <= at
+      and final_slot(@items.size, @final_slots, slot) == final_slot(@items.size, @final_slots, at)
+
+    slot = @moved[@size() - 1 - slot]
+  }
+
   slot
 }
 
 // Some values from `at` on that are side by side in `items`, stopping before `end` or any hole.
 // There's at least one, so `at` mustn't be a hole.
 pub inline fn Values.run(self, at: Size, end: Size) -> [V] {
+  proved require at < end <= @size(), @list()[at] is not none
+  claim 0 < result.size <= end - at
+  claim every i in 0..result.size { identical(@list()[at + i], some(result[i])) }
+
   if @moved.is_empty() { return @items[at..end] }
   if at >= @items.size { return @items[@slot_of(at)..][..1] }
 
   // It looks only so far for a hole, since the caller may not want many values.
   stop = min(min(end, @items.size), at + longest_run)
   for index in at / 64..min(stop.ceil_div(64), @hole_bits.size) {
+    invariant every other in at..64 * index { not is_marked(@hole_bits, other) }
+
     word = @hole_bits[index] & if index == at / 64 { ~(bit_of(at) - 1) } else { u64.max_value() }
+    proof marks.one_bit(@hole_bits[index], at % 64)
+    proof marks.lowest_bit(word)
+    prove every other in max(at, 64 * index)..64 * index + 64 {
+      is_marked(@hole_bits, other) == has_bit(word, other - 64 * index)
+    }
+
     if word != 0 {
       return @items[at..min(index * 64 + word.trailing_zeros(), stop)]
     }
@@ -89,24 +153,62 @@ pub inline fn Values.run(self, at: Size, end: Size) -> [V] {
 
 // The holes' positions, in ascending order.
 pub fn Values.holes(self) -> List<Size> {
+  claim @has_holes_at(result)
+
   var holes = List<Size>()
   holes.reserve(@moved.size)
   for index, word in @hole_bits {
+    invariant is_ascending(holes)
+      and every hole in holes { hole < 64 * index and is_marked(@hole_bits, hole) }
+    invariant every at in 0..64 * index {
+      if is_marked(@hole_bits, at) { holes.has(at) }
+    }
+
     var rest = word
     while rest != 0 {
+      invariant is_ascending(holes)
+        and every hole in holes { hole < 64 * index + 64 and is_marked(@hole_bits, hole) }
+      invariant every k in 0..64 {
+        if has_bit(rest, k) {
+          has_bit(word, k) and every hole in holes { hole < 64 * index + k }
+        }
+      }
+
+      invariant every at in 0..64 * index + 64 {
+        if is_marked(@hole_bits, at) { holes.has(at) or has_bit(rest, at - 64 * index) }
+      }
+
+      proof marks.lowest_bit(rest)
+      prove is_marked(@hole_bits, index * 64 + rest.trailing_zeros())
       holes.push(index * 64 + rest.trailing_zeros())
       rest &= rest - 1
     }
   }
 
+  proof marks.listed_marks(@hole_bits, holes, @size())
   holes
 }
 
 // Closes the holes if they came from removing the first values in order. Returns whether it did.
 pub fn Values.close_leading_holes(edit self) -> Bool {
+  spec holes = (old self).hole_count()
+  claim result or identical(self, old self)
+  claim if result {
+    @hole_count() == 0 and identical(filled(@items), (old self).list()[holes..])
+  }
+
+  claim if result {
+    every at in 0..holes { (old self).list()[at] is none }
+  }
+
   count = @moved.size
   if count > @items.size or not count.all_below(at => @moved[at] == at and @is_hole(at)) {
     return false
+  }
+
+  proof marks.leading_marks(@hole_bits, count, @size())
+  prove every at in @items.size..@size() {
+    final_slot(@items.size, @final_slots, at) == @size() - 1 - at
   }
 
   // The holes hold the last values, backward.
@@ -116,12 +218,20 @@ pub fn Values.close_leading_holes(edit self) -> Bool {
   rest.append(@items.take())
   @items = rest
   @moved.clear()
+  @final_slots = proof_only([])
   @hole_bits.clear()
   true
 }
 
 // Closes the holes, given the list of them.
 pub fn Values.close_holes(edit self, holes: [Size]) {
+  proved require @has_holes_at(holes)
+  claim @hole_count() == 0 and @items.size == old @items.size
+  claim identical(filled(@items), closed_up((old self).list(), holes))
+
+  spec (all, count) = (@list(), @items.size)
+  prove every at in 0..all.size { holes.has(at) == is_marked(@hole_bits, at) }
+
   slots = List.filled_by(holes.size, i => {
     at = @items.size + i
     if @is_hole(at) { none } else { some(@slot_of(at)) }
@@ -131,6 +241,13 @@ pub fn Values.close_holes(edit self, holes: [Size]) {
   lodgers.reserve(holes.size)
   start = min(next_hole, @items.size)
   for index, value in take @items.split_off(start) {
+    invariant is_rank(holes, start + index, lodgers.size)
+    invariant holes.is_empty() or next_hole == (holes.get(lodgers.size) else -1)
+    invariant @items.size + lodgers.size == start + index
+    invariant identical(filled(@items), closed_part(all, holes, lodgers.size, start + index))
+    invariant every i in 0..lodgers.size { identical(lodgers[i], some((old @items)[holes[i]])) }
+
+    proof splicing.closing_step(all, holes, lodgers.size, start + index)
     if start + index == next_hole {
       lodgers.push(value)
       next_hole = holes.get(lodgers.size) else -1
@@ -139,9 +256,23 @@ pub fn Values.close_holes(edit self, holes: [Size]) {
     }
   }
 
-  for found in slots {
+  for index, found in slots {
+    spec passed = count + index - @items.size
+
+    invariant is_rank(holes, count, lodgers.size) and is_rank(holes, count + index, passed)
+    invariant identical(filled(@items), closed_part(all, holes, passed, count + index))
+    invariant every i in 0..lodgers.size {
+      every later in index..slots.size {
+        if slots[later] == holes[i] { identical(lodgers[i], some((old @items)[holes[i]])) }
+      }
+    }
+
+    proof splicing.closing_step(all, holes, count + index - @items.size, count + index)
     slot = found else continue
-    lodger = lodgers[holes.partition_point(hole => hole < slot)].take()
+    prove slot < count and holes.has(slot)
+    rank = holes.partition_point(hole => hole < slot)
+    prove rank < lodgers.size and holes[rank] == slot
+    lodger = lodgers[rank].take()
     @items.push(lodger else panic("each hole holds one position's value"))
   }
 
@@ -151,9 +282,29 @@ pub fn Values.close_holes(edit self, holes: [Size]) {
 // Moves all of `added` in. The splices go from its last items to its first.
 pub fn Values.splice_in(edit self, splices: [Splice], edit added: List<V>) {
   require @hole_count() == 0
+  proved require are_splices(splices, @items.size, added.size)
+  claim @hole_count() == 0 and added.is_empty()
+  claim identical(@items, spliced(old @items, old added, splices))
 
   if splices.size <= few_splices {
-    for splice in splices {
+    for next, splice in splices {
+      spec end = if next == 0 { old @items.size } else { splices[next - 1].at }
+
+      invariant splicing.stops_before(
+        splices,
+        next,
+        end,
+        added.size,
+        old @items.size,
+        old added.size,
+      )
+      invariant end <= @items.size and identical(@items[..end], (old @items)[..end])
+      invariant identical(added, (old added)[..added.size])
+      invariant identical(
+        spliced(old @items, old added, splices),
+        spliced_part(old @items, old added, splices, next, end, added.size) + @items[end..],
+      )
+
       @items.replace_range(splice.at, splice.at, added.split_off(splice.first))
     }
 
@@ -166,17 +317,38 @@ pub fn Values.splice_in(edit self, splices: [Splice], edit added: List<V>) {
   @items.reserve_exact(later.size + count)
   added.reverse()
   for index, value in take later {
+    invariant 0 <= left <= splices.size
+    invariant left == splices.size or splices[left].at < start + index
+    invariant if left == 0 {
+      next_at == 0 and added.is_empty()
+    } else {
+      start + index <= next_at
+        and next_at == splices[left - 1].at
+        and count - added.size == splices[left - 1].first
+    }
+
+    invariant every i in 0..added.size { identical(added[i], (old added)[count - 1 - i]) }
+    invariant identical(
+      @items,
+      spliced_part(old @items, old added, splices, left, start + index, count - added.size),
+    )
+
     if start + index == next_at {
       left -= 1
       next = splices.get(left - 1) else Splice { at: 0, first: count }
       next_at = next.at
-      while added.size > count - next.first and added.pop() is some(item) { @items.push(item) }
+      pop_onto(edit @items, edit added, count - next.first)
+      prove identical(
+        @items,
+        spliced_part(old @items, old added, splices, left, start + index, count - added.size),
+      )
     }
 
     @items.push(value)
   }
 
-  while added.pop() is some(item) { @items.push(item) }
+  prove left <= 1
+  pop_onto(edit @items, edit added, 0)
 }
 
 pub fn Values.append(edit self, take more: List<V>) {
@@ -187,6 +359,7 @@ pub fn Values.append(edit self, take more: List<V>) {
 
 pub fn Values.split_off(edit self, at: Size) -> List<V> {
   require @hole_count() == 0
+  proved require at <= @items.size
 
   @items.split_off(at)
 }
@@ -201,17 +374,20 @@ pub fn Values.shrink_to_fit(edit self) { @items.shrink_to_fit() }
 
 // Gives the list its last slot back, and then swaps the value to where its position will find it.
 fn Values.fill(edit self, at: Size, take value: V) {
-  last = @size() - 1
-  for index in reverse 0..@moved.size {
-    if @moved[index] >= @items.size { @moved[index] = @moved[last - @moved[index]] }
-  }
+  proved require is_marked(@hole_bits, at)
+  claim identical(@list(), (old self).list().with_item_at(at, some(old value)))
+  claim @items.size == old @items.size + 1
 
-  restored = @items.size
-  away = @moved.pop() else panic("there's a hole to fill")
-  slot = if @is_hole(restored) { restored } else { away }
+  @shorten_notes()
+  (last, restored) = (@size() - 1, @items.size)
+  slot = if @is_hole(restored) { restored } else { @moved[last - restored] }
+  spec before = self
+  @moved.pop()
   @items.push(value)
   @items.swap(restored, slot)
-  @hole_bits[at / 64] &= ~bit_of(at)
+  unmark(edit @hole_bits, at)
+  proof marks.one_more_mark(@hole_bits, old @hole_bits, at, last + 1)
+  proof marks.leading_marks(@hole_bits, 0, last + 1)
   if at > restored {
     @moved[last - at] = slot
   } else {
@@ -220,34 +396,128 @@ fn Values.fill(edit self, at: Size, take value: V) {
       if lodging == at { lodging = slot }
     }
   }
+
+  @final_slots = proof_only(
+    range_list(0, @moved.size)
+      .map(i => if is_marked(@hole_bits, last - i) { -1 } else { @moved[i] })
+  )
+  prove every other in restored + 1..last + 1 {
+    was = final_slot(restored, before.final_slots, other)
+    final_slot(restored + 1, @final_slots, other)
+      == if is_marked(@hole_bits, other) {
+        -1
+      } else if other == at or was == at {
+        slot
+      } else {
+        was
+      }
+  }
+}
+
+// Makes each note lead straight to its final slot.
+fn Values.shorten_notes(edit self) {
+  claim every index, slot in @final_slots { slot < 0 or @moved[index] == slot }
+
+  last = @size() - 1
+  for index in reverse 0..@moved.size {
+    invariant @moved.size == old @moved.size and leads_to(@items.size, @moved, @final_slots)
+    invariant every i in index..@moved.size { @final_slots[i] < 0 or @moved[i] == @final_slots[i] }
+
+    prove final_slot(@items.size, @final_slots, last - index) == @final_slots[index]
+    if @moved[index] >= @items.size { @moved[index] = @moved[last - @moved[index]] }
+  }
+}
+
+// Moves items from the end of `stack`, until it's down to this size.
+inline fn pop_onto<V: Owned>(edit items: List<V>, edit stack: List<V>, size: Int) {
+  proved require 0 <= size <= stack.size
+  claim identical(stack, (old stack)[..size])
+  claim identical(items, old items + (old stack)[size..].reversed())
+
+  while stack.size > size and stack.pop() is some(item) {
+    invariant size <= stack.size <= old stack.size and identical(stack, (old stack)[..stack.size])
+    invariant identical(items, old items + (old stack)[stack.size..].reversed())
+
+    items.push(item)
+  }
+}
+
+inline fn mark(edit bits: List<u64>, at: Size) {
+  proved require not is_marked(bits, at)
+  claim adds_mark(old bits, bits, at)
+
+  if at / 64 >= bits.size { bits.grow_to(at / 64 + 1, 0) }
+  proof marks.one_bit(bits[at / 64], at % 64)
+  bits[at / 64] |= bit_of(at)
+}
+
+inline fn unmark(edit bits: List<u64>, at: Size) {
+  proved require is_marked(bits, at)
+  claim adds_mark(bits, old bits, at)
+
+  proof marks.one_bit(bits[at / 64], at % 64)
+  bits[at / 64] &= ~bit_of(at)
 }
 
 inline fn bit_of(at: Size) -> u64 { u64(1) << (at % 64) }
 
-// The claims of other modules are written in these terms.
+// The claims above are written in these terms.
 
-// Each hole has a bit and a note, and each of the other positions has a slot of its own.
-pub spec fn Values.is_valid(self) -> Bool {
-  size = @items.size + @moved.size
-  @hole_bits.sum(word => word.count_ones()) == @moved.size
-    and (every at in size..@hole_bits.size * 64 { not @is_hole(at) })
-    and (every index, slot in @moved { slot < size - index })
-    and (every at in @items.size..size {
-      @is_hole(at)
-        or (@final_slot(at) is some(slot)
-          and @is_hole(slot)
-          and every other in @items.size..at { @is_hole(other) or @final_slot(other) != slot })
-    })
+// Each position's value, or none for a hole.
+pub spec fn Values.list(self) -> [V?] {
+  opaque
+
+  claim result.size == @items.size + @moved.size
+  claim every at in 0..result.size { identical(result[at], @value_at(at)) }
+
+  range_list(0, @items.size + @moved.size).map(at => @value_at(at))
 }
 
-pub spec fn Values.value_at(self, at: Int) -> V? {
-  if not @is_hole(at) and @final_slot(at) is some(slot) { some(@items[slot]) } else { none }
+spec fn Values.value_at(self, at: Int) -> V? {
+  slot = final_slot(@items.size, @final_slots, at)
+  if is_marked(@hole_bits, at) or not 0 <= slot < @items.size { none } else { some(@items[slot]) }
 }
 
-spec fn Values.final_slot(self, at: Int) -> Int? {
-  decreases at
+pub spec fn Values.has_holes_at(self, holes: [Size]) -> Bool {
+  holes.size == @moved.size and splicing.lists_holes(holes, @list())
+}
 
-  if at < @items.size { return at }
-  next = try @moved.get(@items.size + @moved.size - 1 - at)
-  if next < at { @final_slot(next) } else { none }
+// Where a position's value is, among `count` items.
+spec fn final_slot(count: Int, final_slots: [Int], at: Int) -> Int {
+  opaque
+
+  claim if at < count { result == at }
+  claim if count <= at < count + final_slots.size {
+    result == final_slots[count + final_slots.size - 1 - at]
+  }
+
+  final_slots.get(count + final_slots.size - 1 - at) else at
+}
+
+spec fn counts_holes(bits: [u64], size: Int, holes: Int) -> Bool {
+  (holes == 0 or count_marked(bits, size) == holes) and every at: Int {
+    if is_marked(bits, at) { at < size and holes > 0 }
+  }
+}
+
+// Whether each note leads to an earlier position, whose final slot is the same.
+spec fn leads_to(count: Int, moved: [Size], final_slots: [Int]) -> Bool {
+  every at in count..count + moved.size {
+    next = moved[count + moved.size - 1 - at]
+    slot = final_slot(count, final_slots, at)
+    next <= at
+      and slot < count
+      and (slot < 0 or (next < at and final_slot(count, final_slots, next) == slot))
+  }
+}
+
+// Whether each value that has moved has a hole's slot to itself.
+spec fn lodges_in_holes(count: Int, final_slots: [Int], bits: [u64]) -> Bool {
+  every at in count..count + final_slots.size {
+    slot = final_slot(count, final_slots, at)
+    is_marked(bits, at)
+      or (slot >= 0 and is_marked(bits, slot) and every other in count..at {
+        is_marked(bits, other) or final_slot(count, final_slots, other) != slot
+      })
+  }
 }

@@ -1,6 +1,8 @@
 import random
 
-fn Values.list<V: Owned + Copy>(self) -> List<V?> { List.filled_by(@size(), at => copy @get(at)) }
+fn Values.to_list<V: Owned + Copy>(self) -> List<V?> {
+  List.filled_by(@size(), at => copy @get(at))
+}
 
 fn Values.close(edit self) {
   if not @close_leading_holes() { @close_holes(@holes()) }
@@ -20,7 +22,7 @@ test "any removals and puts act as a list of optionals does" (seed: u32) {
       expect values.remove(at) == model[at].take()
     }
 
-    expect values.list() == model and values.hole_count() == model.count(value => value is none)
+    expect values.to_list() == model and values.hole_count() == model.count(value => value is none)
   }
 
   values.close()
