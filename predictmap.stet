@@ -6,7 +6,7 @@
 
 pub module
 
-import ./index/directory { Directory }
+import ./index/directory { Directory, owner, owns }
 import ./index/fit
 import ./index/keys { Keys }
 import ./index/line
@@ -31,7 +31,6 @@ pub type PredictMap<V: Owned> {
   gap_owner: Size = 0,
   next_removal: (Size, Size) = (0, 0),  // A segment and a position, which are only a guess.
 } where segments.size == directory.boundaries.size + 1
-  tested claim @directory.is_valid()
   tested claim every segment in @segments { segment.is_valid() }
 
   // Every fitted key is within the error of its predicted position.
@@ -261,28 +260,11 @@ pub spec fn PredictMap.has_small_buffers(self) -> Bool {
   every segment in @segments { segment.pending() <= @options.buffer_size }
 }
 
-spec fn owner(boundaries: [Int], key: Int) -> Int {
-  claim 0 <= result <= boundaries.size
-  claim if is_ascending(boundaries) { owns(boundaries, result, key) }
-
-  boundaries.find_where(boundary => key < boundary) else boundaries.size
-}
-
-spec fn owns(boundaries: [Int], at: Int, key: Int) -> Bool {
-  0 <= at <= boundaries.size
-    and (at == 0 or boundaries[at - 1] <= key)
-    and (at == boundaries.size or key < boundaries[at])
-}
-
 spec fn keeps_to<V: Owned>(segment: Segment<V>, boundaries: [Int], at: Int) -> Bool {
   segment.lies_between(
     boundaries.get(at - 1) else Int.min_value(),
     if at < boundaries.size { boundaries[at] - 1 } else { Int.max_value() },
   )
-}
-
-spec fn is_ascending(keys: [Int]) -> Bool {
-  every at in 1..keys.size { keys[at - 1] < keys[at] }
 }
 
 // The value in the last pair that has this key.

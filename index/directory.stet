@@ -1,20 +1,24 @@
 // Finds which segment owns a key, usually without a search.
 
+must only panic explicitly
+
 import ./keys { distance }
+import ./ordered { is_ascending }
 
 // Each segment owns the keys from the boundary before it, up to but not including the one after it.
-// The keys are also cut into buckets of equal width, the first and last of which have no outer end.
 pub type Directory {
   pub readonly boundaries: List<Int>,
-  low: Int = 0,
-  shift: Shift = 0,
-
-  // For each bucket and one more, the number of boundaries in the earlier buckets.
-  counts: List<u32> = [0, 0],
+  buckets: Buckets,
 
   // How many segments have been added since the buckets were laid out.
   growth: Size = 0,
 }
+  claim is_ascending(@boundaries)
+  claim @buckets.are_right(@boundaries)
+
+// The keys are also cut into buckets of equal width, the first and last of which have no outer end.
+// For each bucket and one more, `counts` has the number of boundaries in the earlier buckets.
+type Buckets { low: Int, shift: Shift, counts: List<u32> } where counts.size >= 2
 
 type Shift = Int where 0 <= it < 64
 
@@ -25,34 +29,79 @@ const buckets_per_boundary = 32
 const most_buckets = 1 << 14
 
 pub fn Directory.of(take boundaries: List<Int>) -> Directory {
-  var directory = Directory { boundaries }
-  directory.lay_out()
-  directory
+  proved require is_ascending(boundaries)
+  claim result.boundaries == old boundaries
+
+  Directory { buckets: Buckets.of(boundaries), boundaries }
 }
 
 // The number of boundaries that are at or below the key.
 pub inline fn Directory.owner_of(self, key: Int) -> Size {
-  bucket = @bucket_of(key)
-  first: Size = @counts[bucket]
+  claim result <= @boundaries.size
+  claim result == owner(@boundaries, key)
+
+  bucket = @buckets.holding(key)
+  first: Size = @buckets.counts[bucket]
+  proof @bucket_limits_owner(key)
   if @boundaries.get(first) is some(next) and next <= key { @search(bucket, key) } else { first }
 }
 
 // Replaces the boundaries from `start` up to `end`.
 pub fn Directory.replace(edit self, start: Size, end: Size, take boundaries: List<Int>) {
+  require start <= end <= @boundaries.size
+  proved require is_ascending(@boundaries[..start] + boundaries + @boundaries[end..])
+  claim @boundaries == (old @boundaries)[..start] + old boundaries + (old @boundaries)[end..]
+
   if start == end and boundaries.is_empty() { return }
-  first = if start > 0 { @bucket_of(@boundaries[start - 1]) } else { 0 }
-  last = @bucket_of(@boundaries.get(end) else Int.max_value())
+  first = if start > 0 { @buckets.holding(@boundaries[start - 1]) } else { 0 }
+  last = @buckets.holding(@boundaries.get(end) else Int.max_value())
   change = boundaries.size - (end - start)
   @boundaries.replace_range(start, end, boundaries)
 
+  if @growth + max(change, 0) > count_of(@boundaries) / 4 {
+    (@buckets, @growth) = (Buckets.of(@boundaries), 0)
+    return
+  }
+
+  spec (low, shift, counts) = (@buckets.low, @buckets.shift, @buckets.counts)
+  proof buckets_ascend(low, shift, counts.size)
+  prove is_ascending(@boundaries) and first <= last
+  prove every bucket, count in counts {
+    is_count(low, shift, counts.size, old @boundaries, bucket, count)
+  }
+
+  prove every bucket in 0..first + 1 {
+    is_count(low, shift, counts.size, @boundaries, bucket, counts[bucket])
+  }
+
+  prove every bucket in last + 1..counts.size {
+    is_count(low, shift, counts.size, @boundaries, bucket, counts[bucket] + change)
+  }
+
   @growth += max(change, 0)
-  if @growth > @boundaries.size / 4 { return @lay_out() }
-  @recount(first, last)
-  if change != 0 { add_to_each(edit @counts[last + 1..], i32(change)) }
+  @buckets.recount(@boundaries, first, last)
+  if change != 0 { add_to_each(edit @buckets.counts[last + 1..], change) }
+  prove every bucket, count in @buckets.counts {
+    is_count(low, shift, counts.size, @boundaries, bucket, count)
+  }
 }
 
-simd fn add_to_each(edit counts: [u32], change: i32) {
-  amount = u32(Int(change).abs())
+fn Directory.search(self, bucket: Size, key: Int) -> Size {
+  proved require bucket == bucket_of(@buckets.low, @buckets.shift, @buckets.counts.size, key)
+  claim result <= @boundaries.size
+  claim result == owner(@boundaries, key)
+
+  proof @bucket_limits_owner(key)
+  first: Size = @buckets.counts[bucket]
+  first + @boundaries[first..@buckets.counts[bucket + 1]].partition_point(other => other <= key)
+}
+
+simd fn add_to_each(edit counts: [u32], change: Int) {
+  proved require counts.size > 0, every count in counts { 0 <= count + change <= u32.max_value() }
+  claim every at, count in counts { count == (old counts)[at] + change }
+
+  prove 0 <= counts[0] + change <= u32.max_value()
+  amount = u32(change.abs())
   if change > 0 {
     for edit count in counts { count += amount }
   } else {
@@ -60,44 +109,145 @@ simd fn add_to_each(edit counts: [u32], change: i32) {
   }
 }
 
-inline fn Directory.bucket_of(self, key: Int) -> Size {
-  Size(min(distance(@low, key) >> @shift, u64(@counts.size - 2)))
-}
+fn count_of(boundaries: [Int]) -> u32 {
+  claim result == boundaries.size
 
-fn Directory.search(self, bucket: Size, key: Int) -> Size {
-  first: Size = @counts[bucket]
-  first + @boundaries[first..@counts[bucket + 1]].partition_point(boundary => boundary <= key)
+  u32.of(boundaries.size) else panic("a map has at most 2^32 segments")
 }
 
 // Spreads the buckets from the first boundary to the last.
-fn Directory.lay_out(edit self) {
-  @low = @boundaries.first() else 0
-  span = distance(@low, @boundaries.last() else 0)
-  wanted = (@boundaries.size * buckets_per_boundary).clamp(2, most_buckets)
-  @shift = min((span / u64(wanted)).bit_width(), 63)
-  @counts = List.filled(Int(span >> @shift) + 2, u32(0))
-  @growth = 0
-  @recount(0, @counts.size - 2)
-  @counts[@counts.size - 1] = u32(@boundaries.size)
+fn Buckets.of(boundaries: [Int]) -> Buckets {
+  claim result.are_right(boundaries)
+
+  total = count_of(boundaries)
+  low = boundaries.first() else 0
+  span = distance(low, boundaries.last() else 0)
+  wanted = (boundaries.size * buckets_per_boundary).clamp(2, most_buckets)
+  shift: Shift = min((span / u64(wanted)).bit_width(), 63)
+  proof shift_leaves_few(span, u64(wanted))
+  var buckets = Buckets { low, shift, counts: List.filled(Int(span >> shift) + 2, u32(0)) }
+  buckets.recount(boundaries, 0, buckets.counts.size - 2)
+  buckets.counts[buckets.counts.size - 1] = total
+  buckets
+}
+
+inline fn Buckets.holding(self, key: Int) -> Size {
+  claim result == bucket_of(@low, @shift, @counts.size, key)
+
+  Size(min(distance(@low, key) >> @shift, u64(@counts.size - 2)))
 }
 
 // Works out the counts after bucket `first`, up to and including that of `last`.
-fn Directory.recount(edit self, first: Size, last: Size) {
+fn Buckets.recount(edit self, boundaries: [Int], first: Size, last: Size) {
+  require first <= last < @counts.size
+  proved require boundaries.size <= u32.max_value(), @is_right(boundaries, first)
+  claim @counts.size == old @counts.size
+  claim every bucket, count in @counts {
+    if first <= bucket <= last {
+      @is_right(boundaries, bucket)
+    } else {
+      count == (old @counts)[bucket]
+    }
+  }
+
   var count: Size = @counts[first]
   for bucket in first + 1..last + 1 {
-    while @boundaries.get(count) is some(next) and @bucket_of(next) < bucket { count += 1 }
+    invariant @counts.size == old @counts.size and count == @counts[bucket - 1]
+    invariant every other in 0..@counts.size {
+      if first <= other < bucket {
+        @is_right(boundaries, other)
+      } else {
+        @counts[other] == (old @counts)[other]
+      }
+    }
+
+    while boundaries.get(count) is some(next) and @holding(next) < bucket {
+      invariant count <= boundaries.size
+      invariant count == 0 or bucket_of(@low, @shift, @counts.size, boundaries[count - 1]) < bucket
+
+      count += 1
+    }
+
     @counts[bucket] = u32(count)
   }
 }
 
-// The map's claims are written in these terms.
+// The claims above, and the map's, are written in these terms.
 
-pub spec fn Directory.is_valid(self) -> Bool {
-  (every at in 1..@boundaries.size { @boundaries[at - 1] < @boundaries[at] })
-    and @counts.size >= 2
-    and every bucket, count in @counts {
-      count <= @boundaries.size
-        and (count == 0 or @bucket_of(@boundaries[count - 1]) < bucket)
-        and (count == @boundaries.size or @bucket_of(@boundaries[count]) >= bucket)
+pub spec fn owner(boundaries: [Int], key: Int) -> Int {
+  opaque
+
+  claim owns(boundaries, result, key)
+
+  boundaries.find_where(boundary => key < boundary) else boundaries.size
+}
+
+pub spec fn owns(boundaries: [Int], at: Int, key: Int) -> Bool {
+  0 <= at <= boundaries.size
+    and (at == 0 or boundaries[at - 1] <= key)
+    and (at == boundaries.size or key < boundaries[at])
+}
+
+spec fn Buckets.are_right(self, boundaries: [Int]) -> Bool {
+  opaque
+
+  every bucket in 0..@counts.size { @is_right(boundaries, bucket) }
+}
+
+spec fn Buckets.is_right(self, boundaries: [Int], bucket: Int) -> Bool {
+  is_count(@low, @shift, @counts.size, boundaries, bucket, @counts[bucket])
+}
+
+// Whether just this many boundaries are in the earlier buckets.
+spec fn is_count(
+  low: Int,
+  shift: Shift,
+  size: Int,
+  boundaries: [Int],
+  bucket: Int,
+  count: Int,
+) -> Bool {
+  0 <= count <= boundaries.size
+    and (count == 0 or bucket_of(low, shift, size, boundaries[count - 1]) < bucket)
+    and (count == boundaries.size or bucket_of(low, shift, size, boundaries[count]) >= bucket)
+}
+
+spec fn bucket_of(low: Int, shift: Shift, size: Int, key: Int) -> Int {
+  opaque
+
+  claim size < 2 or 0 <= result <= size - 2
+
+  min(max(key - low, 0) >> shift, size - 2)
+}
+
+proof fn buckets_ascend(low: Int, shift: Shift, size: Int) {
+  claim every left: Int {
+    every right: Int {
+      if left <= right {
+        bucket_of(low, shift, size, left) <= bucket_of(low, shift, size, right)
+      }
     }
+  }
+}
+
+proof fn Directory.bucket_limits_owner(self, key: Int) {
+  require Int.min_value() <= key <= Int.max_value()
+
+  spec bucket = bucket_of(@buckets.low, @buckets.shift, @buckets.counts.size, key)
+  claim @buckets.counts[bucket]
+    <= owner(@boundaries, key)
+    <= @buckets.counts[bucket + 1]
+    <= @boundaries.size
+
+  buckets_ascend(@buckets.low, @buckets.shift, @buckets.counts.size)
+  unfold @buckets.are_right(@boundaries)
+}
+
+proof fn shift_leaves_few(span: u64, wanted: u64) {
+  require 2 <= wanted <= most_buckets
+  claim span >> min((span / wanted).bit_width(), 63) <= most_buckets
+
+  width = span / wanted
+  prove span < (width + 1) * most_buckets
+  prove width < 1 << width.bit_width()
 }
