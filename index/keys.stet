@@ -76,17 +76,35 @@ pub fn Keys.rank(self, key: Int) -> Size {
 pub fn Keys.rank_from(self, key: Int, guess: Int) -> Size {
   claim is_rank(@list(), key, result)
 
+  // Past the 32 keys around the guess, it only looks up to five times as far as the guess was off.
+  claim before Keys.at(_, at) { @is_in_reach(key, guess, at) }
+  claim before Keys.rank_within(_, _, from, to) {
+    @is_in_reach(key, guess, from) and @is_in_reach(key, guess, to)
+  }
+
   if @offset_of(key) is some(offset) and @rank_among_32(offset, guess) is some(at) { return at }
 
   // It steps away by more and more until it has passed the key, and then searches the last step.
   size = @size()
   var low: Size = guess.clamp(0, size), high = low, step: Size = 4
+  spec start = low
   while high < size and @at(high) < key {
+    invariant start <= low <= high <= size and (low == start or @list()[low - 1] < key)
+    invariant high <= start + 5 * (low - start) and step <= 4 + 15 * (low - start)
+    invariant high == size or step == 4 + 3 * (high - start)
+
     (low, high) = (high + 1, min(high + step, size))
     step *= 4
   }
 
   while low > 0 and @at(low - 1) >= key {
+    invariant low <= high <= size and (high == size or key <= @list()[high])
+    invariant if high > start {
+      low > start and @list()[low - 1] < key and high <= start + 5 * (low - start)
+    } else {
+      low >= start - 5 * (start - high) and (low == 0 or step == 4 + 3 * (start - low))
+    }
+
     (low, high) = (max(low - step, 0), low - 1)
     step *= 4
   }
@@ -350,6 +368,13 @@ fn close_up<T: Plain>(edit items: List<T>, holes: [Size]) {
 // The claims of other modules are written in these terms.
 
 pub spec fn Keys.list(self) -> [Int] { listed(@base, @offsets, @whole) }
+
+spec fn Keys.is_in_reach(self, key: Int, guess: Int, at: Int) -> Bool {
+  start = max(min(guess, @size()), 0)
+  every rank: Size {
+    if is_rank(@list(), key, rank) { (at - start).abs() <= 5 * (rank - start).abs() + 1 }
+  }
+}
 
 pub spec fn listed(base: Int, offsets: [u32], whole: [Int]) -> [Int] {
   opaque

@@ -97,7 +97,7 @@ pub spec fn Line.is_near(self, key: Int, position: Int, error: Int) -> Bool {
 pub spec fn Line.is_fitted_to(self, keys: [Int], error: Int) -> Bool {
   (every at, key in keys { @is_near(key, at, error) })
     and @rise <= @run
-    and (@rise == 0 or keys.first() == @origin)
+    and (@rise == 0 or keys.is_empty() or keys[0] == @origin)
 }
 
 pub proof fn never_falls(line: Line, left: Int, right: Int) {
