@@ -22,7 +22,7 @@ fn segments_of<V: Owned>(take pairs: List<(Int, V)>, error: Size) -> List<Box<Se
   segments.reserve_exact(pieces.size)
   for at, values in take deal_values(pairs, pieces) {
     keys = replace(edit pieces[at].keys, Keys.new())
-    segments.push(Box.of(Segment.new(pieces[at].line, keys, values)))
+    segments.push(Box.of(Segment.new(pieces[at].line, keys, values, error)))
   }
 
   segments

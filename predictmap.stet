@@ -7,6 +7,7 @@
 pub module
 
 import ./index/directory { Directory, owner, owns }
+import ./index/entries { Entries }
 import ./index/fit
 import ./index/keys { Keys }
 import ./index/line
@@ -31,11 +32,7 @@ pub type PredictMap<V: Owned> {
   gap_owner: Size = 0,
   next_removal: (Size, Size) = (0, 0),  // A segment and a position, which are only a guess.
 } where segments.size == directory.boundaries.size + 1
-  tested claim every segment in @segments { segment.is_valid() }
-
-  // Every fitted key is within the error of its predicted position.
-  tested claim every segment in @segments { segment.is_within(@error) }
-
+  claim every segment in @segments { segment.error == @error }
   tested claim every at, segment in @segments { keeps_to(segment, @directory.boundaries, at) }
   tested claim @size == total_size(@segments)
   tested claim @gap.low >= @gap.high
@@ -261,10 +258,9 @@ pub spec fn PredictMap.has_small_buffers(self) -> Bool {
 }
 
 spec fn keeps_to<V: Owned>(segment: Segment<V>, boundaries: [Int], at: Int) -> Bool {
-  segment.lies_between(
-    boundaries.get(at - 1) else Int.min_value(),
-    if at < boundaries.size { boundaries[at] - 1 } else { Int.max_value() },
-  )
+  every key: Int {
+    if segment.has_slot(key) { owns(boundaries, at, key) }
+  }
 }
 
 // The value in the last pair that has this key.

@@ -32,9 +32,20 @@ fn PredictMap.refit_range(edit self, start: Size, end: Size, max_size: Size) {
   claim @only_refitted(old self, start, end)
 
   @gap = Gap {}
-  others = @segments[start].refit(edit @segments[start + 1..end], @error, max_size)
+  all = gather(edit @segments[start..end])
+  var others = @segments[start].refit(all, @error, max_size)
+
+  // New keys mostly go to the last segment, so it gets the last empty buffer and the room in that.
+  if edit others.last() is some(last) { last.swap_buffers(edit @segments[end - 1]) }
   @directory.replace(start, end - 1, others.map(segment => segment.keys.at(0)))
   @segments.replace_range(start + 1, end, others)
+}
+
+// Moves the entries out of some segments in a row.
+fn gather<V: Owned>(edit segments: [Box<Segment<V>>]) -> Entries<V> {
+  var all = segments[0].take_entries()
+  for at in 1..segments.size { all.append(segments[at].take_entries()) }
+  all
 }
 
 // The claims above are written in these terms.

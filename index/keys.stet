@@ -165,6 +165,7 @@ pub fn Keys.merge(edit self, added: [Int]) -> List<Splice> {
   proved require is_ascending(added), every key in added { not @list().has(key) }
   claim are_splices(result, (old self).size(), added.size)
   claim @list() == spliced((old self).list(), added, result)
+  claim if is_ascending((old self).list() + added) { @list() == (old self).list() + added }
 
   var splices = List<Splice>(), first: Size = added.size
   while first > 0 {
@@ -194,6 +195,13 @@ pub fn Keys.merge(edit self, added: [Int]) -> List<Splice> {
   }
 
   proof splicing.splicing_keeps_order(@list(), added, splices, 0, @size(), added.size)
+  prove if is_ascending(@list() + added) and splices.size > 0 {
+    splices.size == 1 and splices[0].at == @size()
+  } by {
+    prove @size() == 0 or (@list() + added)[@size() - 1] < (@list() + added)[@size()]
+    prove splices[splices.size - 1].at == @size()
+  }
+
   if added.is_empty() { return splices }
   if @make_room(added[0], added[added.size - 1]) {
     base = @base

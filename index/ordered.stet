@@ -12,12 +12,17 @@ pub spec fn is_rank(keys: [Int], key: Int, rank: Int) -> Bool {
 }
 
 // The value that's in the same position as the key.
-pub spec fn look_up<V: Exact>(keys: [Int], values: [V], key: Int) -> V? {
+pub spec fn look_up<V: Owned>(keys: [Int], values: [V], key: Int) -> V? {
   if keys.find(key) is some(at) and at < values.size { some(values[at]) } else { none }
 }
 
+// The same, among values that may have holes.
+pub spec fn look_up_live<V: Owned>(keys: [Int], values: [V?], key: Int) -> V? {
+  if keys.find(key) is some(at) and at < values.size { values[at] } else { none }
+}
+
 // The same items, as a list that could have holes.
-pub spec fn filled<V: Exact>(items: [V]) -> [V?] {
+pub spec fn filled<V: Owned>(items: [V]) -> [V?] {
   opaque
 
   claim result.size == items.size
@@ -26,12 +31,31 @@ pub spec fn filled<V: Exact>(items: [V]) -> [V?] {
   items.map(item => some(item))
 }
 
-pub proof fn look_up_joined<V: Exact>(keys: [Int], values: [V], more_keys: [Int], more: [V]) {
+pub proof fn look_up_joined<V: Owned>(keys: [Int], values: [V], more_keys: [Int], more: [V]) {
   require keys.size == values.size
   claim every key: Int {
     identical(
       look_up(keys + more_keys, values + more, key),
       look_up(keys, values, key) else look_up(more_keys, more, key),
+    )
+  }
+}
+
+pub proof fn look_up_live_joined<V: Owned>(
+  keys: [Int],
+  values: [V?],
+  more_keys: [Int],
+  more: [V?],
+) {
+  require keys.size == values.size
+  claim every key: Int {
+    identical(
+      look_up_live(keys + more_keys, values + more, key),
+      if keys.has(key) {
+        look_up_live(keys, values, key)
+      } else {
+        look_up_live(more_keys, more, key)
+      },
     )
   }
 }

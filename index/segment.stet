@@ -1,10 +1,14 @@
 // One stretch of the map, whose keys are found by one line.
 
+must only panic explicitly
+
 import ./buffer { Buffer }
-import ./fit
-import ./guide { Guide }
+import ./entries { Entries, absorb_edits }
+import ./fit { Piece, are_pieces_of }
+import ./guide { Guide, stays_near_keys, stays_near_rank }
 import ./keys { Keys }
 import ./line { Line }
+import ./ordered { is_ascending, is_rank, look_up_live }
 import ./values { Values }
 
 // No edit moves a fitted key, so the line stays right until the next refit. A new key waits in
@@ -13,9 +17,18 @@ pub type Segment<V: Owned> {
   guide: Guide,
   pub readonly keys: Keys,
   pub readonly values: Values<V>,
-  pub readonly added: Buffer<V> = Buffer {},
+  pub readonly added: Buffer<V> = Buffer.new(),
   pub readonly line: Line,
+  pub readonly error: ProofOnly<Size>,
 }
+  // Every fitted key is within the error of its predicted position.
+  claim @line.is_fitted_to(@keys.list(), @error)
+
+  // The guide is never out of date.
+  claim @guide.follows(@line) and @guide.covers(@keys.size()) and @guide.drifts_within(@error + 2)
+
+  claim @values.size() == @keys.size()
+  claim every key in @added.keys { not @keys.list().has(key) }
 
 // A place in a segment's order: the number of fitted slots and of added ones that come before it.
 pub data Cursor { fitted: Size = 0, added: Size = 0 }
@@ -32,8 +45,18 @@ pub data Run<V: Owned> { base: Int, offsets: [u32], whole: [Int], values: [V] }
 // Past this many entries, the processor has seen for itself that a scan is coming.
 const most_prefetched = 256
 
-pub fn Segment.new(line: Line, take keys: Keys, take values: List<V>) -> Segment<V> {
-  Segment { guide: Guide.new(line, keys), line, keys, values: Values.of(values) }
+pub fn Segment.new(line: Line, take keys: Keys, take values: List<V>, error: Size) -> Segment<V> {
+  proved require line.is_fitted_to(keys.list(), error), values.size == keys.size()
+  claim result.error == error and result.pending() == 0
+  claim identical(result.keys, old keys) and identical(result.values.items, old values)
+
+  Segment {
+    guide: Guide.new(line, keys),
+    line,
+    keys,
+    values: Values.of(values),
+    error: proof_only(error),
+  }
 }
 
 // The number of edits that are waiting for a refit.
@@ -44,8 +67,25 @@ pub inline fn Segment.needs_refit(self, buffer_size: Size) -> Bool {
   @pending() > buffer_size or @values.hole_count() > @values.items.size
 }
 
+// Where every search of the fitted keys starts.
+inline fn Segment.guess(self, key: Int) -> Int {
+  claim -(1 << 58) <= result <= 1 << 58
+
+  // The line and the drift may each be off by the error, and rounding adds a little.
+  claim every rank: Size {
+    if is_rank(@keys.list(), key, rank) {
+      (result.clamp(0, @keys.size()) - rank).abs() <= 2 * @error + 5
+    }
+  } by {
+    stays_near_keys(@guide, @line, @keys.list(), @error)
+    stays_near_rank(@guide, @keys.list(), @error + 2, key, rank)
+  }
+
+  @guide.guess(key)
+}
+
 pub inline fn Segment.get(self, key: Int) -> edit V? {
-  guess = @guide.guess(key)
+  guess = @guess(key)
 
   // The value is then on its way from memory while the keys are.
   @values.items.prefetch(guess - 1)
@@ -56,12 +96,17 @@ pub inline fn Segment.get(self, key: Int) -> edit V? {
 // Sets a key's value, and returns the old one. If the key has to wait, it also returns the gap
 // after it.
 pub inline fn Segment.put(edit self, key: Int, take value: V) -> (V?, Gap) {
+  claim identical(result.0, (old self).value_of(key))
+  claim @differs_only_at(old self, key, some(old value))
+  claim @size() == (old self).size() + Int(result.0 is none)
+  claim result.1 == Gap {} or (result.1.low == key and @has_gap(result.1))
+
   @added.prefetch()
-  at = @keys.rank_from(key, @guide.guess(key))
+  at = @keys.rank_from(key, @guess(key))
   if @keys.is_at(key, at) { return (@values.put(at, value), Gap {}) }
   place = @added.rank(key)
   next = @added.keys.get(place)
-  if next == key { return (replace(edit @added.values[place], value), Gap {}) }
+  if next == key { return (@added.replace(place, value), Gap {}) }
 
   @added.insert(place, key, value)
   next_fitted = if at < @keys.size() { @keys.at(at) } else { Int.max_value() }
@@ -70,17 +115,35 @@ pub inline fn Segment.put(edit self, key: Int, take value: V) -> (V?, Gap) {
 
 // Adds a key that's in the gap, and leaves the gap after it.
 pub inline fn Segment.put_in_gap(edit self, edit gap: Gap, key: Int, take value: V) {
+  proved require @has_gap(gap), gap.low < key < gap.high
+  claim (old self).value_of(key) is none and @differs_only_at(old self, key, some(old value))
+  claim @size() == (old self).size() + 1
+  claim @has_gap(gap) and gap.low == key and gap.high == old gap.high
+
   @added.insert(gap.place, key, value)
   (gap.low, gap.place) = (key, gap.place + 1)
 }
 
-pub inline fn Segment.remove_fitted(edit self, at: Size) -> V? { @values.remove(at) }
+pub inline fn Segment.remove_fitted(edit self, at: Size) -> V? {
+  proved require at < @keys.size()
+  claim identical(result, (old self).value_of(@keys.list()[at]))
+  claim @differs_only_at(old self, @keys.list()[at], none)
+  claim if result is none { identical(self, old self) } else { @size() == (old self).size() - 1 }
 
-pub fn Segment.remove_waiting(edit self, key: Int) -> V? { @added.remove(key) }
+  @values.remove(at)
+}
+
+pub fn Segment.remove_waiting(edit self, key: Int) -> V? {
+  proved require not @keys.list().has(key)
+  claim identical(result, (old self).value_of(key)) and @differs_only_at(old self, key, none)
+  claim if result is none { identical(self, old self) } else { @size() == (old self).size() - 1 }
+
+  @added.remove(key)
+}
 
 // The place just before the first key that's at least this one.
 pub inline fn Segment.cursor_at(self, key: Int) -> Cursor {
-  Cursor { fitted: @keys.rank_near(key, @guide.guess(key)), added: @added.rank(key) }
+  Cursor { fitted: @keys.rank_near(key, @guess(key)), added: @added.rank(key) }
 }
 
 // The place just after the last key that's at most this one.
@@ -94,8 +157,8 @@ pub inline fn Segment.end(self) -> Cursor {
 
 // Asks memory for the start of a range all at once, so that a scan only waits once.
 pub inline fn Segment.prefetch(self, low: Int, high: Int) {
-  start = @guide.guess(low) - 1
-  end = min(min(@guide.guess(high) + 1, start + most_prefetched), @keys.size())
+  start = @guess(low) - 1
+  end = min(min(@guess(high) + 1, start + most_prefetched), @keys.size())
   for at in start..end + 16 by 16 {
     @keys.offsets.prefetch(min(at, end))
     @values.items.prefetch(min(at, end))
@@ -124,7 +187,7 @@ pub inline fn Segment.next_run(self, edit cursor: Cursor, end: Cursor) -> Run<V>
       return Run { base: 0, offsets: @keys.offsets[..0], whole: waiting[..count], values }
     }
 
-    stop = @keys.rank_from(waiting[0], @guide.guess(waiting[0]))
+    stop = @keys.rank_from(waiting[0], @guess(waiting[0]))
   }
 
   if at >= stop { return none }
@@ -140,88 +203,128 @@ pub inline fn Segment.next_run(self, edit cursor: Cursor, end: Cursor) -> Run<V>
 // Absorbs the waiting keys if they only carry on along the line, as new timestamps often do. That
 // takes no longer in a long segment than in a short one. Returns whether it did.
 pub fn Segment.extend_along_line(edit self, error: Size) -> Bool {
+  proved require error == @error
+  claim @size() == (old self).size()
+  claim every key: Int { identical(@value_of(key), (old self).value_of(key)) }
+  claim every key: Int {
+    if @has_slot(key) { (old self).has_slot(key) }
+  }
+
   claim if result { @pending() == 0 } else { identical(self, old self) }
 
   size = @keys.size()
   if size == 0 or @values.hole_count() > 0 { return false }
   if @added.keys.first() is some(first) and first < @keys.at(size - 1) { return false }
   if not @line.fits_all(@added.keys, size, error) { return false }
-  @absorb_edits()
+  prove is_ascending(@keys.list() + @added.keys)
+  prove @line.is_fitted_to(@keys.list() + @added.keys, error)
+  absorb_edits(edit @keys, edit @values, edit @added)
+  proof stays_near_keys(@guide, @line, @keys.list(), error)
   @guide.measure(@keys)
   true
 }
 
-// Absorbs the waiting edits, takes all the entries of the segments that follow, and fits them
-// again. It keeps the first piece, and returns segments for the others.
+// Absorbs the waiting edits, and moves all its entries out.
+pub fn Segment.take_entries(edit self) -> Entries<V> {
+  claim @pending() == 0
+  claim result.is_paired() and result.values.size == (old self).size()
+  claim every key: Int { identical(result.value_of(key), (old self).value_of(key)) }
+  claim every key in result.keys.list() { (old self).has_slot(key) }
+
+  absorb_edits(edit @keys, edit @values, edit @added)
+  prove every key in @keys.list() {
+    ordered.look_up(@keys.list(), @values.items, key) is not none
+  }
+
+  Entries { keys: replace(edit @keys, Keys.new()), values: @values.take_all() }
+}
+
+// Fits some entries, in place of its own. It keeps the first piece, and returns segments for the
+// others.
 pub fn Segment.refit(
   edit self,
-  edit following: [Box<Segment<V>>],
+  take all: Entries<V>,
   error: Size,
   max_size: Size,
 ) -> List<Box<Segment<V>>> {
-  claim @pending() == 0 and every segment in result { segment.pending() == 0 }
-
-  @absorb_edits()
-  for at in 0..following.size {
-    invariant @pending() == 0
-      and every earlier in 0..at { following[earlier].added.keys.is_empty() }
-
-    edit next = following[at]
-    next.absorb_edits()
-    @keys.append(replace(edit next.keys, Keys.new()))
-    @values.append(next.values.take_all())
+  require max_size > 0
+  proved require error == @error, @pending() == 0, all.is_paired()
+  claim @pending() == 0 and @keys.size() <= max_size and (@keys.size() > 0 or result.is_empty())
+  claim every segment in result {
+    segment.is_fresh(error, max_size) and segment.keys.size() > 0
   }
 
-  pieces = fit.cut(@keys, error, max_size)
-  var others = List<Box<Segment<V>>>(), end = @keys.size()
-  for piece in reverse pieces[1..] {
-    invariant @pending() == 0 and every segment in others { segment.pending() == 0 }
+  claim @keys.list() + keys_in(result) == (old all.keys).list()
+  claim identical(@values.items + values_in(result), old all.values)
 
-    start: Size = end - piece.size
-    others.push(Box.of(Segment.new(piece.line, @keys.part(start, end), @values.split_off(start))))
-    end = start
-  }
-
-  // New keys mostly go to the last segment, so it gets the last empty buffer and the room in that.
-  if edit others.first() is some(last) {
-    swap(
-      edit last.added,
-      edit if following.is_empty() { @added } else { following[following.size - 1].added },
-    )
-  }
-
-  others.reverse()
-  given_up = @keys.size() - end
-  @keys.truncate(end)
-  @line = pieces[0].line
-  @guide = Guide.new(@line, @keys)
+  pieces = fit.cut(all.keys, error, max_size)
+  others = split_off(all.keys, edit all.values, pieces, error)
+  size = pieces[0].size
+  given_up = all.keys.size() - size
+  all.keys.truncate(size)
 
   // A segment that only gives up a few keys is likely to grow again, unless it's full.
-  if given_up > 0 and (end == max_size or given_up > end / 4) {
-    @keys.shrink_to_fit()
-    @values.shrink_to_fit()
+  if given_up > 0 and (size == max_size or given_up > size / 4) {
+    all.keys.shrink_to_fit()
+    all.values.shrink_to_fit()
   }
 
+  @keys = take all.keys
+  @values.replace_all(take all.values)
+  @line = pieces[0].line
+  @guide = Guide.new(@line, @keys)
   others
 }
 
-// This moves the keys, so the caller has to see that the line still fits them.
-fn Segment.absorb_edits(edit self) {
-  claim @pending() == 0
-
-  count = @values.hole_count()
-  if count > 0 and @values.close_leading_holes() {
-    @keys.remove_first(count)
-  } else if count > 0 {
-    holes = @values.holes()
-    @keys.remove_all(holes)
-    @values.close_holes(holes)
+// Makes a segment of each piece but the first, and leaves just that one's values.
+fn split_off<V: Owned>(
+  keys: Keys,
+  edit values: List<V>,
+  pieces: [Piece],
+  error: Size,
+) -> List<Box<Segment<V>>> {
+  proved require are_pieces_of(pieces, keys.list(), error), values.size == keys.size()
+  spec kept = pieces[0].size
+  claim identical(values, (old values)[..kept]) and result.size == pieces.size - 1
+  claim every at, segment in result {
+    segment.error == error and segment.pending() == 0 and segment.keys.size() == pieces[at + 1].size
   }
 
-  if @added.keys.is_empty() { return }
-  splices = @keys.merge(@added.keys)
-  @values.splice_in(splices, edit @added.values)
-  @added.keys.clear()
+  claim keys_in(result) == keys.list()[kept..]
+    and identical(values_in(result), (old values)[kept..])
+
+  var others = List<Box<Segment<V>>>()
+  spec var in_order: [Box<Segment<V>>] = []
+  for at in reverse 1..pieces.size {
+    invariant values.size == pieces[at - 1].end() and identical(values, (old values)[..values.size])
+    invariant others.size == pieces.size - at and identical(in_order, others.reversed())
+    invariant every i, segment in in_order {
+      segment.error == error
+        and segment.pending() == 0
+        and segment.keys.size() == pieces[at + i].size
+    }
+
+    invariant keys_in(in_order) == keys.list()[values.size..]
+    invariant identical(values_in(in_order), (old values)[values.size..])
+
+    Piece { line, start, size } = pieces[at]
+    others.push(
+      Box.of(Segment.new(line, keys.part(start, start + size), values.split_off(start), error))
+    )
+    spec in_order = [others[others.size - 1]] + in_order
+  }
+
+  others.reverse()
+  prove identical(others, in_order)
+  others
+}
+
+// Exchanges the room in two empty buffers.
+pub fn Segment.swap_buffers(edit self, edit other: Segment<V>) {
+  proved require @pending() == 0, other.pending() == 0
+  claim identical(self, old self) and identical(other, old other)
+
+  swap(edit @added, edit other.added)
 }
 
 // Where the line expects a key to be among the fitted ones.
@@ -231,7 +334,9 @@ pub fn Segment.predict(self, key: Int) -> Size {
 
 // Edits roughen the keys, so this expects less of the guess than `get` does.
 pub inline fn Segment.position_of(self, key: Int) -> Size? {
-  guess = @guide.guess(key)
+  claim result == @keys.list().find(key)
+
+  guess = @guess(key)
   @values.prefetch_for_removal(guess)
   at = @keys.rank_from(key, guess)
   if @keys.is_at(key, at) { at } else { none }
@@ -239,37 +344,52 @@ pub inline fn Segment.position_of(self, key: Int) -> Size? {
 
 // The map's claims are written in these terms.
 
-pub spec fn Segment.is_valid(self) -> Bool {
-  @added.is_valid()
-    and @values.size() == @keys.size()
-    and every key in @added.keys { @keys.list().find(key) is none }
-}
-
-// Whether every fitted key is within the error of its predicted position.
-pub spec fn Segment.is_within(self, error: Int) -> Bool {
-  every at in 0..@keys.size() { @line.is_near(@keys.at(at), at, error) }
-}
-
-// Whether all its keys are from `low` to `high`.
-pub spec fn Segment.lies_between(self, low: Int, high: Int) -> Bool {
-  (every at in 0..@keys.size() { low <= @keys.at(at) <= high })
-    and every key in @added.keys { low <= key <= high }
+// Whether the key is fitted or waiting, even if it has left a hole.
+pub spec fn Segment.has_slot(self, key: Int) -> Bool {
+  @keys.list().has(key) or @added.keys.has(key)
 }
 
 pub spec fn Segment.has_gap(self, gap: Gap) -> Bool {
   gap.place <= @added.keys.size
-    and (every at in 0..@keys.size() { @keys.at(at) <= gap.low or gap.high <= @keys.at(at) })
+    and (every key in @keys.list() { key <= gap.low or gap.high <= key })
     and every at, key in @added.keys {
       if at < gap.place { key <= gap.low } else { gap.high <= key }
     }
 }
 
 pub spec fn Segment.fitted_value_of(self, key: Int) -> V? {
-  if @keys.list().find(key) is some(at) { @values.list()[at] } else { none }
+  look_up_live(@keys.list(), @values.list(), key)
 }
 
 pub spec fn Segment.value_of(self, key: Int) -> V? {
+  opaque
+
+  claim result is none or @has_slot(key)
+
   @fitted_value_of(key) else @added.value_of(key)
+}
+
+// Whether the key now has this value, and no other key has changed or been given a slot.
+pub spec fn Segment.differs_only_at(self, before: Segment<V>, key: Int, value: V?) -> Bool {
+  (every other: Int {
+    identical(@value_of(other), if other == key { value } else { before.value_of(other) })
+  })
+    and every other: Int {
+      if @has_slot(other) { other == key or before.has_slot(other) }
+    }
+}
+
+// Whether it's as a fit would leave it.
+pub spec fn Segment.is_fresh(self, error: Int, max_size: Int) -> Bool {
+  @error == error and @pending() == 0 and @keys.size() <= max_size
+}
+
+pub spec fn keys_in<V: Owned>(segments: [Box<Segment<V>>]) -> [Int] {
+  segments.flat_map(segment => segment.keys.list())
+}
+
+pub spec fn values_in<V: Owned>(segments: [Box<Segment<V>>]) -> [V] {
+  segments.flat_map(segment => segment.values.items)
 }
 
 pub spec fn Segment.is_after(self, cursor: Cursor, key: Int) -> Bool {
@@ -278,3 +398,5 @@ pub spec fn Segment.is_after(self, cursor: Cursor, key: Int) -> Bool {
 }
 
 pub spec fn Segment.size(self) -> Int { @values.items.size + @added.keys.size }
+
+pub proof fn Segment.get_is_right(self, key: Int) { claim identical(@get(key), @value_of(key)) }

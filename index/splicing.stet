@@ -1,7 +1,7 @@
 // Says how a refit moves items. Keys and values move by different code, and each claims to do just
 // this, so every value stays with its key.
 
-import ./ordered { is_ascending, look_up, look_up_joined }
+import ./ordered { is_ascending, look_up, look_up_joined, look_up_live, look_up_live_joined }
 
 // Some new items in a row that all go in before position `at`. They start at `first` in their list.
 pub data Splice { at: Size, first: Size }
@@ -72,7 +72,7 @@ pub spec fn are_holes(holes: [Size], size: Int) -> Bool {
   is_ascending(holes) and every hole in holes { hole < size }
 }
 
-pub spec fn lists_holes<V: Exact>(holes: [Size], values: [V?]) -> Bool {
+pub spec fn lists_holes<V: Owned>(holes: [Size], values: [V?]) -> Bool {
   are_holes(holes, values.size) and every at, value in values { holes.has(at) == (value is none) }
 }
 
@@ -113,6 +113,57 @@ pub proof fn splicing_keeps_order(
 
   if splices.get(next) is some(splice) {
     splicing_keeps_order(keys, added, splices, next + 1, splice.at, splice.first)
+  }
+}
+
+pub proof fn splicing_keeps_entries<V: Owned>(
+  keys: [Int],
+  values: [V],
+  added: [Int],
+  more: [V],
+  splices: [Splice],
+  next: Int,
+  end: Int,
+  added_end: Int,
+) {
+  require keys.size == values.size,
+    added.size == more.size,
+    every key in added { not keys.has(key) }
+  require are_splices(splices, keys.size, added.size)
+  require stops_before(splices, next, end, added_end, keys.size, added.size)
+  decreases splices.size - next
+
+  spec all_keys = spliced_part(keys, added, splices, next, end, added_end)
+  spec all_values = spliced_part(values, more, splices, next, end, added_end)
+  claim all_keys.size == end + added_end and all_values.size == end + added_end
+  claim every key: Int {
+    identical(
+      look_up(all_keys, all_values, key),
+      look_up(keys[..end], values[..end], key)
+        else look_up(added[..added_end], more[..added_end], key),
+    )
+  }
+
+  if splices.get(next) is some(splice) {
+    (at, first) = (splice.at, splice.first)
+    splicing_keeps_entries(keys, values, added, more, splices, next + 1, at, first)
+    first_keys = spliced_part(keys, added, splices, next + 1, at, first)
+    first_values = spliced_part(values, more, splices, next + 1, at, first)
+    (new_keys, new_values) = (added[first..added_end], more[first..added_end])
+    look_up_joined(first_keys, first_values, new_keys, new_values)
+    look_up_joined(first_keys + new_keys, first_values + new_values, keys[at..end], values[at..end])
+    look_up_split(keys, values, at, end)
+    look_up_split(added, more, first, added_end)
+  }
+}
+
+proof fn look_up_split<V: Owned>(keys: [Int], values: [V], at: Int, end: Int) {
+  require keys.size == values.size, 0 <= at <= end <= keys.size
+  claim every key: Int {
+    identical(
+      look_up(keys[..end], values[..end], key),
+      look_up(keys[..at], values[..at], key) else look_up(keys[at..end], values[at..end], key),
+    )
   }
 }
 
@@ -172,6 +223,47 @@ pub proof fn closing_keeps_order(keys: [Int], holes: [Size], count: Int, end: In
 
   if count > 0 {
     closing_keeps_order(keys, holes, count - 1, holes[count - 1])
+  }
+}
+
+pub proof fn closing_keeps_entries<V: Owned>(
+  keys: [Int],
+  values: [V?],
+  holes: [Size],
+  count: Int,
+  end: Int,
+) {
+  require is_ascending(keys), keys.size == values.size, lists_holes(holes, values)
+  require 0 <= count <= holes.size, end == (holes.get(count) else keys.size)
+  decreases count
+
+  spec kept_keys = closed_part(keys, holes, count, end)
+  spec kept_values = closed_part(values, holes, count, end)
+  claim kept_keys.size == kept_values.size
+  claim every key: Int {
+    identical(
+      look_up_live(kept_keys, kept_values, key),
+      if end > 0 and key <= keys[end - 1] { look_up_live(keys, values, key) } else { none },
+    )
+  }
+
+  if count > 0 {
+    hole = holes[count - 1]
+    closing_keeps_entries(keys, values, holes, count - 1, hole)
+    closing_keeps_order(keys, holes, count - 1, hole)
+    prove values[hole] is none
+    look_up_live_joined(
+      closed_part(keys, holes, count - 1, hole),
+      closed_part(values, holes, count - 1, hole),
+      keys[hole + 1..end],
+      values[hole + 1..end],
+    )
+    prove every key: Int {
+      identical(
+        look_up_live(keys[hole + 1..end], values[hole + 1..end], key),
+        if keys[hole] < key <= keys[end - 1] { look_up_live(keys, values, key) } else { none },
+      )
+    }
   }
 }
 

@@ -65,7 +65,7 @@ pub inline fn Values.remove(edit self, at: Size) -> V? {
   proved require at < @size()
   claim identical(result, (old self).list()[at])
   claim identical(@list(), (old self).list().with_item_at(at, none))
-  claim @items.size == old @items.size - Int(result is not none)
+  claim if result is none { identical(self, old self) } else { @items.size == old @items.size - 1 }
 
   if @is_hole(at) { return none }
   slot = @slot_of(at)
@@ -351,23 +351,17 @@ pub fn Values.splice_in(edit self, splices: [Splice], edit added: List<V>) {
   pop_onto(edit @items, edit added, 0)
 }
 
-pub fn Values.append(edit self, take more: List<V>) {
-  require @hole_count() == 0
-
-  @items.append(more)
-}
-
-pub fn Values.split_off(edit self, at: Size) -> List<V> {
-  require @hole_count() == 0
-  proved require at <= @items.size
-
-  @items.split_off(at)
-}
-
 pub fn Values.take_all(edit self) -> List<V> {
   require @hole_count() == 0
 
   @items.take()
+}
+
+// Unlike a new list, this keeps the room that it has for holes.
+pub fn Values.replace_all(edit self, take items: List<V>) {
+  require @hole_count() == 0
+
+  @items = items
 }
 
 pub fn Values.shrink_to_fit(edit self) { @items.shrink_to_fit() }
