@@ -6,14 +6,17 @@
 
 pub module
 
+must only panic explicitly
+
 import ./index/directory { Directory, owner, owns }
 import ./index/entries { Entries }
 import ./index/fit
 import ./index/keys { Keys }
 import ./index/line
-import ./index/segment { Cursor, Gap, Segment }
+import ./index/ordered { is_ascending, look_up }
+import ./index/segment { Cursor, Gap, Segment, keys_in, values_in }
 
-part loading, refitting, scanning
+part layout, loading, refitting, scanning
 
 // No list is longer than this.
 const any_size: Size = 1 << 56
@@ -33,10 +36,9 @@ pub type PredictMap<V: Owned> {
   next_removal: (Size, Size) = (0, 0),  // A segment and a position, which are only a guess.
 } where segments.size == directory.boundaries.size + 1
   claim every segment in @segments { segment.error == @error }
-  tested claim every at, segment in @segments { keeps_to(segment, @directory.boundaries, at) }
-  tested claim @size == total_size(@segments)
-  tested claim @gap.low >= @gap.high
-    or is_gap_of(@segments, @directory.boundaries, @gap_owner, @gap)
+  claim is_laid_out(@segments, @directory.boundaries)
+  claim @size == total_size(@segments)
+  claim @gap.low >= @gap.high or is_gap_of(@segments, @directory.boundaries, @gap_owner, @gap)
   claim every pub method except [get] { @error == old @error and @options == old @options }
   claim every pub method except [get] {
     if (old self).has_small_buffers() { @has_small_buffers() }
@@ -80,13 +82,15 @@ pub fn PredictMap.of_pairs(
   options: Options = Options {},
 ) -> PredictMap<V> {
   claim result.error == error and result.options == options and result.has_small_buffers()
-  tested claim result.size <= old pairs.size
-  tested claim every key: Int { identical(result.value_of(key), last_value(old pairs, key)) }
+  claim result.size <= old pairs.size
+  claim every key: Int { identical(result.value_of(key), last_value(old pairs, key)) }
 
   segments = segments_of(pairs, error)
+  boundaries = first_keys(segments[1..])
+  proof cutting_keeps_entries(segments, boundaries)
+  prove segments.sum(segment => segment.keys.size()) == total_size(segments)
   size: Size = segments.sum(segment => segment.keys.size())
-  directory = Directory.of(segments[1..].map(segment => segment.keys.at(0)))
-  PredictMap { error, options, size, directory, segments }
+  PredictMap { error, options, size, directory: Directory.of(boundaries), segments }
 }
 
 pub fn PredictMap.is_empty(self) -> Bool { @size == 0 }
@@ -95,31 +99,32 @@ pub fn PredictMap.is_empty(self) -> Bool { @size == 0 }
 pub fn PredictMap.get(self, key: Int) -> edit V? { @segments[@directory.owner_of(key)].get(key) }
 
 pub fn PredictMap.has(self, key: Int) -> Bool {
-  tested claim result == (@value_of(key) is not none) and identical(@get(key), @value_of(key))
+  claim result == (@value_of(key) is not none)
 
+  proof @get_is_right(key)
   @get(key) is not none
 }
 
 // Sets a key's value. Returns the value that it replaces, or none if the key is new.
 pub inline fn PredictMap.put(edit self, key: Int, take value: V) -> ignorable V? {
-  tested claim identical(result, (old self).value_of(key))
-  tested claim @differs_only_at(old self, key, some(old value))
+  claim identical(result, (old self).value_of(key))
+  claim @differs_only_at(old self, key, some(old value))
   claim @size == old @size + Int(result is none)
-  tested claim @keeps_distant_segments(old self, owner(old @directory.boundaries, key))
+  claim @keeps_distant_segments(old self, owner(old @directory.boundaries, key))
 
   if (key <= @gap.low) | (key >= @gap.high) { return @search_and_put(key, value) }
   @segments[@gap_owner].put_in_gap(edit @gap, key, value)
   @size += 1
-  if @segments[@gap_owner].needs_refit(@options.buffer_size) { @refit_around(@gap_owner) }
+  @refit_if_needed(@gap_owner)
   none
 }
 
 // Removes a key and returns its value, or returns none if it isn't there.
 pub inline fn PredictMap.remove(edit self, key: Int) -> ignorable V? {
-  tested claim identical(result, (old self).value_of(key))
-  tested claim @differs_only_at(old self, key, none)
+  claim identical(result, (old self).value_of(key))
+  claim @differs_only_at(old self, key, none)
   claim @size == old @size - Int(result is not none)
-  tested claim @keeps_distant_segments(old self, owner(old @directory.boundaries, key))
+  claim @keeps_distant_segments(old self, owner(old @directory.boundaries, key))
 
   (at, position) = @next_removal
   if at < @segments.size and @segments[at].keys.is_at(key, position) {
@@ -131,7 +136,7 @@ pub inline fn PredictMap.remove(edit self, key: Int) -> ignorable V? {
 
 // Absorbs every waiting edit now, by a local refit wherever there is one.
 pub fn PredictMap.refit(edit self) {
-  tested claim @has_same_entries(old self)
+  claim @has_same_entries(old self)
   claim every segment in @segments { segment.pending() == 0 }
 
   // It goes backward, since a refit renumbers the later segments.
@@ -139,6 +144,7 @@ pub fn PredictMap.refit(edit self) {
   while end > 0 {
     decreases end
     invariant end <= @segments.size
+    invariant @has_same_entries(old self)
     invariant every at in end..@segments.size { @segments[at].pending() == 0 }
 
     end -= 1
@@ -148,7 +154,7 @@ pub fn PredictMap.refit(edit self) {
 
 // Fits the whole map again, with as few segments as the error allows.
 pub fn PredictMap.rebuild(edit self) {
-  tested claim @has_same_entries(old self)
+  claim @has_same_entries(old self)
   claim every segment in @segments { segment.pending() == 0 }
 
   @refit_range(0, @segments.size, any_size)
@@ -178,10 +184,10 @@ pub fn PredictMap.pending(self) -> Int {
 
 // Shows how well a key is predicted. It returns none if the key is absent, or is still waiting.
 pub fn PredictMap.prediction(self, key: Int) -> Prediction? {
-  tested claim if result is some(found) { (found.predicted - found.actual).abs() <= @error }
+  claim if result is some(found) { (found.predicted - found.actual).abs() <= @error }
   claim if result is some(found) { @segments[found.segment].keys.at(found.actual) == key }
 
-  tested claim (result is not none)
+  claim (result is not none)
     == (@segments[owner(@directory.boundaries, key)].fitted_value_of(key) is not none)
 
   if not @has(key) { return none }
@@ -191,6 +197,9 @@ pub fn PredictMap.prediction(self, key: Int) -> Prediction? {
 }
 
 fn PredictMap.search_and_put(edit self, key: Int, take value: V) -> V? {
+  claim identical(result, (old self).value_of(key))
+  claim @differs_only_at(old self, key, some(old value))
+  claim @keeps_distant_segments(old self, owner(old @directory.boundaries, key))
   claim @size == old @size + Int(result is none)
   claim if (old self).has_small_buffers() { @has_small_buffers() }
 
@@ -199,11 +208,14 @@ fn PredictMap.search_and_put(edit self, key: Int, take value: V) -> V? {
   if previous is none { @size += 1 }
   @gap = Gap { ..gap, high: min(gap.high, @directory.boundaries.get(at) else gap.high) }
   @gap_owner = at
-  if @segments[at].needs_refit(@options.buffer_size) { @refit_around(at) }
+  @refit_if_needed(at)
   previous
 }
 
 fn PredictMap.search_and_remove(edit self, key: Int) -> V? {
+  claim identical(result, (old self).value_of(key))
+  claim @differs_only_at(old self, key, none)
+  claim @keeps_distant_segments(old self, owner(old @directory.boundaries, key))
   claim @size == old @size - Int(result is not none)
   claim if (old self).has_small_buffers() { @has_small_buffers() }
 
@@ -212,15 +224,26 @@ fn PredictMap.search_and_remove(edit self, key: Int) -> V? {
   previous = try @segments[at].remove_waiting(key)
   @size -= 1
   @gap = Gap {}
-  if @segments[at].needs_refit(@options.buffer_size) { @refit_around(at) }
+  @refit_if_needed(at)
   previous
 }
 
 inline fn PredictMap.remove_fitted(edit self, at: Size, position: Size) -> V? {
+  proved require at < @segments.size and position < @segments[at].keys.size()
+  spec key = (old @segments)[at].keys.at(position)
+  claim identical(result, (old self).value_of(key))
+  claim @differs_only_at(old self, key, none)
+  claim @keeps_distant_segments(old self, owner(old @directory.boundaries, key))
+  claim @size == old @size - Int(result is not none)
+  claim if (old self).has_small_buffers() { @has_small_buffers() }
+
+  prove @segments[at].has_slot(@segments[at].keys.at(position))
+  prove owner(@directory.boundaries, @segments[at].keys.at(position)) == at
+
   previous = try @segments[at].remove_fitted(position)
   @size -= 1
   @next_removal = (at, position + 1)
-  if @segments[at].needs_refit(@options.buffer_size) { @refit_around(at) }
+  @refit_if_needed(at)
   previous
 }
 
@@ -228,7 +251,7 @@ inline fn PredictMap.remove_fitted(edit self, at: Size, position: Size) -> V? {
 
 // What `get` finds.
 pub spec fn PredictMap.value_of(self, key: Int) -> V? {
-  @segments[owner(@directory.boundaries, key)].value_of(key)
+  value_among(@segments, @directory.boundaries, key)
 }
 
 pub spec fn PredictMap.differs_only_at(self, before: PredictMap<V>, key: Int, value: V?) -> Bool {
@@ -257,12 +280,6 @@ pub spec fn PredictMap.has_small_buffers(self) -> Bool {
   every segment in @segments { segment.pending() <= @options.buffer_size }
 }
 
-spec fn keeps_to<V: Owned>(segment: Segment<V>, boundaries: [Int], at: Int) -> Bool {
-  every key: Int {
-    if segment.has_slot(key) { owns(boundaries, at, key) }
-  }
-}
-
 // The value in the last pair that has this key.
 spec fn last_value<V: Exact>(pairs: [(Int, V)], key: Int) -> V? {
   if pairs.find_last_where(pair => pair.0 == key) is some(at) { some(pairs[at].1) } else { none }
@@ -277,11 +294,8 @@ spec fn is_gap_of<V: Owned>(
   owns(boundaries, at, gap.low) and owns(boundaries, at, gap.high - 1) and segments[at].has_gap(gap)
 }
 
-spec fn total_size<V: Owned>(segments: [Box<Segment<V>>]) -> Int {
-  segments.sum(segment => segment.size())
-}
-
-// Tests don't run a lemma, so `has` makes the same claim.
 pub proof fn PredictMap.get_is_right(self, key: Int) {
-  tested claim identical(@get(key), @value_of(key))
+  claim identical(@get(key), @value_of(key))
+
+  @segments[owner(@directory.boundaries, key)].get_is_right(key)
 }

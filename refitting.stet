@@ -2,11 +2,23 @@
 
 part of predictmap
 
+inline fn PredictMap.refit_if_needed(edit self, at: Size) {
+  require at < @segments.size
+  claim @has_same_entries(old self) and @keeps_distant_segments(old self, at)
+  claim if every other, segment in old @segments {
+    other == at or segment.pending() <= @options.buffer_size
+  } {
+    @has_small_buffers()
+  }
+
+  if @segments[at].needs_refit(@options.buffer_size) { @refit_around(at) }
+}
+
 // Refits a segment, and returns the position of the first one that it changed. A short neighbor is
 // taken in too, or the scraps that refits and removals leave would pile up.
 fn PredictMap.refit_around(edit self, at: Size) -> ignorable Size {
   require at < @segments.size
-  tested claim @has_same_entries(old self)
+  claim @has_same_entries(old self)
   claim at - 1 <= result <= at
   claim result < @segments.size
   claim @only_refitted(old self, result, at + 1) or @only_refitted(old self, result, at + 2)
@@ -28,24 +40,74 @@ fn PredictMap.is_short(self, at: Size) -> Bool {
 // Replaces some segments with new ones, which own the same stretch of keys.
 fn PredictMap.refit_range(edit self, start: Size, end: Size, max_size: Size) {
   require start < end <= @segments.size, max_size > 0
-  tested claim @has_same_entries(old self)
+  claim @has_same_entries(old self)
   claim @only_refitted(old self, start, end)
 
   @gap = Gap {}
-  all = gather(edit @segments[start..end])
+  spec (before, limits) = (@segments, @directory.boundaries)
+  all = gather(edit @segments, start, end, proof_only(limits))
+  spec (keys, values) = (all.keys.list(), all.values)
   var others = @segments[start].refit(all, @error, max_size)
 
   // New keys mostly go to the last segment, so it gets the last empty buffer and the room in that.
-  if edit others.last() is some(last) { last.swap_buffers(edit @segments[end - 1]) }
-  @directory.replace(start, end - 1, others.map(segment => segment.keys.at(0)))
+  hand_on_buffer(edit @segments[end - 1], edit others)
+  boundaries = first_keys(others)
+
+  spec fresh = [@segments[start]] + others
+  spec after = before[..start] + fresh + before[end..]
+  prove keys_in(fresh) == keys and identical(values_in(fresh), values)
+  proof cutting_keeps_entries(fresh, boundaries)
+  proof splice_keeps_layout(
+    before,
+    limits,
+    start,
+    end,
+    fresh,
+    boundaries,
+    after,
+    limits[..start] + boundaries + limits[end - 1..],
+  )
+  @directory.replace(start, end - 1, boundaries)
   @segments.replace_range(start + 1, end, others)
+  prove identical(@segments, after)
 }
 
 // Moves the entries out of some segments in a row.
-fn gather<V: Owned>(edit segments: [Box<Segment<V>>]) -> Entries<V> {
-  var all = segments[0].take_entries()
-  for at in 1..segments.size { all.append(segments[at].take_entries()) }
+fn gather<V: Owned>(
+  edit segments: [Box<Segment<V>>],
+  start: Size,
+  end: Size,
+  boundaries: ProofOnly<List<Int>>,
+) -> Entries<V> {
+  require start < end <= segments.size
+  proved require is_laid_out(segments, boundaries)
+  claim are_emptied(segments, old segments, start, end)
+  claim are_entries_of(result, old segments, boundaries, start, end)
+
+  var all = segments[start].take_entries()
+  for at in start + 1..end {
+    invariant are_emptied(segments, old segments, start, at)
+    invariant are_entries_of(all, old segments, boundaries, start, at)
+
+    all.append(segments[at].take_entries())
+  }
+
   all
+}
+
+fn hand_on_buffer<V: Owned>(edit from: Segment<V>, edit segments: [Box<Segment<V>>]) {
+  proved require from.pending() == 0, every segment in segments { segment.pending() == 0 }
+  claim identical(from, old from) and identical(segments, old segments)
+
+  if edit segments.last() is some(last) { last.swap_buffers(edit from) }
+}
+
+fn first_keys<V: Owned>(segments: [Box<Segment<V>>]) -> List<Int> {
+  proved require every segment in segments { segment.keys.size() > 0 }
+  claim result.size == segments.size
+  claim every at, key in result { segments[at].keys.list().first() == key }
+
+  segments.map(segment => segment.keys.at(0))
 }
 
 // The claims above are written in these terms.
@@ -61,4 +123,43 @@ spec fn PredictMap.only_refitted(self, before: PredictMap<V>, start: Int, end: I
     and (every at in end + growth..@segments.size {
       identical(@segments[at], before.segments[at - growth])
     })
+}
+
+spec fn are_emptied<V: Owned>(
+  segments: [Box<Segment<V>>],
+  before: [Box<Segment<V>>],
+  start: Int,
+  end: Int,
+) -> Bool {
+  segments.size == before.size and every at, segment in segments {
+    if start <= at < end {
+      segment.pending() == 0 and segment.error == before[at].error
+    } else {
+      identical(segment, before[at])
+    }
+  }
+}
+
+spec fn are_entries_of<V: Owned>(
+  all: Entries<V>,
+  segments: [Box<Segment<V>>],
+  boundaries: [Int],
+  start: Int,
+  end: Int,
+) -> Bool {
+  require 0 <= start <= end <= segments.size, segments.size == boundaries.size + 1
+
+  all.is_paired()
+    and all.values.size == total_size(segments[start..end])
+    and (every key in all.keys.list() { spans(boundaries, start, end, key) })
+    and every key: Int {
+      identical(
+        all.value_of(key),
+        if spans(boundaries, start, end, key) {
+          value_among(segments, boundaries, key)
+        } else {
+          none
+        },
+      )
+    }
 }

@@ -20,9 +20,16 @@ pub inline fn Buffer.rank(self, key: Int) -> Size {
   @keys.partition_point(other => other < key)
 }
 
-pub fn Buffer.get(self, key: Int) -> edit V? {
+pub fn Buffer.get(self, key: Int) -> edit V? { @values[try @position_of(key)] }
+
+// `get` lends a place, so its index can only rest on a plain test like the last one here.
+inline fn Buffer.position_of(self, key: Int) -> Size? {
+  claim if result is some(at) { at < @values.size }
+  claim result == @keys.find(key)
+
   at = @rank(key)
-  if @keys.get(at) == key { @values[at] } else { none }
+  if @keys.get(at) != key { return none }
+  if at < @values.size { at } else { never }
 }
 
 // Asks memory for all of a buffer of the usual size.

@@ -43,7 +43,14 @@ pub inline fn Directory.owner_of(self, key: Int) -> Size {
   bucket = @buckets.holding(key)
   first: Size = @buckets.counts[bucket]
   proof @bucket_limits_owner(key)
-  if @boundaries.get(first) is some(next) and next <= key { @search(bucket, key) } else { first }
+  at = if @boundaries.get(first) is some(next) and next <= key {
+    @search(bucket, key)
+  } else {
+    first
+  }
+
+  // The map's `get` lends a place, so its index can only rest on a plain test like this.
+  if at <= @boundaries.size { at } else { never }
 }
 
 // Replaces the boundaries from `start` up to `end`.

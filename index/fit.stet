@@ -188,6 +188,7 @@ pub spec fn Piece.is_of(self, keys: [Int], error: Int) -> Bool {
 // Whether the pieces take all the keys, in order.
 pub spec fn are_pieces_of(pieces: [Piece], keys: [Int], error: Int) -> Bool {
   pieces.size > 0
+    and (pieces.size == 1 or keys.size > 0)
     and pieces[0].start == 0
     and pieces[pieces.size - 1].end() == keys.size
     and (every at in 1..pieces.size { pieces[at].start == pieces[at - 1].end() })

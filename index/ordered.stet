@@ -31,6 +31,17 @@ pub spec fn filled<V: Owned>(items: [V]) -> [V?] {
   items.map(item => some(item))
 }
 
+pub proof fn parts_ascend(keys: [Int], later: [Int]) {
+  require is_ascending(keys + later)
+  claim is_ascending(keys) and is_ascending(later)
+  claim every key in keys {
+    every other in later { key < other }
+  }
+
+  prove every at in 0..keys.size { keys[at] == (keys + later)[at] }
+  prove every at in 0..later.size { later[at] == (keys + later)[keys.size + at] }
+}
+
 pub proof fn look_up_joined<V: Owned>(keys: [Int], values: [V], more_keys: [Int], more: [V]) {
   require keys.size == values.size
   claim every key: Int {

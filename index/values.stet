@@ -44,8 +44,16 @@ pub fn Values.size(self) -> Size { @items.size + @moved.size }
 
 pub fn Values.hole_count(self) -> Size { @moved.size }
 
-pub inline fn Values.get(self, at: Size) -> edit V? {
-  if @moved.is_empty() { @items[at] } else if @is_hole(at) { none } else { @items[@slot_of(at)] }
+pub inline fn Values.get(self, at: Size) -> edit V? { @items[try @find_slot(at)] }
+
+// `get` lends a place, so its index can only rest on a plain test like the last one here.
+inline fn Values.find_slot(self, at: Size) -> Size? {
+  proved require at < @size()
+  claim if result is some(slot) { slot < @items.size }
+  claim identical(@list()[at], if result is some(slot) { some(@items[slot]) } else { none })
+
+  slot = if @moved.is_empty() { at } else if @is_hole(at) { return none } else { @slot_of(at) }
+  if slot < @items.size { slot } else { never }
 }
 
 // Returns what the position held, or none if it was a hole.

@@ -1,0 +1,153 @@
+// Says how a row of segments shares out the keys, for the map's claims. None of this is compiled.
+
+part of predictmap
+
+// Whether each segment only has keys that it owns.
+spec fn is_laid_out<V: Owned>(segments: [Box<Segment<V>>], boundaries: [Int]) -> Bool {
+  segments.size == boundaries.size + 1
+    and is_ascending(boundaries)
+    and every at, segment in segments { keeps_to(segment, boundaries, at) }
+}
+
+spec fn keeps_to<V: Owned>(segment: Segment<V>, boundaries: [Int], at: Int) -> Bool {
+  every key: Int {
+    if segment.has_slot(key) { owns(boundaries, at, key) }
+  }
+}
+
+spec fn value_among<V: Owned>(segments: [Box<Segment<V>>], boundaries: [Int], key: Int) -> V? {
+  require segments.size == boundaries.size + 1
+
+  segments[owner(boundaries, key)].value_of(key)
+}
+
+spec fn total_size<V: Owned>(segments: [Box<Segment<V>>]) -> Int {
+  segments.sum(segment => segment.size())
+}
+
+// Whether one of the segments from `start` up to `end` owns the key.
+spec fn spans(boundaries: [Int], start: Int, end: Int, key: Int) -> Bool {
+  0 <= start < end <= boundaries.size + 1
+    and (start == 0 or boundaries[start - 1] <= key)
+    and (end > boundaries.size or key < boundaries[end - 1])
+}
+
+// Whether each boundary is the first key of the segment after it.
+spec fn are_first_keys<V: Owned>(boundaries: [Int], segments: [Box<Segment<V>>]) -> Bool {
+  segments.size == boundaries.size + 1
+    and every at, boundary in boundaries { segments[at + 1].keys.list().first() == boundary }
+}
+
+// Segments that were cut from some entries act as those entries do.
+proof fn cutting_keeps_entries<V: Owned>(segments: [Box<Segment<V>>], boundaries: [Int]) {
+  spec keys = keys_in(segments)
+
+  require are_first_keys(boundaries, segments), is_ascending(keys)
+  require every segment in segments { segment.pending() == 0 }
+  require segments.size == 1 or segments[0].keys.size() > 0
+  decreases segments.size
+
+  claim total_size(segments) == keys.size and values_in(segments).size == keys.size
+  claim every boundary in boundaries { keys.has(boundary) and keys[0] < boundary }
+  claim every segment in segments {
+    every key: Int {
+      if segment.has_slot(key) { keys.has(key) }
+    }
+  }
+
+  claim is_laid_out(segments, boundaries)
+  claim every key: Int {
+    identical(value_among(segments, boundaries, key), look_up(keys, values_in(segments), key))
+  }
+
+  count = boundaries.size
+  (earlier, last) = (segments[..count], segments[count])
+  (earlier_keys, last_keys) = (keys_in(earlier), last.keys.list())
+  prove keys_in(segments) == earlier_keys + last_keys
+  prove identical(values_in(segments), values_in(earlier) + last.values.items)
+  prove total_size(segments) == total_size(earlier) + last_keys.size
+  prove every key: Int {
+    identical(last.value_of(key), look_up(last_keys, last.values.items, key))
+  }
+
+  ordered.parts_ascend(earlier_keys, last_keys)
+  if count > 0 {
+    cutting_keeps_entries(earlier, boundaries[..count - 1])
+    ordered.look_up_joined(earlier_keys, values_in(earlier), last_keys, last.values.items)
+    prove boundaries[count - 1] == last_keys[0] and earlier_keys.size > 0
+    prove is_ascending(boundaries)
+    prove every key: Int {
+      owner(boundaries, key)
+        == if key < last_keys[0] { owner(boundaries[..count - 1], key) } else { count }
+    }
+  }
+}
+
+proof fn splice_keeps_owners(before: [Int], start: Int, end: Int, inner: [Int], after: [Int]) {
+  require 0 <= start < end <= before.size + 1, is_ascending(before), is_ascending(inner)
+  require every key in inner {
+    (start == 0 or before[start - 1] < key) and spans(before, start, end, key)
+  }
+
+  require after == before[..start] + inner + before[end - 1..]
+  claim is_ascending(after)
+  claim every key: Int {
+    owner(after, key)
+      == if spans(before, start, end, key) {
+        start + owner(inner, key)
+      } else if owner(before, key) < start {
+        owner(before, key)
+      } else {
+        owner(before, key) + after.size - before.size
+      }
+  }
+}
+
+// Replacing some segments in a row only affects the keys that they own.
+proof fn splice_keeps_layout<V: Owned>(
+  segments: [Box<Segment<V>>],
+  boundaries: [Int],
+  start: Int,
+  end: Int,
+  fresh: [Box<Segment<V>>],
+  inner: [Int],
+  after: [Box<Segment<V>>],
+  after_boundaries: [Int],
+) {
+  require 0 <= start < end <= segments.size,
+    is_laid_out(segments, boundaries),
+    is_laid_out(fresh, inner)
+  require every key in inner {
+    (start == 0 or boundaries[start - 1] < key) and spans(boundaries, start, end, key)
+  }
+
+  require every segment in fresh {
+    every key: Int {
+      if segment.has_slot(key) { spans(boundaries, start, end, key) }
+    }
+  }
+
+  require identical(after, segments[..start] + fresh + segments[end..])
+  require after_boundaries == boundaries[..start] + inner + boundaries[end - 1..]
+  claim is_laid_out(after, after_boundaries)
+  claim total_size(after)
+    == total_size(segments) - total_size(segments[start..end]) + total_size(fresh)
+  claim every key: Int {
+    identical(
+      value_among(after, after_boundaries, key),
+      if spans(boundaries, start, end, key) {
+        value_among(fresh, inner, key)
+      } else {
+        value_among(segments, boundaries, key)
+      },
+    )
+  }
+
+  splice_keeps_owners(boundaries, start, end, inner, after_boundaries)
+  outside = total_size(segments[..start]) + total_size(segments[end..])
+  prove total_size(after) == outside + total_size(fresh)
+  prove total_size(segments) == outside + total_size(segments[start..end])
+  prove every at in 0..start { keeps_to(after[at], after_boundaries, at) }
+  prove every at in start..start + fresh.size { keeps_to(after[at], after_boundaries, at) }
+  prove every at in start + fresh.size..after.size { keeps_to(after[at], after_boundaries, at) }
+}
