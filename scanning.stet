@@ -7,6 +7,10 @@ pub type Entry<V: Owned> = segment.Entry<V>
 
 // The entries of a range, in ascending order. It borrows the map, which can't change meanwhile.
 pub type Scan<V: Owned> { map: read PredictMap<V>, run: segment.Run<V>, taken: Size, rest: Span }
+  claim @run.is_valid() and @map.has_span(@rest)
+  claim every key: Int {
+    if @run.reaches(key) { @map.value_in(@rest, key) is none }
+  }
 
 // The entries from a place in one segment up to a place in the same one or a later one.
 data Span { at: Size, cursor: Cursor, last: Size, end: Cursor }
@@ -14,7 +18,7 @@ data Span { at: Size, cursor: Cursor, last: Size, end: Cursor }
 // Scans the entries from `low` to `high`. Both are included, so that a scan can reach the greatest
 // Int. There are none if `low` is above `high`.
 pub inline fn PredictMap.between(self, low: Int, high: Int) -> Scan<V> {
-  tested claim every key: Int {
+  claim every key: Int {
     identical(result.value_ahead(key), if low <= key <= high { @value_of(key) } else { none })
   }
 
@@ -24,7 +28,7 @@ pub inline fn PredictMap.between(self, low: Int, high: Int) -> Scan<V> {
 
 // Scans every entry.
 pub fn PredictMap.iter(self) -> Scan<V> {
-  tested claim every key: Int { identical(result.value_ahead(key), @value_of(key)) }
+  claim every key: Int { identical(result.value_ahead(key), @value_of(key)) }
 
   @between(Int.min_value(), Int.max_value())
 }
@@ -32,11 +36,11 @@ pub fn PredictMap.iter(self) -> Scan<V> {
 pub Scan<V> is Iterator {
   inline fn next(edit self) -> Entry<V>? {
     // It returns the least of the entries that were ahead, and leaves the rest.
-    tested claim if result is some(entry) {
+    claim if result is some(entry) {
       identical((old self).value_ahead(entry.key), some(entry.value))
     }
 
-    tested claim every key: Int {
+    claim every key: Int {
       if result is some(entry) and key >= entry.key {
         identical(
           @value_ahead(key),
@@ -66,6 +70,11 @@ pub Scan<V> is Iterator {
 }
 
 fn PredictMap.span(self, low: Int, high: Int) -> Span {
+  claim @has_span(result)
+  claim every key: Int {
+    identical(@value_in(result, key), if low <= key <= high { @value_of(key) } else { none })
+  }
+
   if low > high {
     return Span { at: 0, cursor: Cursor {}, last: 0, end: Cursor {} }
   }
@@ -79,24 +88,56 @@ fn PredictMap.span(self, low: Int, high: Int) -> Span {
 // Returns a span's first run and what comes after it. It's given a copy of the span, so that the
 // scan itself can stay in registers.
 fn PredictMap.split_run(self, span: Span) -> (segment.Run<V>, Span)? {
+  proved require @has_span(span)
+  claim if result is some((run, rest)) {
+    run.is_valid() and run.values.size > 0 and @has_span(rest) and every key: Int {
+      run.comes_first(key, @value_in(span, key), @value_in(rest, key))
+    }
+  } else {
+    every key: Int { @value_in(span, key) is none }
+  }
+
   var rest = span
   loop {
+    decreases rest.last - rest.at
+    invariant @has_span(rest)
+    invariant every key: Int { identical(@value_in(rest, key), @value_in(span, key)) }
+
     end = if rest.at == rest.last { rest.end } else { @segments[rest.at].end() }
-    if @segments[rest.at].next_run(edit rest.cursor, end) is some(run) { return (run, rest) }
+    if @segments[rest.at].next_run(edit rest.cursor, end) is some(run) {
+      prove every key in run.keys() {
+        run.value_of(key) is not none and @segments[rest.at].has_slot(key)
+      }
+
+      prove every key in run.keys() { owns(@directory.boundaries, rest.at, key) }
+      return (run, rest)
+    }
+
     if rest.at == rest.last { return none }
     (rest.at, rest.cursor) = (rest.at + 1, Cursor {})
   }
 }
 
+// The claims above are written in these terms.
+
 // The key's value, if the scan has yet to return it.
 pub spec fn Scan.value_ahead(self, key: Int) -> V? {
-  at = owner(@map.directory.boundaries, key)
-  is_in_run = any i in @taken..@run.values.size {
-    key == if @run.offsets.is_empty() { @run.whole[i] } else { @run.base + @run.offsets[i] }
+  if (@run.keys().find(key) else -1) >= @taken {
+    @run.value_of(key)
+  } else {
+    @map.value_in(@rest, key)
   }
+}
 
-  is_in_rest = @rest.at <= at <= @rest.last
-    and (at > @rest.at or @map.segments[at].is_after(@rest.cursor, key))
-    and (at < @rest.last or not @map.segments[at].is_after(@rest.end, key))
-  if is_in_run or is_in_rest { @map.value_of(key) } else { none }
+spec fn PredictMap.has_span(self, span: Span) -> Bool {
+  span.at <= span.last < @segments.size and @segments[span.last].is_cut(span.end)
+}
+
+spec fn PredictMap.value_in(self, span: Span, key: Int) -> V? {
+  opaque
+
+  at = owner(@directory.boundaries, key)
+  start = if at == span.at { span.cursor } else { Cursor {} }
+  end = if at == span.last { span.end } else { @segments[at].end() }
+  if span.at <= at <= span.last { @segments[at].value_between(start, end, key) } else { none }
 }

@@ -48,11 +48,13 @@ pub inline fn Values.get(self, at: Size) -> edit V? { @items[try @find_slot(at)]
 
 // `get` lends a place, so its index can only rest on a plain test like the last one here.
 inline fn Values.find_slot(self, at: Size) -> Size? {
-  proved require at < @size()
   claim if result is some(slot) { slot < @items.size }
-  claim identical(@list()[at], if result is some(slot) { some(@items[slot]) } else { none })
+  claim at >= @size()
+    or identical(@list()[at], if result is some(slot) { some(@items[slot]) } else { none })
 
-  slot = if @moved.is_empty() { at } else if @is_hole(at) { return none } else { @slot_of(at) }
+  if @moved.is_empty() and at < @items.size { return at }
+  if at >= @size() or @is_hole(at) { return none }
+  slot = @slot_of(at)
   if slot < @items.size { slot } else { never }
 }
 
@@ -280,8 +282,8 @@ pub fn Values.close_holes(edit self, holes: [Size]) {
     prove slot < count and holes.has(slot)
     rank = holes.partition_point(hole => hole < slot)
     prove rank < lodgers.size and holes[rank] == slot
-    lodger = lodgers[rank].take()
-    @items.push(lodger else panic("each hole holds one position's value"))
+    edit lodger = lodgers.get(rank) else never
+    @items.push(lodger.take() else panic("each hole holds one position's value"))
   }
 
   self = Values.of(@items.take())
