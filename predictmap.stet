@@ -83,11 +83,23 @@ pub fn PredictMap.of_pairs(
 ) -> PredictMap<V> {
   claim result.error == error and result.options == options and result.has_small_buffers()
   claim result.size <= old pairs.size
+  claim every keys: List<Int> {
+    if are_keys_of(keys, old pairs) { result.size == keys.size }
+  }
+
   claim every key: Int { identical(result.value_of(key), last_value(old pairs, key)) }
 
   segments = segments_of(pairs, error)
   boundaries = first_keys(segments[1..])
   proof cutting_keeps_entries(segments, boundaries)
+  prove are_keys_of(keys_in(segments), old pairs)
+  prove every key in keys_in(segments) { Int.min_value() <= key <= Int.max_value() }
+  prove every keys: List<Int> {
+    if are_keys_of(keys, old pairs) { keys == keys_in(segments) }
+  } by {
+    same_members_sorted(keys, keys_in(segments), (a, b) => a < b)
+  }
+
   prove segments.sum(segment => segment.keys.size()) == total_size(segments)
   size: Size = segments.sum(segment => segment.keys.size())
   PredictMap { error, options, size, directory: Directory.of(boundaries), segments }
@@ -111,6 +123,7 @@ pub inline fn PredictMap.put(edit self, key: Int, take value: V) -> ignorable V?
   claim @differs_only_at(old self, key, some(old value))
   claim @size == old @size + Int(result is none)
   claim @keeps_distant_segments(old self, owner(old @directory.boundaries, key))
+  claim @keeps_to_refit_size(old self)
 
   if (key <= @gap.low) | (key >= @gap.high) { return @search_and_put(key, value) }
   @segments[@gap_owner].put_in_gap(edit @gap, key, value)
@@ -125,6 +138,7 @@ pub inline fn PredictMap.remove(edit self, key: Int) -> ignorable V? {
   claim @differs_only_at(old self, key, none)
   claim @size == old @size - Int(result is not none)
   claim @keeps_distant_segments(old self, owner(old @directory.boundaries, key))
+  claim @keeps_to_refit_size(old self)
 
   (at, position) = @next_removal
   if at < @segments.size and @segments[at].keys.is_at(key, position) {
@@ -136,6 +150,11 @@ pub inline fn PredictMap.remove(edit self, key: Int) -> ignorable V? {
 
 // Absorbs every waiting edit now, by a local refit wherever there is one.
 pub fn PredictMap.refit(edit self) {
+  claim @keeps_to_refit_size(old self)
+  claim every at, segment in old @segments {
+    if is_far_from_edits(old @segments, at) { is_among(segment, @segments, 0) }
+  }
+
   claim @has_same_entries(old self)
   claim every segment in @segments { segment.pending() == 0 }
 
@@ -145,6 +164,16 @@ pub fn PredictMap.refit(edit self) {
     decreases end
     invariant end <= @segments.size
     invariant @has_same_entries(old self)
+    invariant @keeps_to_refit_size(old self)
+    invariant end <= old @segments.size
+    invariant every at, segment in old @segments {
+      if at < end {
+        identical(@segments[at], segment)
+      } else {
+        not is_far_from_edits(old @segments, at) or is_among(segment, @segments, min(at, end + 1))
+      }
+    }
+
     invariant every at in end..@segments.size { @segments[at].pending() == 0 }
 
     end -= 1
@@ -174,6 +203,8 @@ pub fn PredictMap.outlines(self) -> List<Outline> {
 
 // The number of new and removed keys that are waiting for a refit.
 pub fn PredictMap.pending(self) -> Int {
+  claim result == @segments.sum(segment => segment.pending())
+
   var total = 0
   for segment in @segments {
     total = total.checked_add(segment.pending()) else panic("the edits fit in memory")
@@ -200,6 +231,7 @@ fn PredictMap.search_and_put(edit self, key: Int, take value: V) -> V? {
   claim identical(result, (old self).value_of(key))
   claim @differs_only_at(old self, key, some(old value))
   claim @keeps_distant_segments(old self, owner(old @directory.boundaries, key))
+  claim @keeps_to_refit_size(old self)
   claim @size == old @size + Int(result is none)
   claim if (old self).has_small_buffers() { @has_small_buffers() }
 
@@ -216,6 +248,7 @@ fn PredictMap.search_and_remove(edit self, key: Int) -> V? {
   claim identical(result, (old self).value_of(key))
   claim @differs_only_at(old self, key, none)
   claim @keeps_distant_segments(old self, owner(old @directory.boundaries, key))
+  claim @keeps_to_refit_size(old self)
   claim @size == old @size - Int(result is not none)
   claim if (old self).has_small_buffers() { @has_small_buffers() }
 
@@ -234,6 +267,7 @@ inline fn PredictMap.remove_fitted(edit self, at: Size, position: Size) -> V? {
   claim identical(result, (old self).value_of(key))
   claim @differs_only_at(old self, key, none)
   claim @keeps_distant_segments(old self, owner(old @directory.boundaries, key))
+  claim @keeps_to_refit_size(old self)
   claim @size == old @size - Int(result is not none)
   claim if (old self).has_small_buffers() { @has_small_buffers() }
 
@@ -278,6 +312,35 @@ pub spec fn PredictMap.keeps_distant_segments(self, before: PredictMap<V>, at: I
 
 pub spec fn PredictMap.has_small_buffers(self) -> Bool {
   every segment in @segments { segment.pending() <= @options.buffer_size }
+}
+
+// Whether each segment that's over `refit_size` was there already, and has at most grown along its
+// line.
+pub spec fn PredictMap.keeps_to_refit_size(self, before: PredictMap<V>) -> Bool {
+  every segment in @segments {
+    segment.keys.size() <= @options.refit_size
+      or any earlier in before.segments { segment.carries_on(earlier) }
+  }
+}
+
+// Whether no edit is waiting in this segment or in the two beside it.
+spec fn is_far_from_edits<V: Owned>(segments: [Box<Segment<V>>], at: Int) -> Bool {
+  every other, segment in segments {
+    if at - 1 <= other <= at + 1 { segment.pending() == 0 }
+  }
+}
+
+spec fn is_among<V: Owned>(
+  segment: Box<Segment<V>>,
+  segments: [Box<Segment<V>>],
+  start: Int,
+) -> Bool {
+  any at in 0..segments.size { at >= start and identical(segments[at], segment) }
+}
+
+// Whether these are the pairs' keys, each once and in order.
+spec fn are_keys_of<V: Exact>(keys: [Int], pairs: [(Int, V)]) -> Bool {
+  is_ascending(keys) and every key: Int { keys.has(key) == (last_value(pairs, key) is not none) }
 }
 
 // The value in the last pair that has this key.

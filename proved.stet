@@ -1,5 +1,7 @@
 // This file is only here for its proofs. It restates the main rules through the calls that a user
 // makes, and has no "pub module" line, so users can't import it.
+import ./index/keys { Keys }
+import ./index/segment { Segment }
 import ./predictmap { PredictMap }
 
 // A whole scan gives just the entries that `get` finds in its range, each once and in order.
@@ -51,4 +53,34 @@ pub fn put_then_change(edit map: PredictMap<Text>, key: Int, value: Text, change
   }
 
   proof map.get_is_right(key)
+}
+
+// A change that's made through `get` reaches that key's value, and no other.
+pub fn change_in_place(edit map: PredictMap<Text>, key: Int, value: Text) {
+  claim map.differs_only_at(old map, key, if (old map).has(key) { some(value) } else { none })
+  claim map.size == old map.size
+
+  if edit map.get(key) is some(place) {
+    place = value
+    prove (old map).value_of(key) is not none by { (old map).get_is_right(key) }
+    prove map.value_of(key) == value
+    prove every other: Int {
+      other == key or identical(map.value_of(other), (old map).value_of(other))
+    }
+  } else {
+    proof map.get_is_right(key)
+  }
+}
+
+// Whatever the call, a search for a key starts at its segment's guess for that key.
+pub fn search_every_way(edit map: PredictMap<Int>, key: Int) {
+  claim before Keys.rank_from(_, sought, guess) {
+    last Segment<Int>.guess(_, sought) returned start and start == guess
+  }
+
+  _ = map.has(key)
+  var scan = map.between(key, Int.max_value())
+  _ = scan.next()
+  map.put(key, 0)
+  map.remove(key)
 }

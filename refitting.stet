@@ -4,6 +4,7 @@ part of predictmap
 
 inline fn PredictMap.refit_if_needed(edit self, at: Size) {
   require at < @segments.size
+  claim @keeps_to_refit_size(old self)
   claim @has_same_entries(old self) and @keeps_distant_segments(old self, at)
   claim if every other, segment in old @segments {
     other == at or segment.pending() <= @options.buffer_size
@@ -18,6 +19,7 @@ inline fn PredictMap.refit_if_needed(edit self, at: Size) {
 // taken in too, or the scraps that refits and removals leave would pile up.
 fn PredictMap.refit_around(edit self, at: Size) -> ignorable Size {
   require at < @segments.size
+  claim @keeps_to_refit_size(old self)
   claim @has_same_entries(old self)
   claim at - 1 <= result <= at
   claim result < @segments.size
@@ -42,6 +44,9 @@ fn PredictMap.refit_range(edit self, start: Size, end: Size, max_size: Size) {
   require start < end <= @segments.size, max_size > 0
   claim @has_same_entries(old self)
   claim @only_refitted(old self, start, end)
+  claim every at in start..end + @segments.size - old @segments.size {
+    @segments[at].keys.size() <= max_size
+  }
 
   @gap = Gap {}
   spec (before, limits) = (@segments, @directory.boundaries)

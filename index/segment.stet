@@ -289,6 +289,7 @@ inline fn Segment.fitted_run(
 // takes no longer in a long segment than in a short one. Returns whether it did.
 pub fn Segment.extend_along_line(edit self, error: Size) -> Bool {
   proved require error == @error
+  claim @carries_on(old self)
   claim @size() == (old self).size()
   claim every key: Int { identical(@value_of(key), (old self).value_of(key)) }
   claim every key: Int {
@@ -460,6 +461,11 @@ pub spec fn Segment.differs_only_at(self, before: Segment<V>, key: Int, value: V
     and every other: Int {
       if @has_slot(other) { other == key or before.has_slot(other) }
     }
+}
+
+// Whether it has the same line and fitted keys, apart from any new ones at its end.
+pub spec fn Segment.carries_on(self, before: Segment<V>) -> Bool {
+  @line == before.line and before.keys.list().is_prefix_of(@keys.list())
 }
 
 // Whether it's as a fit would leave it.
