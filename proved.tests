@@ -1,4 +1,5 @@
-// These run the functions beside them on maps that have entries, so that their claims are tested.
+// These run the functions beside them on maps that have entries, since a claim says nothing of a
+// call that panics.
 
 type Near = Int where 0 <= it < 30
 
@@ -13,10 +14,12 @@ test "a scan of an edited map" (
     if is_put { map.put(key, -key) } else { map.remove(key) }
   }
 
-  _ = scan_all(map, low, high)
+  in_range = List.filled_by(30, key => key).filter(key => low <= key <= high)
+  expect scan_all(map, low, high) == in_range.filter_map(key => some((key, Int(try map.get(key)))))
 }
 
 test "a value among others" (keys: List<Near>, key: Near, changes: List<Change>) {
   var map = PredictMap<Text>.of_pairs(keys.map(other => (Int(other), "{other}")), 0)
   put_then_change(edit map, key, "kept", changes + keys.map(other => Change.remove(other)))
+  expect map.get(key) == "kept"
 }

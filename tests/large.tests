@@ -37,3 +37,14 @@ test "a long segment keeps its entries and its error through scattered edits" {
   expect_all_fitted(map, count + 100 * 19)
   expect map.outlines().all(outline => outline.fitted <= map.options.refit_size)
 }
+
+// There are more of these than a load fits in one batch.
+test "a whole fit never cuts a long run of steady keys" {
+  var map = PredictMap.of_pairs(List.filled_by(3 * count, at => (at * 60, 0)), 8)
+  expect map.segment_count() == 1
+  map.put(1, 0)
+  map.refit()
+  expect map.segment_count() > 100
+  map.rebuild()
+  expect map.segment_count() == 1
+}

@@ -19,7 +19,7 @@ fn Spot.key(self) -> Int {
   }
 }
 
-type Step = put(Spot, u8) | remove(Spot) | scan(Spot, Spot) | refit | rebuild
+type Step = put(Spot, u8) | change(Spot, u8) | remove(Spot) | scan(Spot, Spot) | refit | rebuild
 
 type Both { map: PredictMap<u8>, model: SortedMap<Int, u8> }
 
@@ -34,6 +34,11 @@ fn Both.put(edit self, key: Int, value: u8) {
   before = @map.outlines()
   expect @map.put(key, value) == @model.put(key, value)
   @expect_local_change(before, key)
+}
+
+fn Both.change(edit self, key: Int, value: u8) {
+  if edit @map.get(key) is some(place) { place = value }
+  if @model.has(key) { _ = @model.put(key, value) }
 }
 
 fn Both.remove(edit self, key: Int) {
@@ -78,6 +83,7 @@ test "any steps agree with a sorted map" (start: List<Spot>, steps: List<Step>, 
   for step in steps {
     match step {
       :put(spot, value) => both.put(spot.key(), value)
+      :change(spot, value) => both.change(spot.key(), value)
       :remove(spot) => both.remove(spot.key())
       :scan(low, high) => both.scan(low.key(), high.key())
       :refit => both.refit()
@@ -95,6 +101,7 @@ test "a map that grows and then drains agrees with a sorted map" (seed: u32, set
     for _ in 0..300 {
       key = rng.below(600)
       if rng.below(10) < puts_in_ten { both.put(key, u8(rng.below(256))) } else { both.remove(key) }
+      both.change(rng.below(600), u8(rng.below(256)))
       both.scan(key - rng.below(20), key + rng.below(20))
     }
 
