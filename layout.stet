@@ -83,26 +83,6 @@ proof fn cutting_keeps_entries<V: Owned>(segments: [Box<Segment<V>>], boundaries
   }
 }
 
-proof fn splice_keeps_owners(before: [Int], start: Int, end: Int, inner: [Int], after: [Int]) {
-  require 0 <= start < end <= before.size + 1, is_ascending(before), is_ascending(inner)
-  require every key in inner {
-    (start == 0 or before[start - 1] < key) and spans(before, start, end, key)
-  }
-
-  require after == before[..start] + inner + before[end - 1..]
-  claim is_ascending(after)
-  claim every key: Int {
-    owner(after, key)
-      == if spans(before, start, end, key) {
-        start + owner(inner, key)
-      } else if owner(before, key) < start {
-        owner(before, key)
-      } else {
-        owner(before, key) + after.size - before.size
-      }
-  }
-}
-
 // Replacing some segments in a row only affects the keys that they own.
 proof fn splice_keeps_layout<V: Owned>(
   segments: [Box<Segment<V>>],
@@ -142,12 +122,4 @@ proof fn splice_keeps_layout<V: Owned>(
       },
     )
   }
-
-  splice_keeps_owners(boundaries, start, end, inner, after_boundaries)
-  outside = total_size(segments[..start]) + total_size(segments[end..])
-  prove total_size(after) == outside + total_size(fresh)
-  prove total_size(segments) == outside + total_size(segments[start..end])
-  prove every at in 0..start { keeps_to(after[at], after_boundaries, at) }
-  prove every at in start..start + fresh.size { keeps_to(after[at], after_boundaries, at) }
-  prove every at in start + fresh.size..after.size { keeps_to(after[at], after_boundaries, at) }
 }

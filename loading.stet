@@ -30,12 +30,6 @@ fn segments_of<V: Owned>(take pairs: List<(Int, V)>, error: Size) -> List<Box<Se
   lists = deal_values(pairs, pieces)
   spec dealt = lists
   for at, values in take lists {
-    invariant segments.size == at and pieces.size == fitted.size
-    invariant every later in at..pieces.size { identical(pieces[later], fitted[later]) }
-    invariant every segment in segments {
-      segment.is_fresh(error, any_size) and (segment.keys.size() > 0 or pieces.size == 1)
-    }
-
     invariant keys_in(segments) == joined_keys(fitted[..at])
     invariant identical(values_in(segments), joined(dealt[..at]))
 
@@ -56,14 +50,9 @@ fn keep_last_pairs<V: Owned>(edit pairs: List<(Int, V)>) {
 
   // The sort is stable, so this puts each key's last pair first.
   pairs.reverse()
-  prove every key: Int {
-    identical(first_value(pairs, key), last_value(old pairs, key))
-  }
-
   sort_by_key(edit pairs)
   proof dedup_keeps_first_values(pairs)
   pairs.dedup_by(pair => pair.0)
-  proof last_value_when_ascending(pairs)
 }
 
 fn sort_by_key<V: Owned>(edit pairs: List<(Int, V)>) {
@@ -90,8 +79,6 @@ fn fit_keys<V: Owned>(pairs: [(Int, V)], error: Size, least_batch: Size) -> List
 
   var fitted = List<Fitted>(), start: Size = 0, wanted = least_batch
   loop {
-    invariant start < pairs.size or (start == 0 and fitted.is_empty())
-    invariant wanted > 0 and joined_keys(fitted) == keys_of(pairs)[..start]
     invariant start == 0 or is_ascending(keys_of(pairs)[..start + 1])
     invariant every piece in fitted {
       piece.line.is_fitted_to(piece.keys.list(), error) and piece.keys.size() > 0
@@ -100,7 +87,6 @@ fn fit_keys<V: Owned>(pairs: [(Int, V)], error: Size, least_batch: Size) -> List
     batch = pairs[start..].first_items(wanted)
     keys = try Keys.of(batch, pair => pair.0)
     prove keys.list() == keys_of(pairs)[start..start + batch.size]
-    prove is_ascending(keys_of(pairs)[..start + batch.size])
     pieces = fit.cut(keys, error, any_size)
     if start + batch.size == pairs.size {
       add_pieces(edit fitted, keys, pieces, pieces.size, proof_only(error))
@@ -133,15 +119,6 @@ fn add_pieces(
   }
 
   for at in 0..count {
-    invariant fitted.size == old fitted.size + at
-      and identical(fitted[..old fitted.size], old fitted)
-    invariant joined_keys(fitted)
-      == joined_keys(old fitted) + keys.list()[..pieces.get(at)?.start else keys.size()]
-    invariant every i in old fitted.size..fitted.size {
-      fitted[i].line.is_fitted_to(fitted[i].keys.list(), error)
-        and (fitted[i].keys.size() > 0 or keys.size() == 0)
-    }
-
     piece = pieces[at]
     fitted.push(Fitted { line: piece.line, keys: keys.part(piece.start, piece.start + piece.size) })
   }
@@ -161,11 +138,9 @@ fn deal_values<V: Owned>(take pairs: List<(Int, V)>, pieces: [Fitted]) -> List<L
     invariant lists.size < pieces.size
       and values.size <= size
       and size == pieces[lists.size].keys.size()
-    invariant every i, list in lists { list.size == pieces[i].keys.size() }
     invariant joined_keys(pieces[..lists.size]).size + values.size == at and at <= old pairs.size
     invariant identical(joined(lists) + values, values_of(old pairs)[..at])
 
-    proof count_through(pieces, lists.size)
     if values.size == size {
       lists.push(values.take())
       size = pieces[lists.size].keys.size()
@@ -175,7 +150,6 @@ fn deal_values<V: Owned>(take pairs: List<(Int, V)>, pieces: [Fitted]) -> List<L
     values.push(value)
   }
 
-  proof count_through(pieces, lists.size)
   lists.push(values)
   lists
 }
@@ -200,20 +174,11 @@ spec fn never_falls<V: Owned>(pairs: [(Int, V)]) -> Bool {
   }
 }
 
-proof fn last_value_when_ascending<V: Owned>(pairs: [(Int, V)]) {
-  require is_ascending(keys_of(pairs))
-  claim every key: Int { identical(last_value(pairs, key), first_value(pairs, key)) }
-
-  prove every at in 0..pairs.size { pairs[at].0 == keys_of(pairs)[at] }
-}
-
 proof fn look_up_in_pairs<V: Owned>(pairs: [(Int, V)], values: [V]) {
   require is_ascending(keys_of(pairs)), identical(values, values_of(pairs))
   claim every key: Int {
     identical(look_up(keys_of(pairs), values, key), last_value(pairs, key))
   }
-
-  last_value_when_ascending(pairs)
 }
 
 proof fn dedup_keeps_first_values<V: Owned>(pairs: [(Int, V)]) {
@@ -229,22 +194,4 @@ proof fn dedup_keeps_first_values<V: Owned>(pairs: [(Int, V)]) {
   claim every key: Int { identical(first_value(kept, key), first_value(pairs, key)) }
 
   if pairs.size > 0 { dedup_keeps_first_values(pairs[..pairs.size - 1]) }
-}
-
-// Only the last piece reaches the end of the keys.
-proof fn count_through(pieces: [Fitted], at: Int) {
-  require 0 <= at < pieces.size, every piece in pieces { piece.keys.size() > 0 or pieces.size == 1 }
-
-  spec count = joined_keys(pieces[..at + 1]).size
-  claim count == joined_keys(pieces[..at]).size + pieces[at].keys.size()
-  claim if at + 1 == pieces.size {
-    count == joined_keys(pieces).size
-  } else {
-    count < joined_keys(pieces).size
-  }
-
-  if at + 1 < pieces.size {
-    prove joined_keys(pieces)
-      == joined_keys(pieces[..at + 1]) + pieces[at + 1].keys.list() + joined_keys(pieces[at + 2..])
-  }
 }

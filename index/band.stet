@@ -70,19 +70,11 @@ fn Band.visit_outliers(
 
   count = end - start
   if 16 <= count <= most_small and keys.whole.is_empty() and @small(keys.base) is some(small) {
-    prove every at in 0..count {
-      small.has(keys.offsets[start..end][at], at) == @has(keys.list()[start + at], at)
-    }
-
     return small.visit_outliers(keys.offsets[start..end], visit)
   }
 
   var holds_all = true
   for first in 0..count by 16 {
-    invariant if holds_all {
-      every at in 0..min(first, count) { @has(keys.list()[start + at], at) }
-    }
-
     last = min(first + 16, count) - 1
     if @rise >= 0
         and @height(keys.at(start + first), last) >= 0
@@ -164,15 +156,7 @@ simd fn SmallBand.visit_outliers(self, offsets: [u32], visit: fn(Size, u16) -> B
     from = min(first, offsets.size - 16)
     block = offsets[from..from + 16]
     level = @offset - from * @run
-    if level + @lift(block[0]) >= least and level + @lift(block[15]) < most {
-      prove every at in from..from + 16 { @has(offsets[at], at) } by {
-        scaling_keeps_order(block[0], offsets[at], @rise)
-        scaling_keeps_order(offsets[at], block[15], @rise)
-        prove min(15 * @run, 0) <= (at - from) * @run <= max(15 * @run, 0)
-      }
-
-      continue
-    }
+    if level + @lift(block[0]) >= least and level + @lift(block[15]) < most { continue }
 
     // A negative height wraps to a large one, so one test finds the outliers on both sides.
     var outliers: u16 = 0
@@ -183,12 +167,7 @@ simd fn SmallBand.visit_outliers(self, offsets: [u32], visit: fn(Size, u16) -> B
       outliers |= if u64.wrap(height) >= u64(@width) { u16(1) << k } else { 0 }
     }
 
-    spec in_block = outliers
     outliers >>= first - from
-    prove if outliers == 0 {
-      every at in first..from + 16 { not has_bit(in_block, at - from) and @has(offsets[at], at) }
-    }
-
     if outliers == 0 { continue }
     if not visit(first, outliers) { return false }
     holds_all = false

@@ -230,8 +230,6 @@ proof fn small_frame_has_small_triangles(frame: Frame, point: Point, left: Point
     is_small_triangle(point, left, right)
   } by {
     (width, height) = (frame.right - frame.left, frame.top - frame.bottom)
-    product_is_bounded(width, 1, width, height)
     product_is_bounded(right.x - left.x, point.y - left.y, width, height)
-    product_is_bounded(point.x - left.x, right.y - left.y, width, height)
   }
 }

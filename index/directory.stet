@@ -42,7 +42,6 @@ pub inline fn Directory.owner_of(self, key: Int) -> Size {
 
   bucket = @buckets.holding(key)
   first: Size = @buckets.counts[bucket]
-  proof @bucket_limits_owner(key)
   at = if @boundaries.get(first) is some(next) and next <= key {
     @search(bucket, key)
   } else {
@@ -72,7 +71,6 @@ pub fn Directory.replace(edit self, start: Size, end: Size, take boundaries: Lis
 
   spec (low, shift, counts) = (@buckets.low, @buckets.shift, @buckets.counts)
   proof buckets_ascend(low, shift, counts.size)
-  prove is_ascending(@boundaries) and first <= last
   prove every bucket, count in counts {
     is_count(low, shift, counts.size, old @boundaries, bucket, count)
   }
@@ -81,16 +79,9 @@ pub fn Directory.replace(edit self, start: Size, end: Size, take boundaries: Lis
     is_count(low, shift, counts.size, @boundaries, bucket, counts[bucket])
   }
 
-  prove every bucket in last + 1..counts.size {
-    is_count(low, shift, counts.size, @boundaries, bucket, counts[bucket] + change)
-  }
-
   @growth += max(change, 0)
   @buckets.recount(@boundaries, first, last)
   if change != 0 { add_to_each(edit @buckets.counts[last + 1..], change) }
-  prove every bucket, count in @buckets.counts {
-    is_count(low, shift, counts.size, @boundaries, bucket, count)
-  }
 }
 
 fn Directory.search(self, bucket: Size, key: Int) -> Size {
@@ -98,7 +89,6 @@ fn Directory.search(self, bucket: Size, key: Int) -> Size {
   claim result <= @boundaries.size
   claim result == owner(@boundaries, key)
 
-  proof @bucket_limits_owner(key)
   first: Size = @buckets.counts[bucket]
   first + @boundaries[first..@buckets.counts[bucket + 1]].partition_point(other => other <= key)
 }
@@ -107,7 +97,6 @@ simd fn add_to_each(edit counts: [u32], change: Int) {
   proved require counts.size > 0, every count in counts { 0 <= count + change <= u32.max_value() }
   claim every at, count in counts { count == (old counts)[at] + change }
 
-  prove 0 <= counts[0] + change <= u32.max_value()
   amount = u32(change.abs())
   if change > 0 {
     for edit count in counts { count += amount }
@@ -131,7 +120,6 @@ fn Buckets.of(boundaries: [Int]) -> Buckets {
   span = distance(low, boundaries.last() else 0)
   wanted = (boundaries.size * buckets_per_boundary).clamp(2, most_buckets)
   shift: Shift = min((span / u64(wanted)).bit_width(), 63)
-  proof shift_leaves_few(span, u64(wanted))
   var buckets = Buckets { low, shift, counts: List.filled(Int(span >> shift) + 2, u32(0)) }
   buckets.recount(boundaries, 0, buckets.counts.size - 2)
   buckets.counts[buckets.counts.size - 1] = total
@@ -159,17 +147,7 @@ fn Buckets.recount(edit self, boundaries: [Int], first: Size, last: Size) {
 
   var count: Size = @counts[first]
   for bucket in first + 1..last + 1 {
-    invariant @counts.size == old @counts.size and count == @counts[bucket - 1]
-    invariant every other in 0..@counts.size {
-      if first <= other < bucket {
-        @is_right(boundaries, other)
-      } else {
-        @counts[other] == (old @counts)[other]
-      }
-    }
-
     while boundaries.get(count) is some(next) and @holding(next) < bucket {
-      invariant count <= boundaries.size
       invariant count == 0 or bucket_of(@low, @shift, @counts.size, boundaries[count - 1]) < bucket
 
       count += 1
@@ -235,26 +213,4 @@ proof fn buckets_ascend(low: Int, shift: Shift, size: Int) {
       }
     }
   }
-}
-
-proof fn Directory.bucket_limits_owner(self, key: Int) {
-  require Int.min_value() <= key <= Int.max_value()
-
-  spec bucket = bucket_of(@buckets.low, @buckets.shift, @buckets.counts.size, key)
-  claim @buckets.counts[bucket]
-    <= owner(@boundaries, key)
-    <= @buckets.counts[bucket + 1]
-    <= @boundaries.size
-
-  buckets_ascend(@buckets.low, @buckets.shift, @buckets.counts.size)
-  unfold @buckets.are_right(@boundaries)
-}
-
-proof fn shift_leaves_few(span: u64, wanted: u64) {
-  require 2 <= wanted <= most_buckets
-  claim span >> min((span / wanted).bit_width(), 63) <= most_buckets
-
-  width = span / wanted
-  prove span < (width + 1) * most_buckets
-  prove width < 1 << width.bit_width()
 }

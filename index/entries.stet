@@ -4,7 +4,7 @@ must only panic explicitly
 
 import ./buffer { Buffer }
 import ./keys { Keys }
-import ./ordered { is_ascending, look_up, look_up_joined, look_up_live }
+import ./ordered { is_ascending, look_up, look_up_live }
 import ./splicing
 import ./values { Values }
 
@@ -76,7 +76,6 @@ pub fn Entries.append(edit self, take more: Entries<V>) {
     identical(@value_of(key), (old self).value_of(key) else (old more).value_of(key))
   }
 
-  proof look_up_joined(@keys.list(), @values, more.keys.list(), more.values)
   @keys.append(more.keys)
   @values.append(take more.values)
 }

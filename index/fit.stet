@@ -41,7 +41,6 @@ pub fn cut(keys: Keys, error: Size, max_size: Size) -> List<Piece> {
     }
 
     invariant every at in 1..pieces.size { pieces[at].start == pieces[at - 1].end() }
-    invariant every piece in pieces { piece.is_of(keys.list(), error) and piece.size <= max_size }
 
     piece = first_piece(keys, start, start + min(keys.size() - start, max_size), error)
     pieces.push(piece)
@@ -110,8 +109,6 @@ fn search(keys: Keys, start: Size, window: Size, error: Size) -> Piece {
   var sample = first_sample(window), outliers = List.filled(sample.size, u64(0)), size = window
   var corridor = Corridor.new(origin, keys.at(start + window - 1), window, error)
   for round in 1..=most_rounds {
-    invariant 2 <= size <= window and window <= 64 * sample.size and outliers.size == sample.size
-
     if round == most_rounds { sample.fill(u64.max_value()) }
     corridor.restart(origin, keys.at(start + 1))
 

@@ -69,13 +69,6 @@ pub fn Guide.measure(edit self, keys: Keys) {
 
   if keys.size() <= short_size { return }
   for index in @drift.size..keys.size().ceil_div(stretch) {
-    invariant @drift.size >= index
-    invariant every limit: Int {
-      if (old self).drifts_within(limit) and (old self).is_within(keys.list(), limit) {
-        @drifts_within(limit)
-      }
-    }
-
     at = min(index * stretch + stretch / 2, keys.size() - 1)
     @drift.push(i16.of(at - @height(keys.at(at))) else 0)
   }
@@ -142,9 +135,7 @@ pub proof fn stays_near_keys(guide: Guide, line: Line, keys: [Int], error: Size)
   prove every at in 0..keys.size {
     at - error - 2 <= guide.height_at(keys[at]) <= at + error + 2
   } by {
-    prove line.height(keys[0]) == line.height(line.origin)
     span = max(keys[at] - line.origin, 0)
-    prove line.height(keys[at]) == line.height(line.origin + span)
     rounding_is_slight(line, guide.slope, guide.intercept, span)
   }
 }
@@ -154,22 +145,6 @@ pub proof fn stays_near_rank(guide: Guide, keys: [Int], limit: Int, key: Int, ra
   require guide.is_within(keys, limit), is_rank(keys, key, rank)
   claim rank == 0 or guide.height_at(key) >= rank - 1 - limit
   claim rank == keys.size or guide.height_at(key) <= rank + limit
-
-  span = max(key - guide.origin, 0)
-  if rank > 0 {
-    scaled_never_falls(max(keys[rank - 1] - guide.origin, 0), span, guide.slope)
-  }
-
-  if rank < keys.size {
-    scaled_never_falls(span, max(keys[rank] - guide.origin, 0), guide.slope)
-  }
-}
-
-proof fn scaled_never_falls(left: Int, right: Int, slope: Int) {
-  require 0 <= left <= right, slope >= 0
-  claim scaled(left, slope) <= scaled(right, slope)
-
-  scaling_keeps_order(left, right, slope)
 }
 
 proof fn rounding_is_slight(line: Line, slope: Int, intercept: Int, span: Int) {
@@ -180,13 +155,7 @@ proof fn rounding_is_slight(line: Line, slope: Int, intercept: Int, span: Int) {
 
   (rough, start, exact) =
     (scaled(span, slope), line.height(line.origin), line.height(line.origin + span))
-  prove 0 <= line.offset / line.run - start <= 1
   prove rough * (1 << 64) <= span * slope < (rough + 1) * (1 << 64)
   scaling_keeps_order(slope * line.run, line.rise * (1 << 64), span)
-  scaling_keeps_order(line.rise * (1 << 64), (slope + 1) * line.run, span)
-  scaling_keeps_order(rough * (1 << 64), span * slope, line.run)
-  scaling_keeps_order(span * (slope + 1), (rough + 2) * (1 << 64), line.run)
   prove rough * line.run <= span * line.rise < (rough + 2) * line.run
-  scaling_keeps_order(rough + start, exact + 1, line.run)
-  scaling_keeps_order(exact, rough + start + 3, line.run)
 }

@@ -90,7 +90,6 @@ pub fn Keys.rank_from(self, key: Int, guess: Int) -> Size {
   spec start = low
   while high < size and @at(high) < key {
     invariant start <= low <= high <= size and (low == start or @list()[low - 1] < key)
-    invariant high <= start + 5 * (low - start) and step <= 4 + 15 * (low - start)
     invariant high == size or step == 4 + 3 * (high - start)
 
     (low, high) = (high + 1, min(high + step, size))
@@ -237,7 +236,6 @@ pub fn Keys.remove_all(edit self, holes: [Size]) {
   }
 
   if @whole.is_empty() { close_up(edit @offsets, holes) } else { close_up(edit @whole, holes) }
-  prove listed(@base, @offsets, @whole) == closed_up((old self).list(), holes)
 }
 
 pub fn Keys.remove_first(edit self, count: Size) {
@@ -339,7 +337,6 @@ fn splice_in<T: Plain>(edit items: List<T>, splices: [Splice], added: [Int], cod
   var end = items.size, added_end = added.size
   items.grow_by(added.size, code(added[0]))
   for next, splice in splices {
-    invariant items.size == old items.size + added.size
     invariant splicing.stops_before(splices, next, end, added_end, old items.size, added.size)
     invariant identical(items[..end], (old items)[..end])
     invariant identical(
@@ -362,7 +359,6 @@ fn close_up<T: Plain>(edit items: List<T>, holes: [Size]) {
   for earlier, hole in holes {
     spec next = holes.get(earlier) else old items.size
 
-    invariant items.size == old items.size and earlier <= next
     invariant identical(items[next..], (old items)[next..])
     invariant identical(items[..next - earlier], closed_part(old items, holes, earlier, next))
 

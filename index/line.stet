@@ -44,12 +44,11 @@ internal fn Line.fits_all(self, keys: [Int], first_position: Size, error: Size) 
   claim result == every at, key in keys { @is_near(key, first_position + at, error) }
 
   for first in 0..keys.size by 16 {
-    invariant every at, key in keys { at >= first or @is_near(key, first_position + at, error) }
-
-    // The line never falls, so a block fits if each end would fit in the other's position.
+    // A block fits if each end would fit in the other's position.
     last = min(first + 16, keys.size) - 1
     if @fits(keys[first], first_position + last, error)
         and @fits(keys[last], first_position + first, error) {
+      // The line never falls, so the keys in between are predicted between those two.
       prove every at in first..last + 1 { @is_near(keys[at], first_position + at, error) } by {
         never_falls(self, keys[first], keys[at])
         never_falls(self, keys[at], keys[last])

@@ -49,17 +49,8 @@ pub proof fn listed_marks(bits: [u64], marks: [Size], end: Size) {
   if end > 0 { listed_marks(bits, marks, end - 1) }
 }
 
-pub proof fn one_bit(word: u64, bit: Int) {
+pub proof fn bits_from(word: u64, bit: Int) {
   require 0 <= bit < 64
-  claim ((word & (u64(1) << bit)) != 0) == has_bit(word, bit)
-  claim every k in 0..64 {
-    has_bit(word | (u64(1) << bit), k) == (k == bit or has_bit(word, k))
-  }
-
-  claim every k in 0..64 {
-    has_bit(word & ~(u64(1) << bit), k) == (k != bit and has_bit(word, k))
-  }
-
   claim every k in 0..64 {
     has_bit(word & ~((u64(1) << bit) - 1), k) == (k >= bit and has_bit(word, k))
   }
@@ -71,9 +62,4 @@ pub proof fn lowest_bit(word: u64) {
   }
 
   claim if word != 0 { has_bit(word, word.trailing_zeros()) }
-  claim if word != 0 {
-    every k in 0..64 {
-      has_bit(word & (word - 1), k) == (k > word.trailing_zeros() and has_bit(word, k))
-    }
-  }
 }

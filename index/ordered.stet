@@ -37,9 +37,6 @@ pub proof fn parts_ascend(keys: [Int], later: [Int]) {
   claim every key in keys {
     every other in later { key < other }
   }
-
-  prove every at in 0..keys.size { keys[at] == (keys + later)[at] }
-  prove every at in 0..later.size { later[at] == (keys + later)[keys.size + at] }
 }
 
 pub proof fn look_up_joined<V: Owned>(keys: [Int], values: [V], more_keys: [Int], more: [V]) {
@@ -48,25 +45,6 @@ pub proof fn look_up_joined<V: Owned>(keys: [Int], values: [V], more_keys: [Int]
     identical(
       look_up(keys + more_keys, values + more, key),
       look_up(keys, values, key) else look_up(more_keys, more, key),
-    )
-  }
-}
-
-pub proof fn look_up_live_joined<V: Owned>(
-  keys: [Int],
-  values: [V?],
-  more_keys: [Int],
-  more: [V?],
-) {
-  require keys.size == values.size
-  claim every key: Int {
-    identical(
-      look_up_live(keys + more_keys, values + more, key),
-      if keys.has(key) {
-        look_up_live(keys, values, key)
-      } else {
-        look_up_live(more_keys, more, key)
-      },
     )
   }
 }

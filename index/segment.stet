@@ -186,12 +186,7 @@ pub inline fn Segment.next_run(self, edit cursor: Cursor, end: Cursor) -> Run<V>
     every key: Int { @value_between(old cursor, end, key) is none }
   }
 
-  while cursor.fitted < end.fitted and @values.is_hole(cursor.fitted) {
-    invariant old cursor.fitted <= cursor.fitted <= max(old cursor.fitted, end.fitted)
-    invariant every at in old cursor.fitted..cursor.fitted { @values.list()[at] is none }
-
-    cursor.fitted += 1
-  }
+  while cursor.fitted < end.fitted and @values.is_hole(cursor.fitted) { cursor.fitted += 1 }
 
   prove every key: Int {
     identical(@value_between(cursor, end, key), @value_between(old cursor, end, key))
@@ -203,7 +198,6 @@ pub inline fn Segment.next_run(self, edit cursor: Cursor, end: Cursor) -> Run<V>
     waiting = @added.keys[cursor.added]
     if at >= end.fitted or waiting < @keys.at(at) { return @waiting_run(edit cursor, end) }
     stop = @keys.rank_from(waiting, @guess(waiting))
-    prove at < stop <= end.fitted
   }
 
   if at < stop { @fitted_run(edit cursor, stop, proof_only(end)) } else { none }
@@ -303,7 +297,6 @@ pub fn Segment.extend_along_line(edit self, error: Size) -> Bool {
   if @added.keys.first() is some(first) and first < @keys.at(size - 1) { return false }
   if not @line.fits_all(@added.keys, size, error) { return false }
   prove is_ascending(@keys.list() + @added.keys)
-  prove @line.is_fitted_to(@keys.list() + @added.keys, error)
   absorb_edits(edit @keys, edit @values, edit @added)
   proof stays_near_keys(@guide, @line, @keys.list(), error)
   @guide.measure(@keys)
@@ -381,7 +374,6 @@ fn split_off<V: Owned>(
   spec var in_order: [Box<Segment<V>>] = []
   for at in reverse 1..pieces.size {
     invariant values.size == pieces[at - 1].end() and identical(values, (old values)[..values.size])
-    invariant others.size == pieces.size - at and identical(in_order, others.reversed())
     invariant every i, segment in in_order {
       segment.error == error
         and segment.pending() == 0

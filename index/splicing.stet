@@ -1,7 +1,7 @@
 // Says how a refit moves items. Keys and values move by different code, and each claims to do just
 // this, so every value stays with its key.
 
-import ./ordered { is_ascending, look_up, look_up_joined, look_up_live, look_up_live_joined }
+import ./ordered { is_ascending, look_up, look_up_joined, look_up_live }
 
 // Some new items in a row that all go in before position `at`. They start at `first` in their list.
 pub data Splice { at: Size, first: Size }
@@ -152,18 +152,6 @@ pub proof fn splicing_keeps_entries<V: Owned>(
     (new_keys, new_values) = (added[first..added_end], more[first..added_end])
     look_up_joined(first_keys, first_values, new_keys, new_values)
     look_up_joined(first_keys + new_keys, first_values + new_values, keys[at..end], values[at..end])
-    look_up_split(keys, values, at, end)
-    look_up_split(added, more, first, added_end)
-  }
-}
-
-proof fn look_up_split<V: Owned>(keys: [Int], values: [V], at: Int, end: Int) {
-  require keys.size == values.size, 0 <= at <= end <= keys.size
-  claim every key: Int {
-    identical(
-      look_up(keys[..end], values[..end], key),
-      look_up(keys[..at], values[..at], key) else look_up(keys[at..end], values[at..end], key),
-    )
   }
 }
 
@@ -251,19 +239,6 @@ pub proof fn closing_keeps_entries<V: Owned>(
     hole = holes[count - 1]
     closing_keeps_entries(keys, values, holes, count - 1, hole)
     closing_keeps_order(keys, holes, count - 1, hole)
-    prove values[hole] is none
-    look_up_live_joined(
-      closed_part(keys, holes, count - 1, hole),
-      closed_part(values, holes, count - 1, hole),
-      keys[hole + 1..end],
-      values[hole + 1..end],
-    )
-    prove every key: Int {
-      identical(
-        look_up_live(keys[hole + 1..end], values[hole + 1..end], key),
-        if keys[hole] < key <= keys[end - 1] { look_up_live(keys, values, key) } else { none },
-      )
-    }
   }
 }
 

@@ -85,12 +85,9 @@ pub inline fn Values.remove(edit self, at: Size) -> V? {
   mark(edit @hole_bits, at)
   proof marks.one_more_mark(old @hole_bits, @hole_bits, at, size)
   proof if @moved.is_empty() { marks.listed_marks(old @hole_bits, [], size) }
-  @final_slots = proof_only((@final_slots + [last]).map(it => if it == last { target } else { it }))
-  prove every other in 0..size {
-    was = final_slot(last + 1, old @final_slots, other)
-    final_slot(last, @final_slots, other) == if was == last { target } else { was }
-  }
 
+  // Whatever led to the last slot now leads to the one that its item moves to.
+  @final_slots = proof_only((@final_slots + [last]).map(it => if it == last { target } else { it }))
   @moved.push(slot)
   @items.swap_remove(slot)
 }
@@ -108,8 +105,6 @@ pub inline fn Values.prefetch_for_removal(self, near: Int) {
 pub inline fn Values.is_hole(self, at: Size) -> Bool {
   claim result == is_marked(@hole_bits, at)
   claim if at < @size() { result == (@list()[at] is none) }
-
-  proof marks.one_bit(@hole_bits.get(at / 64) else 0, at % 64)
 
   @hole_bits.get(at / 64) is some(word) and (word & bit_of(at)) != 0
 }
@@ -147,7 +142,7 @@ pub inline fn Values.run(self, at: Size, end: Size) -> [V] {
     invariant every other in at..64 * index { not is_marked(@hole_bits, other) }
 
     word = @hole_bits[index] & if index == at / 64 { ~(bit_of(at) - 1) } else { u64.max_value() }
-    proof marks.one_bit(@hole_bits[index], at % 64)
+    proof marks.bits_from(@hole_bits[index], at % 64)
     proof marks.lowest_bit(word)
     prove every other in max(at, 64 * index)..64 * index + 64 {
       is_marked(@hole_bits, other) == has_bit(word, other - 64 * index)
@@ -168,12 +163,6 @@ pub fn Values.holes(self) -> List<Size> {
   var holes = List<Size>()
   holes.reserve(@moved.size)
   for index, word in @hole_bits {
-    invariant is_ascending(holes)
-      and every hole in holes { hole < 64 * index and is_marked(@hole_bits, hole) }
-    invariant every at in 0..64 * index {
-      if is_marked(@hole_bits, at) { holes.has(at) }
-    }
-
     var rest = word
     while rest != 0 {
       invariant is_ascending(holes)
@@ -188,8 +177,6 @@ pub fn Values.holes(self) -> List<Size> {
         if is_marked(@hole_bits, at) { holes.has(at) or has_bit(rest, at - 64 * index) }
       }
 
-      proof marks.lowest_bit(rest)
-      prove is_marked(@hole_bits, index * 64 + rest.trailing_zeros())
       holes.push(index * 64 + rest.trailing_zeros())
       rest &= rest - 1
     }
@@ -217,9 +204,6 @@ pub fn Values.close_leading_holes(edit self) -> Bool {
   }
 
   proof marks.leading_marks(@hole_bits, count, @size())
-  prove every at in @items.size..@size() {
-    final_slot(@items.size, @final_slots, at) == @size() - 1 - at
-  }
 
   // The holes hold the last values, backward.
   var rest = @items.split_off(count)
@@ -300,14 +284,6 @@ pub fn Values.splice_in(edit self, splices: [Splice], edit added: List<V>) {
     for next, splice in splices {
       spec end = if next == 0 { old @items.size } else { splices[next - 1].at }
 
-      invariant splicing.stops_before(
-        splices,
-        next,
-        end,
-        added.size,
-        old @items.size,
-        old added.size,
-      )
       invariant end <= @items.size and identical(@items[..end], (old @items)[..end])
       invariant identical(added, (old added)[..added.size])
       invariant identical(
@@ -327,7 +303,6 @@ pub fn Values.splice_in(edit self, splices: [Splice], edit added: List<V>) {
   @items.reserve_exact(later.size + count)
   added.reverse()
   for index, value in take later {
-    invariant 0 <= left <= splices.size
     invariant left == splices.size or splices[left].at < start + index
     invariant if left == 0 {
       next_at == 0 and added.is_empty()
@@ -348,16 +323,11 @@ pub fn Values.splice_in(edit self, splices: [Splice], edit added: List<V>) {
       next = splices.get(left - 1) else Splice { at: 0, first: count }
       next_at = next.at
       pop_onto(edit @items, edit added, count - next.first)
-      prove identical(
-        @items,
-        spliced_part(old @items, old added, splices, left, start + index, count - added.size),
-      )
     }
 
     @items.push(value)
   }
 
-  prove left <= 1
   pop_onto(edit @items, edit added, 0)
 }
 
@@ -424,10 +394,6 @@ fn Values.shorten_notes(edit self) {
 
   last = @size() - 1
   for index in reverse 0..@moved.size {
-    invariant @moved.size == old @moved.size and leads_to(@items.size, @moved, @final_slots)
-    invariant every i in index..@moved.size { @final_slots[i] < 0 or @moved[i] == @final_slots[i] }
-
-    prove final_slot(@items.size, @final_slots, last - index) == @final_slots[index]
     if @moved[index] >= @items.size { @moved[index] = @moved[last - @moved[index]] }
   }
 }
@@ -438,12 +404,7 @@ inline fn pop_onto<V: Owned>(edit items: List<V>, edit stack: List<V>, size: Int
   claim identical(stack, (old stack)[..size])
   claim identical(items, old items + (old stack)[size..].reversed())
 
-  while stack.size > size and stack.pop() is some(item) {
-    invariant size <= stack.size <= old stack.size and identical(stack, (old stack)[..stack.size])
-    invariant identical(items, old items + (old stack)[stack.size..].reversed())
-
-    items.push(item)
-  }
+  while stack.size > size and stack.pop() is some(item) { items.push(item) }
 }
 
 inline fn mark(edit bits: List<u64>, at: Size) {
@@ -451,7 +412,6 @@ inline fn mark(edit bits: List<u64>, at: Size) {
   claim adds_mark(old bits, bits, at)
 
   if at / 64 >= bits.size { bits.grow_to(at / 64 + 1, 0) }
-  proof marks.one_bit(bits[at / 64], at % 64)
   bits[at / 64] |= bit_of(at)
 }
 
@@ -459,7 +419,6 @@ inline fn unmark(edit bits: List<u64>, at: Size) {
   proved require is_marked(bits, at)
   claim adds_mark(bits, old bits, at)
 
-  proof marks.one_bit(bits[at / 64], at % 64)
   bits[at / 64] &= ~bit_of(at)
 }
 
