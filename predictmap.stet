@@ -6,8 +6,6 @@
 
 pub module
 
-must only panic explicitly
-
 import ./index/directory { Directory, owner, owns }
 import ./index/entries { Entries }
 import ./index/fit

@@ -1,5 +1,10 @@
 // This file is only here for its proofs. It restates the main rules through the calls that a user
 // makes, and has no "pub module" line, so users can't import it.
+
+// This covers the whole package. In the modules themselves, it would stop the release of a program
+// that stores values of its own type, since many of the guards' proofs need the claims.
+must only panic explicitly
+
 import ./index/keys { Keys }
 import ./index/segment { Segment }
 import ./predictmap { PredictMap }

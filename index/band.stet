@@ -3,8 +3,6 @@
 // The keys ascend, so a block's first and last ones limit where the others can be. If the error is
 // large, that's enough to pass most blocks.
 
-must only panic explicitly
-
 import ./keys { Keys }
 import ./line { Line, Run }
 

@@ -1,7 +1,5 @@
 // The new entries that wait in a segment, in ascending order.
 
-must only panic explicitly
-
 import ./ordered { is_ascending, is_rank, look_up }
 import ./splicing { Splice, are_splices, spliced }
 import ./values { Values }

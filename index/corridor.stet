@@ -3,8 +3,6 @@
 // A gate's bottom is its key's position minus the error. Predictions are rounded down, so its top
 // is the position plus the error plus one, and a line has to stay strictly under that.
 
-must only panic explicitly
-
 import ./band { Band, SignedRise }
 import ./line { Line, Rise, Run }
 

@@ -1,7 +1,5 @@
 // Finds which segment owns a key, usually without a search.
 
-must only panic explicitly
-
 import ./keys { distance }
 import ./ordered { is_ascending }
 

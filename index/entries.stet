@@ -1,7 +1,5 @@
 // Ascending keys and their values, on their way from old segments to new ones.
 
-must only panic explicitly
-
 import ./buffer { Buffer }
 import ./keys { Keys }
 import ./ordered { is_ascending, look_up, look_up_live }

@@ -9,8 +9,6 @@
 // The search only proposes a line. No piece is returned until a proved test has passed all its
 // keys.
 
-must only panic explicitly
-
 import ./band { Band }
 import ./corridor { Corridor }
 import ./keys { Keys }

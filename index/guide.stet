@@ -3,8 +3,6 @@
 // It multiplies where the line divides, so it may be a position or so from the line's prediction.
 // No answer depends on it, since a search goes on until it has found the key.
 
-must only panic explicitly
-
 import ./keys { Keys, distance }
 import ./line { Line, never_falls }
 import ./ordered { is_ascending, is_rank }

@@ -1,7 +1,5 @@
 // Ascending keys, kept in half the space when they're close enough together.
 
-must only panic explicitly
-
 import ./ordered { is_ascending, is_rank }
 import ./splicing {
   Splice, are_holes, are_splices, closed_part, closed_up, goes_backward, keeps_order, spliced,

@@ -1,7 +1,5 @@
 // One stretch of the map, whose keys are found by one line.
 
-must only panic explicitly
-
 import ./buffer { Buffer }
 import ./entries { Entries, absorb_edits }
 import ./fit { Piece, are_pieces_of }

@@ -4,8 +4,6 @@
 // So a removal moves the list's last item into the gap, and notes where it went. Only the last few
 // positions, one for each hole, are then away from their own slots.
 
-must only panic explicitly
-
 import ./marks { adds_mark, count_marked, is_marked }
 import ./ordered { filled, is_ascending, is_rank }
 import ./splicing { Splice, are_holes, are_splices, closed_part, closed_up, spliced, spliced_part }
