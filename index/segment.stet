@@ -9,6 +9,8 @@ import ./line { Line }
 import ./ordered { is_ascending, is_rank, look_up, look_up_live }
 import ./values { Values }
 
+part runs
+
 // No edit moves a fitted key, so the line stays right until the next refit. A new key waits in
 // `added`, and a removed one leaves a hole in `values`.
 pub type Segment<V: Owned> {
@@ -28,20 +30,9 @@ pub type Segment<V: Owned> {
   claim @values.size() == @keys.size()
   claim every key in @added.keys { not @keys.list().has(key) }
 
-// A place in a segment's order: the number of fitted slots and of added ones that come before it.
-pub data Cursor { fitted: Size = 0, added: Size = 0 }
-
 // The segment has no keys strictly between `low` and `high`, and one would go at `place` in its
 // buffer.
 pub data Gap { low: Int = 0, high: Int = 0, place: Size = 0 }
-
-pub data Entry<V: Owned> { key: Int, value: read V }
-
-// Some entries in a row, whose values are side by side. As in Keys, one list of keys is empty.
-pub data Run<V: Owned> { base: Int, offsets: [u32], whole: [Int], values: [V] }
-
-// Past this many entries, the processor has seen for itself that a scan is coming.
-const most_prefetched = 256
 
 pub fn Segment.new(line: Line, take keys: Keys, take values: List<V>, error: Size) -> Segment<V> {
   proved require line.is_fitted_to(keys.list(), error), values.size == keys.size()
@@ -137,144 +128,6 @@ pub fn Segment.remove_waiting(edit self, key: Int) -> V? {
   claim if result is none { identical(self, old self) } else { @size() == (old self).size() - 1 }
 
   @added.remove(key)
-}
-
-// The place just before the first key that's at least this one.
-pub inline fn Segment.cursor_at(self, key: Int) -> Cursor {
-  claim @is_cut(result)
-  claim every other: Int {
-    @is_after(result, other) == (@has_slot(other) and other >= key)
-  }
-
-  Cursor { fitted: @keys.rank_near(key, @guess(key)), added: @added.rank(key) }
-}
-
-// The place just after the last key that's at most this one.
-pub inline fn Segment.cursor_after(self, key: Int) -> Cursor {
-  claim @is_cut(result)
-  claim every other: Int {
-    @is_after(result, other) == (@has_slot(other) and other > key)
-  }
-
-  if key == Int.max_value() { @end() } else { @cursor_at(key + 1) }
-}
-
-pub inline fn Segment.end(self) -> Cursor {
-  Cursor { fitted: @keys.size(), added: @added.keys.size }
-}
-
-// Asks memory for the start of a range all at once, so that a scan only waits once.
-pub inline fn Segment.prefetch(self, low: Int, high: Int) {
-  start = @guess(low) - 1
-  end = min(min(@guess(high) + 1, start + most_prefetched), @keys.size())
-  for at in start..end + 16 by 16 {
-    @keys.offsets.prefetch(min(at, end))
-    @values.items.prefetch(min(at, end))
-    @values.items.prefetch(min(at + 8, end))
-  }
-}
-
-// Returns the first entries from the cursor up to `end`, and moves the cursor past them.
-pub inline fn Segment.next_run(self, edit cursor: Cursor, end: Cursor) -> Run<V>? {
-  from self
-  proved require @is_cut(end)
-  claim if result is some(run) {
-    run.is_valid() and run.values.size > 0 and @is_first_run(run, old cursor, cursor, end)
-  } else {
-    every key: Int { @value_between(old cursor, end, key) is none }
-  }
-
-  while cursor.fitted < end.fitted and @values.is_hole(cursor.fitted) { cursor.fitted += 1 }
-
-  prove every key: Int {
-    identical(@value_between(cursor, end, key), @value_between(old cursor, end, key))
-  }
-
-  at = cursor.fitted
-  var stop = end.fitted
-  if cursor.added < end.added {
-    waiting = @added.keys[cursor.added]
-    if at >= end.fitted or waiting < @keys.at(at) { return @waiting_run(edit cursor, end) }
-    stop = @keys.rank_from(waiting, @guess(waiting))
-  }
-
-  if at < stop { @fitted_run(edit cursor, stop, proof_only(end)) } else { none }
-}
-
-// The waiting entries that come before the next fitted one.
-inline fn Segment.waiting_run(self, edit cursor: Cursor, end: Cursor) -> Run<V> {
-  from self
-  proved require @is_cut(end), cursor.added < end.added
-  proved require cursor.fitted >= end.fitted
-    or @added.keys[cursor.added] < @keys.list()[cursor.fitted]
-  claim result.is_valid()
-    and result.values.size > 0
-    and @is_first_run(result, old cursor, cursor, end)
-
-  at = cursor.fitted
-  waiting = @added.keys[cursor.added..end.added]
-  count = if at < end.fitted {
-    waiting.partition_point(key => key < @keys.at(at))
-  } else {
-    waiting.size
-  }
-
-  values = @added.values[cursor.added..][..count]
-  cursor.added += count
-  run = Run { base: 0, offsets: @keys.offsets[..0], whole: waiting[..count], values }
-  prove count > 0 and run.keys() == @added.keys[old cursor.added..cursor.added]
-  prove every key: Int {
-    identical(
-      run.value_of(key),
-      if waiting[0] <= key <= waiting[count - 1] { @added.value_of(key) } else { none },
-    )
-  }
-
-  run
-}
-
-// Some fitted entries before `stop`, which has to be before the next waiting one.
-inline fn Segment.fitted_run(
-  self,
-  edit cursor: Cursor,
-  stop: Size,
-  end: ProofOnly<Cursor>,
-) -> Run<V> {
-  from self
-  proved require @is_cut(end),
-    cursor.fitted < stop <= end.fitted,
-    @values.list()[cursor.fitted] is not none
-  proved require cursor.added >= end.added or @keys.list()[stop - 1] < @added.keys[cursor.added]
-  claim result.is_valid()
-    and result.values.size > 0
-    and @is_first_run(result, old cursor, cursor, end)
-
-  at = cursor.fitted
-  values = @values.run(at, stop)
-  cursor.fitted += values.size
-  run = if @keys.whole.is_empty() {
-    Run { base: @keys.base, offsets: @keys.offsets[at..cursor.fitted], whole: @keys.whole, values }
-  } else {
-    Run { base: 0, offsets: @keys.offsets, whole: @keys.whole[at..cursor.fitted], values }
-  }
-
-  prove run.keys() == @keys.list()[at..cursor.fitted]
-  prove every i in at..cursor.fitted {
-    identical(@values.list()[i], some(values[i - at])) and run.keys()[i - at] == @keys.list()[i]
-  }
-
-  prove every key: Int {
-    identical(
-      run.value_of(key),
-      if @keys.list()[at] <= key <= @keys.list()[cursor.fitted - 1] {
-        @fitted_value_of(key)
-      } else {
-        none
-      },
-    )
-  }
-
-  run
 }
 
 // Absorbs the waiting keys if they only carry on along the line, as new timestamps often do. That
@@ -469,59 +322,6 @@ pub spec fn keys_in<V: Owned>(segments: [Box<Segment<V>>]) -> [Int] {
 
 pub spec fn values_in<V: Owned>(segments: [Box<Segment<V>>]) -> [V] {
   segments.flat_map(segment => segment.values.items)
-}
-
-pub spec fn Segment.is_after(self, cursor: Cursor, key: Int) -> Bool {
-  (@keys.list().find(key) else -1) >= cursor.fitted
-    or (@added.keys.find(key) else -1) >= cursor.added
-}
-
-// Whether no waiting key before this place is above a fitted key that's after it.
-pub spec fn Segment.is_cut(self, cursor: Cursor) -> Bool {
-  cursor.fitted <= @keys.size()
-    and cursor.added <= @added.keys.size
-    and (cursor.added == 0
-      or cursor.fitted == @keys.size()
-      or @added.keys[cursor.added - 1] < @keys.list()[cursor.fitted])
-}
-
-pub spec fn Segment.value_between(self, start: Cursor, end: Cursor, key: Int) -> V? {
-  if @is_after(start, key) and not @is_after(end, key) { @value_of(key) } else { none }
-}
-
-// Whether the entries from `start` are those of the run, and then those from `next`.
-pub spec fn Segment.is_first_run(
-  self,
-  run: Run<V>,
-  start: Cursor,
-  next: Cursor,
-  end: Cursor,
-) -> Bool {
-  every key: Int {
-    run.comes_first(key, @value_between(start, end, key), @value_between(next, end, key))
-  }
-}
-
-pub spec fn Run.keys(self) -> [Int] { listed(@base, @offsets, @whole) }
-
-pub spec fn Run.value_of(self, key: Int) -> V? { look_up(@keys(), @values, key) }
-
-pub spec fn Run.is_valid(self) -> Bool {
-  (@offsets.is_empty() or @whole.is_empty())
-    and @keys().size == @values.size
-    and is_ascending(@keys())
-    and every key in @keys() { key <= Int.max_value() }
-}
-
-pub spec fn Run.reaches(self, key: Int) -> Bool { @keys().last() is some(last) and key <= last }
-
-// Whether a key's value in a whole range is split rightly between this run and the rest.
-pub spec fn Run.comes_first(self, key: Int, in_all: V?, in_rest: V?) -> Bool {
-  if @reaches(key) {
-    identical(in_all, @value_of(key)) and in_rest is none
-  } else {
-    identical(in_all, in_rest)
-  }
 }
 
 pub spec fn Segment.size(self) -> Int { @values.items.size + @added.keys.size }
