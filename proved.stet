@@ -83,6 +83,9 @@ pub fn search_every_way(edit map: PredictMap<Int>, key: Int) {
     last Segment<Int>.guess(_, sought) returned start and start == guess
   }
 
+  // Only a refit searches all of a segment's keys.
+  claim never uses Keys.rank except [Keys.merge]
+
   _ = map.has(key)
   var scan = map.between(key, Int.max_value())
   _ = scan.next()
