@@ -6,6 +6,9 @@
   steady keys make one segment, so each refit would then go over the whole map. We decided that
   fitting a whole map follows the first rule exactly, and that a local refit also ends a segment at
   a size that the user can choose.
+- **Must a search keep within the error of its guess?** SPEC.md says "only around each guess". A
+  search corrects its guess for drift and then widens in growing steps, which is quicker but can look
+  past the error. We decided that it's enough for the error to limit its reach, as in rule 8.
 
 ## Rules that must always hold
 1. Every fitted key is within my permitted error of its predicted position, even if it's the least
@@ -17,6 +20,7 @@
 5. A refit leaves distant segments as they were.
 6. When a whole map is fitted, a new segment only starts where no line could meet the error.
 7. Only a few edits ever wait in one segment.
+8. How far a search looks from its guess is limited by my error, however long the segment is.
 
 ## Other rules that a user would notice
 - A prediction is the line's height rounded down, and then kept within the segment's positions.
@@ -26,3 +30,4 @@
 - A neighbor is short, and so joins a refit, if it has at most half of `refit_size` keys.
 - An empty map has one segment, with no keys.
 - A scan whose low end is above its high end is empty.
+- A map can have at most 2^32 segments. A call that would make more panics.

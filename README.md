@@ -1,7 +1,7 @@
 # predictmap
 A sorted map with Int keys, indexed by a few straight lines. Timestamps and serial numbers tend to rise at a steady rate, so a line can guess where each one is stored. You choose how many positions a guess may be off by. The map cuts its keys into segments that each meet that error, in exact arithmetic, and a lookup only searches around the guess.
 
-Add it to your program with `stet add PATH/TO/THIS/FOLDER local/predictmap`.
+Add it to your program with `stet add PATH/TO/THIS/FOLDER local/predictmap`. Your first `stet release` proves some of its claims again, which takes 10 to 20 s for each type of value that you store.
 
 ```stet
 import local/predictmap { PredictMap }
@@ -75,24 +75,29 @@ bench/main.stet compares it with a SortedMap. These are nanoseconds a key, for a
 The first refit of a very long segment goes over all of its keys. A refit that changes the number of segments also shifts the list of them, so choose an error that leaves few. An error of 0 on a million irregular keys makes 290,000 segments, and a removal then takes 12,000 ns and a scan 25 ns a key.
 
 ## What's proved
-- No call leaves more than `buffer_size` edits waiting in a segment, and `refit` and `rebuild` leave none.
-- A local refit leaves every segment as it was but the one that it's for and the two beside it.
-- `size` goes up by one just when `put` returns none, and down by one just when `remove` returns a value. A new map is empty.
-- A line's `predict` is exact for any Int key, and never overflows.
+These hold for any Int keys, any error and options, and maps of any size. They're proved for maps of Int or of Text, and cover the calls that return.
+- **The error.** Every fitted key is within the permitted error of its predicted position. Where the line comes from the fitter's search, that's because it's checked on every call (see below).
+- **Lookups and edits.** `get` finds the last value that was put under a key, or given to `of_pairs`, unless it has been removed. `put` and `remove` return the old value and change no other key. A change that's made through `get` reaches just that key's value.
+- **Scans.** A scan gives just the entries in its range, each once and in ascending order.
+- **Counts.** `of_pairs` counts each distinct key once, and `size` then changes by one just when `put` adds a key or `remove` takes one away.
+- **Refits keep the entries.** A refit or a rebuild never loses, adds or changes one.
+- **Refits are local.** `put` and `remove` leave the lines, entries and waiting edits of every segment alone, except the key's own and the two beside it. `refit()` does the same for each segment that has no edit waiting in it or beside it.
+- **The options.** No call leaves more than `buffer_size` edits waiting in a segment, and `refit` and `rebuild` leave none. After a local refit, a segment is only over `refit_size` if it was there before, and has at most grown along its line.
+- **Searches stay near the guess.** A search of the fitted keys starts at a quick form of the line's prediction, corrected for drift and kept within the segment. That's at most `2 * error + 5` positions from where the key is or would be. Past the 32 keys around that guess, the search looks at most five times as far as the guess was off, plus one.
+- **Indexes and arithmetic.** No index is out of range and nothing overflows, except that `size` has a check against growing past 2^56.
 
-The proofs are checked for maps of Int or of Text. They cover the calls that return.
+The claims that you rely on are in predictmap.stet, scanning.stet and proved.stet. Those on the error and the guess are in index/segment.stet, and on how far a search looks in index/keys.stet.
+
+## What's checked at run time
+The search for the longest segment (`search` in index/fit.stet, and index/corridor.stet) isn't proved to find a good line. A proved test tries its line on every key of the new segment, and the call panics if one is outside the error.
+
+Nine other panics aren't proved to be unreachable. Two are limits, on over 2^32 segments and on more waiting edits than an Int can count. The others would take a bug in the package. `stet prove proved.stet -v` lists them.
 
 ## What's only tested
-These were proved before the map was tuned, and are now `tested` claims:
-- Every fitted key is within the permitted error of its predicted position, for any Int keys.
-- `get` finds the last value that was put under a key, or given to `of_pairs`, unless it has been removed. `put` and `remove` return the old value, and change no other key and no distant segment.
-- A scan gives just the entries in its range, each once and in ascending order.
-- A refit or a rebuild never loses, adds or changes an entry.
-
-These have tests too:
-- That no index is out of range and no arithmetic overflows. Those that aren't proved are checked as the program runs, and would panic.
+- That calls finish, and reach none of those panics.
 - That a whole fit ends each segment only where no line could meet the error, and so makes the fewest. The fitter is compared with a brute-force test.
-- That `refit()` leaves alone the segments that are far from any edit, that refits keep to `refit_size`, and that they don't pile up short segments.
-- That `of_pairs` counts its entries rightly, what `outlines` and `pending` report, and changes that are made through `get`.
+- That refits don't pile up short segments, and that steady new keys stay in one.
+- That a guess is usually within two positions of its key, which is what makes lookups quick.
+- What `outlines` reports, including that a distant segment's `start` stays as it was.
 
-tests/model.tests runs generated edits, scans and refits beside a SortedMap. tests/same.tests runs them beside the map as it was before it was tuned, which is kept in tests/plain/, and expects the same answers, segments, lines and predictions. test/log.sh checks the whole benchmark log's answers against that version's.
+tests/model.tests runs generated edits, scans and refits beside a SortedMap. tests/same.tests runs them beside the map as it was before it was tuned, which is kept in tests/plain/, and expects the same answers, segments, lines and predictions. tests/large.tests has segments of 100,000 keys and more. test/log.sh checks the whole benchmark log's answers against the plain version's, and test/import.sh releases a program that imports the package.
