@@ -1,6 +1,6 @@
 #!/bin/sh
-# Releases a program that stores a type of its own in the map. Its release proves some of the claims
-# again for that type, which can fail even though this package's own proof passes.
+# Releases a program that stores types of its own in the map. Its release proves some of the claims
+# again for each type, which can fail even though this package's own proof passes.
 set -e
 package=$PWD
 folder=$(mktemp -d)
@@ -13,6 +13,9 @@ cat > src/main.stet <<'END'
 import local/predictmap { PredictMap }
 
 data Reading { place: Text = "roof", level: F64 }
+data Alarm { limit: Int, hook: fn(Int) -> Int }
+
+fn halve(degrees: Int) -> Int { degrees / 2 }
 
 fn main() {
   var log = PredictMap.of_pairs(List.filled_by(9, at => (at * 60, Reading { level: 0.5 })), 8)
@@ -21,9 +24,15 @@ fn main() {
   if edit log.get(60) is some(reading) { reading.level = 2.5 }
   log.refit()
   Console.print(log.between(60, 180).map(entry => "{entry.key}={entry.value.level}").join(" "))
+
+  var alarms = PredictMap<Alarm>.new(8), days = PredictMap<PredictMap<Reading>>.new(8)
+  alarms.put(60, Alarm { limit: 3, hook: halve })
+  days.put(0, log)
+  Console.print("{alarms.get(60)?.limit else 0} {days.get(0)?.size else 0}")
 }
 END
 
 stet add "$package" local/predictmap
 stet release
-test "$(out/main)" = "60=2.5 90=1.5 180=0.5"
+test "$(out/main)" = "60=2.5 90=1.5 180=0.5
+3 9"
