@@ -1,0 +1,56 @@
+#!/bin/sh
+# Releases a program that makes every call with every kind of value, since a proof that passes for
+# one type can fail for another. Run it from the project's top after changing generic code.
+set -e
+package=$PWD
+folder=$(mktemp -d)
+trap 'rm -rf "$folder"' EXIT
+mkdir "$folder/src"
+cp package.stet "$folder"
+cd "$folder"
+
+cat > src/main.stet <<'END'
+import local/predictmap { PredictMap }
+
+data Nothing {}
+data Rule { limit: Int, apply: fn(Int) -> Int }
+data Traced { level: Int, history: ProofOnly<List<Int>> = proof_only([]) }
+data Series { name: Text, points: PredictMap<F64> }
+type Tree = leaf(Int) | branch(List<Tree>) | link(Box<Tree>)
+unique type Ticket { number: Int }
+
+type Stretch { low: Int, high: Int }
+  claim @low <= @high
+
+fn halve(number: Int) -> Int { number / 2 }
+
+fn store<V: Owned>(kind: Str, make: fn(Int) -> V) {
+  var map = PredictMap<V>.of_pairs(List.filled_by(200, at => (-at * at, make(at))), 1)
+  for key in 1..=100 { _ = map.put(key, make(key)) }
+  _ = map.remove(0)
+  if edit map.get(1) is some(value) { value = make(0) }
+  map.refit()
+  map.rebuild()
+  if map.iter().count() != 299 or map.between(-4, 4).count() != 6 or map.prediction(1) is none {
+    panic("the map keeps each {kind}")
+  }
+}
+
+fn main() {
+  store("empty record", _ => Nothing {})
+  store("tuple", at => (at > 0, F64(at), [u8(0); 3]))
+  store("optional", at => Size.of(at - 9))
+  store("Map", at => Map.of_pairs([(at, Set.of([at]))]))
+  store("Frozen", at => Frozen.of("{at}"))
+  store("recursive variant", at => Tree.leaf(at))
+  store("unique value", at => Ticket { number: at })
+  store("record with a claim", at => Stretch { low: at, high: at })
+  store("record with a function", at => Rule { limit: at, apply: halve })
+  store("record with a ProofOnly", at => Traced { level: at })
+  store("record with a map", at => Series { name: "{at}", points: PredictMap.new(0) })
+}
+END
+
+stet add "$package" local/predictmap
+stet release
+out/main
