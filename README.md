@@ -1,7 +1,7 @@
 # predictmap
 A sorted map with Int keys, indexed by a few straight lines. Timestamps and serial numbers tend to rise at a steady rate, so a line can guess where each one is stored. You choose how many positions a guess may be off by. The map cuts its keys into segments that each meet that error, in exact arithmetic, and a lookup only searches around the guess.
 
-Add it to your program with `stet add PATH/TO/THIS/FOLDER local/predictmap`. Your first `stet release` proves some of its claims again, which takes 10 to 20 s for each type of value that you store.
+Add it to your program with `stet add PATH/TO/THIS/FOLDER local/predictmap`. Your first `stet release` proves some of its claims again, which takes 10 to 20 s for each type of value that you store. To store a function, put it in a record, since those proofs fail for a bare one.
 
 ```stet
 import local/predictmap { PredictMap }
@@ -100,4 +100,4 @@ Nine other panics aren't proved to be unreachable. Two are limits, on over 2^32 
 - That a guess is usually within two positions of its key, which is what makes lookups quick.
 - What `outlines` reports, including that a distant segment's `start` stays as it was.
 
-tests/model.tests runs generated edits, scans and refits beside a SortedMap. tests/same.tests runs them beside the map as it was before it was tuned, which is kept in tests/plain/, and expects the same answers, segments, lines and predictions. tests/large.tests has segments of 100,000 keys and more. test/log.sh checks the whole benchmark log's answers against the plain version's, and test/import.sh releases a program that imports the package.
+tests/model.tests runs generated edits, scans and refits beside a SortedMap. tests/same.tests runs them beside the map as it was before it was tuned, which is kept in tests/plain/, and expects the same answers, segments, lines and predictions. tests/large.tests has segments of 100,000 keys and more. test/log.sh checks the whole benchmark log's answers against the plain version's, and test/import.sh releases a program that imports the package. slow/values.sh does that for many kinds of value, and has to be run by hand.

@@ -61,7 +61,8 @@ fn sort_by_key<V: Owned>(edit pairs: List<(Int, V)>) {
     identical(first_value(pairs, key), first_value(old pairs, key))
   }
 
-  pairs.sort_by_int(pair => pair.0)
+  // `sort_by_int` is quicker, but isn't proved stable for values that have a ProofOnly, as maps do.
+  pairs.sort_by(pair => pair.0)
 }
 
 // Returns none unless each key is greater than the one before.

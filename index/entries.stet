@@ -74,6 +74,8 @@ pub fn Entries.append(edit self, take more: Entries<V>) {
     identical(@value_of(key), (old self).value_of(key) else (old more).value_of(key))
   }
 
+  // The prover only needs this for some types of value, so `--prune` would wrongly drop it.
+  proof ordered.look_up_joined(@keys.list(), @values, more.keys.list(), more.values)
   @keys.append(more.keys)
   @values.append(take more.values)
 }
