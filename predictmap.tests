@@ -111,6 +111,14 @@ test "scattered edits don't leave a pile of short segments" {
   expect after_edits < 2 * map.segment_count()
 }
 
+test "keys that arrive newest first don't leave a pile of short segments" {
+  var map = PredictMap<Int>.new(8, Options { buffer_size: each(64, 0) })
+  for at in reverse 0..5000 { map.put(at * at, at) }
+  after_edits = map.segment_count()
+  map.rebuild()
+  expect after_edits < 2 * map.segment_count()
+}
+
 // It can't be copied, so this only compiles if the map moves its values.
 unique type Ticket { number: Int }
 
