@@ -5,7 +5,7 @@
   segment "when the error can no longer be met", and also asks for refits that are local. A million
   steady keys make one segment, so each refit would then go over the whole map. We decided that
   fitting a whole map follows the first rule exactly, and that a local refit also ends a segment at
-  a size that the user can choose.
+  a size that the user can choose, or at a neighbor that it can't take in whole.
 - **Must a search keep within the error of its guess?** SPEC.md says "only around each guess". A
   search corrects its guess for drift and then widens in growing steps, which is quicker but can look
   past the error. We decided that it's enough for the error to limit its reach, as in rule 8.
@@ -27,7 +27,8 @@
 - Positions count from the segment's first fitted key, and include holes until the next refit.
 - Replacing a key's value happens in place, and doesn't count as a waiting edit.
 - A segment is also refitted when over half of its fitted keys have been removed.
-- A neighbor is short, and so joins a refit, if it has at most half of `refit_size` keys.
+- A neighbor is short if it has at most half of `refit_size` keys. It joins a refit whole, or else
+  is left as it was, along with its waiting edits.
 - An empty map has one segment, with no keys.
 - A scan whose low end is above its high end is empty.
 - A map can have at most 2^32 segments. A call that would make more panics.

@@ -37,7 +37,7 @@ demo/main.stet is a longer example, which shows the segments as they change.
 | `outlines()`, `segment_count()`, `pending()` | Describes the segments and their lines, and counts the waiting edits. |
 
 ## Edits and refits
-A new key waits in its segment's buffer, and a removed one leaves a hole. Lookups and scans see both at once, so you never have to call `refit`. When too many are waiting, that segment is refitted, along with a short neighbor on either side. `new` and `of_pairs` take `Options` as their last argument, as in `Options { buffer_size: 16 }`:
+A new key waits in its segment's buffer, and a removed one leaves a hole. Lookups and scans see both at once, so you never have to call `refit`. When too many are waiting, that segment is refitted, and a short neighbor on either side joins it if one line fits both. `new` and `of_pairs` take `Options` as their last argument, as in `Options { buffer_size: 16 }`:
 
 | Option | Default | Meaning |
 |-|-|-|
@@ -96,7 +96,7 @@ Nine other panics aren't proved to be unreachable. Two are limits, on over 2^32 
 ## What's only tested
 - That calls finish, and reach none of those panics.
 - That a whole fit ends each segment only where no line could meet the error, and so makes the fewest. The fitter is compared with a brute-force test.
-- That refits don't pile up short segments, and that steady new keys stay in one.
+- That refits don't pile up short segments, and that steady new keys stay in one. Edits usually leave under twice the segments that the error and `refit_size` call for. Puts that fill in gaps can leave more, until a `rebuild`.
 - That a guess is usually within two positions of its key, which is what makes lookups quick.
 - What `outlines` reports, including that a distant segment's `start` stays as it was.
 

@@ -161,8 +161,8 @@ test "a refit leaves distant segments' lines and waiting edits alone" {
   // With the one that's waiting already, these just overfill the fifth segment's buffer.
   for key in before[5].start - 64..before[5].start { map.put(key, 0) }
   after = map.outlines()
-  expect after.starts_with(before[..3]) and after.ends_with(before[6..])
-  expect after.count(outline => outline.pending == 0) == after.size - (before.size - 4)
+  expect after.starts_with(before[..4]) and after.ends_with(before[5..])
+  expect after.count(outline => outline.pending == 0) == after.size - (before.size - 2)
 }
 
 test "keys that keep arriving at a steady rate stay in one segment" {

@@ -15,8 +15,9 @@ inline fn PredictMap.refit_if_needed(edit self, at: Size) {
   if @segments[at].needs_refit(@options.buffer_size) { @refit_around(at) }
 }
 
-// Refits a segment, and returns the position of the first one that it changed. A short neighbor is
-// taken in too, or the scraps that refits and removals leave would pile up.
+// Refits a segment, and returns the position of the first one that it changed. A short neighbor
+// then joins the piece beside it if one line fits both, or the scraps that refits and removals
+// leave would pile up. Taking in only part of a neighbor would just leave a scrap on its far side.
 fn PredictMap.refit_around(edit self, at: Size) -> ignorable Size {
   require at < @segments.size
   claim @keeps_to_refit_size(old self)
@@ -26,11 +27,29 @@ fn PredictMap.refit_around(edit self, at: Size) -> ignorable Size {
   claim @only_refitted(old self, result, at + 1) or @only_refitted(old self, result, at + 2)
 
   @gap = Gap {}
-  if @segments[at].extend_along_line(@error) { return at }
-  start = if at > 0 and @is_short(at - 1) { at - 1 } else { at }
-  end = if at + 1 < @segments.size and @is_short(at + 1) { at + 2 } else { at + 1 }
-  @refit_range(start, end, @options.refit_size)
-  start
+  later = @segments.size - at - 1
+  is_extended = @segments[at].extend_along_line(@error)
+  if not is_extended { @refit_range(at, at + 1, @options.refit_size) }
+  next = @segments.size - later
+  if later > 0 and @is_short(next) and @can_join(next - 1) {
+    @refit_range(next - 1, next + 1, @options.refit_size)
+  }
+
+  // New keys at its end can't make it any easier to join to the one before.
+  if is_extended or at == 0 or not @is_short(at - 1) or not @can_join(at - 1) { return at }
+  @refit_range(at - 1, at + 1, @options.refit_size)
+  at - 1
+}
+
+// Whether a refit would make a single segment of this one and the next.
+fn PredictMap.can_join(self, at: Size) -> Bool {
+  require at + 1 < @segments.size
+
+  (left, right) = (@segments[at], @segments[at + 1])
+  if left.size() + right.size() > @options.refit_size { return false }
+  var keys = left.live_keys()
+  keys.append(right.live_keys())
+  fit.is_one_piece(keys, @error)
 }
 
 fn PredictMap.is_short(self, at: Size) -> Bool {

@@ -43,6 +43,20 @@ pub fn absorb_edits<V: Owned>(edit keys: Keys, edit values: Values<V>, edit adde
   added.move_into(edit values, splices)
 }
 
+// The keys that `absorb_edits` would leave, without moving any values.
+pub fn edited_keys(take keys: Keys, holes: [Size], added: [Int]) -> Keys {
+  proved require splicing.are_holes(holes, keys.size()), is_ascending(added)
+  proved require every key in added { not keys.list().has(key) }
+  claim every key in result.list() { (old keys).list().has(key) or added.has(key) }
+
+  proof splicing.closing_adds_nothing(keys.list(), holes, holes.size, keys.size())
+  keys.remove_all(holes)
+  spec kept = keys.list()
+  splices = keys.merge(added)
+  proof splicing.splicing_adds_no_others(kept, added, splices, 0, kept.size, added.size)
+  keys
+}
+
 fn close_holes<V: Owned>(edit keys: Keys, edit values: Values<V>) {
   proved require values.size() == keys.size()
   claim values.hole_count() == 0

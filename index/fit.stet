@@ -47,6 +47,11 @@ pub fn cut(keys: Keys, error: Size, max_size: Size) -> List<Piece> {
   }
 }
 
+// Whether one line can predict all the keys.
+pub fn is_one_piece(keys: Keys, error: Size) -> Bool {
+  first_piece(keys, 0, keys.size(), error).size == keys.size()
+}
+
 // Takes as many keys from `start` as one line can predict, stopping at `end`.
 fn first_piece(keys: Keys, start: Size, end: Size, error: Size) -> Piece {
   proved require start <= end <= keys.size(), start < end or keys.size() == 0

@@ -1,7 +1,7 @@
 // One stretch of the map, whose keys are found by one line.
 
 import ./buffer { Buffer }
-import ./entries { Entries, absorb_edits }
+import ./entries { Entries, absorb_edits, edited_keys }
 import ./fit { Piece, are_pieces_of }
 import ./guide { Guide, stays_near_keys, stays_near_rank }
 import ./keys { Keys, listed }
@@ -47,6 +47,9 @@ pub fn Segment.new(line: Line, take keys: Keys, take values: List<V>, error: Siz
     error: proof_only(error),
   }
 }
+
+// The number of entries, fitted or waiting.
+pub inline fn Segment.size(self) -> Int { @values.items.size + @added.keys.size }
 
 // The number of edits that are waiting for a refit.
 pub inline fn Segment.pending(self) -> Int { @added.keys.size + @values.hole_count() }
@@ -152,6 +155,13 @@ pub fn Segment.extend_along_line(edit self, error: Size) -> Bool {
   proof stays_near_keys(@guide, @line, @keys.list(), error)
   @guide.measure(@keys)
   true
+}
+
+// The keys that it would have if it absorbed the waiting edits.
+pub fn Segment.live_keys(self) -> Keys {
+  claim every key in result.list() { @has_slot(key) }
+
+  edited_keys(@keys, @values.holes(), @added.keys)
 }
 
 // Absorbs the waiting edits, and moves all its entries out.
@@ -323,7 +333,5 @@ pub spec fn keys_in<V: Owned>(segments: [Box<Segment<V>>]) -> [Int] {
 pub spec fn values_in<V: Owned>(segments: [Box<Segment<V>>]) -> [V] {
   segments.flat_map(segment => segment.values.items)
 }
-
-pub spec fn Segment.size(self) -> Int { @values.items.size + @added.keys.size }
 
 pub proof fn Segment.get_is_right(self, key: Int) { claim identical(@get(key), @value_of(key)) }

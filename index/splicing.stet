@@ -116,6 +116,24 @@ pub proof fn splicing_keeps_order(
   }
 }
 
+pub proof fn splicing_adds_no_others(
+  keys: [Int],
+  added: [Int],
+  splices: [Splice],
+  next: Int,
+  end: Int,
+  added_end: Int,
+) {
+  decreases splices.size - next
+  claim every key in spliced_part(keys, added, splices, next, end, added_end) {
+    keys.has(key) or added.has(key)
+  }
+
+  if splices.get(next) is some(splice) {
+    splicing_adds_no_others(keys, added, splices, next + 1, splice.at, splice.first)
+  }
+}
+
 pub proof fn splicing_keeps_entries<V: Owned>(
   keys: [Int],
   values: [V],
@@ -212,6 +230,13 @@ pub proof fn closing_keeps_order(keys: [Int], holes: [Size], count: Int, end: In
   if count > 0 {
     closing_keeps_order(keys, holes, count - 1, holes[count - 1])
   }
+}
+
+pub proof fn closing_adds_nothing(keys: [Int], holes: [Size], count: Int, end: Int) {
+  decreases count
+  claim every key in closed_part(keys, holes, count, end) { keys.has(key) }
+
+  if holes.get(count - 1) is some(hole) { closing_adds_nothing(keys, holes, count - 1, hole) }
 }
 
 pub proof fn closing_keeps_entries<V: Owned>(

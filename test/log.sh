@@ -16,5 +16,5 @@ expect() {
 }
 
 first="304 11246619776917 5533698039703939030 5000000 12499997500000"
-expect late "$first 237601920 499830 40561858089544471 3419"
-expect swapped "$first 237786783 499830 40561858981424560 3676"
+expect late "$first 237601920 499830 40561858089544471 3795"
+expect swapped "$first 237786783 499830 40561858981424560 3987"

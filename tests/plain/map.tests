@@ -116,16 +116,29 @@ fn PlainMap.refit_if_needed(edit self, at: Size) {
   if @segments[at].needs_refit(@options.buffer_size) { _ = @refit_around(at) }
 }
 
-// Refits a segment, and returns the position of the first one that it changed. A short neighbor is
-// taken in too, or the scraps that refits and removals leave would pile up.
+// Refits a segment, and returns the position of the first one that it changed. A short neighbor
+// then joins the piece beside it, if one line fits both.
 fn PlainMap.refit_around(edit self, at: Size) -> Size {
   require at < @segments.size
 
-  if @segments[at].extend_along_line() { return at }
-  start = if at > 0 and @is_short(at - 1) { at - 1 } else { at }
-  end = if at + 1 < @segments.size and @is_short(at + 1) { at + 2 } else { at + 1 }
-  @refit_range(start, end, @options.refit_size)
-  start
+  count = @segments.size
+  is_extended = @segments[at].extend_along_line()
+  if not is_extended { @refit_range(at, at + 1, @options.refit_size) }
+  last = at + @segments.size - count
+  if last + 1 < @segments.size and @is_short(last + 1) { _ = @join(last) }
+  if not is_extended and at > 0 and @is_short(at - 1) and @join(at - 1) { at - 1 } else { at }
+}
+
+// Makes one segment of this one and the next, if it can. Returns whether it did.
+fn PlainMap.join(edit self, at: Size) -> Bool {
+  high = if @boundaries.get(at + 1) is some(next) { next - 1 } else { Int.max_value() }
+  keys = @between(@boundaries.get(at - 1) else Int.min_value(), high).map(entry => entry.key)
+  if fit.first_piece(keys.first_items(@options.refit_size), @error).size < keys.size {
+    return false
+  }
+
+  @refit_range(at, at + 2, @options.refit_size)
+  true
 }
 
 fn PlainMap.is_short(self, at: Size) -> Bool {
