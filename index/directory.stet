@@ -1,5 +1,6 @@
 // Finds which segment owns a key, usually without a search.
 
+import cost
 import ./keys { distance }
 import ./ordered { is_ascending }
 
@@ -142,6 +143,9 @@ fn Buckets.recount(edit self, boundaries: [Int], first: Size, last: Size) {
       count == (old @counts)[bucket]
     }
   }
+
+  // Its work is limited by the buckets, however many boundaries have crowded into one.
+  claim cost.steps() <= 100 * (last - first)
 
   var count: Size = @counts[first]
   for bucket in first + 1..last + 1 {
