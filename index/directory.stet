@@ -112,6 +112,7 @@ fn count_of(boundaries: [Int]) -> u32 {
 
 // Spreads the buckets from the first boundary to the last.
 fn Buckets.of(boundaries: [Int]) -> Buckets {
+  proved require is_ascending(boundaries)
   claim result.are_right(boundaries)
 
   total = count_of(boundaries)
@@ -134,7 +135,8 @@ inline fn Buckets.holding(self, key: Int) -> Size {
 // Works out the counts after bucket `first`, up to and including that of `last`.
 fn Buckets.recount(edit self, boundaries: [Int], first: Size, last: Size) {
   require first <= last < @counts.size
-  proved require boundaries.size <= u32.max_value(), @is_right(boundaries, first)
+  proved require boundaries.size <= u32.max_value(), is_ascending(boundaries)
+  proved require @is_right(boundaries, first)
   claim @counts.size == old @counts.size
   claim every bucket, count in @counts {
     if first <= bucket <= last {
@@ -147,15 +149,30 @@ fn Buckets.recount(edit self, boundaries: [Int], first: Size, last: Size) {
   // Its work is limited by the buckets, however many boundaries have crowded into one.
   claim cost.steps() <= 100 * (last - first)
 
-  var count: Size = @counts[first]
-  for bucket in first + 1..last + 1 {
-    while boundaries.get(count) is some(next) and @holding(next) < bucket {
-      invariant count == 0 or bucket_of(@low, @shift, @counts.size, boundaries[count - 1]) < bucket
-
-      count += 1
+  // Each pass skips one bucket's boundaries, and fills in the counts up to the next that has any.
+  var done = first, count: Size = @counts[first]
+  while done < last {
+    decreases last - done
+    invariant first <= done <= last and @counts.size == old @counts.size and count == @counts[done]
+    invariant cost.steps() <= 100 * (done - first)
+    invariant every bucket, held in @counts {
+      if first <= bucket <= done {
+        @is_right(boundaries, bucket)
+      } else {
+        held == (old @counts)[bucket]
+      }
     }
 
-    @counts[bucket] = u32(count)
+    proof buckets_ascend(@low, @shift, @counts.size)
+    count += boundaries[count..].partition_point(boundary => @holding(boundary) <= done)
+    next = if boundaries.get(count) is some(boundary) {
+      min(@holding(boundary), last)
+    } else {
+      last
+    }
+
+    @counts[done + 1..next + 1].fill(u32(count))
+    done = next
   }
 }
 
