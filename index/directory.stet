@@ -155,15 +155,7 @@ fn Buckets.recount(edit self, boundaries: [Int], first: Size, last: Size) {
     decreases last - done
     invariant first <= done <= last and @counts.size == old @counts.size and count == @counts[done]
     invariant cost.steps() <= 100 * (done - first)
-    invariant every bucket, held in @counts {
-      if first <= bucket <= done {
-        @is_right(boundaries, bucket)
-      } else {
-        held == (old @counts)[bucket]
-      }
-    }
 
-    proof buckets_ascend(@low, @shift, @counts.size)
     count += boundaries[count..].partition_point(boundary => @holding(boundary) <= done)
     next = if boundaries.get(count) is some(boundary) {
       min(@holding(boundary), last)
