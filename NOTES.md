@@ -9,6 +9,10 @@
 - **Must a search keep within the error of its guess?** SPEC.md says "only around each guess". A
   search corrects its guess for drift and then widens in growing steps, which is quicker but can look
   past the error. We decided that it's enough for the error to limit its reach, as in rule 8.
+- **Must edits stay quick when the error leaves hundreds of thousands of segments?** SPEC.md doesn't
+  say. The segments are in one list, which a refit shifts when it changes their number, so emptying
+  such a map takes quadratic time. A tree of segments would mend that, and add a step to every
+  lookup. We kept the list, and README.md says to choose an error that leaves few.
 
 ## Rules that must always hold
 1. Every fitted key is within my permitted error of its predicted position, even if it's the least
@@ -24,6 +28,8 @@
 
 ## Other rules that a user would notice
 - A prediction is the line's height rounded down, and then kept within the segment's positions.
+- A fit asks the line itself to meet the error, before it's kept within those positions. So the keys
+  0, 1, 2 and 1000 make two segments at an error of 0.
 - Positions count from the segment's first fitted key, and include holes until the next refit.
 - Replacing a key's value happens in place, and doesn't count as a waiting edit.
 - A segment is also refitted when over half of its fitted keys have been removed.

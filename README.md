@@ -51,28 +51,28 @@ bench/log/main.stet takes a log of 5 million microsecond timestamps through its 
 
 | | ms |
 |-|-:|
-| Load 5 million pairs | 45 |
-| 5 million lookups at random | 310 |
-| 500,000 scans of 100 ms | 165 |
-| 5 million newer puts, with one in 50 late | 75 |
-| The same, but swapped with a later key (`swapped` in place of `late`) | 245 |
+| Load 5 million pairs | 55 |
+| 5 million lookups at random | 365 |
+| 500,000 scans of 100 ms | 170 |
+| 5 million newer puts, with one in 50 late | 70 |
+| The same, but swapped with a later key (`swapped` in place of `late`) | 330 |
 | Remove the 5 million oldest keys | 120 |
-| 500,000 removals at random | 150 |
-| 500,000 puts at random | 180 |
-| Scan everything | 12 |
+| 500,000 removals at random | 170 |
+| 500,000 puts at random | 190 |
+| Scan everything | 14 |
 
 bench/main.stet compares it with a SortedMap. These are nanoseconds a key, for a million jittery timestamps and an error of 32, from `stet build bench/main.stet -o tmp/bench` and `tmp/bench 1000000 32`.
 
 | | PredictMap | SortedMap |
 |-|-:|-:|
-| Get, in random order | 50 | 410 |
-| Scan | 1 | 1 |
-| Put, in ascending order | 10 | 7 |
-| Put, in descending order | 95 | 17 |
-| Put, in random order | 280 | 430 |
-| Remove, in random order | 190 | 370 |
+| Get, in random order | 45 | 445 |
+| Scan | 2 | 2 |
+| Put, in ascending order | 10 | 9 |
+| Put, in descending order | 120 | 16 |
+| Put, in random order | 265 | 340 |
+| Remove, in random order | 150 | 305 |
 
-The first refit of a very long segment goes over all of its keys. A refit that changes the number of segments also shifts the list of them, so choose an error that leaves few. An error of 0 on a million irregular keys makes 290,000 segments, and a removal then takes 12,000 ns and a scan 25 ns a key.
+The first refit of a very long segment goes over all of its keys. A refit that changes the number of segments also shifts the list of them, so choose an error that leaves few. An error of 0 on a million irregular keys makes 290,000 segments, and a removal then takes 12,000 ns and a scan 25 ns a key. With twice the keys, such a removal takes twice as long. Options that are far above their defaults slow edits too, since a put shifts its segment's buffer and a refit goes over the whole segment.
 
 ## What's proved
 These hold for any Int keys, any error and options, and maps of any size. They're proved for maps of Int or of Text, and cover the calls that return.
@@ -100,4 +100,4 @@ Nine other panics aren't proved to be unreachable. Two are limits, on over 2^32 
 - That a guess is usually within two positions of its key, which is what makes lookups quick.
 - What `outlines` reports, including that a distant segment's `start` stays as it was.
 
-tests/model.tests runs generated edits, scans and refits beside a SortedMap. tests/same.tests runs them beside the map as it was before it was tuned, which is kept in tests/plain/, and expects the same answers, segments, lines and predictions. tests/large.tests has segments of 100,000 keys and more. test/log.sh checks the whole benchmark log's answers against the plain version's, and test/import.sh releases a program that imports the package. slow/values.sh does that for many kinds of value, and has to be run by hand.
+tests/model.tests runs generated edits, scans and refits beside a SortedMap. tests/same.tests runs them beside the map as it was before it was tuned, which is kept in tests/plain/, and expects the same answers, segments, lines and predictions. tests/large.tests has segments of 100,000 keys and more, and tests/piling.tests counts the segments that many orders of edits leave. test/log.sh checks the whole benchmark log's answers against the plain version's, test/far_key.stet times appends below one distant key, and test/import.sh releases a program that imports the package. slow/values.sh does that for many kinds of value, and has to be run by hand.
