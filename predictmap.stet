@@ -14,7 +14,7 @@ import ./index/line
 import ./index/ordered { is_ascending, look_up }
 import ./index/segment { Cursor, Gap, Segment, keys_in, values_in }
 
-part layout, loading, refitting, scanning
+part layout, loading, refitting, scanning, scanning_back
 
 // No list is longer than this.
 const any_size: Size = 1 << 56

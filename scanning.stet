@@ -15,6 +15,8 @@ pub type Scan<V: Owned> { map: read PredictMap<V>, run: segment.Run<V>, taken: S
 // The entries from a place in one segment up to a place in the same one or a later one.
 data Span { at: Size, cursor: Cursor, last: Size, end: Cursor }
 
+type Order = ascending | descending
+
 // Scans the entries from `low` to `high`. Both are included, so that a scan can reach the greatest
 // Int. There are none if `low` is above `high`.
 pub inline fn PredictMap.between(self, low: Int, high: Int) -> Scan<V> {
@@ -23,7 +25,7 @@ pub inline fn PredictMap.between(self, low: Int, high: Int) -> Scan<V> {
   }
 
   run = segment.Run<V> { base: 0, offsets: [], whole: [], values: [] }
-  Scan { map: self, run, taken: 0, rest: @span(low, high) }
+  Scan { map: self, run, taken: 0, rest: @span(low, high, :ascending) }
 }
 
 // Scans every entry.
@@ -69,7 +71,7 @@ pub Scan<V> is Iterator {
   }
 }
 
-fn PredictMap.span(self, low: Int, high: Int) -> Span {
+fn PredictMap.span(self, low: Int, high: Int, order: Order) -> Span {
   claim @has_span(result)
   claim every key: Int {
     identical(@value_in(result, key), if low <= key <= high { @value_of(key) } else { none })
@@ -80,8 +82,9 @@ fn PredictMap.span(self, low: Int, high: Int) -> Span {
   }
 
   at = @directory.owner_of(low)
-  @segments[at].prefetch(low, high)
+  if order is :ascending { @segments[at].prefetch(low, high) }
   last = @directory.owner_of(high)
+  if order is :descending { @segments[last].prefetch_back(low, high) }
   Span { at, cursor: @segments[at].cursor_at(low), last, end: @segments[last].cursor_after(high) }
 }
 

@@ -40,7 +40,12 @@ pub inline fn Segment.end(self) -> Cursor {
 // Asks memory for the start of a range all at once, so that a scan only waits once.
 pub inline fn Segment.prefetch(self, low: Int, high: Int) {
   start = @guess(low) - 1
-  end = min(min(@guess(high) + 1, start + most_prefetched), @keys.size())
+  @prefetch_positions(start, min(min(@guess(high) + 1, start + most_prefetched), @keys.size()))
+}
+
+inline fn Segment.prefetch_positions(self, start: Int, end: Int) {
+  require -(1 << 60) <= start <= 1 << 60, -(1 << 60) <= end <= 1 << 60
+
   for at in start..end + 16 by 16 {
     @keys.offsets.prefetch(min(at, end))
     @values.items.prefetch(min(at, end))
@@ -126,26 +131,33 @@ inline fn Segment.fitted_run(
   at = cursor.fitted
   values = @values.run(at, stop)
   cursor.fitted += values.size
-  run = if @keys.whole.is_empty() {
-    Run { base: @keys.base, offsets: @keys.offsets[at..cursor.fitted], whole: @keys.whole, values }
-  } else {
-    Run { base: 0, offsets: @keys.offsets, whole: @keys.whole[at..cursor.fitted], values }
-  }
+  @run_at(at, values)
+}
 
-  prove run.keys() == @keys.list()[at..cursor.fitted]
-  prove every i in at..cursor.fitted {
-    identical(@values.list()[i], some(values[i - at])) and run.keys()[i - at] == @keys.list()[i]
-  }
-
-  prove every key: Int {
+// Pairs some values with the fitted keys from `at` on.
+inline fn Segment.run_at(self, at: Size, values: [V]) -> Run<V> {
+  spec last = at + values.size - 1
+  proved require at <= last < @keys.size()
+  proved require every i in 0..values.size { identical(@values.list()[at + i], some(values[i])) }
+  claim result.is_valid() and identical(result.values, values)
+  claim result.keys() == @keys.list()[at..last + 1]
+  claim every key: Int {
     identical(
-      run.value_of(key),
-      if @keys.list()[at] <= key <= @keys.list()[cursor.fitted - 1] {
-        @fitted_value_of(key)
-      } else {
-        none
-      },
+      result.value_of(key),
+      if @keys.list()[at] <= key <= @keys.list()[last] { @fitted_value_of(key) } else { none },
     )
+  }
+
+  end = at + values.size
+  run = if @keys.whole.is_empty() {
+    Run { base: @keys.base, offsets: @keys.offsets[at..end], whole: @keys.whole, values }
+  } else {
+    Run { base: 0, offsets: @keys.offsets, whole: @keys.whole[at..end], values }
+  }
+
+  prove run.keys() == @keys.list()[at..end]
+  prove every i in at..end {
+    identical(@values.list()[i], some(values[i - at])) and run.keys()[i - at] == @keys.list()[i]
   }
 
   run

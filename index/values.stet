@@ -154,6 +154,25 @@ pub inline fn Values.run(self, at: Size, end: Size) -> [V] {
   @items[at..stop]
 }
 
+// Likewise, some values that end just before `end`, and start no earlier than `start`.
+pub inline fn Values.run_before(self, start: Size, end: Size) -> [V] {
+  proved require start < end <= @size(), @list()[end - 1] is not none
+  claim 0 < result.size <= end - start
+  claim every i in 0..result.size { identical(@list()[end - result.size + i], some(result[i])) }
+
+  if @moved.is_empty() { return @items[start..end] }
+  at = end - 1
+  if at >= @items.size { return @items[@slot_of(at)..][..1] }
+
+  stop = max(start, end - longest_run)
+  for index in reverse stop / 64..min(at / 64 + 1, @hole_bits.size) {
+    word = @hole_bits[index] & if index == at / 64 { bit_of(at) - 1 } else { u64.max_value() }
+    if word != 0 { return @items[max(index * 64 + word.bit_width(), stop)..end] }
+  }
+
+  @items[stop..end]
+}
+
 // The holes' positions, in ascending order.
 pub fn Values.holes(self) -> List<Size> {
   claim @has_holes_at(result)

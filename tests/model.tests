@@ -59,6 +59,8 @@ fn Both.expect_local_change(self, before: [Outline], key: Int) {
 fn Both.scan(self, low: Int, high: Int) {
   expected = @model.iter().at_least(low).at_most(high).map((key, value) => (key, value))
   expect @map.between(low, high).map(entry => (entry.key, u8(entry.value))) == expected
+  expect @map.backward_between(low, high).map(entry => (entry.key, u8(entry.value)))
+    == expected.reversed()
 }
 
 fn Both.refit(edit self) {

@@ -29,8 +29,10 @@ fn Both.look_up(self, key: Int) {
 }
 
 fn Both.scan(self, low: Int, high: Int) {
-  expect @fast.between(low, high).map(entry => (entry.key, Int(entry.value)))
-    == @plain.between(low, high).map(entry => (entry.key, Int(entry.value)))
+  expected = @plain.between(low, high).map(entry => (entry.key, Int(entry.value)))
+  expect @fast.between(low, high).map(entry => (entry.key, Int(entry.value))) == expected
+  expect @fast.backward_between(low, high).map(entry => (entry.key, Int(entry.value)))
+    == expected.reversed()
 }
 
 fn Both.expect_same(self) {

@@ -1,0 +1,42 @@
+// Checks the calls that work by order, on cases that were worked out by hand.
+import predictmap { PredictMap }
+
+const least = Int.min_value()
+const most = Int.max_value()
+
+// It has the keys 5, 10, 20, 30, 35, 50, 60, 70, 80 and 90, and four edits waiting.
+fn edited_map() -> PredictMap<Int> {
+  var map = PredictMap.of_pairs(List.filled_by(10, at => (10 * at + 10, at + 1)), 0)
+  map.put(35, 99)
+  map.put(5, 98)
+  map.remove(40)
+  map.remove(100)
+  expect map.pending() == 4
+  map
+}
+
+// The same entries, with those edits waiting or absorbed.
+fn each_edited_map() -> PredictMap<Int> {
+  var map = edited_map()
+  match each(0, 1, 2) {
+    1 => map.refit()
+    2 => map.rebuild()
+    else => {}
+  }
+
+  map
+}
+
+fn extreme_map() -> PredictMap<Int> {
+  PredictMap.of_pairs([(least, 1), (-1, 2), (0, 3), (most, 4)], 0)
+}
+
+test "a backward scan merges waiting keys and skips removed ones" {
+  map = each_edited_map()
+  expect map.backward_between(20, 60).map(entry => entry.key) == [60, 50, 35, 30, 20]
+  expect map.backward_between(60, 20).count() == 0
+}
+
+test "a backward scan reaches the greatest and the least Int" {
+  expect extreme_map().backward().map(entry => entry.key) == [most, 0, -1, least]
+}
