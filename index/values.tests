@@ -54,3 +54,29 @@ test "few splices and many put each item in its place" (seed: u32) {
   values.splice_in(splices.reversed(), edit added)
   expect values.items == all and added.is_empty()
 }
+
+// The longest of these have several blocks, and runs of holes that cover whole ones.
+test "values are counted and found by rank, wherever the holes are" (seed: u32) {
+  var rng = random.new(seed)
+  var values = Values.of(List.filled_by(1 + rng.below(try rng.choice([9, 200, 9000])), at => at))
+  for _ in 0..8 {
+    if values.size() == 0 { break }
+    start = rng.below(values.size()) * Int(rng.below(4) > 0)
+    end = min(start + 1 + rng.below(try rng.choice([1, 70, 4500])), values.size())
+    match rng.below(6) {
+      0 => values.close()
+      1 => for at in start..min(end, start + 20) { _ = values.put(at, at) }
+      else => for at in start..end by 1 + rng.below(2) { _ = values.remove(at) }
+    }
+
+    var rank = 0
+    for at in 0..values.size() {
+      expect values.count_before(at) == rank
+      if values.is_hole(at) { continue }
+      expect values.position_at(rank) == at
+      rank += 1
+    }
+
+    expect values.count_before(values.size()) == rank
+  }
+}
