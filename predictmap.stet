@@ -13,8 +13,9 @@ import ./index/keys { Keys }
 import ./index/line
 import ./index/ordered { is_ascending, look_up }
 import ./index/segment { Cursor, Gap, Segment, keys_in, values_in }
+import ./index/tally { Tally }
 
-part layout, loading, refitting, scanning, scanning_back
+part layout, loading, ranking, refitting, scanning, scanning_back
 
 // No list is longer than this.
 const any_size: Size = 1 << 56
@@ -27,6 +28,7 @@ pub type PredictMap<V: Owned> {
   pub readonly size: Size,
   directory: Directory,
   segments: List<Box<Segment<V>>>,
+  tally: Tally,
 
   // Keys often arrive in order and leave in order, so each edit notes the next one's place.
   gap: Gap = Gap {},
@@ -100,7 +102,8 @@ pub fn PredictMap.of_pairs(
 
   prove segments.sum(segment => segment.keys.size()) == total_size(segments)
   size: Size = segments.sum(segment => segment.keys.size())
-  PredictMap { error, options, size, directory: Directory.of(boundaries), segments }
+  tally = Tally.of(segments, segment => segment.size())
+  PredictMap { error, options, size, directory: Directory.of(boundaries), segments, tally }
 }
 
 pub fn PredictMap.is_empty(self) -> Bool { @size == 0 }
@@ -126,6 +129,7 @@ pub inline fn PredictMap.put(edit self, key: Int, take value: V) -> ignorable V?
   if (key <= @gap.low) | (key >= @gap.high) { return @search_and_put(key, value) }
   @segments[@gap_owner].put_in_gap(edit @gap, key, value)
   @size += 1
+  @tally.add_one(@gap_owner)
   @refit_if_needed(@gap_owner)
   none
 }
@@ -235,7 +239,11 @@ fn PredictMap.search_and_put(edit self, key: Int, take value: V) -> V? {
 
   at = @directory.owner_of(key)
   (previous, gap) = @segments[at].put(key, value)
-  if previous is none { @size += 1 }
+  if previous is none {
+    @size += 1
+    @tally.add_one(at)
+  }
+
   @gap = Gap { ..gap, high: min(gap.high, @directory.boundaries.get(at) else gap.high) }
   @gap_owner = at
   @refit_if_needed(at)
@@ -254,6 +262,7 @@ fn PredictMap.search_and_remove(edit self, key: Int) -> V? {
   if @segments[at].position_of(key) is some(position) { return @remove_fitted(at, position) }
   previous = try @segments[at].remove_waiting(key)
   @size -= 1
+  @tally.remove_one(at)
   @gap = Gap {}
   @refit_if_needed(at)
   previous
@@ -274,6 +283,7 @@ inline fn PredictMap.remove_fitted(edit self, at: Size, position: Size) -> V? {
 
   previous = try @segments[at].remove_fitted(position)
   @size -= 1
+  @tally.remove_one(at)
   @next_removal = (at, position + 1)
   @refit_if_needed(at)
   previous

@@ -91,9 +91,11 @@ fn PredictMap.refit_range(edit self, start: Size, end: Size, max_size: Size) {
     after,
     limits[..start] + boundaries + limits[end - 1..],
   )
+  count = others.size + 1
   @directory.replace(start, end - 1, boundaries)
   @segments.replace_range(start + 1, end, others)
   prove identical(@segments, after)
+  @tally.replace(start, end, count, @segments, segment => segment.size())
 }
 
 // Moves the entries out of some segments in a row.

@@ -9,7 +9,7 @@ import ./line { Line }
 import ./ordered { is_ascending, is_rank, look_up, look_up_live }
 import ./values { Values }
 
-part backward, runs
+part backward, ranking, runs
 
 // No edit moves a fitted key, so the line stays right until the next refit. A new key waits in
 // `added`, and a removed one leaves a hole in `values`.

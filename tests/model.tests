@@ -61,6 +61,7 @@ fn Both.scan(self, low: Int, high: Int) {
   expect @map.between(low, high).map(entry => (entry.key, u8(entry.value))) == expected
   expect @map.backward_between(low, high).map(entry => (entry.key, u8(entry.value)))
     == expected.reversed()
+  expect @map.count_between(low, high) == expected.size
 }
 
 fn Both.refit(edit self) {
@@ -71,8 +72,10 @@ fn Both.refit(edit self) {
 fn Both.expect_same(self, probes: [Int]) {
   expect @map.size == @model.size
   expect @map.iter().map(entry => entry.key) == @model.keys()
-  for key in probes + @model.keys() {
+  keys = @model.keys()
+  for key in probes + keys {
     expect @map.get(key) == @model.get(key)
+    expect @map.rank(key) == keys.partition_point(other => other < key)
     if @map.prediction(key) is some(prediction) {
       expect (prediction.predicted - prediction.actual).abs() <= @map.error
     }

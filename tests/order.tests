@@ -40,3 +40,15 @@ test "a backward scan merges waiting keys and skips removed ones" {
 test "a backward scan reaches the greatest and the least Int" {
   expect extreme_map().backward().map(entry => entry.key) == [most, 0, -1, least]
 }
+
+test "ranks and counts take in waiting keys and skip removed ones" {
+  map = each_edited_map()
+  expect [5, 35, 40, 50, 1000].map(key => map.rank(key)) == [0, 4, 5, 5, 10]
+  expect map.count_between(30, 50) == 3
+  expect map.count_between(36, 49) == 0 and map.count_between(50, 30) == 0
+}
+
+test "ranks and counts reach the least and the greatest Int" {
+  map = extreme_map()
+  expect map.rank(least) == 0 and map.rank(most) == 3 and map.count_between(least, most) == 4
+}

@@ -33,6 +33,7 @@ fn Both.scan(self, low: Int, high: Int) {
   expect @fast.between(low, high).map(entry => (entry.key, Int(entry.value))) == expected
   expect @fast.backward_between(low, high).map(entry => (entry.key, Int(entry.value)))
     == expected.reversed()
+  expect @fast.count_between(low, high) == expected.size
 }
 
 fn Both.expect_same(self) {
