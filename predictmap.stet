@@ -102,7 +102,7 @@ pub fn PredictMap.of_pairs(
 
   prove segments.sum(segment => segment.keys.size()) == total_size(segments)
   size: Size = segments.sum(segment => segment.keys.size())
-  tally = Tally.of(segments, segment => segment.size())
+  tally = Tally.of(segments, boundaries, segment => segment.size())
   PredictMap { error, options, size, directory: Directory.of(boundaries), segments, tally }
 }
 
@@ -129,7 +129,7 @@ pub inline fn PredictMap.put(edit self, key: Int, take value: V) -> ignorable V?
   if (key <= @gap.low) | (key >= @gap.high) { return @search_and_put(key, value) }
   @segments[@gap_owner].put_in_gap(edit @gap, key, value)
   @size += 1
-  @tally.add_one(@gap_owner)
+  @tally.add_one()
   @refit_if_needed(@gap_owner)
   none
 }
@@ -238,10 +238,11 @@ fn PredictMap.search_and_put(edit self, key: Int, take value: V) -> V? {
   claim if (old self).has_small_buffers() { @has_small_buffers() }
 
   at = @directory.owner_of(key)
+  @tally.start_puts(key)
   (previous, gap) = @segments[at].put(key, value)
   if previous is none {
     @size += 1
-    @tally.add_one(at)
+    @tally.add_one()
   }
 
   @gap = Gap { ..gap, high: min(gap.high, @directory.boundaries.get(at) else gap.high) }
@@ -259,10 +260,15 @@ fn PredictMap.search_and_remove(edit self, key: Int) -> V? {
   claim if (old self).has_small_buffers() { @has_small_buffers() }
 
   at = @directory.owner_of(key)
-  if @segments[at].position_of(key) is some(position) { return @remove_fitted(at, position) }
+  if @segments[at].position_of(key) is some(position) {
+    @next_removal = (at, position)
+    @tally.start_removals(key)
+    return @remove_fitted(at, position)
+  }
+
   previous = try @segments[at].remove_waiting(key)
   @size -= 1
-  @tally.remove_one(at)
+  @tally.subtract(key, 1)
   @gap = Gap {}
   @refit_if_needed(at)
   previous
@@ -283,7 +289,7 @@ inline fn PredictMap.remove_fitted(edit self, at: Size, position: Size) -> V? {
 
   previous = try @segments[at].remove_fitted(position)
   @size -= 1
-  @tally.remove_one(at)
+  @tally.remove_one()
   @next_removal = (at, position + 1)
   @refit_if_needed(at)
   previous

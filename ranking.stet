@@ -6,7 +6,7 @@ part of predictmap
 pub fn PredictMap.rank(self, key: Int) -> Size {
   at = @directory.owner_of(key)
   segment = @segments[at]
-  @count_before(at) + segment.count_before(segment.cursor_at(key))
+  @count_before(key, at) + segment.count_before(segment.cursor_at(key))
 }
 
 // Counts the entries that `between` would give.
@@ -15,9 +15,9 @@ pub fn PredictMap.count_between(self, low: Int, high: Int) -> Size {
   (if high == Int.max_value() { @size } else { @rank(high + 1) }) - @rank(low)
 }
 
-// Counts the entries in the segments before this one.
-inline fn PredictMap.count_before(self, at: Size) -> Int {
+// Counts the entries before segment `at`, which owns the key.
+inline fn PredictMap.count_before(self, key: Int, at: Size) -> Int {
   proved require at < @segments.size
 
-  @tally.count_before(at, @segments, segment => segment.size())
+  @tally.count_before(key, at, @segments, segment => segment.size())
 }

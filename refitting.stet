@@ -67,7 +67,7 @@ fn PredictMap.refit_range(edit self, start: Size, end: Size, max_size: Size) {
     @segments[at].keys.size() <= max_size
   }
 
-  @gap = Gap {}
+  (@gap, @next_removal) = (Gap {}, (0, 0))
   spec (before, limits) = (@segments, @directory.boundaries)
   all = gather(edit @segments, start, end, proof_only(limits))
   spec (keys, values) = (all.keys.list(), all.values)
@@ -91,11 +91,10 @@ fn PredictMap.refit_range(edit self, start: Size, end: Size, max_size: Size) {
     after,
     limits[..start] + boundaries + limits[end - 1..],
   )
-  count = others.size + 1
   @directory.replace(start, end - 1, boundaries)
   @segments.replace_range(start + 1, end, others)
   prove identical(@segments, after)
-  @tally.replace(start, end, count, @segments, segment => segment.size())
+  @tally.replace(start, end, @segments, @directory.boundaries, segment => segment.size())
 }
 
 // Moves the entries out of some segments in a row.

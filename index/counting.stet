@@ -3,7 +3,7 @@
 part of values
 
 // Within a block, the holes are counted from their bits. A local refit at the default size leaves
-// just one block, which needs no totals.
+// just one block, which needs no counts.
 const block_words = 32
 const block_size = 64 * block_words
 
@@ -24,7 +24,7 @@ pub inline fn Values.position_at(self, rank: Size) -> Size {
 simd fn Values.holes_before(self, at: Size) -> Int {
   if at / 64 >= @hole_bits.size { return @moved.size }
   block = at / block_size
-  var holes = if block > 0 { @hole_totals.at(block) } else { 0 }
+  var holes = if @hole_counts is some(counts) { counts.total_before(block) } else { 0 }
   for word in @hole_bits[block * block_words..at / 64] { holes += word.count_ones() }
   holes + count_low_bits(@hole_bits[at / 64], at % 64)
 }
@@ -32,13 +32,13 @@ simd fn Values.holes_before(self, at: Size) -> Int {
 // It narrows the position down to a block, then to a word, and then to a bit.
 simd fn Values.position_among_holes(self, rank: Size) -> Size {
   if rank + @moved.size >= 64 * @hole_bits.size { return rank + @moved.size }
-  (block, earlier) = if @hole_totals.size() > 0 {
-    @hole_totals.last_where((block, holes) => block * block_size - holes <= rank)
+  (block, in_block) = if @hole_counts is some(counts) {
+    counts.find(rank, (holes, _, blocks) => blocks * block_size - holes)
   } else {
-    (0, 0)
+    (0, rank)
   }
 
-  var left = rank - (block * block_size - earlier), index = block * block_words
+  var left = in_block, index = block * block_words
   loop {
     count = 64 - @hole_bits[index].count_ones()
     if left < count { break }
@@ -56,16 +56,17 @@ simd fn Values.position_among_holes(self, rank: Size) -> Size {
 }
 
 // Notes a new hole, given how many there were.
-inline fn count_hole(edit totals: Totals, at: Size, holes: Size) {
+inline fn count_hole(edit hole_counts: Box<Counts>?, at: Size, holes: Size) {
   block = at / block_size
-  if block > 0 and block >= totals.size() { add_blocks(edit totals, block, holes) }
-  totals.add_from(block + 1, 1)
+  if block >= (hole_counts?.counts.size else 1) { add_blocks(edit hole_counts, block, holes) }
+  if edit hole_counts is some(counts) { counts.add(block, 1) }
 }
 
-// All the holes so far are before the new blocks.
-fn add_blocks(edit totals: Totals, last: Size, holes: Size) {
-  start = totals.size()
-  totals.append(List.filled_by(last + 1 - start, at => if start + at == 0 { 0 } else { holes }))
+fn add_blocks(edit hole_counts: Box<Counts>?, last: Size, holes: Size) {
+  var counts = hole_counts.take() else Box.of(Counts.of([holes]))
+  size = counts.counts.size
+  counts.replace(size, size, List.filled(last + 1 - size, 0))
+  hole_counts = counts
 }
 
 inline fn count_low_bits(word: u64, count: Int) -> Int {

@@ -1,69 +1,88 @@
 // Counts the entries that come before any segment, in a time that hardly grows with the segments.
 //
-// It keeps a total for each group of a few segments, and adds up the rest as they're asked for. A
-// total for each segment would make every refit that renumbers them several times slower.
+// It keeps a count for each group of a few segments, and adds up the rest as they're asked for. A
+// count for each segment would slow every refit that renumbers them.
 
-import ./totals { Totals }
+import ./counts { Counts }
+import ./directory { Directory }
 
 pub type Tally {
-  starts: List<Int>,  // Each group's first segment.
-  totals: Totals,     // The entries before each group, without the two streaks.
+  starts: List<Int>,  // Each group's first segment, and then the number of segments.
+  groups: Directory,  // Finds a key's group, since a search of `starts` would slow every edit.
+  entries: Counts,    // In each group, apart from the two streaks.
   puts: Streak = Streak {},
   removals: Streak = Streak {},
 }
 
-// The latest edits of one kind, which were all in the same segment. Keys often arrive at one end
-// and leave at the other, and then an edit only has to add one here.
-data Streak { at: Size = 0, count: Size = 0 }
+// The latest edits of one kind, which were all in the same group. Keys often arrive in order and
+// leave in order, and each of those edits then only has to add one here.
+data Streak { group: Size = 0, count: Size = 0 }
 
 const largest_group = 16
 
-pub fn Tally.of<T>(segments: [T], size_of: fn(T) -> Int) -> Tally {
-  var tally = Tally { starts: [0], totals: Totals.new() }
-  tally.totals.append([0])
-  tally.regroup(0, 1, segments, size_of)
+pub fn Tally.of<T>(segments: [T], boundaries: [Int], size_of: fn(T) -> Int) -> Tally {
+  var tally = Tally {
+    starts: [0, segments.size],
+    groups: Directory.of([]),
+    entries: Counts.of([0]),
+  }
+
+  tally.regroup(0, 1, segments, boundaries, size_of)
   tally
 }
 
-pub inline fn Tally.add_one(edit self, at: Size) {
-  if at != @puts.at { @restart_puts(at) }
-  @puts.count += 1
+// Gets ready to count new keys in the segment that owns this one.
+pub inline fn Tally.start_puts(edit self, key: Int) {
+  @entries.add(@puts.group, @puts.count)
+  @puts = Streak { group: @groups.owner_of(key) }
 }
 
-pub inline fn Tally.remove_one(edit self, at: Size) {
-  if at != @removals.at { @restart_removals(at) }
-  @removals.count += 1
+pub inline fn Tally.add_one(edit self) { @puts.count += 1 }
+
+// Likewise for removed keys.
+pub inline fn Tally.start_removals(edit self, key: Int) {
+  @entries.add(@removals.group, -@removals.count)
+  @removals = Streak { group: @groups.owner_of(key) }
 }
 
-// Notes that the segments from `start` up to `end` are now `count` others, with the same entries.
+pub inline fn Tally.remove_one(edit self) { @removals.count += 1 }
+
+// Notes that the segment that owns this key has lost some entries, outside of any streak.
+pub inline fn Tally.subtract(edit self, key: Int, count: Size) {
+  @entries.add(@groups.owner_of(key), -count)
+}
+
+// Notes that the segments from `start` up to `end` have been replaced, by ones with the same
+// entries.
 pub fn Tally.replace<T>(
   edit self,
   start: Size,
   end: Size,
-  count: Size,
   segments: [T],
+  boundaries: [Int],
   size_of: fn(T) -> Int,
 ) {
-  proved require start < end, count > 0
-
-  if end == start + 1 and count == 1 { return }
-  @restart_puts(0)
-  @restart_removals(0)
-  (first, next) = (@group_of(start), @group_of(end - 1) + 1)
-  add_to_each(edit @starts[next..], count - (end - start))
-  if next > first + 1 or (@starts.get(next) else segments.size) - @starts[first] > largest_group {
-    @regroup(first, next, segments, size_of)
+  @end_streaks()
+  growth = segments.size - @starts[@starts.size - 1]
+  if growth == 0 and end == start + 1 { return }
+  first = @starts.partition_point(other => other <= start) - 1
+  next = if end <= @starts[first + 1] { first + 1 } else { @starts.partition_point(it => it < end) }
+  add_to_each(edit @starts[next..], growth)
+  if next > first + 1 or @starts[next] - @starts[first] > largest_group {
+    @regroup(first, next, segments, boundaries, size_of)
   }
 }
 
-// Counts the entries in the segments before this one.
-pub inline fn Tally.count_before<T>(self, at: Size, segments: [T], size_of: fn(T) -> Int) -> Int {
-  proved require at < segments.size
-
-  group = @group_of(at)
-  var count = @totals.at(group) + @streaks_before(group)
-  for segment in segments[@starts[group]..at] { count += size_of(segment) }
-  count
+// Counts the entries before segment `at`, which owns the key.
+pub inline fn Tally.count_before<T>(
+  self,
+  key: Int,
+  at: Size,
+  segments: [T],
+  size_of: fn(T) -> Int,
+) -> Int {
+  group = @groups.owner_of(key)
+  @entries.total_before(group) + @streaks_in(0, group) + segments[@starts[group]..at].sum(size_of)
 }
 
 // Returns the segment that holds the entry of this rank, and the entry's rank within it.
@@ -73,8 +92,8 @@ pub inline fn Tally.find<T>(
   segments: [T],
   size_of: fn(T) -> Int,
 ) -> (Size, Size) {
-  (group, total) = @totals.last_where((group, total) => total + @streaks_before(group) <= rank)
-  var at: Size = @starts[group], left: Size = rank - total - @streaks_before(group)
+  (group, in_group) = @entries.find(rank, (sum, first, width) => sum + @streaks_in(first, width))
+  var at: Size = @starts[group], left = in_group
   while left >= size_of(segments[at]) {
     left -= size_of(segments[at])
     at += 1
@@ -83,40 +102,36 @@ pub inline fn Tally.find<T>(
   (at, left)
 }
 
-inline fn Tally.group_of(self, at: Size) -> Size {
-  @starts[1..].partition_point(start => start <= at)
+// What the streaks add to some groups in a row.
+inline fn Tally.streaks_in(self, first: Int, width: Int) -> Int {
+  Int((first <= @puts.group) & (@puts.group < first + width)) * @puts.count
+    - Int((first <= @removals.group) & (@removals.group < first + width)) * @removals.count
 }
 
-inline fn Tally.streaks_before(self, group: Size) -> Int {
-  start = @starts[group]
-  Int(@puts.at < start) * @puts.count - Int(@removals.at < start) * @removals.count
-}
-
-fn Tally.restart_puts(edit self, at: Size) {
-  @totals.add_from(@group_of(@puts.at) + 1, @puts.count)
-  @puts = Streak { at }
-}
-
-fn Tally.restart_removals(edit self, at: Size) {
-  @totals.add_from(@group_of(@removals.at) + 1, -@removals.count)
-  @removals = Streak { at }
+fn Tally.end_streaks(edit self) {
+  @entries.add(@puts.group, @puts.count)
+  @entries.add(@removals.group, -@removals.count)
+  (@puts, @removals) = (Streak {}, Streak {})
 }
 
 // Shares out the segments of the groups from `first` up to `next` evenly, among as few as it can.
-fn Tally.regroup<T>(edit self, first: Size, next: Size, segments: [T], size_of: fn(T) -> Int) {
-  (start, end) = (@starts[first], @starts.get(next) else segments.size)
-  width = (end - start).ceil_div((end - start).ceil_div(largest_group))
-  var starts = List<Int>(), totals = List<Int>(), total = @totals.at(first)
-  for at in start + width..end by width {
-    for segment in segments[at - width..at] { total += size_of(segment) }
-    starts.push(at)
-    totals.push(total)
-  }
-
-  var later = @totals.split_off(first + 1)
-  later.replace_range(0, next - first - 1, totals)
-  @totals.append(later)
-  @starts.replace_range(first + 1, next, starts)
+fn Tally.regroup<T>(
+  edit self,
+  first: Size,
+  next: Size,
+  segments: [T],
+  boundaries: [Int],
+  size_of: fn(T) -> Int,
+) {
+  (start, end) = (@starts[first], @starts[next])
+  count = (end - start).ceil_div(largest_group)
+  width = (end - start).ceil_div(count)
+  later = List.filled_by(count - 1, group => start + (group + 1) * width)
+  @groups.replace(first, next - 1, later.map(at => boundaries[at - 1]))
+  @starts.replace_range(first + 1, next, later)
+  sizes =
+    List.filled_by(count, at => segments[@starts[first + at]..@starts[first + at + 1]].sum(size_of))
+  @entries.replace(first, next, sizes)
 }
 
 simd fn add_to_each(edit starts: [Int], change: Int) {

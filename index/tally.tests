@@ -1,35 +1,41 @@
 import random
 
-// Here a segment is just its size.
+// Here a segment is just its size, and the first key that it owns.
 test "any edits and replacements leave the right counts" (seed: u32) {
   var rng = random.new(seed), sizes = List.filled_by(1 + rng.below(150), _ => rng.below(3))
-  var tally = Tally.of(sizes, size => size)
+  var firsts = List.filled_by(sizes.size + 1, at => at << 50)
+  var tally = Tally.of(sizes, firsts[1..sizes.size], size => size)
   for _ in 0..40 {
     at = rng.below(sizes.size)
-    match rng.below(3) {
-      0 => for _ in 0..rng.below(4) {
+    key = rng.between(firsts[at], firsts[at + 1] - 1)
+    if rng.below(3) == 0 {
+      tally.start_puts(key)
+      for _ in 0..rng.below(4) {
         sizes[at] += 1
-        tally.add_one(at)
+        tally.add_one()
       }
-
-      1 => for _ in 0..rng.below(sizes[at] + 1) {
+    } else if rng.below(2) == 0 {
+      tally.start_removals(key)
+      for _ in 0..rng.below(sizes[at] + 1) {
         sizes[at] -= 1
-        tally.remove_one(at)
+        tally.remove_one()
       }
-
-      else => {
-        end = min(at + 1 + rng.below(try rng.choice([2, 60])), sizes.size)
-        count = 1 + rng.below(try rng.choice([2, 60]))
-        var fresh = List.filled(count, 0)
-        for _ in 0..sizes[at..end].sum() { fresh[rng.below(count)] += 1 }
-        sizes.replace_range(at, end, fresh)
-        tally.replace(at, end, count, sizes, size => size)
-      }
+    } else if rng.below(3) == 0 {
+      tally.subtract(key, replace(edit sizes[at], 0))
+    } else {
+      end = min(at + 1 + rng.below(try rng.choice([2, 60])), sizes.size)
+      width = firsts[end] - firsts[at]
+      count = min(1 + rng.below(try rng.choice([2, 60])), width)
+      var fresh = List.filled(count, 0)
+      for _ in 0..sizes[at..end].sum() { fresh[rng.below(count)] += 1 }
+      sizes.replace_range(at, end, fresh)
+      firsts.replace_range(at, end, List.filled_by(count, i => firsts[at] + width / count * i))
+      tally.replace(at, end, sizes, firsts[1..sizes.size], size => size)
     }
 
     var rank = 0
     for segment, size in sizes {
-      expect tally.count_before(segment, sizes, it => it) == rank
+      expect tally.count_before(firsts[segment], segment, sizes, it => it) == rank
       for left in 0..size {
         expect tally.find(rank + left, sizes, it => it) == (segment, left)
       }
@@ -38,7 +44,8 @@ test "any edits and replacements leave the right counts" (seed: u32) {
     }
 
     // That's what keeps those calls quick.
-    ends = tally.starts[1..] + [sizes.size]
-    expect ends.size.all_below(group => 0 < ends[group] - tally.starts[group] <= largest_group)
+    expect (tally.starts.size - 1).all_below(
+      group => 0 < tally.starts[group + 1] - tally.starts[group] <= largest_group
+    )
   }
 }

@@ -4,10 +4,10 @@
 // So a removal moves the list's last item into the gap, and notes where it went. Only the last few
 // positions, one for each hole, are then away from their own slots.
 
+import ./counts { Counts }
 import ./marks { adds_mark, count_marked, is_marked }
 import ./ordered { filled, is_ascending, is_rank }
 import ./splicing { Splice, are_holes, are_splices, closed_part, closed_up, spliced, spliced_part }
-import ./totals { Totals }
 
 part counting
 
@@ -21,8 +21,8 @@ pub type Values<V: Owned> {
   // A bit for each hole. It may stop short after the last one.
   hole_bits: List<u64> = [],
 
-  // The number of holes before each block of positions, up to the last block that has had one.
-  hole_totals: Totals = Totals.new(),
+  // The holes in each block of positions, once there has been one past the first block.
+  hole_counts: Box<Counts>? = none,
 
   // The slot that each of `moved` leads to in the end, or -1 if that's gone too.
   final_slots: ProofOnly<List<Int>> = proof_only([]),
@@ -86,7 +86,7 @@ pub inline fn Values.remove(edit self, at: Size) -> V? {
   spec last = @items.size - 1
   spec size = @size()
   spec target = if slot == last { -1 } else { slot }
-  count_hole(edit @hole_totals, at, @moved.size)
+  count_hole(edit @hole_counts, at, @moved.size)
   mark(edit @hole_bits, at)
   proof marks.one_more_mark(old @hole_bits, @hole_bits, at, size)
   proof if @moved.is_empty() { marks.listed_marks(old @hole_bits, [], size) }
@@ -238,7 +238,7 @@ pub fn Values.close_leading_holes(edit self) -> Bool {
   @moved.clear()
   @final_slots = proof_only([])
   @hole_bits.clear()
-  @hole_totals = Totals.new()
+  @hole_counts = none
   true
 }
 
@@ -384,7 +384,7 @@ fn Values.fill(edit self, at: Size, take value: V) {
   @moved.pop()
   @items.push(value)
   @items.swap(restored, slot)
-  @hole_totals.add_from(at / block_size + 1, -1)
+  if edit @hole_counts is some(counts) { counts.add(at / block_size, -1) }
   unmark(edit @hole_bits, at)
   proof marks.one_more_mark(@hole_bits, old @hole_bits, at, last + 1)
   proof marks.leading_marks(@hole_bits, 0, last + 1)
