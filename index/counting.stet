@@ -21,6 +21,26 @@ pub inline fn Values.position_at(self, rank: Size) -> Size {
   if @moved.is_empty() { rank } else { @position_among_holes(rank) }
 }
 
+// The position of the first value from `start` on.
+pub inline fn Values.first_from(self, start: Size) -> Size? {
+  proved require start <= @size()
+
+  if start == @size() { return none }
+  if not @is_hole(start) { return start }
+  rank = @count_before(start)
+  if rank < @items.size { @position_at(rank) } else { none }
+}
+
+// The position of the last value before `end`.
+pub inline fn Values.last_before(self, end: Size) -> Size? {
+  proved require end <= @size()
+
+  if end == 0 { return none }
+  if not @is_hole(end - 1) { return end - 1 }
+  rank = @count_before(end)
+  if rank > 0 { @position_at(rank - 1) } else { none }
+}
+
 simd fn Values.holes_before(self, at: Size) -> Int {
   if at / 64 >= @hole_bits.size { return @moved.size }
   block = at / block_size

@@ -1,5 +1,5 @@
 // Runs the same steps on a PredictMap and on an ordinary sorted map, and compares them.
-import predictmap { Options, Outline, PredictMap }
+import predictmap { Entry, Options, Outline, PredictMap }
 import random
 import sorted { SortedMap }
 
@@ -69,13 +69,24 @@ fn Both.refit(edit self) {
   expect @map.pending() == 0 and @model.keys().all(key => @map.prediction(key) is not none)
 }
 
+fn Both.expect_entry(self, found: Entry<u8>?, key: Int?) {
+  expect found?.key == key
+  if found is some(entry) { expect @model.get(entry.key) == entry.value }
+}
+
 fn Both.expect_same(self, probes: [Int]) {
   expect @map.size == @model.size
   expect @map.iter().map(entry => entry.key) == @model.keys()
   keys = @model.keys()
+  for rank in -1..=keys.size { @expect_entry(@map.at_rank(rank), keys.get(rank)) }
+  @expect_entry(@map.first(), keys.first())
+  @expect_entry(@map.last(), keys.last())
   for key in probes + keys {
     expect @map.get(key) == @model.get(key)
-    expect @map.rank(key) == keys.partition_point(other => other < key)
+    rank = keys.partition_point(other => other < key)
+    expect @map.rank(key) == rank
+    @expect_entry(@map.at_or_after(key), keys.get(rank))
+    @expect_entry(@map.at_or_before(key), keys.get(rank - Int(not @model.has(key))))
     if @map.prediction(key) is some(prediction) {
       expect (prediction.predicted - prediction.actual).abs() <= @map.error
     }

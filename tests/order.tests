@@ -1,5 +1,5 @@
 // Checks the calls that work by order, on cases that were worked out by hand.
-import predictmap { PredictMap }
+import predictmap { Entry, PredictMap }
 
 const least = Int.min_value()
 const most = Int.max_value()
@@ -31,6 +31,8 @@ fn extreme_map() -> PredictMap<Int> {
   PredictMap.of_pairs([(least, 1), (-1, 2), (0, 3), (most, 4)], 0)
 }
 
+fn pair_of(found: Entry<Int>?) -> (Int, Int)? { found.map(entry => (entry.key, Int(entry.value))) }
+
 test "a backward scan merges waiting keys and skips removed ones" {
   map = each_edited_map()
   expect map.backward_between(20, 60).map(entry => entry.key) == [60, 50, 35, 30, 20]
@@ -51,4 +53,29 @@ test "ranks and counts take in waiting keys and skip removed ones" {
 test "ranks and counts reach the least and the greatest Int" {
   map = extreme_map()
   expect map.rank(least) == 0 and map.rank(most) == 3 and map.count_between(least, most) == 4
+}
+
+test "the entry at a rank may be waiting, and there's none outside the map" {
+  map = each_edited_map()
+  expect pair_of(map.at_rank(4)) == (35, 99) and pair_of(map.at_rank(5)) == (50, 5)
+  expect map.at_rank(each(10, most, -1, least)) is none
+}
+
+test "a neighbor may be waiting, and is never a removed key" {
+  map = each_edited_map()
+  expect pair_of(map.first()) == (5, 98) and pair_of(map.last()) == (90, 9)
+  expect pair_of(map.at_or_before(49)) == (35, 99) and pair_of(map.at_or_before(50)) == (50, 5)
+  expect pair_of(map.at_or_after(36)) == (50, 5)
+  expect map.at_or_before(4) is none and map.at_or_after(91) is none
+}
+
+test "a neighbor may be far from the greatest or the least Int" {
+  map = extreme_map()
+  expect map.at_or_before(most - 1)?.key == 0 and map.at_or_after(least + 1)?.key == -1
+}
+
+test "reading by order leaves the edits waiting" {
+  map = edited_map()
+  expect map.at_rank(map.rank(40))?.key == map.at_or_after(40)?.key
+  expect map.backward().count() == map.count_between(least, most) and map.pending() == 4
 }

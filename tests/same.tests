@@ -40,6 +40,16 @@ fn Both.expect_same(self) {
   expect @fast.size == @plain.size and @fast.pending() == @plain.pending()
   expect @fast.outlines().map(it => "{it}") == @plain.outlines().map(it => "{it}")
   @scan(Int.min_value(), Int.max_value())
+
+  // The plain version has no ranks, so they're checked against its scan.
+  var rank = 0
+  for entry in @plain.iter() {
+    expect @fast.at_rank(rank) is some(found)
+      and found.key == entry.key
+      and found.value == entry.value
+    expect @fast.rank(entry.key) == rank
+    rank += 1
+  }
 }
 
 // Ascending keys whose rate changes and pauses, about once in `stretch` keys.
