@@ -1,7 +1,10 @@
 # Notes
 
 ## Open questions
-None.
+- **When removing a range empties the map, may distant segments go too?** The ticket says that they
+  stay as they were, and also that an emptied map has one segment. Those only clash where single
+  removals have already left empty segments side by side, as they can by taking a segment's last
+  waiting keys. We decided on one segment, since the others hold nothing.
 
 ## Rules that must always hold
 1. Every fitted key is within my permitted error of its predicted position, even if it's the least
@@ -17,7 +20,8 @@ None.
 8. How far a search looks from its guess is limited by my error, however long the segment is.
 9. Neighbors, ranks, counts and backward scans always agree with a forward scan, whatever edits are
    waiting. The entry at rank n is the one that a scan of everything gives after n others.
-10. Removing a range takes just the entries in it, and leaves distant segments as they were.
+10. Removing a range takes just the entries in it, and leaves distant segments as they were, unless
+    it empties the map.
 
 ## Other rules that a user would notice
 - A prediction is the line's height rounded down, and then kept within the segment's positions.
@@ -28,7 +32,8 @@ None.
 - A segment is also refitted when over half of its fitted keys have been removed.
 - A neighbor is short if it has at most half of `refit_size` keys. It joins a refit whole, or else
   is left as it was, along with its waiting edits.
-- An empty map has one segment, with no keys.
+- A new map has one segment, with no keys, and so has one that removing a range has emptied. Single
+  removals can leave a few more.
 - Every range has its low end first, includes both ends, and is empty if its low end is above its
   high end.
 - A key's rank is the number of entries with smaller keys, so it counts waiting keys and skips
@@ -37,5 +42,5 @@ None.
 - Removing a range that holds no entries changes nothing, not even a segment. Otherwise only the
   segments that own part of it, and one neighbor on either side, may change.
 - Removing a range keeps to the error, `buffer_size` and `refit_size` as a single removal does. The
-  segments that it empties don't pile up.
+  segments that it empties don't pile up, since two short ones at a cut join if one line fits both.
 - A map can have at most 2^32 segments. A call that would make more panics.

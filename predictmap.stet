@@ -15,7 +15,7 @@ import ./index/ordered { is_ascending, look_up }
 import ./index/segment { Cursor, Gap, Segment, keys_in, values_in }
 import ./index/tally { Tally }
 
-part layout, loading, ranking, refitting, scanning, scanning_back
+part layout, loading, ranking, refitting, removing, scanning, scanning_back
 
 // No list is longer than this.
 const any_size: Size = 1 << 56

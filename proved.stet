@@ -5,6 +5,7 @@
 // that stores values of its own type, since many of the guards' proofs need the claims.
 must only panic explicitly
 
+import ./index/entries { Entries }
 import ./index/keys { Keys }
 import ./index/segment { Segment }
 import ./predictmap { PredictMap }
@@ -84,7 +85,7 @@ pub fn search_every_way(edit map: PredictMap<Int>, key: Int) {
   }
 
   // Only a refit searches all of a segment's keys.
-  claim never uses Keys.rank except [Keys.merge]
+  claim never uses Keys.rank except [Keys.merge, Entries.remove_between]
 
   _ = map.has(key)
   var scan = map.between(key, Int.max_value())

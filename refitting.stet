@@ -67,9 +67,24 @@ fn PredictMap.refit_range(edit self, start: Size, end: Size, max_size: Size) {
     @segments[at].keys.size() <= max_size
   }
 
+  @refit_without(start, end, max_size, 1, 0)
+}
+
+// The same, but it leaves out their entries from `low` to `high`.
+fn PredictMap.refit_without(
+  edit self,
+  start: Size,
+  end: Size,
+  max_size: Size,
+  low: Int,
+  high: Int,
+) {
+  require start < end <= @segments.size, max_size > 0
+
   (@gap, @next_removal) = (Gap {}, (0, 0))
   spec (before, limits) = (@segments, @directory.boundaries)
-  all = gather(edit @segments, start, end, proof_only(limits))
+  var all = gather(edit @segments, start, end, proof_only(limits))
+  lost = if low <= high { all.remove_between(low, high) } else { 0 }
   spec (keys, values) = (all.keys.list(), all.values)
   var others = @segments[start].refit(all, @error, max_size)
 
@@ -94,7 +109,8 @@ fn PredictMap.refit_range(edit self, start: Size, end: Size, max_size: Size) {
   @directory.replace(start, end - 1, boundaries)
   @segments.replace_range(start + 1, end, others)
   prove identical(@segments, after)
-  @tally.replace(start, end, @segments, @directory.boundaries, segment => segment.size())
+  @size -= lost
+  @tally.replace(start, end, lost, @segments, @directory.boundaries, segment => segment.size())
 }
 
 // Moves the entries out of some segments in a row.

@@ -71,6 +71,11 @@ pub fn Buffer.remove(edit self, key: Int) -> V? {
   @values.remove(at)
 }
 
+pub fn Buffer.remove_range(edit self, start: Size, end: Size) {
+  @keys.remove_range(start, end)
+  @values.remove_range(start, end)
+}
+
 // Moves all its values in among the fitted ones, and forgets their keys.
 pub inline fn Buffer.move_into(edit self, edit fitted: Values<V>, splices: [Splice]) {
   proved require fitted.hole_count() == 0, are_splices(splices, fitted.items.size, @keys.size)

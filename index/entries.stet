@@ -69,7 +69,7 @@ fn close_holes<V: Owned>(edit keys: Keys, edit values: Values<V>) {
   }
 
   count = values.hole_count()
-  if values.close_leading_holes() { return keys.remove_first(count) }
+  if values.close_leading_holes() { return keys.remove_range(0, count) }
   holes = values.holes()
   proof splicing.closing_keeps_entries(keys.list(), values.list(), holes, holes.size, keys.size())
   keys.remove_all(holes)
@@ -92,6 +92,22 @@ pub fn Entries.append(edit self, take more: Entries<V>) {
   proof ordered.look_up_joined(@keys.list(), @values, more.keys.list(), more.values)
   @keys.append(more.keys)
   @values.append(take more.values)
+}
+
+// Removes the entries from `low` to `high`, and returns how many there were.
+pub fn Entries.remove_between(edit self, low: Int, high: Int) -> Size {
+  start = @keys.rank(low)
+  end = if high == Int.max_value() { @keys.size() } else { @keys.rank(high + 1) }
+  @keys.remove_range(start, end)
+  @values.remove_range(start, end)
+
+  // Otherwise the few that are left of a long segment would keep all of its memory.
+  if end - start > @values.size {
+    @keys.shrink_to_fit()
+    @values.shrink_to_fit()
+  }
+
+  end - start
 }
 
 // The claims above are written in these terms.

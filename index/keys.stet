@@ -236,11 +236,15 @@ pub fn Keys.remove_all(edit self, holes: [Size]) {
   if @whole.is_empty() { close_up(edit @offsets, holes) } else { close_up(edit @whole, holes) }
 }
 
-pub fn Keys.remove_first(edit self, count: Size) {
-  proved require count <= @size()
-  claim @list() == (old self).list()[count..]
+pub fn Keys.remove_range(edit self, start: Size, end: Size) {
+  proved require start <= end <= @size()
+  claim @list() == (old self).list()[..start] + (old self).list()[end..]
 
-  if @whole.is_empty() { @offsets.remove_range(0, count) } else { @whole.remove_range(0, count) }
+  if @whole.is_empty() {
+    @offsets.remove_range(start, end)
+  } else {
+    @whole.remove_range(start, end)
+  }
 }
 
 // Keeps the first few keys, and switches to offsets if that's now possible.

@@ -68,7 +68,7 @@ test "every set of edge keys can be cut anywhere and joined again" {
       keys.truncate(cut)
       keys.append(rest)
       expect keys.to_list() == all
-      keys.remove_first(cut)
+      keys.remove_range(0, cut)
       expect keys.to_list() == all[cut..]
     }
   }

@@ -133,6 +133,14 @@ pub fn Segment.remove_waiting(edit self, key: Int) -> V? {
   @added.remove(key)
 }
 
+// Removes the entries between two places as single removals would. Returns how many there were.
+pub fn Segment.remove_range(edit self, start: Cursor, end: Cursor) -> Size {
+  size = @size()
+  @added.remove_range(start.added, end.added)
+  @values.remove_range(start.fitted, end.fitted)
+  size - @size()
+}
+
 // Absorbs the waiting keys if they only carry on along the line, as new timestamps often do. That
 // takes no longer in a long segment than in a short one. Returns whether it did.
 pub fn Segment.extend_along_line(edit self, error: Size) -> Bool {

@@ -52,24 +52,27 @@ pub inline fn Tally.subtract(edit self, key: Int, count: Size) {
   @entries.add(@groups.owner_of(key), -count)
 }
 
-// Notes that the segments from `start` up to `end` have been replaced, by ones with the same
-// entries.
+// Notes that the segments from `start` up to `end` have been replaced, by ones that have `lost`
+// fewer entries in all.
 pub fn Tally.replace<T>(
   edit self,
   start: Size,
   end: Size,
+  lost: Size,
   segments: [T],
   boundaries: [Int],
   size_of: fn(T) -> Int,
 ) {
   @end_streaks()
   growth = segments.size - @starts[@starts.size - 1]
-  if growth == 0 and end == start + 1 { return }
+  if growth == 0 and end == start + 1 and lost == 0 { return }
   first = @starts.partition_point(other => other <= start) - 1
   next = if end <= @starts[first + 1] { first + 1 } else { @starts.partition_point(it => it < end) }
-  add_to_each(edit @starts[next..], growth)
+  if growth != 0 { add_to_each(edit @starts[next..], growth) }
   if next > first + 1 or @starts[next] - @starts[first] > largest_group {
     @regroup(first, next, segments, boundaries, size_of)
+  } else {
+    @entries.add(first, -lost)
   }
 }
 

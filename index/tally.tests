@@ -27,10 +27,11 @@ test "any edits and replacements leave the right counts" (seed: u32) {
       width = firsts[end] - firsts[at]
       count = min(1 + rng.below(try rng.choice([2, 60])), width)
       var fresh = List.filled(count, 0)
-      for _ in 0..sizes[at..end].sum() { fresh[rng.below(count)] += 1 }
+      lost = rng.below(2) * rng.below(sizes[at..end].sum() + 1)
+      for _ in lost..sizes[at..end].sum() { fresh[rng.below(count)] += 1 }
       sizes.replace_range(at, end, fresh)
       firsts.replace_range(at, end, List.filled_by(count, i => firsts[at] + width / count * i))
-      tally.replace(at, end, sizes, firsts[1..sizes.size], size => size)
+      tally.replace(at, end, lost, sizes, firsts[1..sizes.size], size => size)
     }
 
     var rank = 0

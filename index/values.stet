@@ -97,6 +97,15 @@ pub inline fn Values.remove(edit self, at: Size) -> V? {
   @items.swap_remove(slot)
 }
 
+// Leaves a hole at each position from `start` up to `end`.
+pub fn Values.remove_range(edit self, start: Size, end: Size) {
+  var at = start
+  while at < end and @first_from(at) is some(next) and next < end {
+    _ = @remove(next)
+    at = next + 1
+  }
+}
+
 // Asks memory for all that a removal near this position will touch.
 pub inline fn Values.prefetch_for_removal(self, near: Int) {
   require -(1 << 60) <= near <= 1 << 60

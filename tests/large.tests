@@ -1,5 +1,6 @@
 // Checks the rules through the public calls, on segments far longer than generated steps make.
-import predictmap { PredictMap }
+import predictmap { Options, PredictMap }
+import random
 
 const count = 100_000
 const next_key = count * 60
@@ -47,4 +48,29 @@ test "a whole fit never cuts a long run of steady keys" {
   expect map.segment_count() > 100
   map.rebuild()
   expect map.segment_count() == 1
+}
+
+// With the larger buffer, the holes of thousands of keys in a row are left waiting.
+test "a long segment keeps its order as ranges are removed and keys put back" {
+  options = Options { buffer_size: each(64, count) }
+  var rng = random.new(1), keys = List.filled_by(count, at => at * 60)
+  var map = PredictMap.of_pairs(keys.map(key => (key, -key)), 8, options)
+  for width in [1, 20, 3, 9000, 70, 30_000, 2500] {
+    start = rng.below(keys.size - width)
+    (low, high) = (keys[start], keys[start + width - 1])
+    expect map.remove_between(low, high) == width
+    keys.remove_range(start, start + width)
+    expect map.at_or_before(high)?.key == keys.get(start - 1)
+    expect map.at_or_after(low)?.key == keys.get(start)
+
+    for key in [low + 1, low] {
+      map.put(key, -key)
+      keys.insert(start, key)
+    }
+
+    expect map.backward().map(entry => -entry.value) == keys.reversed()
+    for rank, key in keys {
+      expect map.rank(key) == rank and map.at_rank(rank)?.value == -key
+    }
+  }
 }

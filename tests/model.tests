@@ -19,7 +19,14 @@ fn Spot.key(self) -> Int {
   }
 }
 
-type Step = put(Spot, u8) | change(Spot, u8) | remove(Spot) | scan(Spot, Spot) | refit | rebuild
+type Step =
+  | put(Spot, u8)
+  | change(Spot, u8)
+  | remove(Spot)
+  | clear(Spot, Spot)
+  | scan(Spot, Spot)
+  | refit
+  | rebuild
 
 type Both { map: PredictMap<u8>, model: SortedMap<Int, u8> }
 
@@ -33,7 +40,7 @@ fn Both.new(keys: [Int], setup: Setup) -> Both {
 fn Both.put(edit self, key: Int, value: u8) {
   before = @map.outlines()
   expect @map.put(key, value) == @model.put(key, value)
-  @expect_local_change(before, key)
+  @expect_local_change(before, key, key)
 }
 
 fn Both.change(edit self, key: Int, value: u8) {
@@ -44,15 +51,40 @@ fn Both.change(edit self, key: Int, value: u8) {
 fn Both.remove(edit self, key: Int) {
   before = @map.outlines()
   expect @map.remove(key) == @model.remove(key)
-  @expect_local_change(before, key)
+  @expect_local_change(before, key, key)
 }
 
-// Only the key's own segment and the two beside it may change, and no buffer may be left overfull.
-fn Both.expect_local_change(self, before: [Outline], key: Int) {
-  owner = before.count(outline => outline.start <= key) - 1
+fn Both.remove_between(edit self, low: Int, high: Int) {
+  before = @map.outlines()
+  keys = @model.iter().at_least(low).at_most(high).map((key, _) => Int(key))
+  for key in keys { _ = @model.remove(key) }
+  expect @map.remove_between(low, high) == keys.size
+  if keys.is_empty() {
+    expect @map.outlines() == before
+    return
+  }
+
+  if @map.is_empty() {
+    expect @map.segment_count() == 1
+  } else {
+    @expect_local_change(before, low, high)
+  }
+
+  // A long segment can only be one that was there before.
+  for outline in @map.outlines() {
+    expect outline.fitted <= @map.options.refit_size
+      or before.any(it => it.line == outline.line and it.fitted == outline.fitted)
+  }
+}
+
+// Only the keys' own segments and the two beside them may change, and no buffer may be left
+// overfull.
+fn Both.expect_local_change(self, before: [Outline], low: Int, high: Int) {
+  first = before.count(outline => outline.start <= low) - 1
+  last = before.count(outline => outline.start <= high) - 1
   after = @map.outlines()
-  expect after.starts_with(before[..max(owner - 1, 0)])
-  expect after.ends_with(before[min(owner + 2, before.size)..])
+  expect after.starts_with(before[..max(first - 1, 0)])
+  expect after.ends_with(before[min(last + 2, before.size)..])
   expect after.all(outline => outline.pending <= @map.options.buffer_size)
 }
 
@@ -101,6 +133,7 @@ test "any steps agree with a sorted map" (start: List<Spot>, steps: List<Step>, 
       :put(spot, value) => both.put(spot.key(), value)
       :change(spot, value) => both.change(spot.key(), value)
       :remove(spot) => both.remove(spot.key())
+      :clear(low, high) => both.remove_between(low.key(), high.key())
       :scan(low, high) => both.scan(low.key(), high.key())
       :refit => both.refit()
       :rebuild => both.map.rebuild()
@@ -126,4 +159,25 @@ test "a map that grows and then drains agrees with a sorted map" (seed: u32, set
 
   both.refit()
   both.expect_same([])
+}
+
+// The ranges run from one key to most of the map, and some keys are over 2^32 apart.
+test "a map whose ranges are removed and filled again agrees with a sorted map" (seed: u32) {
+  var rng = random.new(seed)
+  (span, scale) = (try rng.choice([60, 600]), try rng.choice([1, 1 << 30]))
+  setup = Setup { error: rng.below(4), buffer_size: rng.below(6), refit_size: 1 + rng.below(40) }
+  var both = Both.new(List.filled_by(rng.below(span), _ => rng.below(span) * scale), setup)
+  for _ in 0..12 {
+    for _ in 0..rng.below(span / 5) {
+      key = rng.below(span) * scale
+      if rng.below(4) > 0 { both.put(key, u8(rng.below(256))) } else { both.remove(key) }
+    }
+
+    low = rng.below(span)
+    both.remove_between(low * scale, (low + rng.below(try rng.choice([3, 30, span]))) * scale)
+    both.expect_same([low * scale])
+  }
+
+  both.remove_between(Int.min_value(), Int.max_value())
+  expect both.map.is_empty()
 }

@@ -85,3 +85,44 @@ test "no two short segments in a row could be one" (seed: u32, shape: Shape, swe
     expect_none_could_join(map)
   }
 }
+
+test "removing ranges leaves no two short segments in a row that could be one" (
+  seed: u32,
+  shape: Shape,
+) {
+  var rng = random.new(seed)
+  keys = keys_of(shape, 300, edit rng)
+  options = Options { buffer_size: 0, refit_size: try rng.choice([1, 7, 40, 2048]) }
+  var map = PredictMap<Int>.of_pairs(keys.map(key => (key, 0)), rng.below(4), options)
+  for _ in 0..20 {
+    range = keys[rng.below(300)..].first_items(1 + rng.below(60))
+    map.remove_between(range[0] - rng.below(2), range[range.size - 1] + rng.below(2))
+    expect_none_could_join(map)
+  }
+}
+
+// Some of the new keys wait in segments that have been emptied.
+test "segments that ranges empty don't pile up, and the last leaves just one" (
+  seed: u32,
+  shape: Shape,
+) {
+  var rng = random.new(seed)
+  keys = keys_of(shape, 300, edit rng)
+  options = Options {
+    buffer_size: try rng.choice([1, 5, 64]),
+    refit_size: try rng.choice([1, 7, 2048]),
+  }
+
+  var map = PredictMap<Int>.of_pairs(keys.map(key => (key, 0)), rng.below(2), options)
+  while not map.is_empty() {
+    if map.size > 20 { map.put(keys[rng.below(300)] + rng.below(2), 0) }
+    rank = rng.below(map.size)
+    low = (try map.at_rank(rank)).key - rng.below(30)
+    map.remove_between(low, map.at_rank(rank + rng.below(20))?.key else Int.max_value())
+
+    is_empty = map.outlines().map(outline => outline.fitted + outline.pending == 0)
+    expect (is_empty.size - 1).all_below(at => not (is_empty[at] and is_empty[at + 1]))
+  }
+
+  expect map.segment_count() == 1
+}
