@@ -102,7 +102,7 @@ pub fn PredictMap.of_pairs(
 
   prove segments.sum(segment => segment.keys.size()) == total_size(segments)
   size: Size = segments.sum(segment => segment.keys.size())
-  tally = Tally.of(segments, boundaries, segment => segment.size())
+  tally = Tally.of(segments, boundaries, size)
   PredictMap { error, options, size, directory: Directory.of(boundaries), segments, tally }
 }
 

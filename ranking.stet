@@ -22,7 +22,7 @@ pub fn PredictMap.count_between(self, low: Int, high: Int) -> Size {
 // The entry that has this many others before it, or none if there aren't that many.
 pub fn PredictMap.at_rank(self, rank: Int) -> Entry<V>? {
   if not 0 <= rank < @size { return none }
-  (at, in_segment) = @tally.find(rank, @segments, segment => segment.size())
+  (at, in_segment) = @tally.find(rank, @segments)
   @segments[at].entry_at(in_segment)
 }
 
@@ -48,5 +48,5 @@ pub fn PredictMap.at_or_after(self, key: Int) -> Entry<V>? {
 inline fn PredictMap.count_before(self, key: Int, at: Size) -> Int {
   proved require at < @segments.size
 
-  @tally.count_before(key, at, @segments, segment => segment.size())
+  @tally.count_before(key, at, @segments)
 }

@@ -110,7 +110,7 @@ fn PredictMap.refit_without(
   @segments.replace_range(start + 1, end, others)
   prove identical(@segments, after)
   @size -= lost
-  @tally.replace(start, end, lost, @segments, @directory.boundaries, segment => segment.size())
+  @tally.replace(start, end, lost, @segments, @directory.boundaries)
 }
 
 // Moves the entries out of some segments in a row.

@@ -36,7 +36,7 @@ fn PredictMap.drop_between(edit self, low: Int, high: Int) {
   @size -= lost
   @directory.replace(first, last - 1, [])
   @segments.remove_range(first + 1, last)
-  @tally.replace(first, last, lost, @segments, @directory.boundaries, segment => segment.size())
+  @tally.replace(first, last, lost, @segments, @directory.boundaries)
 }
 
 // Removes a range's entries from the segment that owns `key`. Returns whether that refitted the

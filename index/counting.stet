@@ -4,8 +4,9 @@ part of values
 
 // Within a block, the holes are counted from their bits. A local refit at the default size leaves
 // just one block, which needs no counts.
-const block_words = 32
-const block_size = 64 * block_words
+const block_bits = 11
+const block_size = 1 << block_bits
+const block_words = block_size / 64
 
 // Counts the values before a position.
 pub inline fn Values.count_before(self, at: Size) -> Int {
@@ -52,13 +53,13 @@ simd fn Values.holes_before(self, at: Size) -> Int {
 // It narrows the position down to a block, then to a word, and then to a bit.
 simd fn Values.position_among_holes(self, rank: Size) -> Size {
   if rank + @moved.size >= 64 * @hole_bits.size { return rank + @moved.size }
-  (block, in_block) = if @hole_counts is some(counts) {
-    counts.find(rank, (holes, _, blocks) => blocks * block_size - holes)
+  (block, earlier) = if @hole_counts is some(counts) {
+    counts.last_where((block, holes) => block <= (rank + holes) >> block_bits)
   } else {
-    (0, rank)
+    (0, 0)
   }
 
-  var left = in_block, index = block * block_words
+  var left = rank + earlier - block * block_size, index = block * block_words
   loop {
     count = 64 - @hole_bits[index].count_ones()
     if left < count { break }
@@ -83,7 +84,7 @@ inline fn count_hole(edit hole_counts: Box<Counts>?, at: Size, holes: Size) {
 }
 
 fn add_blocks(edit hole_counts: Box<Counts>?, last: Size, holes: Size) {
-  var counts = hole_counts.take() else Box.of(Counts.of([holes]))
+  var counts = hole_counts.take() else Box.of(Counts.of(holes))
   size = counts.counts.size
   counts.replace(size, size, List.filled(last + 1 - size, 0))
   hole_counts = counts

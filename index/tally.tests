@@ -1,10 +1,20 @@
 import random
+import ./keys { Keys }
+import ./line { flat_line }
 
-// Here a segment is just its size, and the first key that it owns.
+// A tally only looks at their sizes, so their keys can be anything.
+fn segments_of(sizes: [Int]) -> List<Box<Segment<Int>>> {
+  sizes.map(size => {
+    var segment = Segment<Int>.new(flat_line, Keys.new(), [], 0)
+    for key in 0..size { _ = segment.put(key, 0) }
+    Box.of(segment)
+  })
+}
+
 test "any edits and replacements leave the right counts" (seed: u32) {
   var rng = random.new(seed), sizes = List.filled_by(1 + rng.below(150), _ => rng.below(3))
   var firsts = List.filled_by(sizes.size + 1, at => at << 50)
-  var tally = Tally.of(sizes, firsts[1..sizes.size], size => size)
+  var tally = Tally.of(segments_of(sizes), firsts[1..sizes.size], sizes.sum())
   for _ in 0..40 {
     at = rng.below(sizes.size)
     key = rng.between(firsts[at], firsts[at + 1] - 1)
@@ -31,15 +41,14 @@ test "any edits and replacements leave the right counts" (seed: u32) {
       for _ in lost..sizes[at..end].sum() { fresh[rng.below(count)] += 1 }
       sizes.replace_range(at, end, fresh)
       firsts.replace_range(at, end, List.filled_by(count, i => firsts[at] + width / count * i))
-      tally.replace(at, end, lost, sizes, firsts[1..sizes.size], size => size)
+      tally.replace(at, end, lost, segments_of(sizes), firsts[1..sizes.size])
     }
 
+    segments = segments_of(sizes)
     var rank = 0
     for segment, size in sizes {
-      expect tally.count_before(firsts[segment], segment, sizes, it => it) == rank
-      for left in 0..size {
-        expect tally.find(rank + left, sizes, it => it) == (segment, left)
-      }
+      expect tally.count_before(firsts[segment], segment, segments) == rank
+      for left in 0..size { expect tally.find(rank + left, segments) == (segment, left) }
 
       rank += size
     }
