@@ -5,7 +5,7 @@
 // positions, one for each hole, are then away from their own slots.
 
 import ./counts { Counts }
-import ./marks { adds_mark, count_marked, is_marked }
+import ./marks { adds_mark, count_low_bits, count_marked, is_marked }
 import ./ordered { filled, is_ascending, is_rank }
 import ./splicing { Splice, are_holes, are_splices, closed_part, closed_up, spliced, spliced_part }
 
@@ -31,6 +31,7 @@ pub type Values<V: Owned> {
   claim counts_holes(@hole_bits, @items.size + @moved.size, @moved.size)
   claim leads_to(@items.size, @moved, @final_slots)
   claim lodges_in_holes(@items.size, @final_slots, @hole_bits)
+  claim counts_blocks(@hole_counts, @hole_bits)
 
 // Up to this many splices, shifting the later items for each is faster than moving them one by one.
 const few_splices = 12
@@ -86,8 +87,8 @@ pub inline fn Values.remove(edit self, at: Size) -> V? {
   spec last = @items.size - 1
   spec size = @size()
   spec target = if slot == last { -1 } else { slot }
-  count_hole(edit @hole_counts, at, @moved.size)
-  mark(edit @hole_bits, at)
+  proof @holes_add_up()
+  add_hole(edit @hole_bits, edit @hole_counts, at, @moved.size)
   proof marks.one_more_mark(old @hole_bits, @hole_bits, at, size)
   proof if @moved.is_empty() { marks.listed_marks(old @hole_bits, [], size) }
 
@@ -99,8 +100,13 @@ pub inline fn Values.remove(edit self, at: Size) -> V? {
 
 // Leaves a hole at each position from `start` up to `end`.
 pub fn Values.remove_range(edit self, start: Size, end: Size) {
+  proved require start <= end <= @size()
+  claim @is_cleared(old self, start, end)
+
   var at = start
   while at < end and @first_from(at) is some(next) and next < end {
+    invariant start <= at <= end and @is_cleared(old self, start, at)
+
     _ = @remove(next)
     at = next + 1
   }
@@ -182,7 +188,15 @@ pub inline fn Values.run_before(self, start: Size, end: Size) -> [V] {
 
   stop = max(start, end - longest_run)
   for index in reverse stop / 64..min(at / 64 + 1, @hole_bits.size) {
+    invariant every other in 64 * index..end { not is_marked(@hole_bits, other) }
+
     word = @hole_bits[index] & if index == at / 64 { bit_of(at) - 1 } else { u64.max_value() }
+    proof marks.bits_below(@hole_bits[index], at % 64)
+    proof marks.highest_bit(word)
+    prove every other in 64 * index..min(end, 64 * index + 64) {
+      is_marked(@hole_bits, other) == has_bit(word, other - 64 * index)
+    }
+
     if word != 0 { return @items[max(index * 64 + word.bit_width(), stop)..end] }
   }
 
@@ -393,8 +407,7 @@ fn Values.fill(edit self, at: Size, take value: V) {
   @moved.pop()
   @items.push(value)
   @items.swap(restored, slot)
-  if edit @hole_counts is some(counts) { counts.add(at / block_size, -1) }
-  unmark(edit @hole_bits, at)
+  remove_hole(edit @hole_bits, edit @hole_counts, at)
   proof marks.one_more_mark(@hole_bits, old @hole_bits, at, last + 1)
   proof marks.leading_marks(@hole_bits, 0, last + 1)
   if at > restored {
@@ -444,7 +457,7 @@ inline fn pop_onto<V: Owned>(edit items: List<V>, edit stack: List<V>, size: Int
 
 inline fn mark(edit bits: List<u64>, at: Size) {
   proved require not is_marked(bits, at)
-  claim adds_mark(old bits, bits, at)
+  claim adds_mark(old bits, bits, at) and bits.size == max(old bits.size, at / 64 + 1)
 
   if at / 64 >= bits.size { bits.grow_to(at / 64 + 1, 0) }
   bits[at / 64] |= bit_of(at)
@@ -452,7 +465,7 @@ inline fn mark(edit bits: List<u64>, at: Size) {
 
 inline fn unmark(edit bits: List<u64>, at: Size) {
   proved require is_marked(bits, at)
-  claim adds_mark(bits, old bits, at)
+  claim adds_mark(bits, old bits, at) and bits.size == old bits.size
 
   bits[at / 64] &= ~bit_of(at)
 }
@@ -474,6 +487,13 @@ pub spec fn Values.list(self) -> [V?] {
 spec fn Values.value_at(self, at: Int) -> V? {
   slot = final_slot(@items.size, @final_slots, at)
   if is_marked(@hole_bits, at) or not 0 <= slot < @items.size { none } else { some(@items[slot]) }
+}
+
+// Whether there are now holes from `start` up to `end`, and nothing else has changed.
+pub spec fn Values.is_cleared(self, before: Values<V>, start: Int, end: Int) -> Bool {
+  @size() == before.size() and @items.size <= before.items.size and every at in 0..@size() {
+    identical(@list()[at], if start <= at < end { none } else { before.list()[at] })
+  }
 }
 
 pub spec fn Values.has_holes_at(self, holes: [Size]) -> Bool {
