@@ -123,3 +123,51 @@ proof fn splice_keeps_layout<V: Owned>(
     )
   }
 }
+
+proof fn sizes_add_up<V: Owned>(segments: [Box<Segment<V>>], start: Int, end: Int) {
+  require 0 <= start <= end <= segments.size
+  decreases end
+  claim sum_before(sizes_of(segments), end) - sum_before(sizes_of(segments), start)
+    == total_size(segments[start..end])
+
+  if start < end {
+    sizes_add_up(segments, start, end - 1)
+    sums.one_more_item(sizes_of(segments), end - 1)
+  }
+}
+
+// Replacing some segments in a row is a change that the tally can follow.
+proof fn splice_suits_tally<V: Owned>(
+  tally: Tally,
+  segments: [Box<Segment<V>>],
+  start: Int,
+  end: Int,
+  fresh: [Box<Segment<V>>],
+  inner: [Int],
+  after: [Box<Segment<V>>],
+  after_boundaries: [Int],
+) {
+  spec lost = total_size(segments[start..end]) - total_size(fresh)
+
+  require 0 <= start < end <= segments.size, tally.sizes == sizes_of(segments), lost >= 0
+  require identical(after, segments[..start] + fresh + segments[end..]),
+    fresh.size == inner.size + 1
+  require after_boundaries == tally.boundaries[..start] + inner + tally.boundaries[end - 1..]
+  require is_ascending(after_boundaries), segments.size <= any_size, after.size <= any_size
+
+  claim tally.is_replaced_by(sizes_of(after), after_boundaries, start, end, lost)
+  claim sum_before(sizes_of(after), after.size) == tally.total() - lost >= 0
+
+  sizes_add_up(segments, start, end)
+  sizes_add_up(fresh, 0, fresh.size)
+  prove sizes_of(after) == tally.sizes[..start] + sizes_of(fresh) + tally.sizes[end..]
+  sums.replacing_items(tally.sizes, start, end, sizes_of(fresh))
+  sums.sums_never_fall(sizes_of(after))
+  sums.no_more_items(sizes_of(after))
+  prove every at in end..segments.size + 1 {
+    sum_before(sizes_of(after), at + after.size - segments.size)
+      == sum_before(tally.sizes, at) - lost
+  }
+
+  prove sum_before(sizes_of(after), after.size) == tally.total() - lost
+}

@@ -13,7 +13,8 @@ import ./index/keys { Keys }
 import ./index/line
 import ./index/ordered { is_ascending, look_up }
 import ./index/segment { Cursor, Gap, Segment, keys_in, values_in }
-import ./index/tally { Tally }
+import ./index/sums { sum_before }
+import ./index/tally { Tally, sizes_of }
 
 part layout, loading, ranking, refitting, removing, scanning, scanning_back
 
@@ -39,6 +40,10 @@ pub type PredictMap<V: Owned> {
   claim is_laid_out(@segments, @directory.boundaries)
   claim @size == total_size(@segments)
   claim @gap.low >= @gap.high or is_gap_of(@segments, @directory.boundaries, @gap_owner, @gap)
+  claim @tally.sizes == sizes_of(@segments) and @tally.total() == @size
+  claim @tally.boundaries == @directory.boundaries
+  claim (@gap.low >= @gap.high or @tally.growing == @gap_owner)
+    and @tally.shrinking == @next_removal.0
   claim every pub method except [get] { @error == old @error and @options == old @options }
   claim every pub method except [get] {
     if (old self).has_small_buffers() { @has_small_buffers() }
@@ -102,6 +107,9 @@ pub fn PredictMap.of_pairs(
 
   prove segments.sum(segment => segment.keys.size()) == total_size(segments)
   size: Size = segments.sum(segment => segment.keys.size())
+  proof sizes_add_up(segments, 0, segments.size)
+  proof sums.sums_never_fall(sizes_of(segments))
+  proof sums.no_more_items(sizes_of(segments))
   tally = Tally.of(segments, boundaries, size)
   PredictMap { error, options, size, directory: Directory.of(boundaries), segments, tally }
 }
@@ -276,6 +284,7 @@ fn PredictMap.search_and_remove(edit self, key: Int) -> V? {
 
 inline fn PredictMap.remove_fitted(edit self, at: Size, position: Size) -> V? {
   proved require at < @segments.size and position < @segments[at].keys.size()
+  proved require at == @next_removal.0
   spec key = (old @segments)[at].keys.at(position)
   claim identical(result, (old self).value_of(key))
   claim @differs_only_at(old self, key, none)

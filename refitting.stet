@@ -80,6 +80,23 @@ fn PredictMap.refit_without(
   high: Int,
 ) {
   require start < end <= @segments.size, max_size > 0
+  claim low <= high or @size == old @size
+  claim every key: Int {
+    identical(
+      @value_of(key),
+      if low <= key <= high and spans(old @directory.boundaries, start, end, key) {
+        none
+      } else {
+        (old self).value_of(key)
+      },
+    )
+  }
+
+  claim @only_refitted(old self, start, end)
+  claim (old @directory.boundaries)[..start].is_prefix_of(@directory.boundaries)
+  claim every at in start..end + @segments.size - old @segments.size {
+    @segments[at].keys.size() <= max_size
+  }
 
   (@gap, @next_removal) = (Gap {}, (0, 0))
   spec (before, limits) = (@segments, @directory.boundaries)
@@ -92,7 +109,7 @@ fn PredictMap.refit_without(
   hand_on_buffer(edit @segments[end - 1], edit others)
   boundaries = first_keys(others)
 
-  spec fresh = [@segments[start]] + others
+  spec (fresh, inner) = ([@segments[start]] + others, boundaries)
   spec after = before[..start] + fresh + before[end..]
   prove keys_in(fresh) == keys and identical(values_in(fresh), values)
   proof cutting_keeps_entries(fresh, boundaries)
@@ -109,6 +126,9 @@ fn PredictMap.refit_without(
   @directory.replace(start, end - 1, boundaries)
   @segments.replace_range(start + 1, end, others)
   prove identical(@segments, after)
+  proof splice_suits_tally(
+    @tally, before, start, end, fresh, inner, @segments, @directory.boundaries,
+  )
   @size -= lost
   @tally.replace(start, end, lost, @segments, @directory.boundaries)
 }

@@ -4,60 +4,157 @@ part of predictmap
 
 // Removes the entries that `between` would give, and returns how many there were.
 pub fn PredictMap.remove_between(edit self, low: Int, high: Int) -> ignorable Size {
+  claim @is_without(old self, low, high)
+  claim result == (old self).count_of(low, high) and @size == old @size - result
+  claim @keeps_to_refit_size(old self)
+  claim if result == 0 {
+    identical(self, old self)
+  } else if @size == 0 {
+    @segments.size == 1
+  } else {
+    @keeps_segments_beyond(old self, low, high)
+  }
+
   count = @count_between(low, high)
+  proof @ranks_rise()
   if count == 0 { return 0 }
 
-  // This also clears away any distant segments that single removals have left empty.
   if count == @size {
+    // This also clears away any distant segments that single removals have left empty.
     self = PredictMap.new(@error, @options)
-    return count
+  } else {
+    @cut_out(low, high)
   }
+
+  prove @is_without(old self, low, high)
+  proof @ranks_rise()
+  proof @removal_lowers_ranks(old self, low, high, Int.max_value() + 1)
+  count
+}
+
+fn PredictMap.cut_out(edit self, low: Int, high: Int) {
+  proved require low <= high
+  claim @is_without(old self, low, high) and @keeps_segments_beyond(old self, low, high)
+  claim @keeps_options(old self)
 
   (first, last) = (@directory.owner_of(low), @directory.owner_of(high))
   if last > first + 1 { @drop_between(low, high) }
+  spec dropped = self
+  prove owner(@directory.boundaries, low) == first
+  prove owner(@directory.boundaries, high) == min(last, first + 1)
+  prove every key: Int {
+    low <= key <= high or identical(@value_of(key), (old self).value_of(key))
+  }
+
+  prove every key in low..=high {
+    first <= owner(@directory.boundaries, key) <= min(last, first + 1)
+  }
 
   // A refit renumbers the later segments, so these places are counted from the end.
   after_last = @segments.size - min(last, first + 1) - 1
   is_last_worn = last > first and @trim(high, low, high)
+  spec trimmed = self
+  proof @options_stay_kept(dropped, old self)
+  prove every key in low..=high {
+    (owner(@directory.boundaries, key) == first)
+      == (owner(dropped.directory.boundaries, key) == first)
+  }
+
+  prove owner(@directory.boundaries, low) == first
+  prove every key: Int {
+    identical(
+      @value_of(key),
+      if low <= key <= high and owner(@directory.boundaries, key) != first {
+        none
+      } else {
+        dropped.value_of(key)
+      },
+    )
+  }
+
   after_first = @segments.size - first - 1
   is_first_worn = @trim(low, low, high)
+  prove @is_without(old self, low, high) and @shares_ends(old self, first, after_last)
+  proof @options_stay_kept(trimmed, old self)
+  spec cut = self
   if is_first_worn or is_last_worn or last > first + 1 {
     @join_scraps(first, @segments.size - after_first, @segments.size - after_last)
   }
 
-  count
+  proof @options_stay_kept(cut, old self)
 }
 
 // Drops the segments between the two that own these keys. The earlier one takes over their stretch.
 fn PredictMap.drop_between(edit self, low: Int, high: Int) {
+  spec limits = old @directory.boundaries
+  spec start = owner(limits, low)
+  spec end = owner(limits, high)
+  proved require start + 1 < end
+  claim identical(@segments, (old @segments)[..start + 1] + (old @segments)[end..])
+  claim @directory.boundaries == limits[..start] + limits[end - 1..]
+  claim @is_without(old self, limits[start], limits[end - 1] - 1)
+  claim @keeps_options(old self)
+
   (first, last) = (@directory.owner_of(low), @directory.owner_of(high))
-  lost: Size = @count_before(high, last) - @count_before(low, first) - @segments[first].size()
+  spec (before, kept) = (@segments, @segments[first..first + 1])
+  spec after = before[..first] + kept + before[last..]
+  proof sizes_add_up(before, first, last)
+  prove total_size(kept) == before[first].size() <= total_size(before[first..last])
+  proof splice_keeps_layout(
+    before,
+    limits,
+    first,
+    last,
+    kept,
+    [],
+    after,
+    limits[..first] + limits[last - 1..],
+  )
+
+  passed = @tally.count_before(high, last, @segments) - @tally.count_before(low, first, @segments)
+  lost: Size = passed - @segments[first].size()
   (@gap, @next_removal) = (Gap {}, (0, 0))
-  @size -= lost
   @directory.replace(first, last - 1, [])
   @segments.remove_range(first + 1, last)
+  prove identical(@segments, after)
+  proof splice_suits_tally(@tally, before, first, last, kept, [], @segments, @directory.boundaries)
+  @size -= lost
   @tally.replace(first, last, lost, @segments, @directory.boundaries)
 }
 
 // Removes a range's entries from the segment that owns `key`. Returns whether that refitted the
 // segment or emptied it.
 fn PredictMap.trim(edit self, key: Int, low: Int, high: Int) -> Bool {
+  spec limits = old @directory.boundaries
+  spec own = owner(limits, key)
+  proved require low <= high
+  claim every other: Int {
+    identical(
+      @value_of(other),
+      if low <= other <= high and owner(limits, other) == own {
+        none
+      } else {
+        (old self).value_of(other)
+      },
+    )
+  }
+
+  claim @shares_ends(old self, own, limits.size - own)
+    and limits[..own].is_prefix_of(@directory.boundaries)
+  claim @keeps_options(old self)
+
   at = @directory.owner_of(key)
   (start, end) = (@segments[at].cursor_at(low), @segments[at].cursor_after(high))
-  values = @segments[at].values
-
-  // That many holes would only be closed again at once.
-  if end.fitted - start.fitted > @options.buffer_size
-      and values.count_before(end.fitted) - values.count_before(start.fitted)
-        > @options.buffer_size {
+  if @segments[at].has_many_fitted(start, end, @options.buffer_size) {
+    // That many holes would only be closed again at once.
     @refit_without(at, at + 1, @options.refit_size, low, high)
     return true
   }
 
   lost = @segments[at].remove_range(start, end)
   @gap = Gap {}
-  @size -= lost
   @tally.subtract(key, lost)
+  @size -= lost
   if not @segments[at].needs_refit(@options.buffer_size) {
     return lost > 0 and @segments[at].size() == 0
   }
@@ -69,6 +166,10 @@ fn PredictMap.trim(edit self, key: Int, low: Int, high: Int) -> Bool {
 // Joins short segments where one line fits both, or what removals leave would pile up. The two
 // trimmed segments are now those from `start` up to `seam`, and from there up to `end`.
 fn PredictMap.join_scraps(edit self, start: Size, seam: Size, end: Size) {
+  proved require start < seam <= end <= @segments.size
+  claim @has_same_entries(old self) and @keeps_options(old self)
+  claim @shares_ends(old self, start - 1, old @segments.size - end - 1)
+
   @join_if_short(end)
   if seam < end { @join_if_short(seam) }
   @join_if_short(start)
@@ -76,7 +177,73 @@ fn PredictMap.join_scraps(edit self, start: Size, seam: Size, end: Size) {
 
 // Tries this segment, if there is one, with the one before it.
 fn PredictMap.join_if_short(edit self, at: Size) {
+  proved require at <= @segments.size
+  claim @has_same_entries(old self) and @keeps_options(old self)
+  claim @shares_ends(old self, at - 1, old @segments.size - at - 1)
+  claim @segments.size >= at
+
   if 0 < at < @segments.size and @is_short(at - 1) and @is_short(at) and @can_join(at - 1) {
     @refit_range(at - 1, at + 1, @options.refit_size)
   }
+}
+
+// The claims above are written in these terms.
+
+// Whether it has the same entries, apart from those in the range.
+pub spec fn PredictMap.is_without(self, before: PredictMap<V>, low: Int, high: Int) -> Bool {
+  every key: Int {
+    identical(@value_of(key), if low <= key <= high { none } else { before.value_of(key) })
+  }
+}
+
+// Whether all the segments are as they were, with their lines, entries and waiting edits, apart
+// from those that owned part of the range and one on either side.
+pub spec fn PredictMap.keeps_segments_beyond(
+  self,
+  before: PredictMap<V>,
+  low: Int,
+  high: Int,
+) -> Bool {
+  limits = before.directory.boundaries
+  @shares_ends(before, owner(limits, low) - 1, limits.size - owner(limits, high) - 1)
+}
+
+// Whether this many segments at the start and at the end are as they were.
+spec fn PredictMap.shares_ends(self, before: PredictMap<V>, head: Int, tail: Int) -> Bool {
+  growth = @segments.size - before.segments.size
+  max(head, 0) + max(tail, 0) < min(@segments.size, before.segments.size)
+    and (every at in 0..head { identical(@segments[at], before.segments[at]) })
+    and every at in @segments.size - tail..@segments.size {
+      identical(@segments[at], before.segments[at - growth])
+    }
+}
+
+// Whether its buffers are still small, and each segment that's over `refit_size` was there already.
+spec fn PredictMap.keeps_options(self, before: PredictMap<V>) -> Bool {
+  @error == before.error
+    and @options == before.options
+    and (@has_small_buffers() or not before.has_small_buffers())
+    and every segment in @segments {
+      segment.keys.size() <= @options.refit_size
+        or any earlier in before.segments { segment.has_fit_of(earlier) }
+    }
+}
+
+proof fn PredictMap.removal_lowers_ranks(
+  self,
+  before: PredictMap<V>,
+  low: Int,
+  high: Int,
+  key: Int,
+) {
+  require @is_without(before, low, high), Int.min_value() <= low <= high, key <= Int.max_value() + 1
+  decreases key - Int.min_value()
+  claim @rank_of(key) == before.rank_of(key) - before.count_of(low, min(high, key - 1))
+
+  if key > Int.min_value() { @removal_lowers_ranks(before, low, high, key - 1) }
+}
+
+proof fn PredictMap.options_stay_kept(self, since: PredictMap<V>, before: PredictMap<V>) {
+  require @keeps_options(since), since.keeps_options(before)
+  claim @keeps_options(before)
 }

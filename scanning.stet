@@ -72,7 +72,7 @@ pub Scan<V> is Iterator {
 }
 
 fn PredictMap.span(self, low: Int, high: Int, order: Order) -> Span {
-  claim @has_span(result)
+  claim @has_span(result) and @has_backward_span(result)
   claim every key: Int {
     identical(@value_in(result, key), if low <= key <= high { @value_of(key) } else { none })
   }

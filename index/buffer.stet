@@ -72,6 +72,16 @@ pub fn Buffer.remove(edit self, key: Int) -> V? {
 }
 
 pub fn Buffer.remove_range(edit self, start: Size, end: Size) {
+  proved require start <= end <= @keys.size
+  claim @keys.size == old @keys.size - (end - start)
+  claim every key in @keys { (old @keys).has(key) }
+  claim every key: Int {
+    identical(
+      @value_of(key),
+      if start <= ((old @keys).find(key) else -1) < end { none } else { (old self).value_of(key) },
+    )
+  }
+
   @keys.remove_range(start, end)
   @values.remove_range(start, end)
 }

@@ -96,6 +96,13 @@ pub fn Entries.append(edit self, take more: Entries<V>) {
 
 // Removes the entries from `low` to `high`, and returns how many there were.
 pub fn Entries.remove_between(edit self, low: Int, high: Int) -> Size {
+  proved require @is_paired(), low <= high
+  claim @is_paired() and @values.size == old @values.size - result
+  claim every key in @keys.list() { (old @keys).list().has(key) }
+  claim every key: Int {
+    identical(@value_of(key), if low <= key <= high { none } else { (old self).value_of(key) })
+  }
+
   start = @keys.rank(low)
   end = if high == Int.max_value() { @keys.size() } else { @keys.rank(high + 1) }
   @keys.remove_range(start, end)

@@ -11,6 +11,16 @@ pub spec fn is_rank(keys: [Int], key: Int, rank: Int) -> Bool {
   0 <= rank <= keys.size and every at in 0..keys.size { (keys[at] < key) == (at < rank) }
 }
 
+// The number of ascending keys that are less than this one.
+pub spec fn rank_in(keys: [Int], key: Int) -> Int {
+  opaque
+
+  claim 0 <= result <= keys.size
+  claim if is_ascending(keys) { is_rank(keys, key, result) }
+
+  keys.find_where(other => other >= key) else keys.size
+}
+
 // The value that's in the same position as the key.
 pub spec fn look_up<V: Owned>(keys: [Int], values: [V], key: Int) -> V? {
   if keys.find(key) is some(at) and at < values.size { some(values[at]) } else { none }
@@ -47,4 +57,10 @@ pub proof fn look_up_joined<V: Owned>(keys: [Int], values: [V], more_keys: [Int]
       look_up(keys, values, key) else look_up(more_keys, more, key),
     )
   }
+}
+
+pub proof fn one_more_key(keys: [Int], key: Int) {
+  require is_ascending(keys)
+  claim rank_in(keys, key + 1) == rank_in(keys, key) + Int(keys.has(key))
+  claim if keys.has(key) { keys.find(key) == rank_in(keys, key) }
 }

@@ -15,7 +15,7 @@ const most_prefetched = 256
 
 // The place just before the first key that's at least this one.
 pub inline fn Segment.cursor_at(self, key: Int) -> Cursor {
-  claim @is_cut(result)
+  claim @is_cut(result) and @is_place_of(result, key)
   claim every other: Int {
     @is_after(result, other) == (@has_slot(other) and other >= key)
   }
@@ -25,7 +25,7 @@ pub inline fn Segment.cursor_at(self, key: Int) -> Cursor {
 
 // The place just after the last key that's at most this one.
 pub inline fn Segment.cursor_after(self, key: Int) -> Cursor {
-  claim @is_cut(result)
+  claim @is_cut(result) and @is_place_of(result, key + 1)
   claim every other: Int {
     @is_after(result, other) == (@has_slot(other) and other > key)
   }
@@ -170,10 +170,18 @@ pub spec fn Segment.is_after(self, cursor: Cursor, key: Int) -> Bool {
     or (@added.keys.find(key) else -1) >= cursor.added
 }
 
+// Whether just the keys that are less than this one come before the place.
+pub spec fn Segment.is_place_of(self, cursor: Cursor, key: Int) -> Bool {
+  cursor.fitted == rank_in(@keys.list(), key) and cursor.added == rank_in(@added.keys, key)
+}
+
+pub spec fn Segment.has_place(self, cursor: Cursor) -> Bool {
+  cursor.fitted <= @keys.size() and cursor.added <= @added.keys.size
+}
+
 // Whether no waiting key before this place is above a fitted key that's after it.
 pub spec fn Segment.is_cut(self, cursor: Cursor) -> Bool {
-  cursor.fitted <= @keys.size()
-    and cursor.added <= @added.keys.size
+  @has_place(cursor)
     and (cursor.added == 0
       or cursor.fitted == @keys.size()
       or @added.keys[cursor.added - 1] < @keys.list()[cursor.fitted])

@@ -6,7 +6,7 @@ import ./fit { Piece, are_pieces_of }
 import ./guide { Guide, stays_near_keys, stays_near_rank }
 import ./keys { Keys, listed }
 import ./line { Line }
-import ./ordered { is_ascending, is_rank, look_up, look_up_live }
+import ./ordered { is_ascending, is_rank, look_up, look_up_live, rank_in }
 import ./values { Values }
 
 part backward, ranking, runs
@@ -135,6 +135,23 @@ pub fn Segment.remove_waiting(edit self, key: Int) -> V? {
 
 // Removes the entries between two places as single removals would. Returns how many there were.
 pub fn Segment.remove_range(edit self, start: Cursor, end: Cursor) -> Size {
+  proved require @has_place(end), start.fitted <= end.fitted, start.added <= end.added
+  claim @size() == (old self).size() - result and @has_fit_of(old self)
+  claim every key: Int {
+    identical(
+      @value_of(key),
+      if (old self).is_after(start, key) and not (old self).is_after(end, key) {
+        none
+      } else {
+        (old self).value_of(key)
+      },
+    )
+  }
+
+  claim every key: Int {
+    if @has_slot(key) { (old self).has_slot(key) }
+  }
+
   size = @size()
   @added.remove_range(start.added, end.added)
   @values.remove_range(start.fitted, end.fitted)
@@ -327,6 +344,10 @@ pub spec fn Segment.differs_only_at(self, before: Segment<V>, key: Int, value: V
 // Whether it has the same line and fitted keys, apart from any new ones at its end.
 pub spec fn Segment.carries_on(self, before: Segment<V>) -> Bool {
   @line == before.line and before.keys.list().is_prefix_of(@keys.list())
+}
+
+pub spec fn Segment.has_fit_of(self, before: Segment<V>) -> Bool {
+  @line == before.line and @keys.list() == before.keys.list()
 }
 
 // Whether it's as a fit would leave it.
