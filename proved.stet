@@ -40,6 +40,69 @@ pub fn scan_all(map: PredictMap<Int>, low: Int, high: Int) -> List<(Int, Int)> {
   }
 }
 
+// A backward scan gives those same entries, from the greatest to the least.
+pub fn scan_all_backward(map: PredictMap<Int>, low: Int, high: Int) -> List<(Int, Int)> {
+  claim every j in 0..result.size {
+    every i in 0..j { result[i].0 > result[j].0 }
+  }
+
+  claim every pair in result { low <= pair.0 <= high and map.get(pair.0) == pair.1 }
+  claim every key in low..=high {
+    if map.has(key) {
+      any pair in result { pair.0 == key }
+    }
+  }
+
+  prove every key: Int { identical(map.get(key), map.value_of(key)) }
+  var scan = map.backward_between(low, high), pairs = List<(Int, Int)>()
+  loop {
+    invariant every key: Int {
+      if pairs.size > 0 and key >= pairs[pairs.size - 1].0 {
+        scan.value_ahead(key) is none
+          and (key > high or map.value_of(key) is none or any pair in pairs { pair.0 == key })
+      } else {
+        scan.value_ahead(key) == if low <= key <= high { map.value_of(key) } else { none }
+      }
+    }
+
+    entry = scan.next() else return pairs
+    pairs.push((entry.key, entry.value))
+  }
+}
+
+// The entry at a rank is the one that a scan of everything gives after that many others, and its
+// key has that rank.
+pub fn scan_to_rank(map: PredictMap<Int>, rank: Size) -> (Int, Int)? {
+  claim if result is some((key, value)) {
+    map.at_rank(rank) is some(found)
+      and found.key == key
+      and found.value == value
+      and map.rank(key) == rank
+  } else {
+    map.at_rank(rank) is none
+  }
+
+  proof map.ranks_rise()
+  var scan = map.iter(), passed: Size = 0
+  spec var low = Int.min_value()
+  loop {
+    invariant Int.min_value() <= low <= Int.max_value() + 1 and passed == map.rank_of(low) <= rank
+    invariant every key: Int {
+      scan.value_ahead(key) == if key >= low { map.value_of(key) } else { none }
+    }
+
+    entry = scan.next() else {
+      proof map.rank_stays(low, Int.max_value() + 1)
+      return none
+    }
+
+    proof map.rank_stays(low, entry.key)
+    if passed == rank { return (entry.key, entry.value) }
+    passed += 1
+    spec low = entry.key + 1
+  }
+}
+
 pub type Change = put(Int, Text) | remove(Int) | refit | rebuild
 
 // A stored value is still found after any edits to other keys, and any refits.
@@ -90,6 +153,10 @@ pub fn search_every_way(edit map: PredictMap<Int>, key: Int) {
   _ = map.has(key)
   var scan = map.between(key, Int.max_value())
   _ = scan.next()
+  var backward = map.backward_between(Int.min_value(), key)
+  _ = backward.next()
+  _ = (map.at_or_before(key), map.at_or_after(key), map.count_between(0, key))
   map.put(key, 0)
   map.remove(key)
+  map.remove_between(0, key)
 }

@@ -16,6 +16,8 @@ test "a scan of an edited map" (
 
   in_range = List.filled_by(30, key => key).filter(key => low <= key <= high)
   expect scan_all(map, low, high) == in_range.filter_map(key => some((key, Int(try map.get(key)))))
+  expect scan_all_backward(map, low, high) == scan_all(map, low, high).reversed()
+  expect scan_to_rank(map, low) == scan_all(map, 0, 29).get(low)
 }
 
 test "a value among others" (keys: List<Near>, key: Near, changes: List<Change>) {

@@ -164,6 +164,14 @@ proof fn PredictMap.rank_rises(self, key: Int, later: Int) {
   if key < later { @rank_rises(key, later - 1) }
 }
 
+pub proof fn PredictMap.rank_stays(self, key: Int, later: Int) {
+  require Int.min_value() <= key <= later <= Int.max_value() + 1, @has_none(key, later - 1)
+  decreases later - key
+  claim @rank_of(later) == @rank_of(key)
+
+  if key < later { @rank_stays(key, later - 1) }
+}
+
 // Each entry adds one to the rank of every later key, and there are `size` of them.
 pub proof fn PredictMap.ranks_rise(self) {
   claim @rank_of(Int.max_value() + 1) == @size

@@ -30,7 +30,7 @@ pub spec fn adds_mark(bits: [u64], more: [u64], at: Int) -> Bool {
 }
 
 pub proof fn one_more_mark(bits: [u64], more: [u64], at: Size, end: Int) {
-  require adds_mark(bits, more, at)
+  require adds_mark(bits, more, at), bits.size <= 1 << 56, more.size <= 1 << 56
   decreases end
   claim count_marked(more, end) == count_marked(bits, end) + Int(at < end)
 

@@ -34,6 +34,18 @@ fn store<V: Owned>(kind: Str, make: fn(Int) -> V) {
   if map.iter().count() != 299 or map.between(-4, 4).count() != 6 or map.prediction(1) is none {
     panic("the map keeps each {kind}")
   }
+
+  if map.remove_between(-100, 90) != 100
+      or map.backward().count() != 199
+      or map.backward_between(0, 95).count() != 5
+      or map.count_between(0, 95) != 5
+      or map.at_rank(map.rank(0))?.key != 91
+      or map.at_or_before(0)?.key != -121
+      or map.at_or_after(0)?.key != 91
+      or map.first()?.key != -39_601
+      or map.last()?.key != 100 {
+    panic("the map orders each {kind}")
+  }
 }
 
 fn main() {

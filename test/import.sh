@@ -24,6 +24,9 @@ fn main() {
   if edit log.get(60) is some(reading) { reading.level = 2.5 }
   log.refit()
   Console.print(log.between(60, 180).map(entry => "{entry.key}={entry.value.level}").join(" "))
+  log.remove_between(200, 400)
+  Console.print(log.backward().map(entry => "{log.rank(entry.key)}:{entry.key}").join(" "))
+  Console.print("{log.at_or_before(400)?.key else 0} {log.at_or_after(200)?.key else 0}")
 
   var alarms = PredictMap<Alarm>.new(8), days = PredictMap<PredictMap<Reading>>.new(8)
   alarms.put(60, Alarm { limit: 3, hook: halve })
@@ -35,4 +38,6 @@ END
 stet add "$package" local/predictmap
 stet release
 test "$(out/main)" = "60=2.5 90=1.5 180=0.5
-3 9"
+5:480 4:420 3:180 2:90 1:60 0:0
+180 420
+3 6"
