@@ -65,6 +65,18 @@ inline fn Segment.waiting_run_before(self, start: Cursor, edit cursor: Cursor) -
     )
   }
 
+  // The prover only needs this for some types of value, so `--prune` would wrongly drop it.
+  prove every key in @keys.list() {
+    key < whole[0] or @is_after(old cursor, key) or not @is_after(start, key)
+  }
+
+  // The same goes for this one.
+  prove every key in whole {
+    @is_after(start, key)
+      and not @is_after(old cursor, key)
+      and identical(@value_of(key), @added.value_of(key))
+  }
+
   run
 }
 

@@ -82,6 +82,8 @@ pub fn Buffer.remove_range(edit self, start: Size, end: Size) {
     )
   }
 
+  // The prover only needs this for some types of value, so `--prune` would wrongly drop it.
+  proof ordered.look_up_without(@keys, @values, start, end)
   @keys.remove_range(start, end)
   @values.remove_range(start, end)
 }

@@ -105,6 +105,9 @@ pub fn Entries.remove_between(edit self, low: Int, high: Int) -> Size {
 
   start = @keys.rank(low)
   end = if high == Int.max_value() { @keys.size() } else { @keys.rank(high + 1) }
+
+  // The prover only needs this for some types of value, so `--prune` would wrongly drop it.
+  proof ordered.look_up_without(@keys.list(), @values, start, end)
   @keys.remove_range(start, end)
   @values.remove_range(start, end)
 

@@ -64,3 +64,25 @@ pub proof fn one_more_key(keys: [Int], key: Int) {
   claim rank_in(keys, key + 1) == rank_in(keys, key) + Int(keys.has(key))
   claim if keys.has(key) { keys.find(key) == rank_in(keys, key) }
 }
+
+pub proof fn look_up_without<V: Owned>(keys: [Int], values: [V], start: Int, end: Int) {
+  spec rest = values[..start] + values[end..]
+
+  require is_ascending(keys), keys.size == values.size, 0 <= start <= end <= keys.size
+
+  claim every key: Int {
+    identical(
+      look_up(keys[..start] + keys[end..], rest, key),
+      if start <= (keys.find(key) else -1) < end { none } else { look_up(keys, values, key) },
+    )
+  }
+
+  // The prover only needs this for some types of value, so `--prune` would wrongly drop it.
+  proof {
+    look_up_joined(keys[..start], values[..start], keys[end..], values[end..])
+    look_up_joined(keys[..start], values[..start], keys[start..end], values[start..end])
+    look_up_joined(keys[..end], values[..end], keys[end..], values[end..])
+    prove identical(values[..start] + values[start..end], values[..end])
+    prove identical(values[..end] + values[end..], values)
+  }
+}
