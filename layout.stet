@@ -130,10 +130,7 @@ proof fn sizes_add_up<V: Owned>(segments: [Box<Segment<V>>], start: Int, end: In
   claim sum_before(sizes_of(segments), end) - sum_before(sizes_of(segments), start)
     == total_size(segments[start..end])
 
-  if start < end {
-    sizes_add_up(segments, start, end - 1)
-    sums.one_more_item(sizes_of(segments), end - 1)
-  }
+  if start < end { sizes_add_up(segments, start, end - 1) }
 }
 
 // Replacing some segments in a row is a change that the tally can follow.

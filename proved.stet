@@ -91,10 +91,7 @@ pub fn scan_to_rank(map: PredictMap<Int>, rank: Size) -> (Int, Int)? {
       scan.value_ahead(key) == if key >= low { map.value_of(key) } else { none }
     }
 
-    entry = scan.next() else {
-      proof map.rank_stays(low, Int.max_value() + 1)
-      return none
-    }
+    entry = scan.next() else return none
 
     proof map.rank_stays(low, entry.key)
     if passed == rank { return (entry.key, entry.value) }

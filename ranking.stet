@@ -146,22 +146,12 @@ proof fn PredictMap.ranks_add_up(self, key: Int) {
 
   previous = owner(@directory.boundaries, key - 1)
   if key > Int.min_value() { @ranks_add_up(key - 1) }
+
+  // At a boundary, all of one segment's entries are earlier, and none of the next one's.
   prove previous == at or (previous == at - 1 and @directory.boundaries[previous] == key)
-  prove key > Int.min_value() or previous == 0
-  sums.one_more_item(@tally.sizes, previous)
   @segments[previous].outer_ranks(key)
   @segments[at].outer_ranks(key)
-  prove @rank_of(key) == sum_before(@tally.sizes, at) + @segments[at].rank_of(key)
   @segments[at].one_more_key(key)
-}
-
-proof fn PredictMap.rank_rises(self, key: Int, later: Int) {
-  require Int.min_value() <= key <= later
-  decreases later - key
-  claim 0 <= @rank_of(key)
-    and @rank_of(key) + Int(key < later and @value_of(key) is not none) <= @rank_of(later)
-
-  if key < later { @rank_rises(key, later - 1) }
 }
 
 pub proof fn PredictMap.rank_stays(self, key: Int, later: Int) {
@@ -180,12 +170,9 @@ pub proof fn PredictMap.ranks_rise(self) {
       0 <= @rank_of(key)
         and @rank_of(key) + Int(key < later and @value_of(key) is not none) <= @rank_of(later)
     }
-  } by {
-    @rank_rises(key, later)
   }
 
   last = @segments.size - 1
-  prove owner(@directory.boundaries, Int.max_value()) == last
   @ranks_add_up(Int.max_value())
   @segments[last].outer_ranks(Int.max_value() + 1)
   sums.one_more_item(@tally.sizes, last)

@@ -135,8 +135,6 @@ inline fn add_hole(edit bits: List<u64>, edit hole_counts: Box<Counts>?, at: Siz
   mark(edit bits, at)
   prove every end in 0..block_size * block_count(hole_counts) + 1 {
     count_marked(bits, end) == count_marked(old bits, end) + Int(at < end)
-  } by {
-    marks.one_more_mark(old bits, bits, at, end)
   }
 }
 
@@ -145,12 +143,6 @@ inline fn remove_hole(edit bits: List<u64>, edit hole_counts: Box<Counts>?, at: 
   claim adds_mark(bits, old bits, at) and counts_blocks(hole_counts, bits)
 
   unmark(edit bits, at)
-  prove every end in 0..block_size * block_count(hole_counts) + 1 {
-    count_marked(old bits, end) == count_marked(bits, end) + Int(at < end)
-  } by {
-    marks.one_more_mark(bits, old bits, at, end)
-  }
-
   if edit hole_counts is some(counts) { counts.add(at / block_size, -1) }
 }
 
@@ -198,7 +190,6 @@ spec fn marks_add_up(bits: [u64], holes: Int) -> Bool {
 proof fn Values.holes_add_up(self) {
   claim marks_add_up(@hole_bits, @moved.size) and count_marked(@hole_bits, @size()) == @moved.size
 
-  marks.no_later_marks(@hole_bits, if @moved.is_empty() { 0 } else { @size() })
   marks.no_later_marks(@hole_bits, 64 * @hole_bits.size)
 }
 
@@ -212,12 +203,4 @@ pub proof fn Values.ranks_are_right(self) {
   }
 
   claim every at in 0..@size() + 1 { at - @hole_count() <= @rank_at(at) }
-
-  @holes_add_up()
-  marks.marks_grow_slowly(@hole_bits)
-}
-
-pub proof fn Values.one_more_position(self, at: Int) {
-  require 0 <= at < @size()
-  claim @rank_at(at + 1) == @rank_at(at) + Int(@list()[at] is not none)
 }

@@ -20,8 +20,6 @@ const block = 32
 pub fn Counts.of(count: Size) -> Counts {
   claim result.counts == [count] and result.total(1) == count
 
-  proof sums.one_more_item([count], 0)
-  proof sums.no_more_items([count])
   Counts { counts: [count], middle: [count], top: [count] }
 }
 
@@ -124,7 +122,6 @@ simd fn sum_blocks(counts: [Int], edit block_sums: List<Int>, first: Size) {
   claim every at in 0..first + 1 { sum_before(block_sums, at) == sum_before(old block_sums, at) }
 
   proof sums.no_more_items(counts)
-  proof sums.replacing_items(block_sums, first, block_sums.size, [])
   block_sums.truncate(first)
   for index in first..counts.size.ceil_div(block) {
     invariant block_sums.size == index

@@ -79,18 +79,6 @@ pub proof fn no_later_marks(bits: [u64], start: Int) {
   }
 }
 
-pub proof fn marks_grow_slowly(bits: [u64]) {
-  claim every start: Size {
-    every end: Size {
-      if start < end {
-        0
-          <= count_marked(bits, end) - count_marked(bits, start)
-          < end - start + Int(is_marked(bits, start))
-      }
-    }
-  }
-}
-
 pub proof fn one_more_bit(word: u64, bit: Int) {
   require 0 <= bit < 64
   claim count_low_bits(word, bit) + Int(has_bit(word, bit))
@@ -124,11 +112,4 @@ pub proof fn highest_bit(word: u64) {
   }
 
   claim if word != 0 { has_bit(word, word.bit_width() - 1) }
-}
-
-pub proof fn bits_below(word: u64, bit: Int) {
-  require 0 <= bit < 64
-  claim every k in 0..64 {
-    has_bit(word & ((u64(1) << bit) - 1), k) == (k < bit and has_bit(word, k))
-  }
 }

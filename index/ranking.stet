@@ -146,7 +146,6 @@ proof fn Segment.waiting_ranks_rise(self, at: Int, later: Int) {
   claim @waiting_rank(at) <= @waiting_rank(later)
 
   @values.ranks_are_right()
-  prove rank_in(@keys.list(), @added.keys[at]) <= rank_in(@keys.list(), @added.keys[later])
 }
 
 pub proof fn Segment.one_more_key(self, key: Int) {
@@ -154,7 +153,6 @@ pub proof fn Segment.one_more_key(self, key: Int) {
 
   ordered.one_more_key(@keys.list(), key)
   ordered.one_more_key(@added.keys, key)
-  if @keys.list().has(key) { @values.one_more_position(rank_in(@keys.list(), key)) }
 }
 
 pub proof fn Segment.outer_ranks(self, key: Int) {

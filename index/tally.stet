@@ -75,8 +75,6 @@ pub inline fn Tally.add_one(edit self) {
   claim @is_changed(old self, @growing, 1)
 
   proof sums.changing_an_item(@sizes, @growing, 1)
-  proof sums.sums_never_fall(@sizes)
-  proof sums.no_more_items(@sizes)
   @puts.count += 1
   @sizes = proof_only(@sizes.with_item_at(@growing, @sizes[@growing] + 1))
 }
@@ -96,8 +94,6 @@ pub inline fn Tally.remove_one(edit self) {
   proved require @sizes[@shrinking] > 0
   claim @is_changed(old self, @shrinking, -1)
 
-  proof sums.changing_an_item(@sizes, @shrinking, -1)
-  proof sums.sums_never_fall(@sizes.with_item_at(@shrinking, @sizes[@shrinking] - 1))
   @removals.count += 1
   @sizes = proof_only(@sizes.with_item_at(@shrinking, @sizes[@shrinking] - 1))
 }
@@ -203,7 +199,6 @@ fn Tally.merge(edit self, start: Size, end: Size) -> Size {
   if end <= @starts[first + 1] { return first }
   next = @starts.partition_point(other => other < end)
   count = @entries.total_before(next) - @entries.total_before(first)
-  proof sums.one_more_item([count], 0)
   @entries.replace(first, next, [count])
   @groups.replace(first, next - 1, [])
   @starts.remove_range(first + 1, next)
@@ -257,9 +252,6 @@ fn even_cuts(start: Size, end: Size) -> List<Size> {
   width = (end - start).ceil_div((end - start).ceil_div(largest_group))
   var cuts: List<Size> = [start], next = start + width
   while next < end {
-    invariant cuts.size > 0 and cuts[0] == start and is_ascending(cuts)
-    invariant every cut in cuts { cut < next and cut < end }
-
     cuts.push(next)
     next += width
   }

@@ -191,7 +191,6 @@ pub inline fn Values.run_before(self, start: Size, end: Size) -> [V] {
     invariant every other in 64 * index..end { not is_marked(@hole_bits, other) }
 
     word = @hole_bits[index] & if index == at / 64 { bit_of(at) - 1 } else { u64.max_value() }
-    proof marks.bits_below(@hole_bits[index], at % 64)
     proof marks.highest_bit(word)
     prove every other in 64 * index..min(end, 64 * index + 64) {
       is_marked(@hole_bits, other) == has_bit(word, other - 64 * index)
