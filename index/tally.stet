@@ -40,7 +40,7 @@ inline fn Streak.before(self, group: Size) -> Size {
   if @group < group { @count } else { 0 }
 }
 
-const largest_group = 16
+const largest_group = 32
 
 pub fn Tally.of<V: Owned>(segments: [Box<Segment<V>>], boundaries: [Int], total: Size) -> Tally {
   spec sizes = sizes_of(segments)
