@@ -75,6 +75,7 @@ pub data Prediction { segment: Size, predicted: Size, actual: Size }
 pub fn PredictMap.new(error: Size, options: Options = Options {}) -> PredictMap<V> {
   claim result.error == error and result.options == options and result.has_small_buffers()
   claim result.size == 0 and every key: Int { result.value_of(key) is none }
+  claim result.segments.size == 1
 
   PredictMap.of_pairs([], error, options)
 }
@@ -88,6 +89,7 @@ pub fn PredictMap.of_pairs(
 ) -> PredictMap<V> {
   claim result.error == error and result.options == options and result.has_small_buffers()
   claim result.size <= old pairs.size
+  claim result.size > 0 or result.segments.size == 1
   claim every keys: List<Int> {
     if are_keys_of(keys, old pairs) { result.size == keys.size }
   }

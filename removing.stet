@@ -18,17 +18,12 @@ pub fn PredictMap.remove_between(edit self, low: Int, high: Int) -> ignorable Si
   count = @count_between(low, high)
   proof @ranks_rise()
   if count == 0 { return 0 }
-
-  if count == @size {
-    // This also clears away any distant segments that single removals have left empty.
-    self = PredictMap.new(@error, @options)
-  } else {
-    @cut_out(low, high)
-  }
-
-  prove @is_without(old self, low, high)
+  @cut_out(low, high)
   proof @ranks_rise()
   proof @removal_lowers_ranks(old self, low, high, Int.max_value() + 1)
+
+  // Single removals may have left distant segments empty.
+  if @size == 0 and @segments.size > 1 { self = PredictMap.new(@error, @options) }
   count
 }
 
