@@ -1,7 +1,7 @@
 # predictmap
 A sorted map with Int keys, indexed by a few straight lines. Timestamps and serial numbers tend to rise at a steady rate, so a line can guess where each one is stored. You choose how many positions a guess may be off by. The map cuts its keys into segments that each meet that error, in exact arithmetic, and a lookup only searches around the guess.
 
-Add it to your program with `stet add PATH/TO/THIS/FOLDER local/predictmap`. Your first `stet release` proves some of its claims again, which takes 10 to 20 s for each type of value that you store. To store a function, put it in a record, since those proofs fail for a bare one.
+Add it to your program with `stet add PATH/TO/THIS/FOLDER local/predictmap`. Your first `stet release` proves some of its claims again, which takes about half a minute for each type of value that you store. To store a function, put it in a record, since those proofs fail for a bare one.
 
 ```stet
 import local/predictmap { PredictMap }
@@ -18,6 +18,10 @@ fn main() {
 
   // This prints the entries at 60, 90 and 180.
   for entry in log.between(60, 180) { Console.print("{entry.key}: {entry.value}") }
+
+  // Keep just the newest 1000.
+  if log.at_rank(log.size - 1001) is some(cut) { log.remove_between(0, cut.key) }
+  Console.print("{log.size} left, from {log.first()?.key else 0}")  // 1000 left, from 5940000
 }
 ```
 
@@ -30,11 +34,20 @@ demo/main.stet is a longer example, which shows the segments as they change.
 | `get(key)`, `has(key)` | Looks a key up. You can change the value that `get` returns in place. |
 | `put(key, value)`, `remove(key)` | Edits the map, and returns the key's old value if it had one. |
 | `between(low, high)`, `iter()` | Scans a range, or everything, in ascending order. **Both ends are included.** |
+| `backward_between(low, high)`, `backward()` | Scans the same entries in descending order. The low end still comes first. |
+| `first()`, `last()` | Gives the entry with the least or the greatest key, or none if the map is empty. |
+| `at_or_before(key)`, `at_or_after(key)` | Gives the key's entry, or else the nearest one on that side, or none. |
+| `rank(key)` | Counts the entries with smaller keys. The key needn't be in the map. |
+| `count_between(low, high)` | Counts the entries in a range. |
+| `at_rank(rank)` | Gives the entry that has that many others before it, or none if there's no such entry. |
+| `remove_between(low, high)` | Removes every entry in a range, and returns how many there were. |
 | `size`, `is_empty()` | Counts the entries. |
 | `refit()` | Absorbs every waiting edit now, by local refits. |
 | `rebuild()` | Fits the whole map again, with the fewest segments. |
 | `prediction(key)` | Gives a fitted key's predicted position and its real one. |
 | `outlines()`, `segment_count()`, `pending()` | Describes the segments and their lines, and counts the waiting edits. |
+
+An entry has a `key`, and a `value` that's borrowed from the map. Every range includes both ends, and is empty if `low` is above `high`. Unlike a prediction's positions, ranks run over the whole map, count waiting keys and skip removed ones. No call that only reads the map sets off a refit.
 
 ## Edits and refits
 A new key waits in its segment's buffer, and a removed one leaves a hole. Lookups and scans see both at once, so you never have to call `refit`. When too many are waiting, that segment is refitted, and a short neighbor on either side joins it if one line fits both. `new` and `of_pairs` take `Options` as their last argument, as in `Options { buffer_size: 16 }`:
@@ -44,6 +57,8 @@ A new key waits in its segment's buffer, and a removed one leaves a hole. Lookup
 | `buffer_size` | 64 | The most edits that may wait in one segment. |
 | `refit_size` | 2048 | The most keys that a local refit puts in one segment, which keeps later refits short. New keys at a segment's end that its line already predicts don't count against it. |
 
+`remove_between` drops the segments that lie inside its range, and trims the two at its ends. Those are refitted if too many edits would wait, and short ones then join where one line fits both. A range that holds nothing changes nothing, and one that empties the map leaves a single segment.
+
 ## Speed
 It suits maps that are mostly read or appended to. An entry takes 4 bytes for its key plus the size of its value, or 8 for its key in a segment whose keys span 2^32 or more.
 
@@ -51,42 +66,63 @@ bench/log/main.stet takes a log of 5 million microsecond timestamps through its 
 
 | | ms |
 |-|-:|
-| Load 5 million pairs | 55 |
-| 5 million lookups at random | 365 |
-| 500,000 scans of 100 ms | 170 |
-| 5 million newer puts, with one in 50 late | 70 |
-| The same, but swapped with a later key (`swapped` in place of `late`) | 330 |
-| Remove the 5 million oldest keys | 120 |
-| 500,000 removals at random | 170 |
-| 500,000 puts at random | 190 |
-| Scan everything | 14 |
+| Load 5 million pairs | 20 to 60 |
+| 5 million lookups at random | 260 |
+| 500,000 scans of 100 ms | 140 |
+| 5 million newer puts, with one in 50 late | 55 |
+| The same, but swapped with a later key (`swapped` in place of `late`) | 285 |
+| Remove the 5 million oldest keys | 95 |
+| 500,000 removals at random | 130 |
+| 500,000 puts at random | 150 |
+| Scan everything | 9 |
 
 bench/main.stet compares it with a SortedMap. These are nanoseconds a key, for a million jittery timestamps and an error of 32, from `stet build bench/main.stet -o tmp/bench` and `tmp/bench 1000000 32`.
 
 | | PredictMap | SortedMap |
 |-|-:|-:|
-| Get, in random order | 45 | 445 |
-| Scan | 2 | 2 |
-| Put, in ascending order | 10 | 9 |
-| Put, in descending order | 120 | 16 |
-| Put, in random order | 265 | 340 |
-| Remove, in random order | 150 | 305 |
+| Get, in random order | 50 | 445 |
+| Scan | 1 | 1 |
+| Put, in ascending order | 7 | 4 |
+| Put, in descending order | 90 | 11 |
+| Put, in random order | 215 | 295 |
+| Remove, in random order | 140 | 270 |
 
-The first refit of a very long segment goes over all of its keys. A refit that changes the number of segments also shifts the list of them, so choose an error that leaves few. An error of 0 on a million irregular keys makes 290,000 segments, and a removal then takes 12,000 ns and a scan 25 ns a key. With twice the keys, such a removal takes twice as long. Options that are far above their defaults slow edits too, since a put shifts its segment's buffer and a refit goes over the whole segment.
+bench/order/main.stet times the calls that work by order. These are nanoseconds a call, at random places among 5 million keys, from `stet build bench/order/main.stet -o tmp/order` and `tmp/order 5000000`.
+
+| | 1 segment | The same, with 50 edits waiting | 1,600 segments, with 26,000 waiting | 1.2 million segments, with 200,000 waiting |
+|-|-:|-:|-:|-:|
+| `get`, for comparison | 50 | 60 | 65 | 500 |
+| `last` | 6 | 7 | 7 | 10 |
+| `at_or_before` | 120 | 125 | 135 | 700 |
+| `at_or_after` | 95 | 125 | 150 | 600 |
+| `rank` | 90 | 220 | 215 | 1,250 |
+| `count_between` | 80 | 315 | 345 | 1,900 |
+| `at_rank` | 60 | 265 | 345 | 1,200 |
+| Scan 100 keys, forward | 330 | 370 | 450 | 3,800 |
+| The same, backward | 330 | 395 | 460 | 3,800 |
+| Scan everything, forward, for each key | 0.5 | 0.6 | 1.3 | 14 |
+| The same, backward | 0.5 | 0.7 | 1.9 | 14 |
+
+Removing the older half of the last three maps by `remove_between` takes 33, 0.5 and 18 ms. Removing 2 million irregular keys at an error of 0 takes 9 ms. A range of just one key takes two or three times as long as `remove`.
+
+The first refit of a very long segment goes over all of its keys. A refit that changes the number of segments also shifts the list of them, so choose an error that leaves few. An error of 0 on a million irregular keys makes 290,000 segments, and a single removal then takes 12,000 ns and a scan 25 ns a key. With twice the keys, such a removal takes twice as long, so expire keys by `remove_between`. Options that are far above their defaults slow edits too, since a put shifts its segment's buffer and a refit goes over the whole segment.
 
 ## What's proved
 These hold for any Int keys, any error and options, and maps of any size. They're proved for maps of Int or of Text, and cover the calls that return.
 - **The error.** Every fitted key is within the permitted error of its predicted position. Where the line comes from the fitter's search, that's because it's checked on every call (see below).
 - **Lookups and edits.** `get` finds the last value that was put under a key, or given to `of_pairs`, unless it has been removed. `put` and `remove` return the old value and change no other key. A change that's made through `get` reaches just that key's value.
-- **Scans.** A scan gives just the entries in its range, each once and in ascending order.
+- **Scans.** A scan gives just the entries in its range, each once and in ascending order. A backward scan gives them in descending order.
+- **Neighbors.** `first`, `last`, `at_or_before` and `at_or_after` give the nearest entry on their side, with its value, and give none only if there isn't one.
+- **Ranks.** `rank` is the number of smaller keys that have a value, and `count_between` the number in its range, whatever edits are waiting. `at_rank(n)` is the entry that a scan of everything gives after n others, and is none if the scan has ended by then.
+- **Removing a range.** `remove_between` takes just the entries in its range, returns their number and lowers `size` by it. If there are none, nothing changes. If it empties the map, one segment is left. Otherwise it leaves the lines, entries and waiting edits of every segment alone, except those that owned part of the range and one on either side.
 - **Counts.** `of_pairs` counts each distinct key once, and `size` then changes by one just when `put` adds a key or `remove` takes one away.
 - **Refits keep the entries.** A refit or a rebuild never loses, adds or changes one.
 - **Refits are local.** `put` and `remove` leave the lines, entries and waiting edits of every segment alone, except the key's own and the two beside it. `refit()` does the same for each segment that has no edit waiting in it or beside it.
 - **The options.** No call leaves more than `buffer_size` edits waiting in a segment, and `refit` and `rebuild` leave none. After a local refit, a segment is only over `refit_size` if it was there before, and has at most grown along its line.
 - **Searches stay near the guess.** A search of the fitted keys starts at a quick form of the line's prediction, corrected for drift and kept within the segment. That's at most `2 * error + 5` positions from where the key is or would be. Past the 32 keys around that guess, the search looks at most five times as far as the guess was off, plus one.
-- **Indexes and arithmetic.** No index is out of range and nothing overflows, except that `size` has a check against growing past 2^56.
+- **Indexes and arithmetic.** No index is out of range and nothing overflows, except that `size` and two counts of recent edits have checks against growing past 2^56.
 
-The claims that you rely on are in predictmap.stet, scanning.stet and proved.stet. Those on the error and the guess are in index/segment.stet, and on how far a search looks in index/keys.stet.
+The claims that you rely on are in predictmap.stet, scanning.stet, scanning_back.stet, ranking.stet, removing.stet and proved.stet. Those on the error and the guess are in index/segment.stet, and on how far a search looks in index/keys.stet.
 
 ## What's checked at run time
 The search for the longest segment (`search` in index/fit.stet, and index/corridor.stet) isn't proved to find a good line. A proved test tries its line on every key of the new segment, and the call panics if one is outside the error.
@@ -97,7 +133,9 @@ Nine other panics aren't proved to be unreachable. Two are limits, on over 2^32 
 - That calls finish, and reach none of those panics.
 - That a whole fit ends each segment only where no line could meet the error, and so makes the fewest. The fitter is compared with a brute-force test.
 - That refits don't pile up short segments, and that steady new keys stay in one. Edits usually leave under twice the segments that the error and `refit_size` call for. Puts that fill in gaps can leave more, until a `rebuild`.
+- That the segments which `remove_between` empties or shortens don't pile up.
+- That neighbors, ranks and counts take about as long as a few lookups, and that a backward scan doesn't pay for the part of its range that it never reaches.
 - That a guess is usually within two positions of its key, which is what makes lookups quick.
 - What `outlines` reports, including that a distant segment's `start` stays as it was.
 
-tests/model.tests runs generated edits, scans and refits beside a SortedMap. tests/same.tests runs them beside the map as it was before it was tuned, which is kept in tests/plain/, and expects the same answers, segments, lines and predictions. tests/large.tests has segments of 100,000 keys and more, and tests/piling.tests counts the segments that many orders of edits leave. test/log.sh checks the whole benchmark log's answers against the plain version's, test/far_key.stet times appends below one distant key, and test/import.sh releases a program that imports the package. slow/values.sh does that for many kinds of value, and has to be run by hand.
+tests/model.tests runs generated edits, scans, refits and calls by order beside a SortedMap, and tests/order.tests has worked cases of those calls. tests/same.tests runs single edits, scans and refits beside the map as it was before it was tuned, which is kept in tests/plain/, and expects the same answers, segments, lines and predictions. tests/large.tests has segments of 100,000 keys and more, and tests/piling.tests counts the segments that many orders of edits leave. test/log.sh checks the whole benchmark log's answers against the plain version's, test/far_key.stet times appends below one distant key, test/by_order.stet times the calls by order on millions of keys, and test/import.sh releases a program that imports the package. slow/values.sh does that for many kinds of value, and has to be run by hand.
