@@ -1,10 +1,12 @@
 # Notes
 
 ## Open questions
-- **When removing a range empties the map, may distant segments go too?** The ticket says that they
-  stay as they were, and also that an emptied map has one segment. Those only clash where single
-  removals have already left empty segments side by side, as they can by taking a segment's last
-  waiting keys. We decided on one segment, since the others hold nothing.
+- **May lowering the error refit the segments whose lines miss it?** The ticket says that the map
+  keeps its segments, lines and waiting edits, but rules 1 and 8 say that every fitted key is within
+  the error that the map reports. They clash just where a line misses a lower error, as when the keys
+  0, 1, 2 and 1000 are loaded at 8 and the error is set to 0. We kept the rules, so those segments
+  are refitted at once. If most lines miss, that costs about as much as a rebuild. To avoid it, the
+  rules would have to allow each segment the error that it was fitted to.
 
 ## Rules that must always hold
 1. Every fitted key is within my permitted error of its predicted position, even if it's the least
@@ -21,7 +23,10 @@
 9. Neighbors, ranks, counts and backward scans always agree with a forward scan, whatever edits are
    waiting. The entry at rank n is the one that a scan of everything gives after n others.
 10. Removing a range takes just the entries in it, and leaves distant segments as they were, unless
-    it empties the map.
+    it empties the map. That leaves one segment, even if distant empty ones have to go.
+11. Changing the error never loses, adds or changes an entry.
+12. After a change of error and a rebuild, the map has as many segments as one that's freshly loaded
+    with the same entries at the new error.
 
 ## Other rules that a user would notice
 - A prediction is the line's height rounded down, and then kept within the segment's positions.
@@ -43,4 +48,7 @@
   segments that own part of it, and one neighbor on either side, may change.
 - Removing a range keeps to the error, `buffer_size` and `refit_size` as a single removal does. The
   segments that it empties don't pile up, since two short ones at a cut join if one line fits both.
+- A line meets a lower error on the same terms as in a fit: the line itself has to, at every fitted
+  key. That includes removed keys until the next refit, since a put can bring one back to its place.
+- A segment whose line misses a lower error is refitted alone, so no neighbor joins it.
 - A map can have at most 2^32 segments. A call that would make more panics.
