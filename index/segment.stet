@@ -1,5 +1,6 @@
 // One stretch of the map, whose keys are found by one line.
 
+import ./band { Band }
 import ./buffer { Buffer }
 import ./entries { Entries, absorb_edits, edited_keys }
 import ./fit { Piece, are_pieces_of }
@@ -19,7 +20,9 @@ pub type Segment<V: Owned> {
   pub readonly values: Values<V>,
   pub readonly added: Buffer<V> = Buffer.new(),
   pub readonly line: Line,
-  pub readonly error: ProofOnly<Size>,
+
+  // What its line is known to meet, which may be less than the map permits.
+  pub readonly error: Size,
 }
   // Every fitted key is within the error of its predicted position.
   claim @line.is_fitted_to(@keys.list(), @error)
@@ -39,13 +42,7 @@ pub fn Segment.new(line: Line, take keys: Keys, take values: List<V>, error: Siz
   claim result.error == error and result.pending() == 0
   claim identical(result.keys, old keys) and identical(result.values.items, old values)
 
-  Segment {
-    guide: Guide.new(line, keys),
-    line,
-    keys,
-    values: Values.of(values),
-    error: proof_only(error),
-  }
+  Segment { guide: Guide.new(line, keys), line, keys, values: Values.of(values), error }
 }
 
 // The number of entries, fitted or waiting.
@@ -161,7 +158,7 @@ pub fn Segment.remove_range(edit self, start: Cursor, end: Cursor) -> Size {
 // Absorbs the waiting keys if they only carry on along the line, as new timestamps often do. That
 // takes no longer in a long segment than in a short one. Returns whether it did.
 pub fn Segment.extend_along_line(edit self, error: Size) -> Bool {
-  proved require error == @error
+  proved require error >= @error
   claim @carries_on(old self)
   claim @size() == (old self).size()
   claim every key: Int { identical(@value_of(key), (old self).value_of(key)) }
@@ -169,7 +166,7 @@ pub fn Segment.extend_along_line(edit self, error: Size) -> Bool {
     if @has_slot(key) { (old self).has_slot(key) }
   }
 
-  claim if result { @pending() == 0 } else { identical(self, old self) }
+  claim if result { @pending() == 0 and @error == error } else { identical(self, old self) }
 
   size = @keys.size()
   if size == 0 or @values.hole_count() > 0 { return false }
@@ -179,7 +176,14 @@ pub fn Segment.extend_along_line(edit self, error: Size) -> Bool {
   absorb_edits(edit @keys, edit @values, edit @added)
   proof stays_near_keys(@guide, @line, @keys.list(), error)
   @guide.measure(@keys)
+  @error = error
   true
+}
+
+// Takes on a lower error if its line meets that too. Holes count, since a put can fill one again.
+pub fn Segment.lower_error(edit self, error: Size) {
+  if error >= @error or not Band.around(@line, error).holds(@keys, 0, @keys.size()) { return }
+  @error = error
 }
 
 // The keys that it would have if it absorbed the waiting edits.
@@ -211,8 +215,8 @@ pub fn Segment.refit(
   max_size: Size,
 ) -> List<Box<Segment<V>>> {
   require max_size > 0
-  proved require error == @error, @pending() == 0, all.is_paired()
-  claim @pending() == 0 and @keys.size() <= max_size and (@keys.size() > 0 or result.is_empty())
+  proved require @pending() == 0, all.is_paired()
+  claim @is_fresh(error, max_size) and (@keys.size() > 0 or result.is_empty())
   claim every segment in result {
     segment.is_fresh(error, max_size) and segment.keys.size() > 0
   }
@@ -234,7 +238,7 @@ pub fn Segment.refit(
 
   @keys = take all.keys
   @values.replace_all(take all.values)
-  @line = pieces[0].line
+  (@line, @error) = (pieces[0].line, error)
   @guide = Guide.new(@line, @keys)
   others
 }

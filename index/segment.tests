@@ -26,3 +26,29 @@ test "guesses stay close after a segment grows along its line, and after a refit
   expect segment.refit(all, 100, keys.size).is_empty()
   segment.expect_close_guesses()
 }
+
+// Its line is exact for multiples of 10.
+fn segment_of(keys: [Int], error: Size) -> Segment<Int> {
+  Segment.new(Line { origin: 0, offset: 0, rise: 1, run: 10 }, keys_of(keys), copy keys, error)
+}
+
+test "a segment only takes on a lower error that its line meets, even at a hole" {
+  // The key 2 is predicted two positions too low.
+  var segment = segment_of([0, 1, 2, 30, 40], 8)
+  if each(false, true) { _ = segment.remove_fitted(2) }
+  for (asked, taken) in [(9, 8), (1, 8), (2, 2), (5, 2), (0, 2)] {
+    segment.lower_error(asked)
+    expect segment.error == taken
+  }
+}
+
+test "a segment takes on the error that it grows by, or is refitted to" {
+  var segment = segment_of([0, 10, 20], 0)
+  _ = segment.put(50, 50)
+  expect not segment.extend_along_line(1) and segment.error == 0
+  expect segment.extend_along_line(2) and segment.error == 2
+
+  all = segment.take_entries()
+  _ = segment.refit(all, 1, 100)
+  expect segment.error == 1
+}
