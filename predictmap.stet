@@ -16,7 +16,7 @@ import ./index/segment { Cursor, Gap, Segment, keys_in, values_in }
 import ./index/sums { sum_before }
 import ./index/tally { Tally, sizes_of }
 
-part layout, loading, ranking, refitting, removing, scanning, scanning_back
+part changing_error, layout, loading, ranking, refitting, removing, scanning, scanning_back
 
 // No list is longer than this.
 const any_size: Size = 1 << 56
@@ -36,7 +36,7 @@ pub type PredictMap<V: Owned> {
   gap_owner: Size = 0,
   next_removal: (Size, Size) = (0, 0),  // A segment and a position, which are only a guess.
 } where segments.size == directory.boundaries.size + 1
-  claim every segment in @segments { segment.error == @error }
+  claim every segment in @segments { segment.error <= @error }
   claim is_laid_out(@segments, @directory.boundaries)
   claim @size == total_size(@segments)
   claim @gap.low >= @gap.high or is_gap_of(@segments, @directory.boundaries, @gap_owner, @gap)
@@ -44,7 +44,8 @@ pub type PredictMap<V: Owned> {
   claim @tally.boundaries == @directory.boundaries
   claim (@gap.low >= @gap.high or @tally.growing == @gap_owner)
     and @tally.shrinking == @next_removal.0
-  claim every pub method except [get] { @error == old @error and @options == old @options }
+  claim every pub method except [get, set_error] { @error == old @error }
+  claim every pub method except [get] { @options == old @options }
   claim every pub method except [get] {
     if (old self).has_small_buffers() { @has_small_buffers() }
   }
