@@ -27,6 +27,7 @@ type Step =
   | scan(Spot, Spot)
   | refit
   | rebuild
+  | set_error(Near)
 
 type Both { map: PredictMap<u8>, model: SortedMap<Int, u8> }
 
@@ -70,7 +71,18 @@ fn Both.remove_between(edit self, low: Int, high: Int) {
     @expect_local_change(before, low, high)
   }
 
-  // A long segment can only be one that was there before.
+  @expect_no_new_long_segment(before)
+}
+
+fn Both.set_error(edit self, error: Size) {
+  (before, is_lower) = (@map.outlines(), error < @map.error)
+  @map.set_error(error)
+  expect @map.error == error and (is_lower or @map.outlines() == before)
+  @expect_no_new_long_segment(before)
+  @scan(Int.min_value(), Int.max_value())
+}
+
+fn Both.expect_no_new_long_segment(self, before: [Outline]) {
   for outline in @map.outlines() {
     expect outline.fitted <= @map.options.refit_size
       or before.any(it => it.line == outline.line and it.fitted == outline.fitted)
@@ -99,6 +111,13 @@ fn Both.scan(self, low: Int, high: Int) {
 fn Both.refit(edit self) {
   @map.refit()
   expect @map.pending() == 0 and @model.keys().all(key => @map.prediction(key) is not none)
+}
+
+// Whatever errors it has had, a rebuild leaves the segments of a fresh load.
+fn Both.rebuild(edit self) {
+  @map.rebuild()
+  fresh = PredictMap.of_pairs(@model.keys().map(key => (key, 0)), @map.error)
+  expect @map.outlines() == fresh.outlines()
 }
 
 fn Both.expect_entry(self, found: Entry<u8>?, key: Int?) {
@@ -136,7 +155,8 @@ test "any steps agree with a sorted map" (start: List<Spot>, steps: List<Step>, 
       :clear(low, high) => both.remove_between(low.key(), high.key())
       :scan(low, high) => both.scan(low.key(), high.key())
       :refit => both.refit()
-      :rebuild => both.map.rebuild()
+      :rebuild => both.rebuild()
+      :set_error(error) => both.set_error(error)
     }
 
     both.expect_same(spots.map(spot => spot.key()))
@@ -180,4 +200,21 @@ test "a map whose ranges are removed and filled again agrees with a sorted map" 
 
   both.remove_between(Int.min_value(), Int.max_value())
   expect both.map.is_empty()
+}
+
+// Each run of puts and of removals goes on across the changes, which may renumber its segment.
+test "a log whose error keeps changing agrees with a sorted map" (seed: u32, setup: Setup) {
+  var rng = random.new(seed), newest = 0, both = Both.new([], setup)
+  for _ in 0..20 {
+    for _ in 0..rng.below(20) {
+      newest += 1 + rng.below(1 << rng.below(8))
+      both.put(newest, u8(rng.below(256)))
+      if rng.below(3) == 0 { both.remove(try both.map.first()?.key) }
+    }
+
+    both.set_error(rng.below(6))
+    both.expect_same([newest + 1])
+  }
+
+  both.rebuild()
 }

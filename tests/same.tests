@@ -24,6 +24,12 @@ fn Both.put(edit self, key: Int) {
 
 fn Both.remove(edit self, key: Int) { expect @fast.remove(key) == @plain.remove(key) }
 
+fn Both.set_error(edit self, error: Size) {
+  @fast.set_error(error)
+  @plain.set_error(error)
+  @expect_same()
+}
+
 fn Both.look_up(self, key: Int) {
   expect @fast.get(key) == @plain.get(key) and @fast.prediction(key) == @plain.prediction(key)
 }
@@ -105,11 +111,13 @@ test "generated runs of edits are the same" (seed: u32) {
     refit_size: try rng.choice([1, 7, 100, 2048]),
   }
 
-  error = try rng.choice([0, 1, 4, 32, 1 << 30, 1 << 56])
+  errors: List<Size> = [0, 1, 4, 32, 1 << 30, 1 << 56]
+  (error, changes_error) = (try rng.choice(errors), each(false, true))
   var both = Both.new(keys[rng.below(200)..200 + rng.below(400)], error, options)
 
   // Each run of edits goes up, goes down or jumps about.
   for _ in 0..12 {
+    if changes_error { both.set_error(try rng.choice(errors)) }
     var at = rng.below(keys.size)
     step = try rng.choice([1, 1, -1, 2, 211])
     puts_in_ten = try rng.choice([0, 0, 5, 10])
@@ -157,7 +165,8 @@ test "long pieces get the same lines" (seed: u32) {
     key
   })
 
-  _ = Both.new(keys, try rng.choice([0, 1, 2, 8, 32, 100]))
+  var both = Both.new(keys, try rng.choice([0, 1, 2, 8, 32, 100]))
+  both.set_error(rng.below(both.fast.error + 1))
 }
 
 test "any pairs are fitted the same" (keys: List<Int>, error: u8) { _ = Both.new(keys, error % 4) }

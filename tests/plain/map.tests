@@ -76,6 +76,14 @@ pub fn PlainMap.refit(edit self) {
 // Fits the whole map again, with as few segments as the error allows.
 pub fn PlainMap.rebuild(edit self) { @refit_range(0, @segments.size, any_size) }
 
+// Only a segment whose line misses the new error is refitted.
+pub fn PlainMap.set_error(edit self, error: Size) {
+  @error = error
+  for at in reverse 0..@segments.size {
+    if not @segments[at].set_error(error) { @refit_range(at, at + 1, @options.refit_size) }
+  }
+}
+
 pub fn PlainMap.segment_count(self) -> Size { @segments.size }
 
 // Describes each segment, in order.

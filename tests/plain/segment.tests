@@ -175,6 +175,12 @@ pub fn Segment.extend_along_line(edit self) -> Bool {
   true
 }
 
+// Returns whether its line meets the new error. If it doesn't, the segment has to be refitted.
+pub fn Segment.set_error(edit self, error: Size) -> Bool {
+  @error = error
+  @line.count_fitting(@fitted.keys, 0, error) == @fitted.keys.size
+}
+
 // Moves every entry to the end of `out`, in order, and leaves the segment empty.
 pub fn Segment.move_all(edit self, edit out: Slots<V>) {
   @holes = 0
