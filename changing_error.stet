@@ -7,31 +7,104 @@ part of predictmap
 // keep their lines and waiting edits, so call `rebuild` if you want the fewest segments.
 pub fn PredictMap.set_error(edit self, error: Size) {
   claim @error == error and @has_same_entries(old self) and @keeps_to_refit_size(old self)
+  claim if error >= old @error { identical(@segments, old @segments) }
+  claim if error == old @error { identical(self, old self) }
+  claim every segment in old @segments {
+    if segment.line.is_fitted_to(segment.keys.list(), error) {
+      any kept in @segments { kept.differs_only_in_error(segment) }
+    }
+  }
 
   if error < @error {
-    for edit segment in @segments { segment.lower_error(error) }
+    @lower_errors(error)
     if @segments.any(segment => segment.error > error) { @refit_above(error) }
   }
 
   @error = error
 }
 
+fn PredictMap.lower_errors(edit self, error: Size) {
+  claim @has_same_entries(old self) and @segments.size == old @segments.size
+  claim every at, segment in old @segments {
+    @segments[at].differs_only_in_error(segment)
+      and (@segments[at].error <= error
+        or not segment.line.is_fitted_to(segment.keys.list(), error))
+  }
+
+  for at in 0..@segments.size { @segments[at].lower_error(error) }
+}
+
 // Refits each segment whose error is above this one, by itself. It makes a new list of segments,
 // since a `refit_range` for each would shift all the later ones every time.
 fn PredictMap.refit_above(edit self, error: Size) {
-  var segments = List<Box<Segment<V>>>(), boundaries = List<Int>()
-  for at, segment in take @segments.take() {
-    if at > 0 { boundaries.push(@directory.boundaries[at - 1]) }
-    segments.push(segment)
-    edit last = segments[segments.size - 1]
-    if last.error <= error { continue }
-    all = last.take_entries()
-    others = last.refit(all, error, @options.refit_size)
-    boundaries.append(first_keys(others))
-    segments.append(others)
+  proved require error <= @error
+  claim @has_same_entries(old self) and @keeps_options(old self)
+  claim every segment in @segments { segment.error <= error }
+  claim every segment in old @segments {
+    if segment.error <= error { is_among(segment, @segments, 0) }
   }
 
+  spec (before, limits) = (@segments, @directory.boundaries)
+
+  // The whole row as it stands: the segments that are done, and then the rest.
+  spec var row: [Box<Segment<V>>] = before
+  spec var cuts: [Int] = limits
+  var segments = List<Box<Segment<V>>>(), boundaries = List<Int>()
+  for at, segment in take @segments.take() {
+    invariant identical(row, segments + before[at..])
+    invariant cuts == boundaries + limits[min(at, limits.size)..]
+    invariant is_laid_out(row, cuts) and holds_the_same(row, cuts, before, limits)
+    invariant every done in segments {
+      done.is_fresh(error, @options.refit_size)
+        or (done.error <= error and is_among(done, before, 0))
+    }
+
+    invariant every other in 0..at {
+      if before[other].error <= error { is_among(before[other], segments, 0) }
+    }
+
+    if segment.error <= error {
+      segments.push(segment)
+    } else {
+      (fresh, inner) = refit_alone(segment, error, @options.refit_size)
+      spec place = segments.size
+      proof refit_keeps_layout(row, cuts, place, fresh, inner)
+      spec row = row[..place] + fresh + row[place + 1..]
+      spec cuts = cuts[..place] + inner + cuts[place..]
+      segments.append(fresh)
+      boundaries.append(inner)
+    }
+
+    if @directory.boundaries.get(at) is some(next) { boundaries.push(next) }
+  }
+
+  prove identical(row, segments) and cuts == boundaries
+  proof sizes_add_up(segments, 0, segments.size)
+  proof sums.sums_never_fall(sizes_of(segments))
+  proof sums.no_more_items(sizes_of(segments))
   (@gap, @next_removal) = (Gap {}, (0, 0))
   @tally = Tally.of(segments, boundaries, @size)
   (@segments, @directory) = (segments, Directory.of(boundaries))
+}
+
+// Returns the segments that take its place, and the boundaries between them.
+fn refit_alone<V: Owned>(
+  take segment: Box<Segment<V>>,
+  error: Size,
+  max_size: Size,
+) -> (List<Box<Segment<V>>>, List<Int>) {
+  require max_size > 0
+  claim are_cut_from(result.0, result.1, old segment)
+  claim every piece in result.0 { piece.is_fresh(error, max_size) }
+
+  all = segment.take_entries()
+  spec (keys, values) = (all.keys.list(), all.values)
+  var fresh = segment.refit(all, error, max_size)
+  inner = first_keys(fresh)
+  spec in_order = [segment] + fresh
+  prove keys_in(in_order) == keys and identical(values_in(in_order), values)
+  proof cutting_keeps_entries(in_order, inner)
+  fresh.insert(0, segment)
+  prove identical(fresh, in_order)
+  (fresh, inner)
 }

@@ -38,6 +38,37 @@ spec fn are_first_keys<V: Owned>(boundaries: [Int], segments: [Box<Segment<V>>])
     and every at, boundary in boundaries { segments[at + 1].keys.list().first() == boundary }
 }
 
+// Whether two rows of segments have the same entries.
+spec fn holds_the_same<V: Owned>(
+  segments: [Box<Segment<V>>],
+  boundaries: [Int],
+  before: [Box<Segment<V>>],
+  limits: [Int],
+) -> Bool {
+  require segments.size == boundaries.size + 1, before.size == limits.size + 1
+
+  total_size(segments) == total_size(before) and every key: Int {
+    identical(value_among(segments, boundaries, key), value_among(before, limits, key))
+  }
+}
+
+// Whether some segments share out the entries of one, and keep within its keys.
+spec fn are_cut_from<V: Owned>(fresh: [Box<Segment<V>>], inner: [Int], whole: Segment<V>) -> Bool {
+  is_laid_out(fresh, inner)
+    and total_size(fresh) == whole.size()
+    and (every key: Int {
+      identical(value_among(fresh, inner, key), whole.value_of(key))
+    })
+    and (every key in inner {
+      whole.has_slot(key) and any lower: Int { whole.has_slot(lower) and lower < key }
+    })
+    and every segment in fresh {
+      every key: Int {
+        if segment.has_slot(key) { whole.has_slot(key) }
+      }
+    }
+}
+
 // Segments that were cut from some entries act as those entries do.
 proof fn cutting_keeps_entries<V: Owned>(segments: [Box<Segment<V>>], boundaries: [Int]) {
   spec keys = keys_in(segments)
@@ -122,6 +153,24 @@ proof fn splice_keeps_layout<V: Owned>(
       },
     )
   }
+}
+
+// The pieces of one segment can take its place.
+proof fn refit_keeps_layout<V: Owned>(
+  segments: [Box<Segment<V>>],
+  boundaries: [Int],
+  at: Int,
+  fresh: [Box<Segment<V>>],
+  inner: [Int],
+) {
+  require 0 <= at < segments.size, is_laid_out(segments, boundaries)
+  require are_cut_from(fresh, inner, segments[at])
+
+  spec after = segments[..at] + fresh + segments[at + 1..]
+  spec limits = boundaries[..at] + inner + boundaries[at..]
+  claim is_laid_out(after, limits) and holds_the_same(after, limits, segments, boundaries)
+
+  splice_keeps_layout(segments, boundaries, at, at + 1, fresh, inner, after, limits)
 }
 
 proof fn sizes_add_up<V: Owned>(segments: [Box<Segment<V>>], start: Int, end: Int) {

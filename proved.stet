@@ -100,9 +100,9 @@ pub fn scan_to_rank(map: PredictMap<Int>, rank: Size) -> (Int, Int)? {
   }
 }
 
-pub type Change = put(Int, Text) | remove(Int) | refit | rebuild
+pub type Change = put(Int, Text) | remove(Int) | refit | rebuild | set_error(Size)
 
-// A stored value is still found after any edits to other keys, and any refits.
+// A stored value is still found after any edits to other keys, refits and changes of error.
 pub fn put_then_change(edit map: PredictMap<Text>, key: Int, value: Text, changes: [Change]) {
   claim map.get(key) == value
 
@@ -115,6 +115,7 @@ pub fn put_then_change(edit map: PredictMap<Text>, key: Int, value: Text, change
       :remove(other) => if other != key { map.remove(other) }
       :refit => map.refit()
       :rebuild => map.rebuild()
+      :set_error(error) => map.set_error(error)
     }
   }
 

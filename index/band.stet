@@ -35,9 +35,7 @@ pub fn Band.around(line: Line, error: Size) -> Band {
 // Whether it holds all the keys from `start` up to `end`. Positions count from `start`.
 pub fn Band.holds(self, keys: Keys, start: Size, end: Size) -> Bool {
   proved require start <= end <= keys.size()
-  claim if result {
-    every at in 0..end - start { @has(keys.list()[start + at], at) }
-  }
+  claim result == every at in 0..end - start { @has(keys.list()[start + at], at) }
 
   @visit_outliers(keys, start, end, (_, _) => false)
 }
@@ -62,9 +60,7 @@ fn Band.visit_outliers(
   visit: fn(Size, u16) -> Bool,
 ) -> Bool {
   proved require start <= end <= keys.size()
-  claim if result {
-    every at in 0..end - start { @has(keys.list()[start + at], at) }
-  }
+  claim result == every at in 0..end - start { @has(keys.list()[start + at], at) }
 
   count = end - start
   if 16 <= count <= most_small and keys.whole.is_empty() and @small(keys.base) is some(small) {
@@ -87,9 +83,8 @@ fn Band.visit_outliers(
 
     var outliers: u16 = 0
     for at in first..last + 1 {
-      invariant if outliers == 0 {
-        every other in first..at { @has(keys.list()[start + other], other) }
-      }
+      invariant (outliers == 0)
+        == every other in first..at { @has(keys.list()[start + other], other) }
 
       height = @height(keys.at(start + at), at)
       outliers |= u16(Int((height < 0) | (height >= @width))) << (at - first)
@@ -137,18 +132,14 @@ simd fn SmallBand.visit_outliers(self, offsets: [u32], visit: fn(Size, u16) -> B
     every i in 0..j { offsets[i] < offsets[j] }
   }
 
-  claim if result {
-    every at, offset in offsets { @has(offset, at) }
-  }
+  claim result == every at, offset in offsets { @has(offset, at) }
 
   var steps: [Small; 16] = [0; 16]
   for k in 0..16 { steps[k] = k * @run }
   (least, most) = (max(15 * @run, 0), @width + min(15 * @run, 0))
   var holds_all = true
   for first in 0..offsets.size by 16 {
-    invariant if holds_all {
-      every at in 0..min(first, offsets.size) { @has(offsets[at], at) }
-    }
+    invariant holds_all == every at in 0..min(first, offsets.size) { @has(offsets[at], at) }
 
     // A short last block is tested as the end of a whole one.
     from = min(first, offsets.size - 16)
@@ -160,6 +151,7 @@ simd fn SmallBand.visit_outliers(self, offsets: [u32], visit: fn(Size, u16) -> B
     var outliers: u16 = 0
     for k in 0..16 {
       invariant every j in 0..k { has_bit(outliers, j) or @has(offsets[from + j], from + j) }
+      invariant outliers == 0 or any j in 0..k { not @has(offsets[from + j], from + j) }
 
       height = level + @lift(block[k]) - steps[k]
       outliers |= if u64.wrap(height) >= u64(@width) { u16(1) << k } else { 0 }

@@ -182,8 +182,12 @@ pub fn Segment.extend_along_line(edit self, error: Size) -> Bool {
 
 // Takes on a lower error if its line meets that too. Holes count, since a put can fill one again.
 pub fn Segment.lower_error(edit self, error: Size) {
+  claim @differs_only_in_error(old self)
+  claim @error
+    == if @line.is_fitted_to(@keys.list(), error) { min(error, old @error) } else { old @error }
+
   if error >= @error or not Band.around(@line, error).holds(@keys, 0, @keys.size()) { return }
-  @error = error
+  (@error, @guide) = (error, Guide.new(@line, @keys))
 }
 
 // The keys that it would have if it absorbed the waiting edits.
@@ -352,6 +356,14 @@ pub spec fn Segment.carries_on(self, before: Segment<V>) -> Bool {
 
 pub spec fn Segment.has_fit_of(self, before: Segment<V>) -> Bool {
   @line == before.line and @keys.list() == before.keys.list()
+}
+
+// Whether it has the same line, entries and waiting edits.
+pub spec fn Segment.differs_only_in_error(self, before: Segment<V>) -> Bool {
+  @line == before.line
+    and identical(@keys, before.keys)
+    and identical(@values, before.values)
+    and identical(@added, before.added)
 }
 
 // Whether it's as a fit would leave it.
