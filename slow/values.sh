@@ -29,7 +29,9 @@ fn store<V: Owned>(kind: Str, make: fn(Int) -> V) {
   for key in 1..=100 { _ = map.put(key, make(key)) }
   _ = map.remove(0)
   if edit map.get(1) is some(value) { value = make(0) }
+  map.set_error(0)
   map.refit()
+  map.set_error(2)
   map.rebuild()
   if map.iter().count() != 299 or map.between(-4, 4).count() != 6 or map.prediction(1) is none {
     panic("the map keeps each {kind}")

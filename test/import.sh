@@ -23,6 +23,7 @@ fn main() {
   log.remove(120)
   if edit log.get(60) is some(reading) { reading.level = 2.5 }
   log.refit()
+  log.set_error(0)
   Console.print(log.between(60, 180).map(entry => "{entry.key}={entry.value.level}").join(" "))
   log.remove_between(200, 400)
   Console.print(log.backward().map(entry => "{log.rank(entry.key)}:{entry.key}").join(" "))
@@ -31,7 +32,10 @@ fn main() {
   var alarms = PredictMap<Alarm>.new(8), days = PredictMap<PredictMap<Reading>>.new(8)
   alarms.put(60, Alarm { limit: 3, hook: halve })
   days.put(0, log)
+  alarms.set_error(9)
+  days.set_error(1)
   Console.print("{alarms.get(60)?.limit else 0} {days.get(0)?.size else 0}")
+  Console.print("{alarms.error} {days.error}")
 }
 END
 
@@ -40,4 +44,5 @@ stet release
 test "$(out/main)" = "60=2.5 90=1.5 180=0.5
 5:480 4:420 3:180 2:90 1:60 0:0
 180 420
-3 6"
+3 6
+9 1"
