@@ -44,6 +44,7 @@ demo/main.stet is a longer example, which shows the segments as they change.
 | `size`, `is_empty()` | Counts the entries. |
 | `refit()` | Absorbs every waiting edit now, by local refits. |
 | `rebuild()` | Fits the whole map again, with the fewest segments. |
+| `error`, `set_error(error)` | Gives the permitted error, or changes it to any `Size`. **Lowering it may refit segments** (see below). |
 | `prediction(key)` | Gives a fitted key's predicted position and its real one. |
 | `outlines()`, `segment_count()`, `pending()` | Describes the segments and their lines, and counts the waiting edits. |
 
@@ -58,6 +59,14 @@ A new key waits in its segment's buffer, and a removed one leaves a hole. Lookup
 | `refit_size` | 2048 | The most keys that a local refit puts in one segment, which keeps later refits short. New keys at a segment's end that its line already predicts don't count against it. |
 
 `remove_between` drops the segments that lie inside its range, and trims the two at its ends. Those are refitted if too many edits would wait, and short ones then join where one line fits both. A range that holds nothing changes nothing, and one that empties the map leaves a single segment.
+
+## Changing the error
+After `set_error`, the map reports the new error, and every refit and rebuild fits to it. The entries and the options stay as they are, and no value is copied.
+- **The same error** changes nothing.
+- **A higher error** takes a few nanoseconds, however large the map is. It keeps its segments, lines and waiting edits. Segments join as edits bring their refits round, or call `rebuild` for the fewest at once.
+- **A lower error** also keeps each segment whose line meets it, along with its waiting edits. A segment whose line misses it is refitted at once, since every fitted key has to be within the error that the map reports. That absorbs the segment's waiting edits, keeps to `refit_size` and leaves its neighbors alone.
+
+Lowering looks at every segment, and tests its line on its keys unless it's already known to meet that error. So undoing a rise only tests the segments that have been refitted since. Testing 5 million keys takes up to about 40 ms. If any line misses, the list of segments is also made again, and **if most miss, the call costs about as much as a `rebuild`**: 350 ms to take 2 million irregular keys from 32 to 0. These times are from test/set_error.stet.
 
 ## Speed
 It suits maps that are mostly read or appended to. An entry takes 4 bytes for its key plus the size of its value, or 8 for its key in a segment whose keys span 2^32 or more.
@@ -109,12 +118,13 @@ The first refit of a very long segment goes over all of its keys. A refit that c
 
 ## What's proved
 These hold for any Int keys, any error and options, and maps of any size. They're proved for maps of Int or of Text, and cover the calls that return.
-- **The error.** Every fitted key is within the permitted error of its predicted position. Where the line comes from the fitter's search, that's because it's checked on every call (see below).
+- **The error.** Every fitted key is within the permitted error of its predicted position, even after that error has been changed. Where the line comes from the fitter's search, that's because it's checked on every call (see below).
 - **Lookups and edits.** `get` finds the last value that was put under a key, or given to `of_pairs`, unless it has been removed. `put` and `remove` return the old value and change no other key. A change that's made through `get` reaches just that key's value.
 - **Scans.** A scan gives just the entries in its range, each once and in ascending order. A backward scan gives them in descending order.
 - **Neighbors.** `first`, `last`, `at_or_before` and `at_or_after` give the nearest entry on their side, with its value, and give none only if there isn't one.
 - **Ranks.** `rank` is the number of smaller keys that have a value, and `count_between` the number in its range, whatever edits are waiting. `at_rank(n)` is the entry that a scan of everything gives after n others, and is none if the scan has ended by then.
 - **Removing a range.** `remove_between` takes just the entries in its range, returns their number and lowers `size` by it. If there are none, nothing changes. If it empties the map, one segment is left. Otherwise it leaves the lines, entries and waiting edits of every segment alone, except those that owned part of the range and one on either side.
+- **Changing the error.** `set_error` sets it, and never loses, adds or changes an entry, or changes an option. The same error changes nothing, and a higher one leaves every segment alone. A lower one keeps the line, entries and waiting edits of each segment whose line meets it.
 - **Counts.** `of_pairs` counts each distinct key once, and `size` then changes by one just when `put` adds a key or `remove` takes one away.
 - **Refits keep the entries.** A refit or a rebuild never loses, adds or changes one.
 - **Refits are local.** `put` and `remove` leave the lines, entries and waiting edits of every segment alone, except the key's own and the two beside it. `refit()` does the same for each segment that has no edit waiting in it or beside it.
@@ -122,7 +132,7 @@ These hold for any Int keys, any error and options, and maps of any size. They'r
 - **Searches stay near the guess.** A search of the fitted keys starts at a quick form of the line's prediction, corrected for drift and kept within the segment. That's at most `2 * error + 5` positions from where the key is or would be. Past the 32 keys around that guess, the search looks at most five times as far as the guess was off, plus one.
 - **Indexes and arithmetic.** No index is out of range and nothing overflows, except that `size` and two counts of recent edits have checks against growing past 2^56.
 
-The claims that you rely on are in predictmap.stet, scanning.stet, scanning_back.stet, ranking.stet, removing.stet and proved.stet. Those on the error and the guess are in index/segment.stet, and on how far a search looks in index/keys.stet.
+The claims that you rely on are in predictmap.stet, scanning.stet, scanning_back.stet, ranking.stet, removing.stet, changing_error.stet and proved.stet. Those on the error and the guess are in index/segment.stet, and on how far a search looks in index/keys.stet.
 
 ## What's checked at run time
 The search for the longest segment (`search` in index/fit.stet, and index/corridor.stet) isn't proved to find a good line. A proved test tries its line on every key of the new segment, and the call panics if one is outside the error.
@@ -132,10 +142,11 @@ Nine other panics aren't proved to be unreachable. Two are limits, on over 2^32 
 ## What's only tested
 - That calls finish, and reach none of those panics.
 - That a whole fit ends each segment only where no line could meet the error, and so makes the fewest. The fitter is compared with a brute-force test.
+- That a rebuild after `set_error` leaves the same segments as a fresh load at the new error, and what `set_error` costs.
 - That refits don't pile up short segments, and that steady new keys stay in one. Edits usually leave under twice the segments that the error and `refit_size` call for. Puts that fill in gaps can leave more, until a `rebuild`.
 - That the segments which `remove_between` empties or shortens don't pile up.
 - That neighbors, ranks and counts take about as long as a few lookups, and that a backward scan doesn't pay for the part of its range that it never reaches.
 - That a guess is usually within two positions of its key, which is what makes lookups quick.
 - What `outlines` reports, including that a distant segment's `start` stays as it was.
 
-tests/model.tests runs generated edits, scans, refits and calls by order beside a SortedMap, and tests/order.tests has worked cases of those calls. tests/same.tests runs single edits, scans and refits beside the map as it was before it was tuned, which is kept in tests/plain/, and expects the same answers, segments, lines and predictions. tests/large.tests has segments of 100,000 keys and more, and tests/piling.tests counts the segments that many orders of edits leave. test/log.sh checks the whole benchmark log's answers against the plain version's, test/far_key.stet times appends below one distant key, test/by_order.stet times the calls by order on millions of keys, and test/import.sh releases a program that imports the package. slow/values.sh does that for many kinds of value, and has to be run by hand.
+tests/model.tests runs generated edits, scans, refits, changes of error and calls by order beside a SortedMap, and tests/error.tests and tests/order.tests have worked cases of the last two. tests/same.tests runs single edits, scans, refits and changes of error beside the map as it was before it was tuned, which is kept in tests/plain/, and expects the same answers, segments, lines and predictions. tests/large.tests has segments of 100,000 keys and more, and tests/piling.tests counts the segments that many orders of edits leave. test/log.sh checks the whole benchmark log's answers against the plain version's, test/far_key.stet times appends below one distant key, test/by_order.stet and test/set_error.stet time the calls by order and changes of error on millions of keys, and test/import.sh releases a program that imports the package. slow/values.sh does that for many kinds of value, and has to be run by hand.

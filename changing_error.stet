@@ -2,9 +2,9 @@
 
 part of predictmap
 
-// Sets how many positions a prediction may be off by. Raising it takes no time. Lowering it tests
-// the lines on their keys, and refits just the segments whose lines miss the new error. The others
-// keep their lines and waiting edits, so call `rebuild` if you want the fewest segments.
+// Sets how many positions a prediction may be off by. Raising it touches no segment. Lowering it
+// tests the lines on their keys, and refits just the segments whose lines miss the new error. The
+// others keep their lines and waiting edits, so call `rebuild` if you want the fewest segments.
 pub fn PredictMap.set_error(edit self, error: Size) {
   claim @error == error and @has_same_entries(old self) and @keeps_to_refit_size(old self)
   claim if error >= old @error { identical(@segments, old @segments) }
