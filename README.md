@@ -117,19 +117,19 @@ Removing the older half of the last three maps by `remove_between` takes 33, 0.5
 The first refit of a very long segment goes over all of its keys. A refit that changes the number of segments also shifts the list of them, so choose an error that leaves few. An error of 0 on a million irregular keys makes 290,000 segments, and a single removal then takes 12,000 ns and a scan 25 ns a key. With twice the keys, such a removal takes twice as long, so expire keys by `remove_between`. Options that are far above their defaults slow edits too, since a put shifts its segment's buffer and a refit goes over the whole segment.
 
 ## What's proved
-These hold for any Int keys, any error and options, and maps of any size. They're proved for maps of Int or of Text, and cover the calls that return.
-- **The error.** Every fitted key is within the permitted error of its predicted position, even after that error has been changed. Where the line comes from the fitter's search, that's because it's checked on every call (see below).
+These hold for any Int keys, any error and options, and maps of any size. They cover the calls that return, and don't say how long those take. All are proved for Int values, and those on `get`, `put`, `remove`, refits and `set_error` for Text values too. Other types run the same code, but your release proves only some of the claims for them.
+- **The error.** Every fitted key is within the permitted error of its predicted position, even after that error has been changed. That rests on a check of each new line as the program runs (see below).
 - **Lookups and edits.** `get` finds the last value that was put under a key, or given to `of_pairs`, unless it has been removed. `put` and `remove` return the old value and change no other key. A change that's made through `get` reaches just that key's value.
 - **Scans.** A scan gives just the entries in its range, each once and in ascending order. A backward scan gives them in descending order.
 - **Neighbors.** `first`, `last`, `at_or_before` and `at_or_after` give the nearest entry on their side, with its value, and give none only if there isn't one.
 - **Ranks.** `rank` is the number of smaller keys that have a value, and `count_between` the number in its range, whatever edits are waiting. `at_rank(n)` is the entry that a scan of everything gives after n others, and is none if the scan has ended by then.
 - **Removing a range.** `remove_between` takes just the entries in its range, returns their number and lowers `size` by it. If there are none, nothing changes. If it empties the map, one segment is left. Otherwise it leaves the lines, entries and waiting edits of every segment alone, except those that owned part of the range and one on either side.
-- **Changing the error.** `set_error` sets it, and never loses, adds or changes an entry, or changes an option. The same error changes nothing, and a higher one leaves every segment alone. A lower one keeps the line, entries and waiting edits of each segment whose line meets it.
+- **Changing the error.** `set_error` sets it, and never loses, adds or changes an entry, or changes an option. The same error changes nothing, and a higher one leaves every segment alone. A lower one keeps the line, entries and waiting edits of each segment whose line meets it. That's stricter than what `prediction` shows: keys that were removed since the last refit still count, and so does any amount by which the line overshoots the segment's ends.
 - **Counts.** `of_pairs` counts each distinct key once, and `size` then changes by one just when `put` adds a key or `remove` takes one away.
 - **Refits keep the entries.** A refit or a rebuild never loses, adds or changes one.
 - **Refits are local.** `put` and `remove` leave the lines, entries and waiting edits of every segment alone, except the key's own and the two beside it. `refit()` does the same for each segment that has no edit waiting in it or beside it.
 - **The options.** No call leaves more than `buffer_size` edits waiting in a segment, and `refit` and `rebuild` leave none. After a local refit, a segment is only over `refit_size` if it was there before, and has at most grown along its line.
-- **Searches stay near the guess.** A search of the fitted keys starts at a quick form of the line's prediction, corrected for drift and kept within the segment. That's at most `2 * error + 5` positions from where the key is or would be. Past the 32 keys around that guess, the search looks at most five times as far as the guess was off, plus one.
+- **Searches stay near the guess.** A lookup starts from a guess that's at most `2 * error + 5` positions from where the key is, or would be, among the fitted keys. It may read the 32 keys around that guess. Beyond those, it looks at most five times as far as the guess was off, plus one.
 - **Indexes and arithmetic.** No index is out of range and nothing overflows, except that `size` and two counts of recent edits have checks against growing past 2^56.
 
 The claims that you rely on are in predictmap.stet, scanning.stet, scanning_back.stet, ranking.stet, removing.stet, changing_error.stet and proved.stet. Those on the error and the guess are in index/segment.stet, and on how far a search looks in index/keys.stet.
@@ -148,5 +148,6 @@ Nine other panics aren't proved to be unreachable. Two are limits, on over 2^32 
 - That neighbors, ranks and counts take about as long as a few lookups, and that a backward scan doesn't pay for the part of its range that it never reaches.
 - That a guess is usually within two positions of its key, which is what makes lookups quick.
 - What `outlines` reports, including that a distant segment's `start` stays as it was.
+- That the predicted position which `prediction` reports comes from the segment's line.
 
 tests/model.tests runs generated edits, scans, refits, changes of error and calls by order beside a SortedMap, and tests/error.tests and tests/order.tests have worked cases of the last two. tests/same.tests runs single edits, scans, refits and changes of error beside the map as it was before it was tuned, which is kept in tests/plain/, and expects the same answers, segments, lines and predictions. tests/large.tests has segments of 100,000 keys and more, and tests/piling.tests counts the segments that many orders of edits leave. test/log.sh checks the whole benchmark log's answers against the plain version's, test/far_key.stet times appends below one distant key, test/by_order.stet and test/set_error.stet time the calls by order and changes of error on millions of keys, and test/import.sh releases a program that imports the package. slow/values.sh does that for many kinds of value, and has to be run by hand.
