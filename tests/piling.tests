@@ -126,3 +126,25 @@ test "segments that ranges empty don't pile up, and the last leaves just one" (
 
   expect map.segment_count() == 1
 }
+
+test "a log that summarizes its old days, and then removes those, keeps few segments" {
+  days = 300
+  var map = PredictMap<Int>.new(each(8, 0))
+  for day in 0..days + 30 {
+    (today, week_ago, month_ago) = (day * 10_000, (day - 7) * 10_000, (day - 30) * 10_000)
+    if day < days {
+      for at in 0..1440 { map.put(today + at, 0) }
+    }
+
+    for at in 0..1440 { map.remove(week_ago + at) }
+    for at in 0..40 {
+      if 7 <= day < days + 7 { map.put(week_ago + at / 20 * 1000 + at, 0) }
+      map.remove(month_ago + at / 20 * 1000 + at)
+    }
+
+    expect map.segment_count() <= 200
+  }
+
+  map.refit()
+  expect map.is_empty() and map.segment_count() == 1
+}
