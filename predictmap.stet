@@ -49,6 +49,9 @@ pub type PredictMap<V: Owned> {
   claim every pub method except [get] {
     if (old self).has_small_buffers() { @has_small_buffers() }
   }
+  claim every pub method except [get] {
+    if (old self).uses_every_segment() { @uses_every_segment() }
+  }
 
 pub data Options {
   // The most new and removed keys that may wait in one segment. One more sets off a refit.
@@ -91,6 +94,7 @@ pub fn PredictMap.of_pairs(
   claim result.error == error and result.options == options and result.has_small_buffers()
   claim result.size <= old pairs.size
   claim result.size > 0 or result.segments.size == 1
+  claim result.uses_every_segment()
   claim every keys: List<Int> {
     if are_keys_of(keys, old pairs) { result.size == keys.size }
   }
@@ -340,6 +344,11 @@ pub spec fn PredictMap.has_small_buffers(self) -> Bool {
   every segment in @segments { segment.pending() <= @options.buffer_size }
 }
 
+// Whether each segment has a fitted entry, unless it's the only one.
+pub spec fn PredictMap.uses_every_segment(self) -> Bool {
+  @segments.size == 1 or every segment in @segments { segment.is_used() }
+}
+
 // Whether each segment that's over `refit_size` was there already, and has at most grown along its
 // line.
 pub spec fn PredictMap.keeps_to_refit_size(self, before: PredictMap<V>) -> Bool {
@@ -387,4 +396,9 @@ pub proof fn PredictMap.get_is_right(self, key: Int) {
   claim identical(@get(key), @value_of(key))
 
   @segments[owner(@directory.boundaries, key)].get_is_right(key)
+}
+
+pub proof fn PredictMap.segments_never_outnumber_entries(self) {
+  require @uses_every_segment()
+  claim @segment_count() <= max(@size, 1)
 }

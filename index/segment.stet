@@ -366,6 +366,9 @@ pub spec fn Segment.differs_only_in_error(self, before: Segment<V>) -> Bool {
     and identical(@added, before.added)
 }
 
+// Whether it has a fitted entry. Waiting ones don't count, since removing those sets off no refit.
+pub spec fn Segment.is_used(self) -> Bool { @values.items.size > 0 }
+
 // Whether it's as a fit would leave it.
 pub spec fn Segment.is_fresh(self, error: Int, max_size: Int) -> Bool {
   @error == error and @pending() == 0 and @keys.size() <= max_size

@@ -89,8 +89,8 @@ fn Both.expect_no_new_long_segment(self, before: [Outline]) {
   }
 }
 
-// Only the keys' own segments and the two beside them may change, and no buffer may be left
-// overfull.
+// Only the keys' own segments and the two beside them may change. No buffer may be left overfull,
+// and no segment empty.
 fn Both.expect_local_change(self, before: [Outline], low: Int, high: Int) {
   first = before.count(outline => outline.start <= low) - 1
   last = before.count(outline => outline.start <= high) - 1
@@ -98,6 +98,8 @@ fn Both.expect_local_change(self, before: [Outline], low: Int, high: Int) {
   expect after.starts_with(before[..max(first - 1, 0)])
   expect after.ends_with(before[min(last + 2, before.size)..])
   expect after.all(outline => outline.pending <= @map.options.buffer_size)
+  expect after.size == 1 or after.all(outline => outline.fitted > 0)
+  expect after.size <= max(@map.size, 1)
 }
 
 fn Both.scan(self, low: Int, high: Int) {
