@@ -1,12 +1,7 @@
 # Notes
 
 ## Open questions
-- **May lowering the error refit the segments whose lines miss it?** The ticket says that the map
-  keeps its segments, lines and waiting edits, but rules 1 and 8 say that every fitted key is within
-  the error that the map reports. They clash just where a line misses a lower error, as when the keys
-  0, 1, 2 and 1000 are loaded at 8 and the error is set to 0. We kept the rules, so those segments
-  are refitted at once. If most lines miss, that costs about as much as a rebuild. To avoid it, the
-  rules would have to allow each segment the error that it was fitted to.
+None.
 
 ## Rules that must always hold
 1. Every fitted key is within my permitted error of its predicted position, even if it's the least
@@ -22,11 +17,12 @@
 8. How far a search looks from its guess is limited by my error, however long the segment is.
 9. Neighbors, ranks, counts and backward scans always agree with a forward scan, whatever edits are
    waiting. The entry at rank n is the one that a scan of everything gives after n others.
-10. Removing a range takes just the entries in it, and leaves distant segments as they were, unless
-    it empties the map. That leaves one segment, even if distant empty ones have to go.
+10. Removing a range takes just the entries in it, and leaves distant segments as they were.
 11. Changing the error never loses, adds or changes an entry.
 12. After a change of error and a rebuild, the map has as many segments as one that's freshly loaded
     with the same entries at the new error.
+13. A map's segments and memory stay in proportion to the entries that it holds now, however many
+    have come and gone.
 
 ## Other rules that a user would notice
 - A prediction is the line's height rounded down, and then kept within the segment's positions.
@@ -37,8 +33,8 @@
 - A segment is also refitted when over half of its fitted keys have been removed.
 - A neighbor is short if it has at most half of `refit_size` keys. It joins a refit whole, or else
   is left as it was, along with its waiting edits.
-- A new map has one segment, with no keys, and so has one that removing a range has emptied. Single
-  removals can leave a few more.
+- An empty map has one segment, with no keys. Any other segment goes as soon as it's emptied, and a
+  neighbor takes over its stretch of keys.
 - Every range has its low end first, includes both ends, and is empty if its low end is above its
   high end.
 - A key's rank is the number of entries with smaller keys, so it counts waiting keys and skips
@@ -46,9 +42,9 @@
 - Neighbors, ranks, counts and backward scans never set off a refit.
 - Removing a range that holds no entries changes nothing, not even a segment. Otherwise only the
   segments that own part of it, and one neighbor on either side, may change.
-- Removing a range keeps to the error, `buffer_size` and `refit_size` as a single removal does. The
-  segments that it empties don't pile up, since two short ones at a cut join if one line fits both.
+- Removing a range keeps to the error, `buffer_size` and `refit_size` as a single removal does. Two
+  short segments at a cut then join if one line fits both.
 - A line meets a lower error on the same terms as in a fit: the line itself has to, at every fitted
   key. That includes removed keys until the next refit, since a put can bring one back to its place.
-- A segment whose line misses a lower error is refitted alone, so no neighbor joins it.
+- A segment whose line misses a lower error is refitted at once and alone, so no neighbor joins it.
 - A map can have at most 2^32 segments. A call that would make more panics.

@@ -251,6 +251,7 @@ fn PredictMap.search_and_put(edit self, key: Int, take value: V) -> V? {
   claim @keeps_to_refit_size(old self)
   claim @size == old @size + Int(result is none)
   claim if (old self).has_small_buffers() { @has_small_buffers() }
+  claim if (old self).uses_every_segment() { @uses_every_segment() }
 
   at = @directory.owner_of(key)
   @tally.start_puts(key)
@@ -273,6 +274,7 @@ fn PredictMap.search_and_remove(edit self, key: Int) -> V? {
   claim @keeps_to_refit_size(old self)
   claim @size == old @size - Int(result is not none)
   claim if (old self).has_small_buffers() { @has_small_buffers() }
+  claim if (old self).uses_every_segment() { @uses_every_segment() }
 
   at = @directory.owner_of(key)
   if @segments[at].position_of(key) is some(position) {
@@ -299,6 +301,7 @@ inline fn PredictMap.remove_fitted(edit self, at: Size, position: Size) -> V? {
   claim @keeps_to_refit_size(old self)
   claim @size == old @size - Int(result is not none)
   claim if (old self).has_small_buffers() { @has_small_buffers() }
+  claim if (old self).uses_every_segment() { @uses_every_segment() }
 
   prove @segments[at].has_slot(@segments[at].keys.at(position))
   prove owner(@directory.boundaries, @segments[at].keys.at(position)) == at

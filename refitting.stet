@@ -12,7 +12,37 @@ inline fn PredictMap.refit_if_needed(edit self, at: Size) {
     @has_small_buffers()
   }
 
-  if @segments[at].needs_refit(@options.buffer_size) { @refit_around(at) }
+  claim if (old self).uses_all_but(at, at + 1)
+      and (old @segments.size == 1 or (old @segments)[at].keys.size() > 0) {
+    @uses_every_segment()
+  }
+
+  if @segments[at].needs_refit(@options.buffer_size) { @drop_if_empty(@refit_around(at)) }
+}
+
+// Drops a segment that has no entries, unless it's the only one, and returns whether it did. A
+// neighbor takes over its stretch of keys, which needs no refit however long that neighbor is.
+fn PredictMap.drop_if_empty(edit self, at: Size) -> ignorable Bool {
+  require at < @segments.size
+  claim result == (old @segments.size > 1 and (old @segments)[at].size() == 0)
+  claim @has_same_entries(old self)
+  claim identical(@segments, (old @segments)[..at] + (old @segments)[at + Int(result)..])
+
+  if @segments.size == 1 or @segments[at].size() > 0 { return false }
+  start = max(at - 1, 0)
+  spec (before, limits) = (@segments, @directory.boundaries)
+  spec kept = [before[if at == 0 { 1 } else { start }]]
+  spec after = before[..start] + kept + before[start + 2..]
+  spec cuts = limits[..start] + limits[start + 1..]
+  proof splice_keeps_layout(before, limits, start, start + 2, kept, [], after, cuts)
+  proof splice_suits_tally(@tally, before, start, start + 2, kept, [], after, cuts)
+
+  (@gap, @next_removal) = (Gap {}, (0, 0))
+  @directory.replace(start, start + 1, [])
+  @segments.remove_range(at, at + 1)
+  prove identical(@segments, after)
+  @tally.replace(start, start + 2, 0, @segments, @directory.boundaries)
+  true
 }
 
 // Refits a segment, and returns the position of the first one that it changed. A short neighbor
@@ -25,6 +55,8 @@ fn PredictMap.refit_around(edit self, at: Size) -> ignorable Size {
   claim at - 1 <= result <= at
   claim result < @segments.size
   claim @only_refitted(old self, result, at + 1) or @only_refitted(old self, result, at + 2)
+  claim if (old self).uses_all_but(at, at + 1) { @uses_all_but(result, result + 1) }
+  claim if (old self).uses_every_segment() { @uses_every_segment() }
 
   @gap = Gap {}
   later = @segments.size - at - 1
@@ -67,6 +99,9 @@ fn PredictMap.refit_range(edit self, start: Size, end: Size, max_size: Size) {
     @segments[at].keys.size() <= max_size
   }
 
+  claim @has_no_empty_piece(old self, start, end)
+  claim if any at in start..end { (old @segments)[at].is_used() } { @segments[start].is_used() }
+
   @refit_without(start, end, max_size, 1, 0)
 }
 
@@ -96,6 +131,11 @@ fn PredictMap.refit_without(
   claim (old @directory.boundaries)[..start].is_prefix_of(@directory.boundaries)
   claim every at in start..end + @segments.size - old @segments.size {
     @segments[at].keys.size() <= max_size
+  }
+
+  claim @has_no_empty_piece(old self, start, end)
+  claim if low > high and any at in start..end { (old @segments)[at].is_used() } {
+    @segments[start].is_used()
   }
 
   (@gap, @next_removal) = (Gap {}, (0, 0))
@@ -184,6 +224,19 @@ spec fn PredictMap.only_refitted(self, before: PredictMap<V>, start: Int, end: I
     and (every at in end + growth..@segments.size {
       identical(@segments[at], before.segments[at - growth])
     })
+}
+
+// Whether a range of the segments was replaced by just one, or else by ones that all have entries.
+spec fn PredictMap.has_no_empty_piece(self, before: PredictMap<V>, start: Int, end: Int) -> Bool {
+  next = end + @segments.size - before.segments.size
+  next == start + 1 or every at, segment in @segments {
+    if start <= at < next { segment.is_used() }
+  }
+}
+
+// Whether each segment has a fitted entry, apart from those from `start` up to `end`.
+spec fn PredictMap.uses_all_but(self, start: Int, end: Int) -> Bool {
+  every at, segment in @segments { start <= at < end or segment.is_used() }
 }
 
 spec fn are_emptied<V: Owned>(

@@ -9,11 +9,11 @@ pub fn PredictMap.remove_between(edit self, low: Int, high: Int) -> ignorable Si
   claim @keeps_to_refit_size(old self)
   claim if result == 0 {
     identical(self, old self)
-  } else if @size == 0 {
-    @segments.size == 1
   } else {
     @keeps_segments_beyond(old self, low, high)
   }
+
+  claim if @size == 0 and (old self).uses_every_segment() { @segments.size == 1 }
 
   count = @count_between(low, high)
   proof @ranks_rise()
@@ -21,9 +21,6 @@ pub fn PredictMap.remove_between(edit self, low: Int, high: Int) -> ignorable Si
   @cut_out(low, high)
   proof @ranks_rise()
   proof @removal_lowers_ranks(old self, low, high, Int.max_value() + 1)
-
-  // Single removals may have left distant segments empty.
-  if @size == 0 and @segments.size > 1 { self = PredictMap.new(@error, @options) }
   count
 }
 
@@ -31,6 +28,7 @@ fn PredictMap.cut_out(edit self, low: Int, high: Int) {
   proved require low <= high
   claim @is_without(old self, low, high) and @keeps_segments_beyond(old self, low, high)
   claim @keeps_options(old self)
+  claim if (old self).uses_every_segment() { @uses_every_segment() }
 
   (first, last) = (@directory.owner_of(low), @directory.owner_of(high))
   if last > first + 1 { @drop_between(low, high) }
@@ -118,7 +116,7 @@ fn PredictMap.drop_between(edit self, low: Int, high: Int) {
 }
 
 // Removes a range's entries from the segment that owns `key`. Returns whether that refitted the
-// segment or emptied it.
+// segment.
 fn PredictMap.trim(edit self, key: Int, low: Int, high: Int) -> Bool {
   spec limits = old @directory.boundaries
   spec own = owner(limits, key)
@@ -137,6 +135,8 @@ fn PredictMap.trim(edit self, key: Int, low: Int, high: Int) -> Bool {
   claim @shares_ends(old self, own, limits.size - own)
     and limits[..own].is_prefix_of(@directory.boundaries)
   claim @keeps_options(old self)
+  claim @has_no_empty_piece(old self, own, own + 1)
+  claim if (old @segments)[own].is_used() { result or @segments[own].is_used() }
 
   at = @directory.owner_of(key)
   (start, end) = (@segments[at].cursor_at(low), @segments[at].cursor_after(high))
@@ -150,10 +150,7 @@ fn PredictMap.trim(edit self, key: Int, low: Int, high: Int) -> Bool {
   @gap = Gap {}
   @tally.subtract(key, lost)
   @size -= lost
-  if not @segments[at].needs_refit(@options.buffer_size) {
-    return lost > 0 and @segments[at].size() == 0
-  }
-
+  if not @segments[at].needs_refit(@options.buffer_size) { return false }
   @refit_range(at, at + 1, @options.refit_size)
   true
 }
@@ -164,20 +161,28 @@ fn PredictMap.join_scraps(edit self, start: Size, seam: Size, end: Size) {
   proved require start < seam <= end <= @segments.size
   claim @has_same_entries(old self) and @keeps_options(old self)
   claim @shares_ends(old self, start - 1, old @segments.size - end - 1)
+  claim if every at, segment in old @segments {
+    segment.is_used() or (at == start and seam == at + 1) or (at == seam and end == at + 1)
+  } {
+    @uses_every_segment()
+  }
 
   @join_if_short(end)
   if seam < end { @join_if_short(seam) }
   @join_if_short(start)
 }
 
-// Tries this segment, if there is one, with the one before it.
+// Tries this segment, if there is one, with the one before it. If either is empty, it just goes.
 fn PredictMap.join_if_short(edit self, at: Size) {
   proved require at <= @segments.size
   claim @has_same_entries(old self) and @keeps_options(old self)
   claim @shares_ends(old self, at - 1, old @segments.size - at - 1)
   claim @segments.size >= at
+  claim identical(@segments, old @segments)
+    or (0 < at < old @segments.size and @has_no_empty_piece(old self, at - 1, at + 1))
 
-  if 0 < at < @segments.size and @is_short(at - 1) and @is_short(at) and @can_join(at - 1) {
+  if at == 0 or at == @segments.size or @drop_if_empty(at) or @drop_if_empty(at - 1) { return }
+  if @is_short(at - 1) and @is_short(at) and @can_join(at - 1) {
     @refit_range(at - 1, at + 1, @options.refit_size)
   }
 }

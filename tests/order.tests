@@ -135,14 +135,13 @@ test "values that can't be copied are found, scanned and removed by order" {
   expect map.backward_between(64, 41_000).map(entry => Int(entry.value.number)) == [202, 201, 9, 8]
 }
 
-// A segment that only had waiting keys isn't refitted when they're removed singly.
-test "removing the last entries also clears away segments that single removals left empty" {
+test "single removals leave no empty segments, and removing the last entries leaves one" {
   var map = PredictMap.of_pairs([(0, 0), (10, 0), (20, 0)], 0, Options { refit_size: 1 })
   map.put(99, 0)
   map.refit()
   map.remove(10)
   for key in [11, 12] { map.put(key, 0) }
   for key in [0, 11, 12, 99] { map.remove(key) }
-  expect map.outlines().map(outline => outline.fitted) == [0, 0, 1, 0]
+  expect map.outlines().map(outline => outline.fitted) == [1]
   expect map.remove_between(20, 20) == 1 and map.segment_count() == 1
 }

@@ -122,6 +122,18 @@ fn PlainMap.refit_if_needed(edit self, at: Size) {
   require at < @segments.size
 
   if @segments[at].needs_refit(@options.buffer_size) { _ = @refit_around(at) }
+  if at < @segments.size { @drop_if_empty(at) }
+}
+
+// Its stretch of keys goes to the segment before it, or else to the one after.
+fn PlainMap.drop_if_empty(edit self, at: Size) {
+  segment = @segments[at]
+  if @segments.size == 1 or segment.fitted.keys.size + segment.added.keys.size > segment.holes {
+    return
+  }
+
+  @boundaries.remove(max(at - 1, 0))
+  _ = @segments.remove(at)
 }
 
 // Refits a segment, and returns the position of the first one that it changed. A short neighbor
