@@ -79,12 +79,7 @@ fn PredictMap.refit_above(edit self, error: Size) {
   }
 
   prove identical(row, segments) and cuts == boundaries
-  proof sizes_add_up(segments, 0, segments.size)
-  proof sums.sums_never_fall(sizes_of(segments))
-  proof sums.no_more_items(sizes_of(segments))
-  (@gap, @next_removal) = (Gap {}, (0, 0))
-  @tally = Tally.of(segments, boundaries, @size)
-  (@segments, @directory) = (segments, Directory.of(boundaries))
+  self = PredictMap.of_segments(segments, boundaries, @size, @error, @options)
 }
 
 // Returns the segments that take its place, and the boundaries between them.

@@ -30,6 +30,7 @@ pub type PredictMap<V: Owned> {
   directory: Directory,
   segments: List<Box<Segment<V>>>,
   tally: Tally,
+  room: Size,  // The most segments that those three have held since they were made.
 
   // Keys often arrive in order and leave in order, so each edit notes the next one's place.
   gap: Gap = Gap {},
@@ -114,11 +115,27 @@ pub fn PredictMap.of_pairs(
 
   prove segments.sum(segment => segment.keys.size()) == total_size(segments)
   size: Size = segments.sum(segment => segment.keys.size())
+  PredictMap.of_segments(segments, boundaries, size, error, options)
+}
+
+fn PredictMap.of_segments(
+  take segments: List<Box<Segment<V>>>,
+  take boundaries: List<Int>,
+  size: Size,
+  error: Size,
+  options: Options,
+) -> PredictMap<V> {
+  proved require is_laid_out(segments, boundaries), size == total_size(segments)
+  proved require every segment in segments { segment.error <= error }
+  claim identical(result.segments, old segments) and result.directory.boundaries == old boundaries
+  claim result.size == size and result.error == error and result.options == options
+
   proof sizes_add_up(segments, 0, segments.size)
   proof sums.sums_never_fall(sizes_of(segments))
   proof sums.no_more_items(sizes_of(segments))
   tally = Tally.of(segments, boundaries, size)
-  PredictMap { error, options, size, directory: Directory.of(boundaries), segments, tally }
+  room = segments.size
+  PredictMap { error, options, size, directory: Directory.of(boundaries), segments, tally, room }
 }
 
 pub fn PredictMap.is_empty(self) -> Bool { @size == 0 }

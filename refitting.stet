@@ -42,6 +42,7 @@ fn PredictMap.drop_if_empty(edit self, at: Size) -> ignorable Bool {
   @segments.remove_range(at, at + 1)
   prove identical(@segments, after)
   @tally.replace(start, start + 2, 0, @segments, @directory.boundaries)
+  @shrink_if_roomy()
   true
 }
 
@@ -144,9 +145,6 @@ fn PredictMap.refit_without(
   lost = if low <= high { all.remove_between(low, high) } else { 0 }
   spec (keys, values) = (all.keys.list(), all.values)
   var others = @segments[start].refit(all, @error, max_size)
-
-  // New keys mostly go to the last segment, so it gets the last empty buffer and the room in that.
-  hand_on_buffer(edit @segments[end - 1], edit others)
   boundaries = first_keys(others)
 
   spec (fresh, inner) = ([@segments[start]] + others, boundaries)
@@ -171,6 +169,20 @@ fn PredictMap.refit_without(
   )
   @size -= lost
   @tally.replace(start, end, lost, @segments, @directory.boundaries)
+  @shrink_if_roomy()
+}
+
+// Follows each change to the number of segments. Once over half have gone, it gives back the room
+// that they had in the map's own lists.
+fn PredictMap.shrink_if_roomy(edit self) {
+  claim identical(@segments, old @segments) and @directory.boundaries == old @directory.boundaries
+  claim @size == old @size and @error == old @error and @options == old @options
+
+  @room = max(@room, @segments.size)
+  if @room <= 2 * @segments.size + 16 { return }
+  @segments.shrink_to_fit()
+  self =
+    PredictMap.of_segments(@segments.take(), copy @directory.boundaries, @size, @error, @options)
 }
 
 // Moves the entries out of some segments in a row.
@@ -194,13 +206,6 @@ fn gather<V: Owned>(
   }
 
   all
-}
-
-fn hand_on_buffer<V: Owned>(edit from: Segment<V>, edit segments: [Box<Segment<V>>]) {
-  proved require from.pending() == 0, every segment in segments { segment.pending() == 0 }
-  claim identical(from, old from) and identical(segments, old segments)
-
-  if edit segments.last() is some(last) { last.swap_buffers(edit from) }
 }
 
 fn first_keys<V: Owned>(segments: [Box<Segment<V>>]) -> List<Int> {

@@ -113,6 +113,7 @@ fn PredictMap.drop_between(edit self, low: Int, high: Int) {
   proof splice_suits_tally(@tally, before, first, last, kept, [], @segments, @directory.boundaries)
   @size -= lost
   @tally.replace(first, last, lost, @segments, @directory.boundaries)
+  @shrink_if_roomy()
 }
 
 // Removes a range's entries from the segment that owns `key`. Returns whether that refitted the

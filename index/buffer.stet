@@ -98,6 +98,13 @@ pub inline fn Buffer.move_into(edit self, edit fitted: Values<V>, splices: [Spli
   @keys.clear()
 }
 
+pub fn Buffer.shrink_to_fit(edit self) {
+  claim identical(self, old self)
+
+  @keys.shrink_to_fit()
+  @values.shrink_to_fit()
+}
+
 // The claims above are written in these terms.
 
 pub spec fn Buffer.value_of(self, key: Int) -> V? { look_up(@keys, @values, key) }

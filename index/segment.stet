@@ -23,6 +23,10 @@ pub type Segment<V: Owned> {
 
   // What its line is known to meet, which may be less than the map permits.
   pub readonly error: Size,
+
+  // A list keeps the room that it has once needed, and doesn't say how much that is. So before any
+  // keys go, this notes the most that there have been since the lists were last cut to size.
+  room: Int = 0,
 }
   // Every fitted key is within the error of its predicted position.
   claim @line.is_fitted_to(@keys.list(), @error)
@@ -127,7 +131,10 @@ pub fn Segment.remove_waiting(edit self, key: Int) -> V? {
   claim identical(result, (old self).value_of(key)) and @differs_only_at(old self, key, none)
   claim if result is none { identical(self, old self) } else { @size() == (old self).size() - 1 }
 
-  @added.remove(key)
+  size = @size()
+  previous = try @added.remove(key)
+  @shrink_if_drained(size)
+  previous
 }
 
 // Removes the entries between two places as single removals would. Returns how many there were.
@@ -152,7 +159,26 @@ pub fn Segment.remove_range(edit self, start: Cursor, end: Cursor) -> Size {
   size = @size()
   @added.remove_range(start.added, end.added)
   @values.remove_range(start.fitted, end.fitted)
+  @shrink_if_drained(size)
   size - @size()
+}
+
+// Waiting keys can go without ever setting off a refit. It's slow to take their room back, since a
+// buffer often fills again.
+inline fn Segment.shrink_if_drained(edit self, size_before: Int) {
+  claim identical(self, Segment { ..old self, room: @room })
+
+  @room = max(@room, size_before)
+  if @room > 4 * @size() + 16 { @shrink_to_fit() }
+}
+
+fn Segment.shrink_to_fit(edit self) {
+  claim identical(self, Segment { ..old self, room: @room })
+
+  @keys.shrink_to_fit()
+  @values.shrink_to_fit()
+  @added.shrink_to_fit()
+  @room = 0
 }
 
 // Absorbs the waiting keys if they only carry on along the line, as new timestamps often do. That
@@ -204,6 +230,7 @@ pub fn Segment.take_entries(edit self) -> Entries<V> {
   claim every key: Int { identical(result.value_of(key), (old self).value_of(key)) }
   claim every key in result.keys.list() { (old self).has_slot(key) }
 
+  @room = max(@room, max(@keys.size(), @size()))
   absorb_edits(edit @keys, edit @values, edit @added)
   prove every key in @keys.list() { look_up(@keys.list(), @values.items, key) is not none }
 
@@ -231,14 +258,19 @@ pub fn Segment.refit(
   pieces = fit.cut(all.keys, error, max_size)
   others = split_off(all.keys, edit all.values, pieces, error)
   size = pieces[0].size
-  given_up = all.keys.size() - size
+  @room = max(@room, all.keys.size())
   all.keys.truncate(size)
 
-  // A segment that only gives up a few keys is likely to grow again, unless it's full.
-  if given_up > 0 and (size == max_size or given_up > size / 4) {
+  // A segment that has only lost a few keys is likely to grow again, unless it's full.
+  is_roomy = @room > size and (size == max_size or @room - size > size / 4)
+  if is_roomy {
     all.keys.shrink_to_fit()
     all.values.shrink_to_fit()
+    (@values, @room) = (Values.of([]), 0)
   }
+
+  // After a cut, new keys mostly go to the last piece.
+  if is_roomy or pieces.size > 1 { @added = Buffer.new() }
 
   @keys = take all.keys
   @values.replace_all(take all.values)
@@ -287,14 +319,6 @@ fn split_off<V: Owned>(
   others.reverse()
   prove identical(others, in_order)
   others
-}
-
-// Exchanges the room in two empty buffers.
-pub fn Segment.swap_buffers(edit self, edit other: Segment<V>) {
-  proved require @pending() == 0, other.pending() == 0
-  claim identical(self, old self) and identical(other, old other)
-
-  swap(edit @added, edit other.added)
 }
 
 // Where the line expects a key to be among the fitted ones.

@@ -391,7 +391,11 @@ pub fn Values.replace_all(edit self, take items: List<V>) {
   @items = items
 }
 
-pub fn Values.shrink_to_fit(edit self) { @items.shrink_to_fit() }
+pub fn Values.shrink_to_fit(edit self) {
+  claim identical(self, old self)
+
+  @items.shrink_to_fit()
+}
 
 // Gives the list its last slot back, and then swaps the value to where its position will find it.
 fn Values.fill(edit self, at: Size, take value: V) {

@@ -13,10 +13,12 @@ fn allowance(map: PredictMap<Int>) -> Int { 50 * map.size + 1000 * map.segment_c
 
 // No call says how much of the heap is in use, so this fills all of it but the allowance.
 fn expect_little_kept(make: concurrent fn() -> PredictMap<Int>) {
-  _ = tasks.isolated(limits: tasks.Limits { memory: heap_size }, () => {
+  expect tasks.isolated(limits: tasks.Limits { memory: heap_size }, () => {
     map = make()
     filler = List.filled(heap_size - allowance(map), u8(0))
-    filler.size + map.size
+
+    // Using both here keeps them in memory together.
+    filler.size + allowance(map) == heap_size
   })
 }
 
