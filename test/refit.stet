@@ -1,6 +1,7 @@
 // Checks that absorbing every waiting edit doesn't stall. Time is simulated in a test, so this has
 // to be a script. The limits are generous, since the machine may be busy.
 import predictmap { PredictMap }
+import random
 
 fn time_of(job: Str, work: fn()) -> Duration {
   start = Clock.monotonic()
@@ -34,6 +35,41 @@ fn cuts_many_segments() -> Bool {
     and map.pending() == 0
 }
 
+type Edits = puts | removals | both
+
+// Whatever is waiting, a refit shouldn't cost far more than fitting every key again.
+fn keeps_up_with_a_rebuild(edits: Edits, error: Size, first_key: Int) -> Bool {
+  var rng = random.new(1), key = 0
+  pairs = List.filled_by(1_500_000, at => {
+    key += 2 + rng.below(1 << rng.below(12))
+    (if at == 0 { first_key } else { key }, at)
+  })
+
+  var map = PredictMap.of_pairs(pairs, 0)
+  map.set_error(error)
+
+  // These are too far apart to set off refits of their own.
+  for at in 1..pairs.size - 5 by 10 {
+    if edits is not :removals { map.put(pairs[at].0 + 1, 0) }
+    if edits is not :puts { map.remove(pairs[at + 5].0) }
+  }
+
+  var rebuilt = copy map
+  rebuilding = time_of("rebuilding {map.segment_count()} segments", () => rebuilt.rebuild())
+  refitting = time_of("absorbing {edits.name} at an error of {error}", () => map.refit())
+  refitting < 2s + rebuilding * 5 and map.pending() == 0 and entries(map) == entries(rebuilt)
+}
+
+fn entries(map: PredictMap<Int>) -> List<(Int, Int, Int)> {
+  map.iter().map(entry => (entry.key, Int(entry.value), Int(map.rank(entry.key))))
+}
+
 fn main() -> u8 {
+  for edits in Edits.all {
+    for (error, first_key) in [(0, 0), (8, 0), (1, Int.min_value())] {
+      if not keeps_up_with_a_rebuild(edits, error, first_key) { return 1 }
+    }
+  }
+
   if cuts_many_segments() and joins_many_segments() { 0 } else { 1 }
 }
