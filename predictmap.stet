@@ -17,6 +17,7 @@ import ./index/sums { sum_before }
 import ./index/tally { Tally, sizes_of }
 
 part changing_error, layout, loading, ranking, refitting, removing, scanning, scanning_back
+part setting_aside
 
 // No list is longer than this.
 const any_size: Size = 1 << 56
@@ -193,26 +194,47 @@ pub fn PredictMap.refit(edit self) {
   claim every segment in @segments { segment.pending() == 0 }
 
   // It goes backward, since a refit renumbers the later segments.
-  var end = @segments.size
+  size = @size
+  var end = @segments.size, done = Aside<V> {}, in_a_row = 0
   while end > 0 {
     decreases end
-    invariant end <= @segments.size
-    invariant @has_same_entries(old self)
+    invariant end <= @segments.size and (done.segments.is_empty() or end + 1 < @segments.size)
+    invariant @error == old @error and @options == old @options
+    invariant @has_same_entries_with(done, old self)
     invariant @keeps_to_refit_size(old self)
+    invariant @uses_every_segment() or not (old self).uses_every_segment()
     invariant end <= old @segments.size
     invariant every at, segment in old @segments {
       if at < end {
         identical(@segments[at], segment)
       } else {
-        not is_far_from_edits(old @segments, at) or is_among(segment, @segments, min(at, end + 1))
+        not is_far_from_edits(old @segments, at)
+          or is_among(segment, @segments, min(at, end + 1))
+          or is_among(segment, done.segments, 0)
       }
     }
 
     invariant every at in end..@segments.size { @segments[at].pending() == 0 }
+    invariant every segment in done.segments {
+      segment.pending() == 0
+        and segment.error <= @error
+        and (old self).allows_size_of(segment)
+        and (segment.is_used() or not (old self).uses_every_segment())
+    }
 
     end -= 1
-    if @segments[end].pending() > 0 { end = @refit_around(end) }
+    if @segments[end].pending() == 0 { continue }
+    spec since = self
+    end = @refit_around(end)
+    proof @refit_suits_aside(since, done, old self)
+    in_a_row += 1
+    if in_a_row >= refits_in_a_row and end + 2 < @segments.size {
+      @set_aside(end + 2, edit done)
+      in_a_row = 0
+    }
   }
+
+  @take_back(done, size)
 }
 
 // Fits the whole map again, with as few segments as the error allows.
@@ -376,6 +398,10 @@ pub spec fn PredictMap.keeps_to_refit_size(self, before: PredictMap<V>) -> Bool 
     segment.keys.size() <= @options.refit_size
       or any earlier in before.segments { segment.carries_on(earlier) }
   }
+}
+
+spec fn PredictMap.allows_size_of(self, later: Segment<V>) -> Bool {
+  later.keys.size() <= @options.refit_size or any segment in @segments { later.carries_on(segment) }
 }
 
 // Whether no edit is waiting in this segment or in the two beside it.

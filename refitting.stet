@@ -55,6 +55,7 @@ fn PredictMap.refit_around(edit self, at: Size) -> ignorable Size {
   claim @has_same_entries(old self)
   claim at - 1 <= result <= at
   claim result < @segments.size
+  claim if at + 2 < old @segments.size { @has_same_end(old self) }
   claim @only_refitted(old self, result, at + 1) or @only_refitted(old self, result, at + 2)
   claim if (old self).uses_all_but(at, at + 1) { @uses_all_but(result, result + 1) }
   claim if (old self).uses_every_segment() { @uses_every_segment() }
@@ -101,6 +102,7 @@ fn PredictMap.refit_range(edit self, start: Size, end: Size, max_size: Size) {
   }
 
   claim @has_no_empty_piece(old self, start, end)
+  claim if end < old @segments.size { @has_same_end(old self) }
   claim if any at in start..end { (old @segments)[at].is_used() } { @segments[start].is_used() }
 
   @refit_without(start, end, max_size, 1, 0)
@@ -135,6 +137,7 @@ fn PredictMap.refit_without(
   }
 
   claim @has_no_empty_piece(old self, start, end)
+  claim if end < old @segments.size { @has_same_end(old self) }
   claim if low > high and any at in start..end { (old @segments)[at].is_used() } {
     @segments[start].is_used()
   }

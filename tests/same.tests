@@ -170,3 +170,25 @@ test "long pieces get the same lines" (seed: u32) {
 }
 
 test "any pairs are fitted the same" (keys: List<Int>, error: u8) { _ = Both.new(keys, error % 4) }
+
+// These have enough local refits for `refit` to set segments aside, several times.
+test "absorbing edits in hundreds of segments is the same" (seed: u32) {
+  var rng = random.new(seed), key = 0
+  keys = List.filled_by(1500, _ => {
+    key += 1 + rng.below(1 << rng.below(12))
+    key
+  })
+
+  var both = Both.new(keys, 0, Options { refit_size: try rng.choice([3, 10, 2048]) })
+  both.set_error(try rng.choice([0, 1, 8]))
+  for _ in 0..2 {
+    for _ in 0..rng.below(500) {
+      near = keys[rng.below(keys.size)]
+      if rng.below(3) == 0 { both.remove(near) } else { both.put(near + rng.below(9)) }
+    }
+
+    both.fast.refit()
+    both.plain.refit()
+    both.expect_same()
+  }
+}
