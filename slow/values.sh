@@ -16,6 +16,10 @@ data Nothing {}
 data Rule { limit: Int, apply: fn(Int) -> Int }
 data Traced { level: Int, history: ProofOnly<List<Int>> = proof_only([]) }
 data Series { name: Text, points: PredictMap<F64> }
+data Node { children: PredictMap<Node> }
+data Counted { count: Int, children: PredictMap<Counted> }
+data Named { name: Text, children: PredictMap<Named> }
+type Item = file(Int) | folder(PredictMap<Item>)
 type Tree = leaf(Int) | branch(List<Tree>) | link(Box<Tree>)
 unique type Ticket { number: Int }
 
@@ -62,6 +66,10 @@ fn main() {
   store("record with a function", at => Rule { limit: at, apply: halve })
   store("record with a ProofOnly", at => Traced { level: at })
   store("record with a map", at => Series { name: "{at}", points: PredictMap.new(0) })
+  store("tree of maps", _ => Node { children: PredictMap.new(0) })
+  store("tree with integers", at => Counted { count: at, children: PredictMap.new(0) })
+  store("tree with texts", at => Named { name: "{at}", children: PredictMap.new(0) })
+  store("tree of variants", _ => Item.folder(PredictMap.new(0)))
 }
 END
 
