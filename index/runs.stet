@@ -109,6 +109,18 @@ inline fn Segment.waiting_run(self, edit cursor: Cursor, end: Cursor) -> Run<V> 
     )
   }
 
+  // The prover only needs this for some types of value, so `--prune` would wrongly drop it.
+  prove every key in @keys.list() {
+    key > waiting[count - 1] or @is_after(end, key) or not @is_after(old cursor, key)
+  }
+
+  // The same goes for this one.
+  prove every key in waiting[..count] {
+    @is_after(old cursor, key)
+      and not @is_after(end, key)
+      and identical(@value_of(key), @added.value_of(key))
+  }
+
   run
 }
 
