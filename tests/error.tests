@@ -66,13 +66,22 @@ test "a local refit fits to the new error, and leaves distant segments alone" {
   var map = numbered(bursts_of_four(400), 0)
   before = map.outlines()
   map.set_error(8)
-  map.put(50_500, 0)
+  map.put(each(50_500, 50_013, 50_012, 50_004), 0)
   map.refit()
   after = map.outlines()
-  expect before.size == 100 and after.size == 98
+  expect before.size == 100 and after.size == 98 and after[49].fitted == 13
   expect after[..49] == before[..49] and after[50..] == before[52..]
   map.rebuild()
   expect map.segment_count() == 1
+}
+
+test "a new last key joins the last two segments, even if the line already predicts it" {
+  var map = numbered(bursts_of_four(400), 0)
+  before = map.outlines()
+  map.set_error(8)
+  map.put(each(99_500, 99_004), 0)
+  map.refit()
+  expect map.segment_count() == 99 and map.outlines().starts_with(before[..98])
 }
 
 test "keys at the extremes are found at the greatest error, and at the least" {
