@@ -1,5 +1,5 @@
 // Checks that local refits leave few segments, whatever the order of the edits.
-import predictmap { Options, PredictMap }
+import predictmap { Options, Outline, PredictMap }
 import random
 
 type Shape = steady | slowing | quickening | uneven | bursts
@@ -56,14 +56,43 @@ test "no order of puts and removals leaves over twice the segments that are need
   expect_few_segments(map)
 }
 
+// Checks that this segment and the one before it aren't two short ones that a line could fit.
+fn expect_rightly_apart(map: PredictMap<Int>, outlines: [Outline], at: Size) {
+  (left, right) = (outlines[at - 1], outlines[at])
+  if max(left.fitted, right.fitted) * 2 > map.options.refit_size { return }
+  high = if outlines.get(at + 1) is some(next) { next.start - 1 } else { Int.max_value() }
+  pairs = map.between(left.start, high).map(entry => (entry.key, 0))
+  expect PredictMap.of_pairs(pairs, map.error).segment_count() == 2
+}
+
 fn expect_none_could_join(map: PredictMap<Int>) {
   outlines = map.outlines()
-  for at in 1..outlines.size {
-    (left, right) = (outlines[at - 1], outlines[at])
-    if max(left.fitted, right.fitted) * 2 > map.options.refit_size { continue }
-    high = if outlines.get(at + 1) is some(next) { next.start - 1 } else { Int.max_value() }
-    pairs = map.between(left.start, high).map(entry => (entry.key, 0))
-    expect PredictMap.of_pairs(pairs, map.error).segment_count() == 2
+  for at in 1..outlines.size { expect_rightly_apart(map, outlines, at) }
+}
+
+test "after the error is raised, any edit's refit joins the neighbors that it could" (
+  seed: u32,
+  shape: Shape,
+) {
+  var rng = random.new(seed)
+  keys = keys_of(shape, 300, edit rng)
+  var map = PredictMap<Int>.of_pairs(keys.map(key => (key, 0)), 0)
+  for _ in 0..20 {
+    map.set_error(map.error + rng.below(2))
+
+    // It edits at or just after a segment's last key, or anywhere.
+    starts = map.outlines().map(outline => outline.start)
+    start = try rng.choice(starts)
+    near = if start > 0 { (try map.at_or_before(start - 1)).key } else { keys[rng.below(300)] }
+    key = near + rng.below(3)
+    if map.has(key) { map.remove(key) } else { map.put(key, 0) }
+    map.refit()
+
+    ends = starts[starts.count(other => other <= key) - 1..].first_items(2)
+    outlines = map.outlines()
+    for at in 1..outlines.size {
+      if ends.has(outlines[at].start) { expect_rightly_apart(map, outlines, at) }
+    }
   }
 }
 

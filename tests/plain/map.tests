@@ -146,7 +146,7 @@ fn PlainMap.refit_around(edit self, at: Size) -> Size {
   if not is_extended { @refit_range(at, at + 1, @options.refit_size) }
   last = at + @segments.size - count
   if last + 1 < @segments.size and @is_short(last + 1) { _ = @join(last) }
-  if not is_extended and at > 0 and @is_short(at - 1) and @join(at - 1) { at - 1 } else { at }
+  if at > 0 and @is_short(at - 1) and @join(at - 1) { at - 1 } else { at }
 }
 
 // Makes one segment of this one and the next, if it can. Returns whether it did.
