@@ -62,15 +62,19 @@ fn PredictMap.refit_around(edit self, at: Size) -> ignorable Size {
 
   @gap = Gap {}
   later = @segments.size - at - 1
-  is_extended = @segments[at].extend_along_line(@error)
-  if not is_extended { @refit_range(at, at + 1, @options.refit_size) }
+  if not @segments[at].extend_along_line(@error) { @refit_range(at, at + 1, @options.refit_size) }
   next = @segments.size - later
   if later > 0 and @is_short(next) and @can_join(next - 1) {
     @refit_range(next - 1, next + 1, @options.refit_size)
   }
 
-  // New keys at its end can't make it any easier to join to the one before.
-  if is_extended or at == 0 or not @is_short(at - 1) or not @can_join(at - 1) { return at }
+  if at == 0 or not @is_short(at - 1) or not @has_room_to_join(at - 1) { return at }
+  if @segments[at].find_obstacle(@segments[at - 1], @error) is some(obstacle) {
+    // Without this, each refit in a run of appends could go over both segments again.
+    @segments[at].obstacle = obstacle
+    return at
+  }
+
   @refit_range(at - 1, at + 1, @options.refit_size)
   at - 1
 }
@@ -79,11 +83,13 @@ fn PredictMap.refit_around(edit self, at: Size) -> ignorable Size {
 fn PredictMap.can_join(self, at: Size) -> Bool {
   require at + 1 < @segments.size
 
-  (left, right) = (@segments[at], @segments[at + 1])
-  if left.size() + right.size() > @options.refit_size { return false }
-  var keys = left.live_keys()
-  keys.append(right.live_keys())
-  fit.is_one_piece(keys, @error)
+  @has_room_to_join(at) and @segments[at + 1].find_obstacle(@segments[at], @error) is none
+}
+
+fn PredictMap.has_room_to_join(self, at: Size) -> Bool {
+  require at + 1 < @segments.size
+
+  @segments[at].size() + @segments[at + 1].size() <= @options.refit_size
 }
 
 fn PredictMap.is_short(self, at: Size) -> Bool {

@@ -5,6 +5,7 @@
 
 import ./band { Band, SignedRise }
 import ./line { Line, Rise, Run }
+import ./obstacle { Obstacle }
 
 // The shallowest line is kept as the steepest one of a picture that's upside down.
 pub type Corridor {
@@ -50,6 +51,12 @@ pub inline fn Corridor.pass(edit self, key: Int, position: Size) -> Bool {
   // Each call is compiled for its own width of arithmetic.
   upright = @gate(key, position)
   if @is_small { @pass_gate(upright, true) } else { @pass_gate(upright, false) }
+}
+
+// Shows why a gate can't be passed, by the two that hold the nearer line away from it.
+pub fn Corridor.obstacle(self, key: Int, position: Size) -> Obstacle {
+  nearer = if @steep.passes_under(@gate(key, position), false) { @steep } else { @shallow }
+  [nearer.start.x, nearer.end.x, key]
 }
 
 // For each of the two lines, the band that holds the keys whose gates it goes through without

@@ -13,9 +13,11 @@ import ./band { Band }
 import ./corridor { Corridor }
 import ./keys { Keys }
 import ./line { Line, Run, flat_line }
+import ./obstacle { Obstacle, no_obstacle }
 
 // Some keys in a row, and the line that predicts their positions, counting from the first of them.
-pub data Piece { line: Line, start: Size, size: Size }
+// If no line could take in the next key too, `obstacle` shows why.
+pub data Piece { line: Line, start: Size, size: Size, obstacle: Obstacle = no_obstacle }
 
 // After this many samples, every gate is taken, so that no keys make a search take many passes.
 const most_rounds = 8
@@ -47,9 +49,10 @@ pub fn cut(keys: Keys, error: Size, max_size: Size) -> List<Piece> {
   }
 }
 
-// Whether one line can predict all the keys.
-pub fn is_one_piece(keys: Keys, error: Size) -> Bool {
-  first_piece(keys, 0, keys.size(), error).size == keys.size()
+// Returns none if one line can predict all the keys.
+pub fn find_obstacle(keys: Keys, error: Size) -> Obstacle? {
+  piece = first_piece(keys, 0, keys.size(), error)
+  if piece.size < keys.size() { piece.obstacle } else { none }
 }
 
 // Takes as many keys from `start` as one line can predict, stopping at `end`.
@@ -140,7 +143,13 @@ fn search(keys: Keys, start: Size, window: Size, error: Size) -> Piece {
     mark(edit sample, size - 1)
   }
 
-  Piece { line: corridor.middle_line(origin), start, size }
+  obstacle = if size < window {
+    corridor.obstacle(keys.at(start + size), size)
+  } else {
+    no_obstacle
+  }
+
+  Piece { line: corridor.middle_line(origin), start, size, obstacle }
 }
 
 // A bit for each position. A wider stride has fewer gates, but leaves more for the second sample.

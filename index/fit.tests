@@ -1,5 +1,6 @@
 import random
 import ./keys { keys_of }
+import ./obstacle { Point, blocks_every_line }
 
 fn piece_of(keys: [Int], error: Size) -> Piece { first_piece(keys_of(keys), 0, keys.size, error) }
 
@@ -30,6 +31,24 @@ fn expect_longest_piece(keys: [Int], error: Size) {
 
   for at in 0..piece.size { expect (piece.line.predict(keys[at]) - at).abs() <= error }
   expect piece.size == keys.size or not some_line_fits(keys[..piece.size + 1], error)
+  if piece.size < keys.size {
+    points = piece.obstacle.map(key => Point { key, position: keys.count(other => other < key) })
+    expect blocks_every_line(points[0], points[1], points[2], error)
+  }
+}
+
+test "some three keys block every line just when no line fits" (seed: u32, error: SmallError) {
+  var rng = random.new(seed)
+  keys = Set.of(List.filled_by(12, _ => rng.below(1 << rng.below(7)))).keys().sorted()
+  points = List.filled_by(keys.size, at => Point { key: keys[at], position: at })
+
+  // The three needn't differ, since an old obstacle's keys can all lead to the same entry.
+  is_blocked = points.any(
+    first => points[first.position..].any(
+      middle => points[middle.position..].any(last => blocks_every_line(first, middle, last, error))
+    )
+  )
+  expect is_blocked == (piece_of(keys, error).size < keys.size)
 }
 
 test "evenly spaced keys are one piece, and are predicted exactly" {

@@ -7,10 +7,11 @@ import ./fit { Piece, are_pieces_of }
 import ./guide { Guide, stays_near_keys, stays_near_rank }
 import ./keys { Keys, listed }
 import ./line { Line }
+import ./obstacle { Obstacle, Point, blocks_every_line, no_obstacle }
 import ./ordered { is_ascending, is_rank, look_up, look_up_live, rank_in }
 import ./values { Values }
 
-part backward, ranking, runs
+part backward, joining, ranking, runs
 
 // No edit moves a fitted key, so the line stays right until the next refit. A new key waits in
 // `added`, and a removed one leaves a hole in `values`.
@@ -27,6 +28,9 @@ pub type Segment<V: Owned> {
   // A list keeps the room that it has once needed, and doesn't say how much that is. So before any
   // keys go, this notes the most that there have been since the lists were last cut to size.
   room: Int = 0,
+
+  // What last kept it apart from the segment before it.
+  pub obstacle: Obstacle = no_obstacle,
 }
   // Every fitted key is within the error of its predicted position.
   claim @line.is_fitted_to(@keys.list(), @error)
@@ -217,7 +221,7 @@ pub fn Segment.lower_error(edit self, error: Size) {
 }
 
 // The keys that it would have if it absorbed the waiting edits.
-pub fn Segment.live_keys(self) -> Keys {
+fn Segment.live_keys(self) -> Keys {
   claim every key in result.list() { @has_slot(key) }
 
   edited_keys(@keys, @values.holes(), @added.keys)
@@ -309,10 +313,10 @@ fn split_off<V: Owned>(
     invariant keys_in(in_order) == keys.list()[values.size..]
     invariant identical(values_in(in_order), (old values)[values.size..])
 
-    Piece { line, start, size } = pieces[at]
-    others.push(
-      Box.of(Segment.new(line, keys.part(start, start + size), values.split_off(start), error))
-    )
+    Piece { line, start, size, .. } = pieces[at]
+    var segment = Segment.new(line, keys.part(start, start + size), values.split_off(start), error)
+    segment.obstacle = pieces[at - 1].obstacle
+    others.push(Box.of(segment))
     spec in_order = [others[others.size - 1]] + in_order
   }
 

@@ -1,6 +1,7 @@
 // Checks the rules through the public calls, on segments far longer than generated steps make.
 import predictmap { Options, PredictMap }
 import random
+import sim
 
 const count = 100_000
 const next_key = count * 60
@@ -73,4 +74,15 @@ test "a long segment keeps its order as ranges are removed and keys put back" {
       expect map.rank(key) == rank and map.at_rank(rank)?.value == -key
     }
   }
+}
+
+// Trying a join in full copies the 4,000 bytes of the neighbor's keys.
+test "appends beside a short neighbor don't go over its keys at each refit" {
+  pairs = List.filled_by(1100, at => (at / 1000 * 1_000_000 + at, 0))
+  var map = PredictMap.of_pairs(pairs, 8, Options { buffer_size: 0 })
+  allocated = sim.bytes_allocated(() => {
+    for key in 1_001_100..1_002_000 { map.put(key, 0) }
+  })
+
+  expect map.segment_count() == 2 and allocated < 900 * 400
 }
