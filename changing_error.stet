@@ -40,6 +40,7 @@ fn PredictMap.refit_above(edit self, error: Size) {
   proved require error <= @error
   claim @has_same_entries(old self) and @keeps_options(old self)
   claim every segment in @segments { segment.error <= error }
+  claim if (old self).uses_every_segment() { @uses_every_segment() }
   claim every segment in old @segments {
     if segment.error <= error { is_among(segment, @segments, 0) }
   }
@@ -54,6 +55,7 @@ fn PredictMap.refit_above(edit self, error: Size) {
     invariant identical(row, segments + before[at..])
     invariant cuts == boundaries + limits[min(at, limits.size)..]
     invariant is_laid_out(row, cuts) and holds_the_same(row, cuts, before, limits)
+    invariant are_all_used(row) or not are_all_used(before)
     invariant every done in segments {
       done.is_fresh(error, @options.refit_size)
         or (done.error <= error and is_among(done, before, 0))
@@ -79,7 +81,9 @@ fn PredictMap.refit_above(edit self, error: Size) {
   }
 
   prove identical(row, segments) and cuts == boundaries
-  self = PredictMap.of_segments(segments, boundaries, @size, @error, @options)
+  (@directory, @tally) = indexes_of(segments, boundaries, @size)
+  (@gap, @next_removal, @room) = (Gap {}, (0, 0), segments.size)
+  @segments = segments
 }
 
 // Returns the segments that take its place, and the boundaries between them.
@@ -91,6 +95,7 @@ fn refit_alone<V: Owned>(
   require max_size > 0
   claim are_cut_from(result.0, result.1, old segment)
   claim every piece in result.0 { piece.is_fresh(error, max_size) }
+  claim are_all_used(result.0) and (result.0[0].is_used() or not (old segment).is_used())
 
   all = segment.take_entries()
   spec (keys, values) = (all.keys.list(), all.values)

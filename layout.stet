@@ -25,6 +25,10 @@ spec fn total_size<V: Owned>(segments: [Box<Segment<V>>]) -> Int {
   segments.sum(segment => segment.size())
 }
 
+spec fn are_all_used<V: Owned>(segments: [Box<Segment<V>>]) -> Bool {
+  segments.size == 1 or every segment in segments { segment.is_used() }
+}
+
 // Whether one of the segments from `start` up to `end` owns the key.
 spec fn spans(boundaries: [Int], start: Int, end: Int, key: Int) -> Bool {
   0 <= start < end <= boundaries.size + 1

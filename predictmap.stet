@@ -116,27 +116,9 @@ pub fn PredictMap.of_pairs(
 
   prove segments.sum(segment => segment.keys.size()) == total_size(segments)
   size: Size = segments.sum(segment => segment.keys.size())
-  PredictMap.of_segments(segments, boundaries, size, error, options)
-}
-
-fn PredictMap.of_segments(
-  take segments: List<Box<Segment<V>>>,
-  take boundaries: List<Int>,
-  size: Size,
-  error: Size,
-  options: Options,
-) -> PredictMap<V> {
-  proved require is_laid_out(segments, boundaries), size == total_size(segments)
-  proved require every segment in segments { segment.error <= error }
-  claim identical(result.segments, old segments) and result.directory.boundaries == old boundaries
-  claim result.size == size and result.error == error and result.options == options
-
-  proof sizes_add_up(segments, 0, segments.size)
-  proof sums.sums_never_fall(sizes_of(segments))
-  proof sums.no_more_items(sizes_of(segments))
-  tally = Tally.of(segments, boundaries, size)
+  (directory, tally) = indexes_of(segments, boundaries, size)
   room = segments.size
-  PredictMap { error, options, size, directory: Directory.of(boundaries), segments, tally, room }
+  PredictMap { error, options, size, directory, segments, tally, room }
 }
 
 pub fn PredictMap.is_empty(self) -> Bool { @size == 0 }
@@ -198,38 +180,18 @@ pub fn PredictMap.refit(edit self) {
   var end = @segments.size, done = Aside<V> {}, in_a_row = 0
   while end > 0 {
     decreases end
-    invariant end <= @segments.size and (done.segments.is_empty() or end + 1 < @segments.size)
-    invariant @error == old @error and @options == old @options
-    invariant @has_same_entries_with(done, old self)
-    invariant @keeps_to_refit_size(old self)
-    invariant @uses_every_segment() or not (old self).uses_every_segment()
-    invariant end <= old @segments.size
-    invariant every at, segment in old @segments {
-      if at < end {
-        identical(@segments[at], segment)
-      } else {
-        not is_far_from_edits(old @segments, at)
-          or is_among(segment, @segments, min(at, end + 1))
-          or is_among(segment, done.segments, 0)
-      }
-    }
-
-    invariant every at in end..@segments.size { @segments[at].pending() == 0 }
-    invariant every segment in done.segments {
-      segment.pending() == 0
-        and segment.error <= @error
-        and (old self).allows_size_of(segment)
-        and (segment.is_used() or not (old self).uses_every_segment())
-    }
+    invariant @is_refitted_from(end, done, old self)
 
     end -= 1
     if @segments[end].pending() == 0 { continue }
-    spec since = self
+    spec (since, at) = (self, end)
     end = @refit_around(end)
-    proof @refit_suits_aside(since, done, old self)
+    proof @refit_makes_progress(since, at, end, done, old self)
     in_a_row += 1
     if in_a_row >= refits_in_a_row and end + 2 < @segments.size {
+      spec (whole, earlier) = (self, done)
       @set_aside(end + 2, edit done)
+      proof @aside_keeps_progress(whole, end, done, earlier, old self)
       in_a_row = 0
     }
   }
@@ -387,9 +349,7 @@ pub spec fn PredictMap.has_small_buffers(self) -> Bool {
 }
 
 // Whether each segment has a fitted entry, unless it's the only one.
-pub spec fn PredictMap.uses_every_segment(self) -> Bool {
-  @segments.size == 1 or every segment in @segments { segment.is_used() }
-}
+pub spec fn PredictMap.uses_every_segment(self) -> Bool { are_all_used(@segments) }
 
 // Whether each segment that's over `refit_size` was there already, and has at most grown along its
 // line.
@@ -398,10 +358,6 @@ pub spec fn PredictMap.keeps_to_refit_size(self, before: PredictMap<V>) -> Bool 
     segment.keys.size() <= @options.refit_size
       or any earlier in before.segments { segment.carries_on(earlier) }
   }
-}
-
-spec fn PredictMap.allows_size_of(self, later: Segment<V>) -> Bool {
-  later.keys.size() <= @options.refit_size or any segment in @segments { later.carries_on(segment) }
 }
 
 // Whether no edit is waiting in this segment or in the two beside it.

@@ -4,20 +4,19 @@ part of predictmap
 
 inline fn PredictMap.refit_if_needed(edit self, at: Size) {
   require at < @segments.size
-  claim @keeps_to_refit_size(old self)
-  claim @has_same_entries(old self) and @keeps_distant_segments(old self, at)
-  claim if every other, segment in old @segments {
-    other == at or segment.pending() <= @options.buffer_size
-  } {
-    @has_small_buffers()
-  }
+  claim @is_tidied(old self, at)
 
-  claim if (old self).uses_all_but(at, at + 1)
-      and (old @segments.size == 1 or (old @segments)[at].keys.size() > 0) {
-    @uses_every_segment()
-  }
+  if @segments[at].needs_refit(@options.buffer_size) { @refit_or_drop(at) }
+}
 
-  if @segments[at].needs_refit(@options.buffer_size) { @drop_if_empty(@refit_around(at)) }
+fn PredictMap.refit_or_drop(edit self, at: Size) {
+  require at < @segments.size
+  claim @is_tidied(old self, at)
+
+  first = @refit_around(at)
+  prove @keeps_distant_segments(old self, at)
+  prove @has_small_buffers() or not (old self).has_small_buffers_but(at)
+  @drop_if_empty(first)
 }
 
 // Drops a segment that has no entries, unless it's the only one, and returns whether it did. A
@@ -29,6 +28,8 @@ fn PredictMap.drop_if_empty(edit self, at: Size) -> ignorable Bool {
   claim identical(@segments, (old @segments)[..at] + (old @segments)[at + Int(result)..])
 
   if @segments.size == 1 or @segments[at].size() > 0 { return false }
+  proof @segments[at].values.ranks_are_right()
+  prove every key: Int { @segments[at].value_of(key) is none }
   start = max(at - 1, 0)
   spec (before, limits) = (@segments, @directory.boundaries)
   spec kept = [before[if at == 0 { 1 } else { start }]]
@@ -49,34 +50,59 @@ fn PredictMap.drop_if_empty(edit self, at: Size) -> ignorable Bool {
 // Refits a segment, and returns the position of the first one that it changed. A short neighbor
 // then joins the piece beside it if one line fits both, or the scraps that refits and removals
 // leave would pile up. Taking in only part of a neighbor would just leave a scrap on its far side.
-fn PredictMap.refit_around(edit self, at: Size) -> ignorable Size {
+fn PredictMap.refit_around(edit self, at: Size) -> Size {
   require at < @segments.size
-  claim @keeps_to_refit_size(old self)
-  claim @has_same_entries(old self)
-  claim at - 1 <= result <= at
-  claim result < @segments.size
-  claim if at + 2 < old @segments.size { @has_same_end(old self) }
-  claim @only_refitted(old self, result, at + 1) or @only_refitted(old self, result, at + 2)
-  claim if (old self).uses_all_but(at, at + 1) { @uses_all_but(result, result + 1) }
-  claim if (old self).uses_every_segment() { @uses_every_segment() }
+  claim @is_refitted_around(old self, at, result)
 
-  @gap = Gap {}
   later = @segments.size - at - 1
-  if not @segments[at].extend_along_line(@error) { @refit_range(at, at + 1, @options.refit_size) }
+  @absorb(at)
   next = @segments.size - later
   if later > 0 and @is_short(next) and @can_join(next - 1) {
     @refit_range(next - 1, next + 1, @options.refit_size)
+    prove @is_refit_of(old self, at, at, at + 2)
   }
 
-  if at == 0 or not @is_short(at - 1) or not @has_room_to_join(at - 1) { return at }
+  if at > 0 and @is_short(at - 1) and @join_to_previous(at) { at - 1 } else { at }
+}
+
+// Absorbs one segment's waiting edits, which may cut it into several.
+fn PredictMap.absorb(edit self, at: Size) {
+  proved require at < @segments.size
+  claim @is_refit_of(old self, at, at, at + 1)
+
+  @gap = Gap {}
+  if not @segments[at].extend_along_line(@error) { @refit_range(at, at + 1, @options.refit_size) }
+}
+
+// Makes a single segment of this one and the one before it, if it can. Returns whether it did.
+fn PredictMap.join_to_previous(edit self, at: Size) -> Bool {
+  proved require 0 < at < @segments.size
+  claim @has_same_entries(old self)
+  claim if at + 1 < old @segments.size { @has_same_end(old self) }
+  claim if result {
+    @only_refitted(old self, at - 1, at + 1)
+      and @has_no_empty_piece(old self, at - 1, at + 1)
+      and (@segments[at - 1].is_used() or not (old @segments)[at - 1].is_used())
+      and every other in at - 1..at + 1 + @segments.size - old @segments.size {
+        @segments[other].keys.size() <= @options.refit_size
+      }
+  } else {
+    @segments.size == old @segments.size
+      and @segments[at].differs_only_in_error((old @segments)[at])
+      and every other, segment in @segments {
+        other == at or identical(segment, (old @segments)[other])
+      }
+  }
+
+  if not @has_room_to_join(at - 1) { return false }
   if @segments[at].find_obstacle(@segments[at - 1], @error) is some(obstacle) {
     // Without this, each refit in a run of appends could go over both segments again.
     @segments[at].obstacle = obstacle
-    return at
+    return false
   }
 
   @refit_range(at - 1, at + 1, @options.refit_size)
-  at - 1
+  true
 }
 
 // Whether a refit would make a single segment of this one and the next.
@@ -190,8 +216,8 @@ fn PredictMap.shrink_if_roomy(edit self) {
   @room = max(@room, @segments.size)
   if @room <= 2 * @segments.size + 16 { return }
   @segments.shrink_to_fit()
-  self =
-    PredictMap.of_segments(@segments.take(), copy @directory.boundaries, @size, @error, @options)
+  (@directory, @tally) = indexes_of(@segments, copy @directory.boundaries, @size)
+  (@gap, @next_removal, @room) = (Gap {}, (0, 0), @segments.size)
 }
 
 // Moves the entries out of some segments in a row.
@@ -227,6 +253,43 @@ fn first_keys<V: Owned>(segments: [Box<Segment<V>>]) -> List<Int> {
 
 // The claims above are written in these terms.
 
+// Whether all is well again after an edit of this segment.
+spec fn PredictMap.is_tidied(self, before: PredictMap<V>, at: Int) -> Bool {
+  require 0 <= at < before.segments.size
+
+  was_used =
+    before.uses_all_but(at) and (before.segments.size == 1 or before.segments[at].keys.size() > 0)
+  @keeps_to_refit_size(before)
+    and @has_same_entries(before)
+    and @keeps_distant_segments(before, at)
+    and (@has_small_buffers() or not before.has_small_buffers_but(at))
+    and (@uses_every_segment() or not was_used)
+}
+
+spec fn PredictMap.has_small_buffers_but(self, at: Int) -> Bool {
+  every other, segment in @segments { other == at or segment.pending() <= @options.buffer_size }
+}
+
+// Whether segment `at` was refitted, along with those from `start` and perhaps the one after it.
+spec fn PredictMap.is_refitted_around(self, before: PredictMap<V>, at: Int, start: Int) -> Bool {
+  at - 1 <= start <= at
+    and (@is_refit_of(before, at, start, at + 1) or @is_refit_of(before, at, start, at + 2))
+}
+
+// Whether the edits of segment `at` were absorbed, by refitting those from `start` up to `end`.
+spec fn PredictMap.is_refit_of(self, before: PredictMap<V>, at: Int, start: Int, end: Int) -> Bool {
+  start <= at < end
+    and @only_refitted(before, start, end)
+    and @has_same_entries(before)
+    and @has_no_empty_piece(before, start, end)
+    and (@segments[start].is_used() or not before.segments[start].is_used())
+    and (end == before.segments.size or @has_same_end(before))
+    and every other in start..end + @segments.size - before.segments.size {
+      @segments[other].keys.size() <= @options.refit_size
+        or @segments[other].carries_on(before.segments[at])
+    }
+}
+
 // Whether a range of the segments was replaced by ones with no waiting edits, and the rest are as
 // they were.
 spec fn PredictMap.only_refitted(self, before: PredictMap<V>, start: Int, end: Int) -> Bool {
@@ -248,9 +311,15 @@ spec fn PredictMap.has_no_empty_piece(self, before: PredictMap<V>, start: Int, e
   }
 }
 
-// Whether each segment has a fitted entry, apart from those from `start` up to `end`.
-spec fn PredictMap.uses_all_but(self, start: Int, end: Int) -> Bool {
-  every at, segment in @segments { start <= at < end or segment.is_used() }
+// Whether each segment has a fitted entry, apart from this one.
+spec fn PredictMap.uses_all_but(self, at: Int) -> Bool {
+  every other, segment in @segments { other == at or segment.is_used() }
+}
+
+// Whether the last segment is as it was, and owns the same keys.
+spec fn PredictMap.has_same_end(self, before: PredictMap<V>) -> Bool {
+  identical(@segments[@segments.size - 1], before.segments[before.segments.size - 1])
+    and @directory.boundaries.last() == before.directory.boundaries.last()
 }
 
 spec fn are_emptied<V: Owned>(

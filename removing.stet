@@ -137,7 +137,9 @@ fn PredictMap.trim(edit self, key: Int, low: Int, high: Int) -> Bool {
     and limits[..own].is_prefix_of(@directory.boundaries)
   claim @keeps_options(old self)
   claim @has_no_empty_piece(old self, own, own + 1)
-  claim if (old @segments)[own].is_used() { result or @segments[own].is_used() }
+  claim if (old @segments)[own].is_used() {
+    @segments[own].is_used() or (result and @segments[own].size() == 0)
+  }
 
   at = @directory.owner_of(key)
   (start, end) = (@segments[at].cursor_at(low), @segments[at].cursor_after(high))
@@ -163,7 +165,9 @@ fn PredictMap.join_scraps(edit self, start: Size, seam: Size, end: Size) {
   claim @has_same_entries(old self) and @keeps_options(old self)
   claim @shares_ends(old self, start - 1, old @segments.size - end - 1)
   claim if every at, segment in old @segments {
-    segment.is_used() or (at == start and seam == at + 1) or (at == seam and end == at + 1)
+    segment.is_used()
+      or (segment.size() == 0
+        and ((at == start and seam == at + 1) or (at == seam and end == at + 1)))
   } {
     @uses_every_segment()
   }
@@ -179,6 +183,16 @@ fn PredictMap.join_if_short(edit self, at: Size) {
   claim @has_same_entries(old self) and @keeps_options(old self)
   claim @shares_ends(old self, at - 1, old @segments.size - at - 1)
   claim @segments.size >= at
+  claim if 0 < at < old @segments.size {
+    (left, right) = ((old @segments)[at - 1], (old @segments)[at])
+    if left.size() == 0 or right.size() == 0 {
+      @segments.size == old @segments.size - 1
+        and identical(@segments[at - 1], if right.size() == 0 { left } else { right })
+    } else {
+      @segments[at - 1].is_used() or not left.is_used()
+    }
+  }
+
   claim identical(@segments, old @segments)
     or (0 < at < old @segments.size and @has_no_empty_piece(old self, at - 1, at + 1))
 

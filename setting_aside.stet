@@ -12,10 +12,7 @@ const refits_in_a_row = 64
 // Moves out the segments from `start` on. The one before them owns their stretch meanwhile.
 fn PredictMap.set_aside(edit self, start: Size, edit aside: Aside<V>) {
   proved require 0 < start < @segments.size
-  claim identical(@segments, (old @segments)[..start])
-  claim identical(aside.segments, old aside.segments + (old @segments)[start..].reversed())
-  claim identical(@segments_with(aside), (old self).segments_with(old aside))
-  claim @boundaries_with(aside) == (old self).boundaries_with(old aside)
+  claim @is_cut_short(old self, start, aside, old aside)
 
   spec (before, limits) = (@segments, @directory.boundaries)
   end = @segments.size
@@ -24,7 +21,8 @@ fn PredictMap.set_aside(edit self, start: Size, edit aside: Aside<V>) {
   prove total_size(before[start - 1..end]) == total_size(kept) + total_size(before[start..])
   proof splice_keeps_layout(before, limits, start - 1, end, kept, [], after, cuts)
   proof splice_suits_tally(@tally, before, start - 1, end, kept, [], after, cuts)
-  lost: Size = @segments[start..].sum(segment => segment.size())
+  lost: Size = @size - @tally.count_before(@directory.boundaries[start - 1], start, @segments)
+  proof sizes_add_up(before, start, end)
 
   (@gap, @next_removal) = (Gap {}, (0, 0))
   aside.boundaries.append(@directory.boundaries[start - 1..].reversed())
@@ -43,14 +41,13 @@ fn PredictMap.take_back(edit self, take aside: Aside<V>, size: Size) {
   proved require every segment in aside.segments { segment.error <= @error }
   claim identical(@segments, (old self).segments_with(old aside))
   claim @directory.boundaries == (old self).boundaries_with(old aside)
-  claim @error == old @error and @options == old @options
 
   if aside.segments.is_empty() { return }
-  var segments = @segments.take()
   aside.segments.reverse()
-  segments.append(take aside.segments)
+  @segments.append(take aside.segments)
   boundaries = @directory.boundaries + aside.boundaries.reversed()
-  self = PredictMap.of_segments(segments, boundaries, size, @error, @options)
+  (@directory, @tally) = indexes_of(@segments, boundaries, size)
+  (@gap, @next_removal, @room, @size) = (Gap {}, (0, 0), @segments.size, size)
 }
 
 // The claims above are written in these terms.
@@ -70,6 +67,91 @@ spec fn PredictMap.has_same_entries_with(self, aside: Aside<V>, before: PredictM
     and holds_the_same(segments, boundaries, before.segments, before.directory.boundaries)
 }
 
+// Whether the segments from `start` on were added to those that had been set aside earlier.
+spec fn PredictMap.is_cut_short(
+  self,
+  whole: PredictMap<V>,
+  start: Int,
+  aside: Aside<V>,
+  earlier: Aside<V>,
+) -> Bool {
+  0 < start < whole.segments.size
+    and identical(@segments, whole.segments[..start])
+    and @directory.boundaries == whole.directory.boundaries[..start - 1]
+    and identical(aside.segments, earlier.segments + whole.segments[start..].reversed())
+    and aside.boundaries == earlier.boundaries + whole.directory.boundaries[start - 1..].reversed()
+}
+
+// Whether `refit` has kept its claims from segment `end` on, and has yet to touch the earlier ones.
+spec fn PredictMap.is_refitted_from(self, end: Int, done: Aside<V>, before: PredictMap<V>) -> Bool {
+  0 <= end <= min(@segments.size, before.segments.size)
+    and (done.segments.is_empty() or end + 1 < @segments.size)
+    and @error == before.error
+    and @options == before.options
+    and @has_same_entries_with(done, before)
+    and (@uses_every_segment() or not before.uses_every_segment())
+    and (every at in 0..end { identical(@segments[at], before.segments[at]) })
+    and (every at in end..@segments.size { before.may_leave(@segments[at]) })
+    and (every segment in done.segments {
+      before.may_leave(segment) and (segment.is_used() or not before.uses_every_segment())
+    })
+    and every at in end..before.segments.size {
+      not is_far_from_edits(before.segments, at)
+        or is_among(before.segments[at], @segments, min(at, end + 1))
+        or is_among(before.segments[at], done.segments, 0)
+    }
+}
+
+// Whether a `refit` of this map may leave such a segment.
+spec fn PredictMap.may_leave(self, later: Segment<V>) -> Bool {
+  later.pending() == 0
+    and later.error <= @error
+    and (later.keys.size() <= @options.refit_size
+      or any segment in @segments { later.carries_on(segment) })
+}
+
+proof fn PredictMap.refit_makes_progress(
+  self,
+  since: PredictMap<V>,
+  at: Int,
+  start: Int,
+  done: Aside<V>,
+  before: PredictMap<V>,
+) {
+  require since.is_refitted_from(at + 1, done, before), @is_refitted_around(since, at, start)
+  require since.segments[at].pending() > 0, @error == since.error, @options == since.options
+  claim @is_refitted_from(start, done, before)
+
+  @refit_suits_aside(since, done, before)
+  growth = @segments.size - since.segments.size
+  prove every other in at + 2..since.segments.size {
+    other + growth > start and identical(@segments[other + growth], since.segments[other])
+  }
+}
+
+proof fn PredictMap.aside_keeps_progress(
+  self,
+  whole: PredictMap<V>,
+  end: Int,
+  done: Aside<V>,
+  earlier: Aside<V>,
+  before: PredictMap<V>,
+) {
+  require whole.is_refitted_from(end, earlier, before), @is_cut_short(whole, end + 2, done, earlier)
+  require @error == whole.error, @options == whole.options
+  claim @is_refitted_from(end, done, before)
+
+  prove identical(@segments_with(done), whole.segments_with(earlier))
+  prove @boundaries_with(done) == whole.boundaries_with(earlier)
+  prove every at, segment in earlier.segments { identical(done.segments[at], segment) }
+  prove every at in end + 2..whole.segments.size {
+    identical(
+      done.segments[earlier.segments.size + whole.segments.size - 1 - at],
+      whole.segments[at],
+    )
+  }
+}
+
 // A refit that leaves the last segment alone can't clash with those that were set aside.
 proof fn PredictMap.refit_suits_aside(
   self,
@@ -80,9 +162,4 @@ proof fn PredictMap.refit_suits_aside(
   require since.has_same_entries_with(aside, before), @has_same_entries(since)
   require aside.segments.is_empty() or @has_same_end(since)
   claim @has_same_entries_with(aside, before)
-}
-
-spec fn PredictMap.has_same_end(self, before: PredictMap<V>) -> Bool {
-  identical(@segments[@segments.size - 1], before.segments[before.segments.size - 1])
-    and @directory.boundaries.last() == before.directory.boundaries.last()
 }
