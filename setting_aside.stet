@@ -143,13 +143,6 @@ proof fn PredictMap.aside_keeps_progress(
 
   prove identical(@segments_with(done), whole.segments_with(earlier))
   prove @boundaries_with(done) == whole.boundaries_with(earlier)
-  prove every at, segment in earlier.segments { identical(done.segments[at], segment) }
-  prove every at in end + 2..whole.segments.size {
-    identical(
-      done.segments[earlier.segments.size + whole.segments.size - 1 - at],
-      whole.segments[at],
-    )
-  }
 }
 
 // A refit that leaves the last segment alone can't clash with those that were set aside.
