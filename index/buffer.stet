@@ -60,7 +60,7 @@ pub inline fn Buffer.replace(edit self, at: Size, take value: V) -> V {
   replace(edit @values[at], value)
 }
 
-pub fn Buffer.remove(edit self, key: Int) -> V? {
+pub inline fn Buffer.remove(edit self, key: Int) -> V? {
   claim identical(result, (old self).value_of(key)) and @differs_only_at(old self, key, none)
   claim if result is none { identical(self, old self) } else { @keys.size == old @keys.size - 1 }
   claim every other in @keys { (old @keys).has(other) }

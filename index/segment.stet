@@ -130,7 +130,7 @@ pub inline fn Segment.remove_fitted(edit self, at: Size) -> V? {
   @values.remove(at)
 }
 
-pub fn Segment.remove_waiting(edit self, key: Int) -> V? {
+pub inline fn Segment.remove_waiting(edit self, key: Int) -> V? {
   proved require not @keys.list().has(key)
   claim identical(result, (old self).value_of(key)) and @differs_only_at(old self, key, none)
   claim if result is none { identical(self, old self) } else { @size() == (old self).size() - 1 }
@@ -167,8 +167,8 @@ pub fn Segment.remove_range(edit self, start: Cursor, end: Cursor) -> Size {
   size - @size()
 }
 
-// Waiting keys can go without ever setting off a refit. It's slow to take their room back, since a
-// buffer often fills again.
+// Waiting keys can go without ever setting off a refit. This waits until most entries have gone,
+// since a buffer often fills again.
 inline fn Segment.shrink_if_drained(edit self, size_before: Int) {
   claim identical(self, Segment { ..old self, room: @room })
 
