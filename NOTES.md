@@ -32,7 +32,7 @@ None.
 - Replacing a key's value happens in place, and doesn't count as a waiting edit.
 - A segment is also refitted when over half of its fitted keys have been removed.
 - A neighbor is short if it has at most half of `refit_size` keys. It joins a refit whole, or else
-  is left as it was, along with its waiting edits.
+  is left as it was, along with its waiting edits. The later neighbor is tried first.
 - An empty map has one segment, with no keys. Any other segment goes as soon as it's emptied, and a
   neighbor takes over its stretch of keys.
 - Every range has its low end first, includes both ends, and is empty if its low end is above its

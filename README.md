@@ -42,7 +42,7 @@ demo/main.stet is a longer example, which shows the segments as they change.
 | `at_rank(rank)` | Gives the entry that has that many others before it, or none if there's no such entry. |
 | `remove_between(low, high)` | Removes every entry in a range, and returns how many there were. |
 | `size`, `is_empty()` | Counts the entries. |
-| `refit()` | Absorbs every waiting edit now, by local refits. |
+| `refit()` | Absorbs every waiting edit now, by local refits. Its time grows with the map, and is under a second for 400,000 edits among 1.25 million segments. |
 | `rebuild()` | Fits the whole map again, with the fewest segments. |
 | `error`, `set_error(error)` | Gives the permitted error, or changes it to any `Size`. **Lowering it may refit segments** (see below). |
 | `prediction(key)` | Gives a fitted key's predicted position and its real one. |
@@ -51,7 +51,7 @@ demo/main.stet is a longer example, which shows the segments as they change.
 An entry has a `key`, and a `value` that's borrowed from the map. Every range includes both ends, and is empty if `low` is above `high`. Unlike a prediction's positions, ranks run over the whole map, count waiting keys and skip removed ones. No call that only reads the map sets off a refit.
 
 ## Edits and refits
-A new key waits in its segment's buffer, and a removed one leaves a hole. Lookups and scans see both at once, so you never have to call `refit`. When too many are waiting, that segment is refitted, and a short neighbor on either side joins it if one line fits both. `new` and `of_pairs` take `Options` as their last argument, as in `Options { buffer_size: 16 }`:
+A new key waits in its segment's buffer, and a removed one leaves a hole. Lookups and scans see both at once, so you never have to call `refit`. When too many are waiting, that segment is refitted, and a short neighbor on either side joins it if one line fits both. A segment that has been emptied goes at once, unless it's the only one. `new` and `of_pairs` take `Options` as their last argument, as in `Options { buffer_size: 16 }`:
 
 | Option | Default | Meaning |
 |-|-|-|
@@ -68,8 +68,16 @@ After `set_error`, the map reports the new error, and every refit and rebuild fi
 
 Lowering looks at every segment, and tests its line on its keys unless it's already known to meet that error. So undoing a rise only tests the segments that have been refitted since. Testing 5 million keys takes up to about 40 ms. If any line misses, the list of segments is also made again, and **if most miss, the call costs about as much as a `rebuild`**: 350 ms to take 2 million irregular keys from 32 to 0. These times are from test/set_error.stet.
 
+## Memory
+An entry takes 4 bytes for its key plus the size of its value, or 8 for its key in a segment whose keys span 2^32 or more. A segment takes about 400 bytes more. The map gives memory back as entries go, in any order and with no call to `refit`. This is the spare memory that it may keep:
+- **For fitted keys,** each segment may have room for up to 2.5 times as many as it has, counting the removed ones that are waiting. Its lists double as they grow, and are cut to size once a refit finds that over a fifth of its keys have gone.
+- **For waiting edits,** each segment may have room for about twice `buffer_size` new entries, and as many removals. That's 3 KB with the default options and Int values. A small segment keeps less, as its buffer is also cut to size once about three quarters of its entries have gone.
+- **For segments,** the map's own lists are cut to size once over half of those have gone, unless there were only a few dozen.
+
+So with the default options and Int values, a map takes at most 2.5 times what its entries need, plus about 7 KB for each segment. It usually takes far less. A log that trims each batch of 2,000 keys to 100, newest first, peaks at about 100 MB for 5 million entries, which need 60.
+
 ## Speed
-It suits maps that are mostly read or appended to. An entry takes 4 bytes for its key plus the size of its value, or 8 for its key in a segment whose keys span 2^32 or more.
+It suits maps that are mostly read or appended to.
 
 bench/log/main.stet takes a log of 5 million microsecond timestamps through its life, at an error of 32. Build it with `stet build bench/log/main.stet -o tmp/log`, and run `tmp/log 5000000 late`. These times are from one machine, and the lookups, scans and random edits mostly wait for its memory.
 
@@ -123,11 +131,12 @@ These hold for any Int keys, any error and options, and maps of any size. They c
 - **Scans.** A scan gives just the entries in its range, each once and in ascending order. A backward scan gives them in descending order.
 - **Neighbors.** `first`, `last`, `at_or_before` and `at_or_after` give the nearest entry on their side, with its value, and give none only if there isn't one.
 - **Ranks.** `rank` is the number of smaller keys that have a value, and `count_between` the number in its range, whatever edits are waiting. `at_rank(n)` is the entry that a scan of everything gives after n others, and is none if the scan has ended by then.
-- **Removing a range.** `remove_between` takes just the entries in its range, returns their number and lowers `size` by it. If there are none, nothing changes. If it empties the map, one segment is left. Otherwise it leaves the lines, entries and waiting edits of every segment alone, except those that owned part of the range and one on either side.
+- **Removing a range.** `remove_between` takes just the entries in its range, returns their number and lowers `size` by it. If there are none, nothing changes. Otherwise it leaves the lines, entries and waiting edits of every segment alone, except those that owned part of the range and one on either side.
 - **Changing the error.** `set_error` sets it, and never loses, adds or changes an entry, or changes an option. The same error changes nothing, and a higher one leaves every segment alone. A lower one keeps the line, entries and waiting edits of each segment whose line meets it. That's stricter than what `prediction` shows: keys that were removed since the last refit still count, and so does any amount by which the line overshoots the segment's ends.
 - **Counts.** `of_pairs` counts each distinct key once, and `size` then changes by one just when `put` adds a key or `remove` takes one away.
 - **Refits keep the entries.** A refit or a rebuild never loses, adds or changes one.
 - **Refits are local.** `put` and `remove` leave the lines, entries and waiting edits of every segment alone, except the key's own and the two beside it. `refit()` does the same for each segment that has no edit waiting in it or beside it.
+- **Empty segments don't pile up.** No call leaves a segment without entries, unless it's the only one. So a map never has more segments than entries, and an empty map has one.
 - **The options.** No call leaves more than `buffer_size` edits waiting in a segment, and `refit` and `rebuild` leave none. After a local refit, a segment is only over `refit_size` if it was there before, and has at most grown along its line.
 - **Searches stay near the guess.** A lookup starts from a guess that's at most `2 * error + 5` positions from where the key is, or would be, among the fitted keys. It may read the 32 keys around that guess. Beyond those, it looks at most five times as far as the guess was off, plus one.
 - **Indexes and arithmetic.** No index is out of range and nothing overflows, except that `size` and two counts of recent edits have checks against growing past 2^56.
@@ -144,10 +153,11 @@ Nine other panics aren't proved to be unreachable. Two are limits, on over 2^32 
 - That a whole fit ends each segment only where no line could meet the error, and so makes the fewest. The fitter is compared with a brute-force test.
 - That a rebuild after `set_error` leaves the same segments as a fresh load at the new error, and what `set_error` costs.
 - That refits don't pile up short segments, and that steady new keys stay in one. Edits usually leave under twice the segments that the error and `refit_size` call for. Puts that fill in gaps can leave more, until a `rebuild`.
-- That the segments which `remove_between` empties or shortens don't pile up.
+- That a refit joins each short neighbor that it could, and that the segments which `remove_between` shortens don't pile up.
+- How much memory a map keeps, and what `refit` costs.
 - That neighbors, ranks and counts take about as long as a few lookups, and that a backward scan doesn't pay for the part of its range that it never reaches.
 - That a guess is usually within two positions of its key, which is what makes lookups quick.
 - What `outlines` reports, including that a distant segment's `start` stays as it was.
 - That the predicted position which `prediction` reports comes from the segment's line.
 
-tests/model.tests runs generated edits, scans, refits, changes of error and calls by order beside a SortedMap, and tests/error.tests and tests/order.tests have worked cases of the last two. tests/same.tests runs single edits, scans, refits and changes of error beside the map as it was before it was tuned, which is kept in tests/plain/, and expects the same answers, segments, lines and predictions. tests/large.tests has segments of 100,000 keys and more, and tests/piling.tests counts the segments that many orders of edits leave. test/log.sh checks the whole benchmark log's answers against the plain version's, test/far_key.stet times appends below one distant key, test/by_order.stet and test/set_error.stet time the calls by order and changes of error on millions of keys, and test/import.sh releases a program that imports the package. slow/values.sh does that for many kinds of value, and has to be run by hand.
+tests/model.tests runs generated edits, scans, refits, changes of error and calls by order beside a SortedMap, and tests/error.tests and tests/order.tests have worked cases of the last two. tests/same.tests runs single edits, scans, refits and changes of error beside the map as it was before it was tuned, which is kept in tests/plain/, and expects the same answers, segments, lines and predictions. tests/large.tests has segments of 100,000 keys and more, tests/piling.tests counts the segments that many orders of edits leave, and tests/memory.tests measures the memory that they leave. test/memory.stet checks the peak memory of two long-lived logs. test/log.sh checks the whole benchmark log's answers against the plain version's, test/far_key.stet times appends below one distant key, test/by_order.stet, test/set_error.stet and test/refit.stet time the calls by order, changes of error and `refit` on millions of keys, and test/import.sh and test/tree.sh release programs that import the package. slow/values.sh does that for many kinds of value, and has to be run by hand.
