@@ -1,12 +1,8 @@
 import random
+import ./test/support/samples { numbered }
 
 const least = Int.min_value()
 const most = Int.max_value()
-
-// Each key's value is its place in the list.
-fn numbered(keys: [Int], error: Size) -> PredictMap<Int> {
-  PredictMap.of_pairs(List.filled_by(keys.size, at => (keys[at], at)), error)
-}
 
 test "an empty map finds nothing" {
   map = PredictMap<Text>.new(4)

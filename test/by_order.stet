@@ -1,27 +1,21 @@
 // Checks that working by order doesn't walk the map. Time is simulated in a test, so this has to be
 // a script. Each job takes a tenth of its limit or less, since the machine may be busy.
 import predictmap { PredictMap }
+import ./support/samples { burst_key, burst_map }
+import ./support/timing { time_of }
 
 const least = Int.min_value()
 
 // The work returns whether it got the right answers.
 fn passes(job: Str, limit: Duration, work: fn() -> Bool) -> Bool {
-  start = Clock.monotonic()
-  is_right = work()
-  time = Clock.monotonic() - start
-  Console.print("{job}: {if is_right { "right" } else { "wrong" }}, in {time.ms()} ms")
+  var is_right = false
+  time = time_of(job, () => { is_right = work() })
+  if not is_right { Console.print("{job}: wrong") }
   is_right and time < limit
 }
 
 fn steady_map() -> PredictMap<Int> {
   PredictMap.of_pairs(List.filled_by(5_000_000, at => (at * 1000, at)), 32)
-}
-
-// These make a segment for every four keys.
-fn burst_key(at: Int) -> Int { at / 4 * 1000 + at % 4 }
-
-fn burst_map() -> PredictMap<Int> {
-  PredictMap.of_pairs(List.filled_by(2_000_000, at => (burst_key(at), at)), 0)
 }
 
 fn slides_a_window() -> Bool {
@@ -39,7 +33,7 @@ fn slides_a_window() -> Bool {
 }
 
 fn expires_many_segments() -> Bool {
-  var map = burst_map()
+  var map = burst_map(2_000_000)
   map.segment_count() == 500_000
     and map.at_rank(1_999_000)?.key == 499_750_000
     and passes(
@@ -75,7 +69,7 @@ fn main() -> u8 {
     slides_a_window(),
     expires_many_segments(),
     reads_after_edits("reading one segment", steady_map(), at => at * 1000),
-    reads_after_edits("reading 500,000 segments", burst_map(), burst_key),
+    reads_after_edits("reading 500,000 segments", burst_map(2_000_000), burst_key),
   ]
 
   if results.has(false) { 1 } else { 0 }

@@ -1,6 +1,7 @@
 // Checks the peak memory of two long-lived maps. The peak never falls, so the smaller goes first.
 import predictmap { PredictMap }
 import unix { Process }
+import ./support/samples { run_log_of_summaries }
 
 const megabyte = 1_000_000
 
@@ -10,26 +11,9 @@ fn passes(job: Str, is_right: Bool, most_megabytes: Int) -> Bool {
   is_right and peak < most_megabytes * megabyte
 }
 
-// It keeps a week of readings, replaces each older day with a summary, and later removes that too.
 fn summarizes(days: Int, error: Size) -> Bool {
   var map = PredictMap<Int>.new(error)
-  for day in 0..days + 30 {
-    (today, week_ago, month_ago) = (day * 10_000, (day - 7) * 10_000, (day - 30) * 10_000)
-    if day < days {
-      for at in 0..1440 { map.put(today + at, 0) }
-    }
-
-    for at in 0..1440 { map.remove(week_ago + at) }
-    for at in 0..40 {
-      if 7 <= day < days + 7 { map.put(week_ago + at / 20 * 1000 + at, 0) }
-      map.remove(month_ago + at / 20 * 1000 + at)
-    }
-
-    if map.segment_count() > 200 { return false }
-  }
-
-  map.refit()
-  map.is_empty() and map.segment_count() == 1
+  run_log_of_summaries(edit map, days) <= 200 and map.is_empty() and map.segment_count() == 1
 }
 
 // It trims each batch to its first 100 keys, once the next has arrived.

@@ -1,20 +1,8 @@
 // Checks that absorbing every waiting edit doesn't stall. Time is simulated in a test, so this has
 // to be a script. The limits are generous, since the machine may be busy.
 import predictmap { PredictMap }
-import random
-
-fn time_of(job: Str, work: fn()) -> Duration {
-  start = Clock.monotonic()
-  work()
-  time = Clock.monotonic() - start
-  Console.print("{job}: {time.ms()} ms")
-  time
-}
-
-// These make a segment for every four keys.
-fn burst_map(count: Size) -> PredictMap<Int> {
-  PredictMap.of_pairs(List.filled_by(count, at => (at / 4 * 1000 + at % 4, at)), 0)
-}
+import ./support/samples { burst_map, irregular_keys, numbered }
+import ./support/timing { time_of }
 
 fn joins_many_segments() -> Bool {
   var map = burst_map(5_000_000)
@@ -39,19 +27,15 @@ type Edits = puts | removals | both
 
 // Whatever is waiting, a refit shouldn't cost far more than fitting every key again.
 fn keeps_up_with_a_rebuild(edits: Edits, error: Size, first_key: Int) -> Bool {
-  var rng = random.new(1), key = 0
-  pairs = List.filled_by(1_500_000, at => {
-    key += 2 + rng.below(1 << rng.below(12))
-    (if at == 0 { first_key } else { key }, at)
-  })
-
-  var map = PredictMap.of_pairs(pairs, 0)
+  var keys = irregular_keys(1_500_000, least_gap: 2)
+  keys[0] = first_key
+  var map = numbered(keys, 0)
   map.set_error(error)
 
   // These are too far apart to set off refits of their own.
-  for at in 1..pairs.size - 5 by 10 {
-    if edits is not :removals { map.put(pairs[at].0 + 1, 0) }
-    if edits is not :puts { map.remove(pairs[at + 5].0) }
+  for at in 1..keys.size - 5 by 10 {
+    if edits is not :removals { map.put(keys[at] + 1, 0) }
+    if edits is not :puts { map.remove(keys[at + 5]) }
   }
 
   var rebuilt = copy map

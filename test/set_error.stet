@@ -1,15 +1,8 @@
 // Checks what changing the error costs. Time is simulated in a test, so this has to be a script.
 // The limits are generous, since the machine may be busy.
 import predictmap { PredictMap }
-import random
-
-fn time_of(job: Str, work: fn()) -> Duration {
-  start = Clock.monotonic()
-  work()
-  time = Clock.monotonic() - start
-  Console.print("{job}: {time.micros()} us")
-  time
-}
+import ./support/samples { irregular_keys, numbered }
+import ./support/timing { time_of }
 
 fn keeps_a_long_segment() -> Bool {
   var map = PredictMap.of_pairs(List.filled_by(5_000_000, at => (at * 1000, at)), 32)
@@ -29,17 +22,12 @@ fn keeps_a_long_segment() -> Bool {
 
 // Irregular keys make so many segments that it mustn't shift the list of them for each refit.
 fn refits_in_one_pass(first_error: Size) -> Bool {
-  var rng = random.new(1), key = 0
-  pairs = List.filled_by(2_000_000, at => {
-    key += 1 + rng.below(1 << rng.below(12))
-    (key, at)
-  })
-
-  var map = PredictMap.of_pairs(pairs, first_error)
+  keys = irregular_keys(2_000_000)
+  var map = numbered(keys, first_error)
   lowering = time_of("lowering {map.segment_count()} segments to 0", () => map.set_error(0))
-  is_right = pairs.all(((sought, value)) => {
-    found = map.prediction(sought) else return false
-    found.predicted == found.actual and map.get(sought) == value and map.rank(sought) == value
+  is_right = keys.size.all_below(at => {
+    found = map.prediction(keys[at]) else return false
+    found.predicted == found.actual and map.get(keys[at]) == at and map.rank(keys[at]) == at
   })
 
   rebuilding = time_of("rebuilding {map.segment_count()} segments", () => map.rebuild())

@@ -1,20 +1,14 @@
 // Changes a map's permitted error, in cases that were worked out by hand.
 import predictmap { Options, PredictMap }
+import ../test/support/samples { burst_keys, burst_map, numbered }
 
 const least = Int.min_value()
 const most = Int.max_value()
 
-// The values count up from 1.
-fn numbered(keys: [Int], error: Size, options: Options = Options {}) -> PredictMap<Int> {
-  PredictMap.of_pairs(List.filled_by(keys.size, at => (keys[at], at + 1)), error, options)
-}
-
-fn bursts_of_four(count: Size) -> List<Int> { List.filled_by(count, at => at / 4 * 1000 + at % 4) }
-
 // Each key has its value from `numbered`, and is within the error that the map reports.
 fn expect_fitted(map: PredictMap<Int>, keys: [Int]) {
   for at, key in keys {
-    expect map.get(key) == at + 1
+    expect map.get(key) == at
     expect map.prediction(key) is some(found)
       and (found.predicted - found.actual).abs() <= map.error
   }
@@ -29,7 +23,7 @@ fn expect_kept_at(edit map: PredictMap<Int>, error: Size) {
 test "a higher error keeps the segments until a rebuild" {
   var map = numbered([0, 1, 2, 1000], 0)
   expect_kept_at(edit map, 8)
-  expect map.segment_count() == 2 and map.get(1000) == 4
+  expect map.segment_count() == 2 and map.get(1000) == 3
   map.rebuild()
   expect map.segment_count() == 1
 }
@@ -63,7 +57,7 @@ test "an empty map fits its first keys to the new error" {
 }
 
 test "a local refit fits to the new error, and leaves distant segments alone" {
-  var map = numbered(bursts_of_four(400), 0)
+  var map = burst_map(400)
   before = map.outlines()
   map.set_error(8)
   map.put(each(50_500, 50_013, 50_012, 50_004), 0)
@@ -76,7 +70,7 @@ test "a local refit fits to the new error, and leaves distant segments alone" {
 }
 
 test "a new last key joins the last two segments, even if the line already predicts it" {
-  var map = numbered(bursts_of_four(400), 0)
+  var map = burst_map(400)
   before = map.outlines()
   map.set_error(8)
   map.put(each(99_500, 99_004), 0)
@@ -122,9 +116,9 @@ test "a lower error leaves the neighbors of a segment that it refits alone" {
   // Only the middle four keys are uneven.
   keys = [-40, -30, -20, -10, 0, 1, 2, 1000, 1010, 1020, 1030, 1040]
   var map = PredictMap<Int>.new(8, Options { refit_size: 4 })
-  for at, key in keys { map.put(key, at + 1) }
+  for at, key in keys { map.put(key, at) }
   map.refit()
-  for key in [-35, 3, 1015] { map.put(key, 0) }
+  for key in [-35, 3, 1015] { map.put(key, -1) }
   before = map.outlines()
 
   map.set_error(0)
@@ -139,7 +133,7 @@ test "a removed key that comes back is within a lower error" {
   var map = numbered(keys, 8)
   map.remove(2)
   map.set_error(1)
-  map.put(2, 3)
+  map.put(2, 2)
   map.refit()
   expect_fitted(map, keys)
 }
@@ -147,7 +141,7 @@ test "a removed key that comes back is within a lower error" {
 test "keys that joined a line at a higher error are refitted when it's lowered again" {
   var map = numbered([0, 10, 20], 0)
   map.set_error(8)
-  map.put(90, 4)
+  map.put(90, 3)
   map.refit()
   expect map.segment_count() == 1
   map.set_error(0)
@@ -159,7 +153,7 @@ test "keys that joined a line at a higher error are refitted when it's lowered a
 unique type Ticket { number: Int }
 
 test "values that can't be copied survive a change of error" {
-  var map = PredictMap.of_pairs(bursts_of_four(40).map(key => (key, Ticket { number: key })), 8)
+  var map = PredictMap.of_pairs(burst_keys(40).map(key => (key, Ticket { number: key })), 8)
   map.set_error(each(0, 9))
   expect map.size == 40 and map.iter().all(entry => entry.value.number == entry.key)
 }

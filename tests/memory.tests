@@ -2,6 +2,7 @@
 import predictmap { Options, PredictMap }
 import random
 import tasks
+import ../test/support/samples { burst_key, burst_map }
 
 const count = 20_000
 
@@ -29,7 +30,7 @@ type Exit = oldest_first | newest_first | scattered | small_ranges | large_range
 table key_at(shape: Shape, at: Int) -> Int {
   :steady  | _ => at * 10
   :batches | _ => at / 2000 * 1_000_000 + at % 2000
-  :bursts  | _ => at / 4 * 1000 + at % 4
+  :bursts  | _ => burst_key(at)
 }
 
 fn full_map(shape: Shape, arrival: Arrival, options: Options = Options {}) -> PredictMap<Int> {
@@ -77,7 +78,7 @@ test "removed entries give their memory back" {
 test "keys that came and went without being fitted give theirs back" {
   exit = each(Exit.all)
   expect_little_kept(() => {
-    var map = PredictMap.of_pairs(List.filled_by(400, at => (key_at(:bursts, at), 0)), 0)
+    var map = burst_map(400)
     for start in 0..100_000 by 1000 {
       keys = List.filled_by(60, at => start + 500 + at)
       for key in keys { map.put(key, 0) }

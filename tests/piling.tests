@@ -1,6 +1,7 @@
 // Checks that local refits leave few segments, whatever the order of the edits.
 import predictmap { Options, Outline, PredictMap }
 import random
+import ../test/support/samples { run_log_of_summaries }
 
 type Shape = steady | slowing | quickening | uneven | bursts
 type Order = up | down | scattered | inward | pages_down | series_down
@@ -157,23 +158,7 @@ test "segments that ranges empty don't pile up, and the last leaves just one" (
 }
 
 test "a log that summarizes its old days, and then removes those, keeps few segments" {
-  days = 300
   var map = PredictMap<Int>.new(each(8, 0))
-  for day in 0..days + 30 {
-    (today, week_ago, month_ago) = (day * 10_000, (day - 7) * 10_000, (day - 30) * 10_000)
-    if day < days {
-      for at in 0..1440 { map.put(today + at, 0) }
-    }
-
-    for at in 0..1440 { map.remove(week_ago + at) }
-    for at in 0..40 {
-      if 7 <= day < days + 7 { map.put(week_ago + at / 20 * 1000 + at, 0) }
-      map.remove(month_ago + at / 20 * 1000 + at)
-    }
-
-    expect map.segment_count() <= 200
-  }
-
-  map.refit()
+  expect run_log_of_summaries(edit map, 300) <= 200
   expect map.is_empty() and map.segment_count() == 1
 }

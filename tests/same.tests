@@ -1,6 +1,7 @@
 // Runs the same steps on a PredictMap and on the plain version, and compares all that they show.
 import predictmap { Options, PredictMap }
 import random
+import ../test/support/samples { irregular_keys }
 import ./plain/map { PlainMap }
 
 type Both { fast: PredictMap<Int>, plain: PlainMap<Int>, puts: Int = 0 }
@@ -173,12 +174,8 @@ test "any pairs are fitted the same" (keys: List<Int>, error: u8) { _ = Both.new
 
 // These have enough local refits for `refit` to set segments aside, several times.
 test "absorbing edits in hundreds of segments is the same" (seed: u32) {
-  var rng = random.new(seed), key = 0
-  keys = List.filled_by(1500, _ => {
-    key += 1 + rng.below(1 << rng.below(12))
-    key
-  })
-
+  var rng = random.new(seed)
+  keys = irregular_keys(1500, seed: seed)
   var both = Both.new(keys, 0, Options { refit_size: try rng.choice([3, 10, 2048]) })
   both.set_error(try rng.choice([0, 1, 8]))
   for _ in 0..2 {
