@@ -2,14 +2,8 @@
 # Releases a program that makes every call with every kind of value, since a proof that passes for
 # one type can fail for another. Run it from the project's top after changing generic code.
 set -e
-package=$PWD
-folder=$(mktemp -d)
-trap 'rm -rf "$folder"' EXIT
-mkdir "$folder/src"
-cp package.stet "$folder"
-cd "$folder"
 
-cat > src/main.stet <<'END'
+sh test/support/release.sh <<'END'
 import local/predictmap { PredictMap }
 
 data Nothing {}
@@ -72,7 +66,3 @@ fn main() {
   store("tree of variants", _ => Item.folder(PredictMap.new(0)))
 }
 END
-
-stet add "$package" local/predictmap
-stet release
-out/main

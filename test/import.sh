@@ -2,14 +2,8 @@
 # Releases a program that stores types of its own in the map. Its release proves some of the claims
 # again for each type, which can fail even though this package's own proof passes.
 set -e
-package=$PWD
-folder=$(mktemp -d)
-trap 'rm -rf "$folder"' EXIT
-mkdir "$folder/src"
-cp package.stet "$folder"
-cd "$folder"
 
-cat > src/main.stet <<'END'
+printed=$(sh test/support/release.sh <<'END'
 import local/predictmap { PredictMap }
 
 data Reading { place: Text = "roof", level: F64 }
@@ -38,10 +32,9 @@ fn main() {
   Console.print("{alarms.error} {days.error}")
 }
 END
+)
 
-stet add "$package" local/predictmap
-stet release
-test "$(out/main)" = "60=2.5 90=1.5 180=0.5
+test "$printed" = "60=2.5 90=1.5 180=0.5
 5:480 4:420 3:180 2:90 1:60 0:0
 180 420
 3 6

@@ -2,14 +2,8 @@
 # Releases a program that scans a tree of maps. Its release proves some of the claims again, and a
 # type that holds itself is the hardest for the prover.
 set -e
-package=$PWD
-folder=$(mktemp -d)
-trap 'rm -rf "$folder"' EXIT
-mkdir "$folder/src"
-cp package.stet "$folder"
-cd "$folder"
 
-cat > src/main.stet <<'END'
+printed=$(sh test/support/release.sh <<'END'
 import local/predictmap { PredictMap }
 
 data Node { children: PredictMap<Node> }
@@ -21,7 +15,7 @@ fn main() {
   for entry in root.children.between(0, 5) { Console.print("{entry.key}") }
 }
 END
+)
 
-stet add "$package" local/predictmap
-stet release
-test "$(out/main | paste -s -d ' ')" = "1 1"
+test "$printed" = "1
+1"
