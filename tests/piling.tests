@@ -131,11 +131,7 @@ test "removing ranges leaves no two short segments in a row that could be one" (
   }
 }
 
-// Some of the new keys wait in segments that have been emptied.
-test "segments that ranges empty don't pile up, and the last leaves just one" (
-  seed: u32,
-  shape: Shape,
-) {
+test "segments that ranges empty go at once, until just one is left" (seed: u32, shape: Shape) {
   var rng = random.new(seed)
   keys = keys_of(shape, 300, edit rng)
   options = Options {
@@ -150,8 +146,9 @@ test "segments that ranges empty don't pile up, and the last leaves just one" (
     low = (try map.at_rank(rank)).key - rng.below(30)
     map.remove_between(low, map.at_rank(rank + rng.below(20))?.key else Int.max_value())
 
-    is_empty = map.outlines().map(outline => outline.fitted + outline.pending == 0)
-    expect (is_empty.size - 1).all_below(at => not (is_empty[at] and is_empty[at + 1]))
+    // Every segment has a fitted entry, unless it's the only one.
+    used = Set.of(map.iter().filter_map(entry => map.prediction(entry.key)?.segment))
+    expect map.segment_count() == max(used.size, 1)
   }
 
   expect map.segment_count() == 1

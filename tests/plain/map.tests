@@ -1,5 +1,6 @@
-// The map as it was before it was tuned. The real one has to give all the same answers, down to
-// its segments and their lines.
+// A plain, slow model of the map's loads, single edits, scans, refits and changes of error. The
+// real one has to give all the same answers, down to its segments and their lines. When a rule
+// changes, change this from the rule's words, and share no logic with the real map.
 
 import predictmap { Options, Prediction }
 import ./fit { Line }
