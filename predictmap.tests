@@ -43,6 +43,13 @@ test "keys at the extremes are predicted within the error, and found" {
   expect [least + 3, -2, 2, most - 3].all(key => not map.has(key))
 }
 
+test "a prediction is the line's height rounded down, and kept within the segment" {
+  map = numbered([0, 10, 11, 12, 13, 14], 1)
+  expect map.segment_count() == 1 and map.outlines()[0].line.predict(0) == -1
+  expect map.prediction(0) == Prediction { segment: 0, predicted: 0, actual: 0 }
+  expect map.prediction(14) == Prediction { segment: 0, predicted: 4, actual: 5 }
+}
+
 type SmallError = Int where 0 <= it <= 3
 
 test "a fitted map agrees with a Map" (pairs: List<(Int, u8)>, other: Int, error: SmallError) {
@@ -80,6 +87,15 @@ test "the edit that overfills a buffer sets off a refit" {
   map.put(20, 20)
   expect map.pending() == 0
   expect map.prediction(30) == Prediction { segment: 0, predicted: 2, actual: 2 }
+}
+
+test "a segment is refitted once over half of its fitted keys have been removed" {
+  var map = numbered(List.filled_by(10, at => 10 * at + 10), 0)
+  for key in [10, 20, 30, 40, 50] { map.remove(key) }
+  expect map.pending() == 5 and map.prediction(100)?.actual == 9
+  map.remove(60)
+  expect map.pending() == 0 and map.prediction(100)?.actual == 3
+  expect map.outlines().map(outline => outline.fitted) == [4]
 }
 
 test "a refit cuts a long segment, and a rebuild joins it again" {
