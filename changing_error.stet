@@ -11,7 +11,7 @@ pub fn PredictMap.set_error(edit self, error: Size) {
   claim if error == old @error { identical(self, old self) }
   claim every segment in old @segments {
     if segment.line.is_fitted_to(segment.keys.list(), error) {
-      any kept in @segments { kept.differs_only_in_error(segment) }
+      any kept in @segments { kept.has_contents_of(segment) }
     }
   }
 
@@ -26,7 +26,7 @@ pub fn PredictMap.set_error(edit self, error: Size) {
 fn PredictMap.lower_errors(edit self, error: Size) {
   claim @has_same_entries(old self) and @segments.size == old @segments.size
   claim every at, segment in old @segments {
-    @segments[at].differs_only_in_error(segment)
+    @segments[at].has_contents_of(segment)
       and (@segments[at].error <= error
         or not segment.line.is_fitted_to(segment.keys.list(), error))
   }
@@ -38,7 +38,9 @@ fn PredictMap.lower_errors(edit self, error: Size) {
 // since a `refit_range` for each would shift all the later ones every time.
 fn PredictMap.refit_above(edit self, error: Size) {
   proved require error <= @error
-  claim @has_same_entries(old self) and @keeps_options(old self)
+  claim @has_same_entries(old self)
+  claim @has_no_new_long_segment(old self, may_grow: false)
+  claim if (old self).has_small_buffers() { @has_small_buffers() }
   claim every segment in @segments { segment.error <= error }
   claim if (old self).uses_every_segment() { @uses_every_segment() }
   claim every segment in old @segments {

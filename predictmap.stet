@@ -332,16 +332,32 @@ pub spec fn PredictMap.has_same_entries(self, before: PredictMap<V>) -> Bool {
   @size == before.size and every key: Int { identical(@value_of(key), before.value_of(key)) }
 }
 
-// Whether all the segments but this one and its two neighbors are as they were, with their lines,
-// entries and waiting edits.
-pub spec fn PredictMap.keeps_distant_segments(self, before: PredictMap<V>, at: Int) -> Bool {
+// Whether the segments before `start`, and those that were from `end` on, are as they were, with
+// their lines, entries and waiting edits. The range may reach past either end of the row.
+spec fn PredictMap.keeps_segments_outside(
+  self,
+  before: PredictMap<V>,
+  start: Int,
+  end: Int,
+) -> Bool {
   growth = @segments.size - before.segments.size
-  every other in 0..before.segments.size {
-    (other >= at - 1
-        or (other < @segments.size and identical(@segments[other], before.segments[other])))
-      and (other <= at + 1
-        or (other + growth >= 0 and identical(@segments[other + growth], before.segments[other])))
-  }
+  max(start, 0) <= min(end, before.segments.size) + min(growth, 0)
+    and (every at in 0..start { identical(@segments[at], before.segments[at]) })
+    and every at in end + growth..@segments.size {
+      identical(@segments[at], before.segments[at - growth])
+    }
+}
+
+// The same, with at least one segment in the place of those in the range.
+spec fn PredictMap.only_replaced(self, before: PredictMap<V>, start: Int, end: Int) -> Bool {
+  growth = @segments.size - before.segments.size
+  @keeps_segments_outside(before, start, end)
+    and max(start, 0) < min(end, before.segments.size) + min(growth, 0)
+}
+
+// Whether all the segments but this one and its two neighbors are as they were.
+pub spec fn PredictMap.keeps_distant_segments(self, before: PredictMap<V>, at: Int) -> Bool {
+  @keeps_segments_outside(before, at - 1, at + 2)
 }
 
 pub spec fn PredictMap.has_small_buffers(self) -> Bool {
@@ -354,9 +370,15 @@ pub spec fn PredictMap.uses_every_segment(self) -> Bool { are_all_used(@segments
 // Whether each segment that's over `refit_size` was there already, and has at most grown along its
 // line.
 pub spec fn PredictMap.keeps_to_refit_size(self, before: PredictMap<V>) -> Bool {
+  @has_no_new_long_segment(before, may_grow: true)
+}
+
+// The same, with a choice. Removing a range or changing the error never lets such a segment grow.
+spec fn PredictMap.has_no_new_long_segment(self, before: PredictMap<V>, may_grow: Bool) -> Bool {
   every segment in @segments {
-    segment.keys.size() <= @options.refit_size
-      or any earlier in before.segments { segment.carries_on(earlier) }
+    segment.keys.size() <= @options.refit_size or any earlier in before.segments {
+      if may_grow { segment.carries_on(earlier) } else { segment.has_fit_of(earlier) }
+    }
   }
 }
 

@@ -88,7 +88,7 @@ fn PredictMap.join_to_previous(edit self, at: Size) -> Bool {
       }
   } else {
     @segments.size == old @segments.size
-      and @segments[at].differs_only_in_error((old @segments)[at])
+      and @segments[at].has_contents_of((old @segments)[at])
       and every other, segment in @segments {
         other == at or identical(segment, (old @segments)[other])
       }
@@ -290,17 +290,14 @@ spec fn PredictMap.is_refit_of(self, before: PredictMap<V>, at: Int, start: Int,
     }
 }
 
-// Whether a range of the segments was replaced by ones with no waiting edits, and the rest are as
-// they were.
+// Whether just this range of the segments was replaced, and by ones with no waiting edits.
 spec fn PredictMap.only_refitted(self, before: PredictMap<V>, start: Int, end: Int) -> Bool {
-  growth = @segments.size - before.segments.size
-  0 <= start < end <= before.segments.size
-    and start < end + growth
-    and (every at in 0..start { identical(@segments[at], before.segments[at]) })
-    and (every at in start..end + growth { @segments[at].pending() == 0 })
-    and (every at in end + growth..@segments.size {
-      identical(@segments[at], before.segments[at - growth])
-    })
+  0 <= start
+    and end <= before.segments.size
+    and @only_replaced(before, start, end)
+    and every at in start..end + @segments.size - before.segments.size {
+      @segments[at].pending() == 0
+    }
 }
 
 // Whether a range of the segments was replaced by just one, or else by ones that all have entries.

@@ -27,7 +27,8 @@ pub fn PredictMap.remove_between(edit self, low: Int, high: Int) -> ignorable Si
 fn PredictMap.cut_out(edit self, low: Int, high: Int) {
   proved require low <= high
   claim @is_without(old self, low, high) and @keeps_segments_beyond(old self, low, high)
-  claim @keeps_options(old self)
+  claim @has_no_new_long_segment(old self, may_grow: false)
+  claim if (old self).has_small_buffers() { @has_small_buffers() }
   claim if (old self).uses_every_segment() { @uses_every_segment() }
 
   (first, last) = (@directory.owner_of(low), @directory.owner_of(high))
@@ -47,7 +48,7 @@ fn PredictMap.cut_out(edit self, low: Int, high: Int) {
   after_last = @segments.size - min(last, first + 1) - 1
   is_last_worn = last > first and @trim(high, low, high)
   spec trimmed = self
-  proof @options_stay_kept(dropped, old self)
+  proof @refit_size_stays_kept(dropped, old self)
   prove every key in low..=high {
     (owner(@directory.boundaries, key) == first)
       == (owner(dropped.directory.boundaries, key) == first)
@@ -67,14 +68,14 @@ fn PredictMap.cut_out(edit self, low: Int, high: Int) {
 
   after_first = @segments.size - first - 1
   is_first_worn = @trim(low, low, high)
-  prove @is_without(old self, low, high) and @shares_ends(old self, first, after_last)
-  proof @options_stay_kept(trimmed, old self)
+  prove @is_without(old self, low, high) and @only_replaced(old self, first, last + 1)
+  proof @refit_size_stays_kept(trimmed, old self)
   spec cut = self
   if is_first_worn or is_last_worn or last > first + 1 {
     @join_scraps(first, @segments.size - after_first, @segments.size - after_last)
   }
 
-  proof @options_stay_kept(cut, old self)
+  proof @refit_size_stays_kept(cut, old self)
 }
 
 // Drops the segments between the two that own these keys. The earlier one takes over their stretch.
@@ -86,7 +87,8 @@ fn PredictMap.drop_between(edit self, low: Int, high: Int) {
   claim identical(@segments, (old @segments)[..start + 1] + (old @segments)[end..])
   claim @directory.boundaries == limits[..start] + limits[end - 1..]
   claim @is_without(old self, limits[start], limits[end - 1] - 1)
-  claim @keeps_options(old self)
+  claim @has_no_new_long_segment(old self, may_grow: false)
+  claim if (old self).has_small_buffers() { @has_small_buffers() }
 
   (first, last) = (@directory.owner_of(low), @directory.owner_of(high))
   spec (before, kept) = (@segments, @segments[first..first + 1])
@@ -133,9 +135,9 @@ fn PredictMap.trim(edit self, key: Int, low: Int, high: Int) -> Bool {
     )
   }
 
-  claim @shares_ends(old self, own, limits.size - own)
-    and limits[..own].is_prefix_of(@directory.boundaries)
-  claim @keeps_options(old self)
+  claim @only_replaced(old self, own, own + 1) and limits[..own].is_prefix_of(@directory.boundaries)
+  claim @has_no_new_long_segment(old self, may_grow: false)
+  claim if (old self).has_small_buffers() { @has_small_buffers() }
   claim @has_no_empty_piece(old self, own, own + 1)
   claim if (old @segments)[own].is_used() {
     @segments[own].is_used() or (result and @segments[own].size() == 0)
@@ -162,8 +164,10 @@ fn PredictMap.trim(edit self, key: Int, low: Int, high: Int) -> Bool {
 // trimmed segments are now those from `start` up to `seam`, and from there up to `end`.
 fn PredictMap.join_scraps(edit self, start: Size, seam: Size, end: Size) {
   proved require start < seam <= end <= @segments.size
-  claim @has_same_entries(old self) and @keeps_options(old self)
-  claim @shares_ends(old self, start - 1, old @segments.size - end - 1)
+  claim @has_same_entries(old self)
+  claim @has_no_new_long_segment(old self, may_grow: false)
+  claim if (old self).has_small_buffers() { @has_small_buffers() }
+  claim @only_replaced(old self, start - 1, end + 1)
   claim if every at, segment in old @segments {
     segment.is_used()
       or (segment.size() == 0
@@ -180,8 +184,10 @@ fn PredictMap.join_scraps(edit self, start: Size, seam: Size, end: Size) {
 // Tries this segment, if there is one, with the one before it. If either is empty, it just goes.
 fn PredictMap.join_if_short(edit self, at: Size) {
   proved require at <= @segments.size
-  claim @has_same_entries(old self) and @keeps_options(old self)
-  claim @shares_ends(old self, at - 1, old @segments.size - at - 1)
+  claim @has_same_entries(old self)
+  claim @has_no_new_long_segment(old self, may_grow: false)
+  claim if (old self).has_small_buffers() { @has_small_buffers() }
+  claim @only_replaced(old self, at - 1, at + 1)
   claim @segments.size >= at
   claim if 0 < at < old @segments.size {
     (left, right) = ((old @segments)[at - 1], (old @segments)[at])
@@ -220,28 +226,7 @@ pub spec fn PredictMap.keeps_segments_beyond(
   high: Int,
 ) -> Bool {
   limits = before.directory.boundaries
-  @shares_ends(before, owner(limits, low) - 1, limits.size - owner(limits, high) - 1)
-}
-
-// Whether this many segments at the start and at the end are as they were.
-spec fn PredictMap.shares_ends(self, before: PredictMap<V>, head: Int, tail: Int) -> Bool {
-  growth = @segments.size - before.segments.size
-  max(head, 0) + max(tail, 0) < min(@segments.size, before.segments.size)
-    and (every at in 0..head { identical(@segments[at], before.segments[at]) })
-    and every at in @segments.size - tail..@segments.size {
-      identical(@segments[at], before.segments[at - growth])
-    }
-}
-
-// Whether its buffers are still small, and each segment that's over `refit_size` was there already.
-spec fn PredictMap.keeps_options(self, before: PredictMap<V>) -> Bool {
-  @error == before.error
-    and @options == before.options
-    and (@has_small_buffers() or not before.has_small_buffers())
-    and every segment in @segments {
-      segment.keys.size() <= @options.refit_size
-        or any earlier in before.segments { segment.has_fit_of(earlier) }
-    }
+  @only_replaced(before, owner(limits, low) - 1, owner(limits, high) + 2)
 }
 
 proof fn PredictMap.removal_lowers_ranks(
@@ -258,7 +243,8 @@ proof fn PredictMap.removal_lowers_ranks(
   if key > Int.min_value() { @removal_lowers_ranks(before, low, high, key - 1) }
 }
 
-proof fn PredictMap.options_stay_kept(self, since: PredictMap<V>, before: PredictMap<V>) {
-  require @keeps_options(since), since.keeps_options(before)
-  claim @keeps_options(before)
+proof fn PredictMap.refit_size_stays_kept(self, since: PredictMap<V>, before: PredictMap<V>) {
+  require @has_no_new_long_segment(since, may_grow: false), @options == since.options
+  require since.has_no_new_long_segment(before, may_grow: false)
+  claim @has_no_new_long_segment(before, may_grow: false)
 }

@@ -212,7 +212,7 @@ pub fn Segment.extend_along_line(edit self, error: Size) -> Bool {
 
 // Takes on a lower error if its line meets that too. Holes count, since a put can fill one again.
 pub fn Segment.lower_error(edit self, error: Size) {
-  claim @differs_only_in_error(old self)
+  claim @has_contents_of(old self)
   claim @error
     == if @line.is_fitted_to(@keys.list(), error) { min(error, old @error) } else { old @error }
 
@@ -387,7 +387,7 @@ pub spec fn Segment.has_fit_of(self, before: Segment<V>) -> Bool {
 }
 
 // Whether it has the same line, entries and waiting edits.
-pub spec fn Segment.differs_only_in_error(self, before: Segment<V>) -> Bool {
+pub spec fn Segment.has_contents_of(self, before: Segment<V>) -> Bool {
   @line == before.line
     and identical(@keys, before.keys)
     and identical(@values, before.values)
