@@ -47,7 +47,7 @@ fn PredictMap.refit_above(edit self, error: Size) {
     if segment.error <= error { is_among(segment, @segments, 0) }
   }
 
-  spec (before, limits) = (@segments, @directory.boundaries)
+  spec (before, limits) = (@segments, @boundaries())
 
   // The whole row as it stands: the segments that are done, and then the rest.
   spec var row: [Box<Segment<V>>] = before
@@ -79,12 +79,11 @@ fn PredictMap.refit_above(edit self, error: Size) {
       boundaries.append(inner)
     }
 
-    if @directory.boundaries.get(at) is some(next) { boundaries.push(next) }
+    if @index.directory.boundaries.get(at) is some(next) { boundaries.push(next) }
   }
 
   prove identical(row, segments) and cuts == boundaries
-  (@directory, @tally) = indexes_of(segments, boundaries, @size)
-  (@gap, @next_removal, @room) = (Gap {}, (0, 0), segments.size)
+  @index = Index.of(segments, boundaries, @size)
   @segments = segments
 }
 

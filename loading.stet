@@ -41,23 +41,6 @@ fn segments_of<V: Owned>(take pairs: List<(Int, V)>, error: Size) -> List<Box<Se
   segments
 }
 
-// Makes the lists that find a key's segment and count the entries before it.
-fn indexes_of<V: Owned>(
-  segments: [Box<Segment<V>>],
-  take boundaries: List<Int>,
-  size: Size,
-) -> (Directory, Tally) {
-  proved require is_laid_out(segments, boundaries), size == total_size(segments)
-  claim result.0.boundaries == old boundaries and result.1.boundaries == old boundaries
-  claim result.1.sizes == sizes_of(segments) and result.1.total() == size and result.1.is_at_rest()
-
-  proof sizes_add_up(segments, 0, segments.size)
-  proof sums.sums_never_fall(sizes_of(segments))
-  proof sums.no_more_items(sizes_of(segments))
-  tally = Tally.of(segments, boundaries, size)
-  (Directory.of(boundaries), tally)
-}
-
 // Sorts the pairs, and keeps only the last one for each key.
 fn keep_last_pairs<V: Owned>(edit pairs: List<(Int, V)>) {
   claim pairs.size <= old pairs.size and is_ascending(keys_of(pairs))

@@ -16,7 +16,7 @@ import ./index/segment { Cursor, Gap, Segment, keys_in, values_in }
 import ./index/sums { sum_before }
 import ./index/tally { Tally, sizes_of }
 
-part changing_error, layout, loading, ranking, refitting, removing, scanning, scanning_back
+part changing_error, layout, loading, ranking, refitting, removing, row, scanning, scanning_back
 part setting_aside
 
 // No list is longer than this.
@@ -28,24 +28,18 @@ pub type PredictMap<V: Owned> {
   pub readonly error: Size,
   pub readonly options: Options,
   pub readonly size: Size,
-  directory: Directory,
   segments: List<Box<Segment<V>>>,
-  tally: Tally,
-  room: Size,  // The most segments that those three have held since they were made.
-
-  // Keys often arrive in order and leave in order, so each edit notes the next one's place.
-  gap: Gap = Gap {},
-  gap_owner: Size = 0,
-  next_removal: (Size, Size) = (0, 0),  // A segment and a position, which are only a guess.
-} where segments.size == directory.boundaries.size + 1
+  index: Index,
+} where segments.size == index.directory.boundaries.size + 1
   claim every segment in @segments { segment.error <= @error }
-  claim is_laid_out(@segments, @directory.boundaries)
+  claim is_laid_out(@segments, @boundaries())
   claim @size == total_size(@segments)
-  claim @gap.low >= @gap.high or is_gap_of(@segments, @directory.boundaries, @gap_owner, @gap)
-  claim @tally.sizes == sizes_of(@segments) and @tally.total() == @size
-  claim @tally.boundaries == @directory.boundaries
-  claim (@gap.low >= @gap.high or @tally.growing == @gap_owner)
-    and @tally.shrinking == @next_removal.0
+  claim @index.gap.low >= @index.gap.high
+    or is_gap_of(@segments, @boundaries(), @index.gap_owner, @index.gap)
+  claim @index.tally.sizes == sizes_of(@segments) and @index.tally.total() == @size
+  claim @index.tally.boundaries == @boundaries()
+  claim (@index.gap.low >= @index.gap.high or @index.tally.growing == @index.gap_owner)
+    and @index.tally.shrinking == @index.next_removal.0
   claim every pub method except [get, set_error] { @error == old @error }
   claim every pub method except [get] { @options == old @options }
   claim every pub method except [get] {
@@ -116,15 +110,16 @@ pub fn PredictMap.of_pairs(
 
   prove segments.sum(segment => segment.keys.size()) == total_size(segments)
   size: Size = segments.sum(segment => segment.keys.size())
-  (directory, tally) = indexes_of(segments, boundaries, size)
-  room = segments.size
-  PredictMap { error, options, size, directory, segments, tally, room }
+  index = Index.of(segments, boundaries, size)
+  PredictMap { error, options, size, segments, index }
 }
 
 pub fn PredictMap.is_empty(self) -> Bool { @size == 0 }
 
 // Returns the value itself and not a copy, so "if edit map.get(key) is some(value)" can change it.
-pub fn PredictMap.get(self, key: Int) -> edit V? { @segments[@directory.owner_of(key)].get(key) }
+pub fn PredictMap.get(self, key: Int) -> edit V? {
+  @segments[@index.directory.owner_of(key)].get(key)
+}
 
 pub fn PredictMap.has(self, key: Int) -> Bool {
   claim result == (@value_of(key) is not none)
@@ -138,14 +133,14 @@ pub inline fn PredictMap.put(edit self, key: Int, take value: V) -> ignorable V?
   claim identical(result, (old self).value_of(key))
   claim @differs_only_at(old self, key, some(old value))
   claim @size == old @size + Int(result is none)
-  claim @keeps_distant_segments(old self, owner(old @directory.boundaries, key))
+  claim @keeps_distant_segments(old self, owner((old self).boundaries(), key))
   claim @keeps_to_refit_size(old self)
 
-  if (key <= @gap.low) | (key >= @gap.high) { return @search_and_put(key, value) }
-  @segments[@gap_owner].put_in_gap(edit @gap, key, value)
+  if (key <= @index.gap.low) | (key >= @index.gap.high) { return @search_and_put(key, value) }
+  @segments[@index.gap_owner].put_in_gap(edit @index.gap, key, value)
   @size += 1
-  @tally.add_one()
-  @refit_if_needed(@gap_owner)
+  @index.tally.add_one()
+  @refit_if_needed(@index.gap_owner)
   none
 }
 
@@ -154,10 +149,10 @@ pub inline fn PredictMap.remove(edit self, key: Int) -> ignorable V? {
   claim identical(result, (old self).value_of(key))
   claim @differs_only_at(old self, key, none)
   claim @size == old @size - Int(result is not none)
-  claim @keeps_distant_segments(old self, owner(old @directory.boundaries, key))
+  claim @keeps_distant_segments(old self, owner((old self).boundaries(), key))
   claim @keeps_to_refit_size(old self)
 
-  (at, position) = @next_removal
+  (at, position) = @index.next_removal
   if at < @segments.size and @segments[at].keys.is_at(key, position) {
     @remove_fitted(at, position)
   } else {
@@ -212,7 +207,7 @@ pub fn PredictMap.segment_count(self) -> Size { @segments.size }
 // Describes each segment, in order.
 pub fn PredictMap.outlines(self) -> List<Outline> {
   List.filled_by(@segments.size, at => Outline {
-    start: if at == 0 { Int.min_value() } else { @directory.boundaries[at - 1] },
+    start: if at == 0 { Int.min_value() } else { @index.directory.boundaries[at - 1] },
     line: @segments[at].line,
     fitted: @segments[at].keys.size(),
     pending: @segments[at].pending(),
@@ -237,10 +232,10 @@ pub fn PredictMap.prediction(self, key: Int) -> Prediction? {
   claim if result is some(found) { @segments[found.segment].keys.at(found.actual) == key }
 
   claim (result is not none)
-    == (@segments[owner(@directory.boundaries, key)].fitted_value_of(key) is not none)
+    == (@segments[owner(@boundaries(), key)].fitted_value_of(key) is not none)
 
   if not @has(key) { return none }
-  at = @directory.owner_of(key)
+  at = @index.directory.owner_of(key)
   segment = @segments[at]
   Prediction { segment: at, predicted: segment.predict(key), actual: try segment.position_of(key) }
 }
@@ -248,22 +243,23 @@ pub fn PredictMap.prediction(self, key: Int) -> Prediction? {
 fn PredictMap.search_and_put(edit self, key: Int, take value: V) -> V? {
   claim identical(result, (old self).value_of(key))
   claim @differs_only_at(old self, key, some(old value))
-  claim @keeps_distant_segments(old self, owner(old @directory.boundaries, key))
+  claim @keeps_distant_segments(old self, owner((old self).boundaries(), key))
   claim @keeps_to_refit_size(old self)
   claim @size == old @size + Int(result is none)
   claim if (old self).has_small_buffers() { @has_small_buffers() }
   claim if (old self).uses_every_segment() { @uses_every_segment() }
 
-  at = @directory.owner_of(key)
-  @tally.start_puts(key)
+  at = @index.directory.owner_of(key)
+  @index.tally.start_puts(key)
   (previous, gap) = @segments[at].put(key, value)
   if previous is none {
     @size += 1
-    @tally.add_one()
+    @index.tally.add_one()
   }
 
-  @gap = Gap { ..gap, high: min(gap.high, @directory.boundaries.get(at) else gap.high) }
-  @gap_owner = at
+  next_start = @index.directory.boundaries.get(at) else gap.high
+  @index.gap = Gap { ..gap, high: min(gap.high, next_start) }
+  @index.gap_owner = at
   @refit_if_needed(at)
   previous
 }
@@ -271,56 +267,57 @@ fn PredictMap.search_and_put(edit self, key: Int, take value: V) -> V? {
 fn PredictMap.search_and_remove(edit self, key: Int) -> V? {
   claim identical(result, (old self).value_of(key))
   claim @differs_only_at(old self, key, none)
-  claim @keeps_distant_segments(old self, owner(old @directory.boundaries, key))
+  claim @keeps_distant_segments(old self, owner((old self).boundaries(), key))
   claim @keeps_to_refit_size(old self)
   claim @size == old @size - Int(result is not none)
   claim if (old self).has_small_buffers() { @has_small_buffers() }
   claim if (old self).uses_every_segment() { @uses_every_segment() }
 
-  at = @directory.owner_of(key)
+  at = @index.directory.owner_of(key)
   if @segments[at].position_of(key) is some(position) {
-    @next_removal = (at, position)
-    @tally.start_removals(key)
+    @index.next_removal = (at, position)
+    @index.tally.start_removals(key)
     return @remove_fitted(at, position)
   }
 
   previous = try @segments[at].remove_waiting(key)
   @size -= 1
-  @tally.subtract(key, 1)
-  @gap = Gap {}
+  @index.tally.subtract(key, 1)
+  @index.gap = Gap {}
   @refit_if_needed(at)
   previous
 }
 
 inline fn PredictMap.remove_fitted(edit self, at: Size, position: Size) -> V? {
   proved require at < @segments.size and position < @segments[at].keys.size()
-  proved require at == @next_removal.0
+  proved require at == @index.next_removal.0
   spec key = (old @segments)[at].keys.at(position)
   claim identical(result, (old self).value_of(key))
   claim @differs_only_at(old self, key, none)
-  claim @keeps_distant_segments(old self, owner(old @directory.boundaries, key))
+  claim @keeps_distant_segments(old self, owner((old self).boundaries(), key))
   claim @keeps_to_refit_size(old self)
   claim @size == old @size - Int(result is not none)
   claim if (old self).has_small_buffers() { @has_small_buffers() }
   claim if (old self).uses_every_segment() { @uses_every_segment() }
 
   prove @segments[at].has_slot(@segments[at].keys.at(position))
-  prove owner(@directory.boundaries, @segments[at].keys.at(position)) == at
+  prove owner(@boundaries(), @segments[at].keys.at(position)) == at
 
   previous = try @segments[at].remove_fitted(position)
   @size -= 1
-  @tally.remove_one()
-  @next_removal = (at, position + 1)
+  @index.tally.remove_one()
+  @index.next_removal = (at, position + 1)
   @refit_if_needed(at)
   previous
 }
 
 // The claims above are written in these terms.
 
+// Each segment owns the keys from the boundary before it, up to the one after it.
+spec fn PredictMap.boundaries(self) -> [Int] { @index.directory.boundaries }
+
 // What `get` finds.
-pub spec fn PredictMap.value_of(self, key: Int) -> V? {
-  value_among(@segments, @directory.boundaries, key)
-}
+pub spec fn PredictMap.value_of(self, key: Int) -> V? { value_among(@segments, @boundaries(), key) }
 
 pub spec fn PredictMap.differs_only_at(self, before: PredictMap<V>, key: Int, value: V?) -> Bool {
   every other: Int {
@@ -419,7 +416,7 @@ spec fn is_gap_of<V: Owned>(
 pub proof fn PredictMap.get_is_right(self, key: Int) {
   claim identical(@get(key), @value_of(key))
 
-  @segments[owner(@directory.boundaries, key)].get_is_right(key)
+  @segments[owner(@boundaries(), key)].get_is_right(key)
 }
 
 pub proof fn PredictMap.segments_never_outnumber_entries(self) {

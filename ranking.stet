@@ -8,9 +8,9 @@ pub fn PredictMap.rank(self, key: Int) -> Size {
 
   proof @ranks_add_up(key)
   proof @ranks_rise()
-  at = @directory.owner_of(key)
+  at = @index.directory.owner_of(key)
   cursor = @segments[at].cursor_at(key)
-  @tally.count_before(key, at, @segments) + @segments[at].count_before(cursor)
+  @index.tally.count_before(key, at, @segments) + @segments[at].count_before(cursor)
 }
 
 // Counts the entries that `between` would give.
@@ -21,12 +21,13 @@ pub fn PredictMap.count_between(self, low: Int, high: Int) -> Size {
   proof @ranks_add_up(low)
   proof @ranks_add_up(high)
   proof @ranks_rise()
-  (first, last) = (@directory.owner_of(low), @directory.owner_of(high))
+  (first, last) = (@index.directory.owner_of(low), @index.directory.owner_of(high))
   (start, end) = (@segments[first].cursor_at(low), @segments[last].cursor_after(high))
   passed = if first == last {
     0
   } else {
-    @tally.count_before(high, last, @segments) - @tally.count_before(low, first, @segments)
+    @index.tally.count_before(high, last, @segments)
+      - @index.tally.count_before(low, first, @segments)
   }
 
   passed + @segments[last].count_before(end) - @segments[first].count_before(start)
@@ -38,9 +39,9 @@ pub fn PredictMap.at_rank(self, rank: Int) -> Entry<V>? {
   claim if result is some(entry) { @holds(entry) and @rank_of(entry.key) == rank }
 
   if not 0 <= rank < @size { return none }
-  (at, in_segment) = @tally.find(rank, @segments)
+  (at, in_segment) = @index.tally.find(rank, @segments)
   entry = @segments[at].entry_at(in_segment)
-  prove owner(@directory.boundaries, entry.key) == at
+  prove owner(@boundaries(), entry.key) == at
   proof @ranks_add_up(entry.key)
   entry
 }
@@ -63,11 +64,11 @@ pub fn PredictMap.last(self) -> Entry<V>? {
 pub fn PredictMap.at_or_before(self, key: Int) -> Entry<V>? {
   claim @is_last_up_to(result, key)
 
-  segment = @segments[@directory.owner_of(key)]
+  segment = @segments[@index.directory.owner_of(key)]
   if segment.last_before(segment.cursor_after(key)) is some(entry) {
     prove segment.has_slot(entry.key) and entry.key <= key
     prove every other in entry.key..key + 1 {
-      owner(@directory.boundaries, other) == owner(@directory.boundaries, key)
+      owner(@boundaries(), other) == owner(@boundaries(), key)
     }
 
     return entry
@@ -81,11 +82,11 @@ pub fn PredictMap.at_or_before(self, key: Int) -> Entry<V>? {
 pub fn PredictMap.at_or_after(self, key: Int) -> Entry<V>? {
   claim @is_first_from(result, key)
 
-  segment = @segments[@directory.owner_of(key)]
+  segment = @segments[@index.directory.owner_of(key)]
   if segment.first_after(segment.cursor_at(key)) is some(entry) {
     prove segment.has_slot(entry.key) and entry.key >= key
     prove every other in key..entry.key + 1 {
-      owner(@directory.boundaries, other) == owner(@directory.boundaries, key)
+      owner(@boundaries(), other) == owner(@boundaries(), key)
     }
 
     return entry
@@ -136,19 +137,19 @@ pub spec fn PredictMap.has_none(self, low: Int, high: Int) -> Bool {
 
 // A key's rank is the entries in the earlier segments, and then its rank in its own.
 proof fn PredictMap.ranks_add_up(self, key: Int) {
-  spec at = owner(@directory.boundaries, key)
+  spec at = owner(@boundaries(), key)
 
   require Int.min_value() <= key <= Int.max_value()
   decreases key - Int.min_value()
 
-  claim @rank_of(key) == sum_before(@tally.sizes, at) + @segments[at].rank_of(key)
-  claim @rank_of(key + 1) == sum_before(@tally.sizes, at) + @segments[at].rank_of(key + 1)
+  claim @rank_of(key) == sum_before(@index.tally.sizes, at) + @segments[at].rank_of(key)
+  claim @rank_of(key + 1) == sum_before(@index.tally.sizes, at) + @segments[at].rank_of(key + 1)
 
-  previous = owner(@directory.boundaries, key - 1)
+  previous = owner(@boundaries(), key - 1)
   if key > Int.min_value() { @ranks_add_up(key - 1) }
 
   // At a boundary, all of one segment's entries are earlier, and none of the next one's.
-  prove previous == at or (previous == at - 1 and @directory.boundaries[previous] == key)
+  prove previous == at or (previous == at - 1 and @boundaries()[previous] == key)
   @segments[previous].outer_ranks(key)
   @segments[at].outer_ranks(key)
   @segments[at].one_more_key(key)
@@ -175,5 +176,5 @@ pub proof fn PredictMap.ranks_rise(self) {
   last = @segments.size - 1
   @ranks_add_up(Int.max_value())
   @segments[last].outer_ranks(Int.max_value() + 1)
-  sums.one_more_item(@tally.sizes, last)
+  sums.one_more_item(@index.tally.sizes, last)
 }

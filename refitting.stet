@@ -31,18 +31,18 @@ fn PredictMap.drop_if_empty(edit self, at: Size) -> ignorable Bool {
   proof @segments[at].values.ranks_are_right()
   prove every key: Int { @segments[at].value_of(key) is none }
   start = max(at - 1, 0)
-  spec (before, limits) = (@segments, @directory.boundaries)
+  spec (before, limits) = (@segments, @boundaries())
   spec kept = [before[if at == 0 { 1 } else { start }]]
   spec after = before[..start] + kept + before[start + 2..]
   spec cuts = limits[..start] + limits[start + 1..]
   proof splice_keeps_layout(before, limits, start, start + 2, kept, [], after, cuts)
-  proof splice_suits_tally(@tally, before, start, start + 2, kept, [], after, cuts)
+  proof splice_suits_tally(@index.tally, before, start, start + 2, kept, [], after, cuts)
 
-  (@gap, @next_removal) = (Gap {}, (0, 0))
-  @directory.replace(start, start + 1, [])
+  (@index.gap, @index.next_removal) = (Gap {}, (0, 0))
+  @index.directory.replace(start, start + 1, [])
   @segments.remove_range(at, at + 1)
   prove identical(@segments, after)
-  @tally.replace(start, start + 2, 0, @segments, @directory.boundaries)
+  @index.tally.replace(start, start + 2, 0, @segments, @index.directory.boundaries)
   @shrink_if_roomy()
   true
 }
@@ -70,7 +70,7 @@ fn PredictMap.absorb(edit self, at: Size) {
   proved require at < @segments.size
   claim @is_refit_of(old self, at, at, at + 1)
 
-  @gap = Gap {}
+  @index.gap = Gap {}
   if not @segments[at].extend_along_line(@error) { @refit_range(at, at + 1, @options.refit_size) }
 }
 
@@ -154,7 +154,7 @@ fn PredictMap.refit_without(
   claim every key: Int {
     identical(
       @value_of(key),
-      if low <= key <= high and spans(old @directory.boundaries, start, end, key) {
+      if low <= key <= high and spans((old self).boundaries(), start, end, key) {
         none
       } else {
         (old self).value_of(key)
@@ -163,7 +163,7 @@ fn PredictMap.refit_without(
   }
 
   claim @only_refitted(old self, start, end)
-  claim (old @directory.boundaries)[..start].is_prefix_of(@directory.boundaries)
+  claim (old self).boundaries()[..start].is_prefix_of(@boundaries())
   claim every at in start..end + @segments.size - old @segments.size {
     @segments[at].keys.size() <= max_size
   }
@@ -174,8 +174,8 @@ fn PredictMap.refit_without(
     @segments[start].is_used()
   }
 
-  (@gap, @next_removal) = (Gap {}, (0, 0))
-  spec (before, limits) = (@segments, @directory.boundaries)
+  (@index.gap, @index.next_removal) = (Gap {}, (0, 0))
+  spec (before, limits) = (@segments, @boundaries())
   var all = gather(edit @segments, start, end, proof_only(limits))
   lost = if low <= high { all.remove_between(low, high) } else { 0 }
   spec (keys, values) = (all.keys.list(), all.values)
@@ -196,28 +196,15 @@ fn PredictMap.refit_without(
     after,
     limits[..start] + boundaries + limits[end - 1..],
   )
-  @directory.replace(start, end - 1, boundaries)
+  @index.directory.replace(start, end - 1, boundaries)
   @segments.replace_range(start + 1, end, others)
   prove identical(@segments, after)
   proof splice_suits_tally(
-    @tally, before, start, end, fresh, inner, @segments, @directory.boundaries,
+    @index.tally, before, start, end, fresh, inner, @segments, @index.directory.boundaries,
   )
   @size -= lost
-  @tally.replace(start, end, lost, @segments, @directory.boundaries)
+  @index.tally.replace(start, end, lost, @segments, @index.directory.boundaries)
   @shrink_if_roomy()
-}
-
-// Follows each change to the number of segments. Once over half have gone, it gives back the room
-// that they had in the map's own lists.
-fn PredictMap.shrink_if_roomy(edit self) {
-  claim identical(@segments, old @segments) and @directory.boundaries == old @directory.boundaries
-  claim @size == old @size and @error == old @error and @options == old @options
-
-  @room = max(@room, @segments.size)
-  if @room <= 2 * @segments.size + 16 { return }
-  @segments.shrink_to_fit()
-  (@directory, @tally) = indexes_of(@segments, copy @directory.boundaries, @size)
-  (@gap, @next_removal, @room) = (Gap {}, (0, 0), @segments.size)
 }
 
 // Moves the entries out of some segments in a row.
@@ -316,7 +303,7 @@ spec fn PredictMap.uses_all_but(self, at: Int) -> Bool {
 // Whether the last segment is as it was, and owns the same keys.
 spec fn PredictMap.has_same_end(self, before: PredictMap<V>) -> Bool {
   identical(@segments[@segments.size - 1], before.segments[before.segments.size - 1])
-    and @directory.boundaries.last() == before.directory.boundaries.last()
+    and @boundaries().last() == before.boundaries().last()
 }
 
 spec fn are_emptied<V: Owned>(

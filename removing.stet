@@ -31,18 +31,16 @@ fn PredictMap.cut_out(edit self, low: Int, high: Int) {
   claim if (old self).has_small_buffers() { @has_small_buffers() }
   claim if (old self).uses_every_segment() { @uses_every_segment() }
 
-  (first, last) = (@directory.owner_of(low), @directory.owner_of(high))
+  (first, last) = (@index.directory.owner_of(low), @index.directory.owner_of(high))
   if last > first + 1 { @drop_between(low, high) }
   spec dropped = self
-  prove owner(@directory.boundaries, low) == first
-  prove owner(@directory.boundaries, high) == min(last, first + 1)
+  prove owner(@boundaries(), low) == first
+  prove owner(@boundaries(), high) == min(last, first + 1)
   prove every key: Int {
     low <= key <= high or identical(@value_of(key), (old self).value_of(key))
   }
 
-  prove every key in low..=high {
-    first <= owner(@directory.boundaries, key) <= min(last, first + 1)
-  }
+  prove every key in low..=high { first <= owner(@boundaries(), key) <= min(last, first + 1) }
 
   // A refit renumbers the later segments, so these places are counted from the end.
   after_last = @segments.size - min(last, first + 1) - 1
@@ -50,15 +48,14 @@ fn PredictMap.cut_out(edit self, low: Int, high: Int) {
   spec trimmed = self
   proof @refit_size_stays_kept(dropped, old self)
   prove every key in low..=high {
-    (owner(@directory.boundaries, key) == first)
-      == (owner(dropped.directory.boundaries, key) == first)
+    (owner(@boundaries(), key) == first) == (owner(dropped.boundaries(), key) == first)
   }
 
-  prove owner(@directory.boundaries, low) == first
+  prove owner(@boundaries(), low) == first
   prove every key: Int {
     identical(
       @value_of(key),
-      if low <= key <= high and owner(@directory.boundaries, key) != first {
+      if low <= key <= high and owner(@boundaries(), key) != first {
         none
       } else {
         dropped.value_of(key)
@@ -80,17 +77,17 @@ fn PredictMap.cut_out(edit self, low: Int, high: Int) {
 
 // Drops the segments between the two that own these keys. The earlier one takes over their stretch.
 fn PredictMap.drop_between(edit self, low: Int, high: Int) {
-  spec limits = old @directory.boundaries
+  spec limits = (old self).boundaries()
   spec start = owner(limits, low)
   spec end = owner(limits, high)
   proved require start + 1 < end
   claim identical(@segments, (old @segments)[..start + 1] + (old @segments)[end..])
-  claim @directory.boundaries == limits[..start] + limits[end - 1..]
+  claim @boundaries() == limits[..start] + limits[end - 1..]
   claim @is_without(old self, limits[start], limits[end - 1] - 1)
   claim @has_no_new_long_segment(old self, may_grow: false)
   claim if (old self).has_small_buffers() { @has_small_buffers() }
 
-  (first, last) = (@directory.owner_of(low), @directory.owner_of(high))
+  (first, last) = (@index.directory.owner_of(low), @index.directory.owner_of(high))
   spec (before, kept) = (@segments, @segments[first..first + 1])
   spec after = before[..first] + kept + before[last..]
   proof sizes_add_up(before, first, last)
@@ -106,22 +103,32 @@ fn PredictMap.drop_between(edit self, low: Int, high: Int) {
     limits[..first] + limits[last - 1..],
   )
 
-  passed = @tally.count_before(high, last, @segments) - @tally.count_before(low, first, @segments)
+  passed = @index.tally.count_before(high, last, @segments)
+    - @index.tally.count_before(low, first, @segments)
   lost: Size = passed - @segments[first].size()
-  (@gap, @next_removal) = (Gap {}, (0, 0))
-  @directory.replace(first, last - 1, [])
+  (@index.gap, @index.next_removal) = (Gap {}, (0, 0))
+  @index.directory.replace(first, last - 1, [])
   @segments.remove_range(first + 1, last)
   prove identical(@segments, after)
-  proof splice_suits_tally(@tally, before, first, last, kept, [], @segments, @directory.boundaries)
+  proof splice_suits_tally(
+    @index.tally,
+    before,
+    first,
+    last,
+    kept,
+    [],
+    @segments,
+    @index.directory.boundaries,
+  )
   @size -= lost
-  @tally.replace(first, last, lost, @segments, @directory.boundaries)
+  @index.tally.replace(first, last, lost, @segments, @index.directory.boundaries)
   @shrink_if_roomy()
 }
 
 // Removes a range's entries from the segment that owns `key`. Returns whether that refitted the
 // segment.
 fn PredictMap.trim(edit self, key: Int, low: Int, high: Int) -> Bool {
-  spec limits = old @directory.boundaries
+  spec limits = (old self).boundaries()
   spec own = owner(limits, key)
   proved require low <= high
   claim every other: Int {
@@ -135,7 +142,7 @@ fn PredictMap.trim(edit self, key: Int, low: Int, high: Int) -> Bool {
     )
   }
 
-  claim @only_replaced(old self, own, own + 1) and limits[..own].is_prefix_of(@directory.boundaries)
+  claim @only_replaced(old self, own, own + 1) and limits[..own].is_prefix_of(@boundaries())
   claim @has_no_new_long_segment(old self, may_grow: false)
   claim if (old self).has_small_buffers() { @has_small_buffers() }
   claim @has_no_empty_piece(old self, own, own + 1)
@@ -143,7 +150,7 @@ fn PredictMap.trim(edit self, key: Int, low: Int, high: Int) -> Bool {
     @segments[own].is_used() or (result and @segments[own].size() == 0)
   }
 
-  at = @directory.owner_of(key)
+  at = @index.directory.owner_of(key)
   (start, end) = (@segments[at].cursor_at(low), @segments[at].cursor_after(high))
   if @segments[at].has_many_fitted(start, end, @options.buffer_size) {
     // That many holes would only be closed again at once.
@@ -152,8 +159,8 @@ fn PredictMap.trim(edit self, key: Int, low: Int, high: Int) -> Bool {
   }
 
   lost = @segments[at].remove_range(start, end)
-  @gap = Gap {}
-  @tally.subtract(key, lost)
+  @index.gap = Gap {}
+  @index.tally.subtract(key, lost)
   @size -= lost
   if not @segments[at].needs_refit(@options.buffer_size) { return false }
   @refit_range(at, at + 1, @options.refit_size)
@@ -225,7 +232,7 @@ pub spec fn PredictMap.keeps_segments_beyond(
   low: Int,
   high: Int,
 ) -> Bool {
-  limits = before.directory.boundaries
+  limits = before.boundaries()
   @only_replaced(before, owner(limits, low) - 1, owner(limits, high) + 2)
 }
 

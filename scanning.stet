@@ -81,9 +81,9 @@ fn PredictMap.span(self, low: Int, high: Int, order: Order) -> Span {
     return Span { at: 0, cursor: Cursor {}, last: 0, end: Cursor {} }
   }
 
-  at = @directory.owner_of(low)
+  at = @index.directory.owner_of(low)
   if order is :ascending { @segments[at].prefetch(low, high) }
-  last = @directory.owner_of(high)
+  last = @index.directory.owner_of(high)
   if order is :descending { @segments[last].prefetch_back(low, high) }
   Span { at, cursor: @segments[at].cursor_at(low), last, end: @segments[last].cursor_after(high) }
 }
@@ -112,7 +112,7 @@ fn PredictMap.split_run(self, span: Span) -> (segment.Run<V>, Span)? {
         run.value_of(key) is not none and @segments[rest.at].has_slot(key)
       }
 
-      prove every key in run.keys() { owns(@directory.boundaries, rest.at, key) }
+      prove every key in run.keys() { owns(@boundaries(), rest.at, key) }
       return (run, rest)
     }
 
@@ -139,7 +139,7 @@ spec fn PredictMap.has_span(self, span: Span) -> Bool {
 spec fn PredictMap.value_in(self, span: Span, key: Int) -> V? {
   opaque
 
-  at = owner(@directory.boundaries, key)
+  at = owner(@boundaries(), key)
   start = if at == span.at { span.cursor } else { Cursor {} }
   end = if at == span.last { span.end } else { @segments[at].end() }
   if span.at <= at <= span.last { @segments[at].value_between(start, end, key) } else { none }

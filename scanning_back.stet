@@ -88,7 +88,7 @@ fn PredictMap.split_last_run(self, span: Span) -> (segment.Run<V>, Span)? {
         run.value_of(key) is not none and @segments[rest.last].has_slot(key)
       }
 
-      prove every key in run.keys() { owns(@directory.boundaries, rest.last, key) }
+      prove every key in run.keys() { owns(@boundaries(), rest.last, key) }
       return (run, rest)
     }
 

@@ -14,24 +14,25 @@ fn PredictMap.set_aside(edit self, start: Size, edit aside: Aside<V>) {
   proved require 0 < start < @segments.size
   claim @is_cut_short(old self, start, aside, old aside)
 
-  spec (before, limits) = (@segments, @directory.boundaries)
+  spec (before, limits) = (@segments, @boundaries())
   end = @segments.size
   spec (kept, after, cuts) = (before[start - 1..start], before[..start], limits[..start - 1])
   proof sizes_add_up(before, start - 1, end)
   prove total_size(before[start - 1..end]) == total_size(kept) + total_size(before[start..])
   proof splice_keeps_layout(before, limits, start - 1, end, kept, [], after, cuts)
-  proof splice_suits_tally(@tally, before, start - 1, end, kept, [], after, cuts)
-  lost: Size = @size - @tally.count_before(@directory.boundaries[start - 1], start, @segments)
+  proof splice_suits_tally(@index.tally, before, start - 1, end, kept, [], after, cuts)
+  lost: Size =
+    @size - @index.tally.count_before(@index.directory.boundaries[start - 1], start, @segments)
   proof sizes_add_up(before, start, end)
 
-  (@gap, @next_removal) = (Gap {}, (0, 0))
-  aside.boundaries.append(@directory.boundaries[start - 1..].reversed())
-  @directory.replace(start - 1, end - 1, [])
+  (@index.gap, @index.next_removal) = (Gap {}, (0, 0))
+  aside.boundaries.append(@index.directory.boundaries[start - 1..].reversed())
+  @index.directory.replace(start - 1, end - 1, [])
   var later = @segments.split_off(start)
   later.reverse()
   aside.segments.append(later)
   @size -= lost
-  @tally.replace(start - 1, end, lost, @segments, @directory.boundaries)
+  @index.tally.replace(start - 1, end, lost, @segments, @index.directory.boundaries)
 }
 
 // Puts the segments back at the map's end. It then has `size` entries.
@@ -40,14 +41,13 @@ fn PredictMap.take_back(edit self, take aside: Aside<V>, size: Size) {
   proved require size == total_size(@segments_with(aside))
   proved require every segment in aside.segments { segment.error <= @error }
   claim identical(@segments, (old self).segments_with(old aside))
-  claim @directory.boundaries == (old self).boundaries_with(old aside)
+  claim @boundaries() == (old self).boundaries_with(old aside)
 
   if aside.segments.is_empty() { return }
   aside.segments.reverse()
   @segments.append(take aside.segments)
-  boundaries = @directory.boundaries + aside.boundaries.reversed()
-  (@directory, @tally) = indexes_of(@segments, boundaries, size)
-  (@gap, @next_removal, @room, @size) = (Gap {}, (0, 0), @segments.size, size)
+  boundaries = @index.directory.boundaries + aside.boundaries.reversed()
+  (@index, @size) = (Index.of(@segments, boundaries, size), size)
 }
 
 // The claims above are written in these terms.
@@ -57,14 +57,14 @@ spec fn PredictMap.segments_with(self, aside: Aside<V>) -> [Box<Segment<V>>] {
 }
 
 spec fn PredictMap.boundaries_with(self, aside: Aside<V>) -> [Int] {
-  @directory.boundaries + aside.boundaries.reversed()
+  @boundaries() + aside.boundaries.reversed()
 }
 
 // Whether it would have the same entries if it took these segments back.
 spec fn PredictMap.has_same_entries_with(self, aside: Aside<V>, before: PredictMap<V>) -> Bool {
   (segments, boundaries) = (@segments_with(aside), @boundaries_with(aside))
   is_laid_out(segments, boundaries)
-    and holds_the_same(segments, boundaries, before.segments, before.directory.boundaries)
+    and holds_the_same(segments, boundaries, before.segments, before.boundaries())
 }
 
 // Whether the segments from `start` on were added to those that had been set aside earlier.
@@ -77,9 +77,9 @@ spec fn PredictMap.is_cut_short(
 ) -> Bool {
   0 < start < whole.segments.size
     and identical(@segments, whole.segments[..start])
-    and @directory.boundaries == whole.directory.boundaries[..start - 1]
+    and @boundaries() == whole.boundaries()[..start - 1]
     and identical(aside.segments, earlier.segments + whole.segments[start..].reversed())
-    and aside.boundaries == earlier.boundaries + whole.directory.boundaries[start - 1..].reversed()
+    and aside.boundaries == earlier.boundaries + whole.boundaries()[start - 1..].reversed()
 }
 
 // Whether `refit` has kept its claims from segment `end` on, and has yet to touch the earlier ones.
