@@ -19,34 +19,6 @@ fn PredictMap.refit_or_drop(edit self, at: Size) {
   @drop_if_empty(first)
 }
 
-// Drops a segment that has no entries, unless it's the only one, and returns whether it did. A
-// neighbor takes over its stretch of keys, which needs no refit however long that neighbor is.
-fn PredictMap.drop_if_empty(edit self, at: Size) -> ignorable Bool {
-  require at < @segments.size
-  claim result == (old @segments.size > 1 and (old @segments)[at].size() == 0)
-  claim @has_same_entries(old self)
-  claim identical(@segments, (old @segments)[..at] + (old @segments)[at + Int(result)..])
-
-  if @segments.size == 1 or @segments[at].size() > 0 { return false }
-  proof @segments[at].values.ranks_are_right()
-  prove every key: Int { @segments[at].value_of(key) is none }
-  start = max(at - 1, 0)
-  spec (before, limits) = (@segments, @boundaries())
-  spec kept = [before[if at == 0 { 1 } else { start }]]
-  spec after = before[..start] + kept + before[start + 2..]
-  spec cuts = limits[..start] + limits[start + 1..]
-  proof splice_keeps_layout(before, limits, start, start + 2, kept, [], after, cuts)
-  proof splice_suits_tally(@index.tally, before, start, start + 2, kept, [], after, cuts)
-
-  (@index.gap, @index.next_removal) = (Gap {}, (0, 0))
-  @index.directory.replace(start, start + 1, [])
-  @segments.remove_range(at, at + 1)
-  prove identical(@segments, after)
-  @index.tally.replace(start, start + 2, 0, @segments, @index.directory.boundaries)
-  @shrink_if_roomy()
-  true
-}
-
 // Refits a segment, and returns the position of the first one that it changed. A short neighbor
 // then joins the piece beside it if one line fits both, or the scraps that refits and removals
 // leave would pile up. Taking in only part of a neighbor would just leave a scrap on its far side.
@@ -175,35 +147,24 @@ fn PredictMap.refit_without(
   }
 
   (@index.gap, @index.next_removal) = (Gap {}, (0, 0))
-  spec (before, limits) = (@segments, @boundaries())
+  spec (before, limits) = (@segments, @index.directory.boundaries)
   var all = gather(edit @segments, start, end, proof_only(limits))
   lost = if low <= high { all.remove_between(low, high) } else { 0 }
   spec (keys, values) = (all.keys.list(), all.values)
   var others = @segments[start].refit(all, @error, max_size)
-  boundaries = first_keys(others)
+  inner = first_keys(others)
 
-  spec (fresh, inner) = ([@segments[start]] + others, boundaries)
+  spec fresh = [@segments[start]] + others
   spec after = before[..start] + fresh + before[end..]
+  spec cuts = limits[..start] + inner + limits[end - 1..]
   prove keys_in(fresh) == keys and identical(values_in(fresh), values)
-  proof cutting_keeps_entries(fresh, boundaries)
-  proof splice_keeps_layout(
-    before,
-    limits,
-    start,
-    end,
-    fresh,
-    boundaries,
-    after,
-    limits[..start] + boundaries + limits[end - 1..],
-  )
-  @index.directory.replace(start, end - 1, boundaries)
+  proof cutting_keeps_entries(fresh, inner)
+  proof splice_keeps_layout(before, limits, start, end, fresh, inner, after, cuts)
   @segments.replace_range(start + 1, end, others)
   prove identical(@segments, after)
-  proof splice_suits_tally(
-    @index.tally, before, start, end, fresh, inner, @segments, @index.directory.boundaries,
-  )
+  proof splice_suits_tally(@index.tally, before, start, end, fresh, inner, @segments, cuts)
   @size -= lost
-  @index.tally.replace(start, end, lost, @segments, @index.directory.boundaries)
+  @index.replace(start, end, inner, lost, @segments)
   @shrink_if_roomy()
 }
 

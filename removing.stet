@@ -88,41 +88,10 @@ fn PredictMap.drop_between(edit self, low: Int, high: Int) {
   claim if (old self).has_small_buffers() { @has_small_buffers() }
 
   (first, last) = (@index.directory.owner_of(low), @index.directory.owner_of(high))
-  spec (before, kept) = (@segments, @segments[first..first + 1])
-  spec after = before[..first] + kept + before[last..]
-  proof sizes_add_up(before, first, last)
-  prove total_size(kept) == before[first].size() <= total_size(before[first..last])
-  proof splice_keeps_layout(
-    before,
-    limits,
-    first,
-    last,
-    kept,
-    [],
-    after,
-    limits[..first] + limits[last - 1..],
-  )
-
+  proof sizes_add_up(@segments, first, last)
   passed = @index.tally.count_before(high, last, @segments)
     - @index.tally.count_before(low, first, @segments)
-  lost: Size = passed - @segments[first].size()
-  (@index.gap, @index.next_removal) = (Gap {}, (0, 0))
-  @index.directory.replace(first, last - 1, [])
-  @segments.remove_range(first + 1, last)
-  prove identical(@segments, after)
-  proof splice_suits_tally(
-    @index.tally,
-    before,
-    first,
-    last,
-    kept,
-    [],
-    @segments,
-    @index.directory.boundaries,
-  )
-  @size -= lost
-  @index.tally.replace(first, last, lost, @segments, @index.directory.boundaries)
-  @shrink_if_roomy()
+  @drop_segments(first + 1, last, passed - @segments[first].size())
 }
 
 // Removes a range's entries from the segment that owns `key`. Returns whether that refitted the

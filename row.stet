@@ -1,4 +1,7 @@
 // Keeps a map's index in step with its row of segments.
+//
+// After you replace a few segments, call `Index.replace` and then `shrink_if_roomy`, as
+// `drop_segments` does. After you make a whole new row, give the map a new index by `Index.of`.
 
 part of predictmap
 
@@ -30,6 +33,66 @@ fn Index.of<V: Owned>(
   Index { directory: Directory.of(boundaries), tally, room: segments.size }
 }
 
+// Notes that the segments from `start` up to `end` have been replaced, by at least one. The new
+// ones have the `inner` boundaries between them, and `lost` fewer entries in all.
+fn Index.replace<V: Owned>(
+  edit self,
+  start: Size,
+  end: Size,
+  take inner: List<Int>,
+  lost: Size,
+  segments: [Box<Segment<V>>],
+) {
+  spec limits = old @directory.boundaries
+  proved require start < end <= limits.size + 1
+  spec boundaries = limits[..start] + old inner + limits[end - 1..]
+  proved require @tally.is_replaced_by(sizes_of(segments), boundaries, start, end, lost)
+  claim @is_ready_for(segments, boundaries)
+
+  (@gap, @next_removal) = (Gap {}, (0, 0))
+  @directory.replace(start, end - 1, inner)
+  @tally.replace(start, end, lost, segments, @directory.boundaries)
+}
+
+// Drops a segment that has no entries, unless it's the only one. Returns whether it did.
+fn PredictMap.drop_if_empty(edit self, at: Size) -> ignorable Bool {
+  require at < @segments.size
+  claim result == (old @segments.size > 1 and (old @segments)[at].size() == 0)
+  claim @has_same_entries(old self)
+  claim identical(@segments, (old @segments)[..at] + (old @segments)[at + Int(result)..])
+
+  if @segments.size == 1 or @segments[at].size() > 0 { return false }
+  proof @segments[at].values.ranks_are_right()
+  prove every key: Int { @segments[at].value_of(key) is none }
+  @drop_segments(at, at + 1, 0)
+  true
+}
+
+// Drops some of the segments, which have `lost` entries. The one before them takes over their
+// stretch of keys, or else the one after. That needs no refit, however long that neighbor is.
+fn PredictMap.drop_segments(edit self, start: Size, end: Size, lost: Size) {
+  spec limits = (old self).boundaries()
+  proved require start < end <= @segments.size, end - start < @segments.size
+  proved require lost == total_size(@segments[start..end])
+  claim identical(@segments, (old @segments)[..start] + (old @segments)[end..])
+  claim @boundaries() == boundaries_without(limits, start, end) and @size == old @size - lost
+  claim every key: Int {
+    identical(
+      @value_of(key),
+      if spans(limits, start, end, key) { none } else { (old self).value_of(key) },
+    )
+  }
+
+  proof @segments_can_go(start, end)
+  @segments.remove_range(start, end)
+  @size -= lost
+
+  // To the index, the neighbor has replaced both them and itself.
+  first = max(start - 1, 0)
+  @index.replace(first, first + end - start + 1, [], lost, @segments)
+  @shrink_if_roomy()
+}
+
 // Follows each change to the number of segments. Once over half have gone, it gives back the room
 // that they had in the map's own lists.
 fn PredictMap.shrink_if_roomy(edit self) {
@@ -52,4 +115,37 @@ spec fn Index.is_ready_for<V: Owned>(self, segments: [Box<Segment<V>>], boundari
     and @tally.is_at_rest()
     and @gap == Gap {}
     and @next_removal == (0, 0)
+}
+
+// The boundaries that are left when the segments from `start` up to `end` go.
+spec fn boundaries_without(boundaries: [Int], start: Int, end: Int) -> [Int] {
+  require 0 <= start < end <= boundaries.size + 1, end - start <= boundaries.size
+
+  if start == 0 { boundaries[end..] } else { boundaries[..start - 1] + boundaries[end - 1..] }
+}
+
+// Taking out some segments loses just their entries, and is a change that the index can follow.
+proof fn PredictMap.segments_can_go(self, start: Int, end: Int) {
+  require 0 <= start < end <= @segments.size, end - start < @segments.size
+
+  spec after = @segments[..start] + @segments[end..]
+  spec cuts = boundaries_without(@boundaries(), start, end)
+  spec lost = total_size(@segments[start..end])
+  spec first = max(start - 1, 0)
+  spec next = first + end - start + 1
+  claim is_laid_out(after, cuts) and total_size(after) == @size - lost
+  claim @index.tally.is_replaced_by(sizes_of(after), cuts, first, next, lost)
+  claim sum_before(sizes_of(after), after.size) == @size - lost >= 0
+  claim every key: Int {
+    identical(
+      value_among(after, cuts, key),
+      if spans(@boundaries(), start, end, key) { none } else { @value_of(key) },
+    )
+  }
+
+  kept = if start == 0 { @segments[end..end + 1] } else { @segments[start - 1..start] }
+  sizes_add_up(@segments, start, end)
+  prove total_size(@segments[first..next]) == total_size(kept) + lost
+  splice_keeps_layout(@segments, @boundaries(), first, next, kept, [], after, cuts)
+  splice_suits_tally(@index.tally, @segments, first, next, kept, [], after, cuts)
 }

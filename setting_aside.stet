@@ -10,29 +10,22 @@ type Aside<V: Owned> { segments: List<Box<Segment<V>>> = [], boundaries: List<In
 const refits_in_a_row = 64
 
 // Moves out the segments from `start` on. The one before them owns their stretch meanwhile.
+// Unlike `drop_segments`, it keeps their room, since they'll be back.
 fn PredictMap.set_aside(edit self, start: Size, edit aside: Aside<V>) {
   proved require 0 < start < @segments.size
   claim @is_cut_short(old self, start, aside, old aside)
 
-  spec (before, limits) = (@segments, @boundaries())
-  end = @segments.size
-  spec (kept, after, cuts) = (before[start - 1..start], before[..start], limits[..start - 1])
-  proof sizes_add_up(before, start - 1, end)
-  prove total_size(before[start - 1..end]) == total_size(kept) + total_size(before[start..])
-  proof splice_keeps_layout(before, limits, start - 1, end, kept, [], after, cuts)
-  proof splice_suits_tally(@index.tally, before, start - 1, end, kept, [], after, cuts)
-  lost: Size =
-    @size - @index.tally.count_before(@index.directory.boundaries[start - 1], start, @segments)
-  proof sizes_add_up(before, start, end)
+  (end, boundaries) = (@segments.size, @index.directory.boundaries[start - 1..])
+  proof @segments_can_go(start, end)
+  proof sizes_add_up(@segments, start, end)
+  lost: Size = @size - @index.tally.count_before(boundaries[0], start, @segments)
 
-  (@index.gap, @index.next_removal) = (Gap {}, (0, 0))
-  aside.boundaries.append(@index.directory.boundaries[start - 1..].reversed())
-  @index.directory.replace(start - 1, end - 1, [])
+  aside.boundaries.append(boundaries.reversed())
   var later = @segments.split_off(start)
   later.reverse()
   aside.segments.append(later)
   @size -= lost
-  @index.tally.replace(start - 1, end, lost, @segments, @index.directory.boundaries)
+  @index.replace(start - 1, end, [], lost, @segments)
 }
 
 // Puts the segments back at the map's end. It then has `size` entries.
