@@ -2,6 +2,9 @@
 
 part of predictmap
 
+// It includes both ends.
+data KeyRange { low: Int, high: Int } where low <= high
+
 inline fn PredictMap.refit_if_needed(edit self, at: Size) {
   require at < @segments.size
   claim @is_tidied(old self, at)
@@ -96,42 +99,29 @@ fn PredictMap.is_short(self, at: Size) -> Bool {
   @segments[at].keys.size() * 2 <= @options.refit_size
 }
 
-// Replaces some segments with new ones, which own the same stretch of keys.
-fn PredictMap.refit_range(edit self, start: Size, end: Size, max_size: Size) {
-  require start < end <= @segments.size, max_size > 0
-  claim @has_same_entries(old self)
-  claim @only_refitted(old self, start, end)
-  claim every at in start..end + @segments.size - old @segments.size {
-    @segments[at].keys.size() <= max_size
-  }
-
-  claim @has_no_empty_piece(old self, start, end)
-  claim if end < old @segments.size { @has_same_end(old self) }
-  claim if any at in start..end { (old @segments)[at].is_used() } { @segments[start].is_used() }
-
-  @refit_without(start, end, max_size, 1, 0)
-}
-
-// The same, but it leaves out their entries from `low` to `high`.
-fn PredictMap.refit_without(
+// Replaces some segments with new ones, which own the same stretch of keys. It can also leave out
+// their entries in a range of keys.
+fn PredictMap.refit_range(
   edit self,
   start: Size,
   end: Size,
   max_size: Size,
-  low: Int,
-  high: Int,
+  without: KeyRange? = none,
 ) {
   require start < end <= @segments.size, max_size > 0
-  claim low <= high or @size == old @size
-  claim every key: Int {
-    identical(
-      @value_of(key),
-      if low <= key <= high and spans((old self).boundaries(), start, end, key) {
-        none
-      } else {
-        (old self).value_of(key)
-      },
-    )
+  claim if without is some(range) {
+    every key: Int {
+      identical(
+        @value_of(key),
+        if range.low <= key <= range.high and spans((old self).boundaries(), start, end, key) {
+          none
+        } else {
+          (old self).value_of(key)
+        },
+      )
+    }
+  } else {
+    @has_same_entries(old self)
   }
 
   claim @only_refitted(old self, start, end)
@@ -142,14 +132,13 @@ fn PredictMap.refit_without(
 
   claim @has_no_empty_piece(old self, start, end)
   claim if end < old @segments.size { @has_same_end(old self) }
-  claim if low > high and any at in start..end { (old @segments)[at].is_used() } {
+  claim if without is none and any at in start..end { (old @segments)[at].is_used() } {
     @segments[start].is_used()
   }
 
-  (@index.gap, @index.next_removal) = (Gap {}, (0, 0))
   spec (before, limits) = (@segments, @index.directory.boundaries)
   var all = gather(edit @segments, start, end, proof_only(limits))
-  lost = if low <= high { all.remove_between(low, high) } else { 0 }
+  lost = if without is some(range) { all.remove_between(range.low, range.high) } else { 0 }
   spec (keys, values) = (all.keys.list(), all.values)
   var others = @segments[start].refit(all, @error, max_size)
   inner = first_keys(others)

@@ -123,7 +123,7 @@ fn PredictMap.trim(edit self, key: Int, low: Int, high: Int) -> Bool {
   (start, end) = (@segments[at].cursor_at(low), @segments[at].cursor_after(high))
   if @segments[at].has_many_fitted(start, end, @options.buffer_size) {
     // That many holes would only be closed again at once.
-    @refit_without(at, at + 1, @options.refit_size, low, high)
+    @refit_range(at, at + 1, @options.refit_size, without: KeyRange { low, high })
     return true
   }
 
