@@ -16,8 +16,8 @@ import ./index/segment { Cursor, Gap, Segment, keys_in, values_in }
 import ./index/sums { sum_before }
 import ./index/tally { Tally, sizes_of }
 
-part changing_error, layout, loading, ranking, refitting, removing, row, scanning, scanning_back
-part setting_aside
+part changing_error, joining, layout, loading, ranking, refitting, removing, row, scanning
+part scanning_back, setting_aside
 
 // No list is longer than this.
 const any_size: Size = 1 << 56

@@ -1,4 +1,5 @@
-// Replaces a few segments in a row with newly fitted ones.
+// Replaces a few segments in a row with newly fitted ones, as it must when too many edits wait.
+// joining.stet decides which neighbors join in, and row.stet drops any segment that's left empty.
 
 part of predictmap
 
@@ -12,6 +13,7 @@ inline fn PredictMap.refit_if_needed(edit self, at: Size) {
   if @segments[at].needs_refit(@options.buffer_size) { @refit_or_drop(at) }
 }
 
+// Refits a segment, and drops it if that leaves it empty.
 fn PredictMap.refit_or_drop(edit self, at: Size) {
   require at < @segments.size
   claim @is_tidied(old self, at)
@@ -22,81 +24,14 @@ fn PredictMap.refit_or_drop(edit self, at: Size) {
   @drop_if_empty(first)
 }
 
-// Refits a segment, and returns the position of the first one that it changed. A short neighbor
-// then joins the piece beside it if one line fits both, or the scraps that refits and removals
-// leave would pile up. Taking in only part of a neighbor would just leave a scrap on its far side.
-fn PredictMap.refit_around(edit self, at: Size) -> Size {
-  require at < @segments.size
-  claim @is_refitted_around(old self, at, result)
-
-  later = @segments.size - at - 1
-  @absorb(at)
-  next = @segments.size - later
-  if later > 0 and @is_short(next) and @can_join(next - 1) {
-    @refit_range(next - 1, next + 1, @options.refit_size)
-    prove @is_refit_of(old self, at, at, at + 2)
-  }
-
-  if at > 0 and @is_short(at - 1) and @join_to_previous(at) { at - 1 } else { at }
-}
-
 // Absorbs one segment's waiting edits, which may cut it into several.
 fn PredictMap.absorb(edit self, at: Size) {
   proved require at < @segments.size
-  claim @is_refit_of(old self, at, at, at + 1)
+  claim @is_refit_of(old self, at, at, at + 1) and @only_refitted(old self, at, at + 1)
+  claim if at + 1 < old @segments.size { @has_same_end(old self) }
 
   @index.gap = Gap {}
   if not @segments[at].extend_along_line(@error) { @refit_range(at, at + 1, @options.refit_size) }
-}
-
-// Makes a single segment of this one and the one before it, if it can. Returns whether it did.
-fn PredictMap.join_to_previous(edit self, at: Size) -> Bool {
-  proved require 0 < at < @segments.size
-  claim @has_same_entries(old self)
-  claim if at + 1 < old @segments.size { @has_same_end(old self) }
-  claim if result {
-    @only_refitted(old self, at - 1, at + 1)
-      and @has_no_empty_piece(old self, at - 1, at + 1)
-      and (@segments[at - 1].is_used() or not (old @segments)[at - 1].is_used())
-      and every other in at - 1..at + 1 + @segments.size - old @segments.size {
-        @segments[other].keys.size() <= @options.refit_size
-      }
-  } else {
-    @segments.size == old @segments.size
-      and @segments[at].has_contents_of((old @segments)[at])
-      and every other, segment in @segments {
-        other == at or identical(segment, (old @segments)[other])
-      }
-  }
-
-  if not @has_room_to_join(at - 1) { return false }
-  if @segments[at].find_obstacle(@segments[at - 1], @error) is some(obstacle) {
-    // Without this, each refit in a run of appends could go over both segments again.
-    @segments[at].obstacle = obstacle
-    return false
-  }
-
-  @refit_range(at - 1, at + 1, @options.refit_size)
-  true
-}
-
-// Whether a refit would make a single segment of this one and the next.
-fn PredictMap.can_join(self, at: Size) -> Bool {
-  require at + 1 < @segments.size
-
-  @has_room_to_join(at) and @segments[at + 1].find_obstacle(@segments[at], @error) is none
-}
-
-fn PredictMap.has_room_to_join(self, at: Size) -> Bool {
-  require at + 1 < @segments.size
-
-  @segments[at].size() + @segments[at + 1].size() <= @options.refit_size
-}
-
-fn PredictMap.is_short(self, at: Size) -> Bool {
-  require at < @segments.size
-
-  @segments[at].keys.size() * 2 <= @options.refit_size
 }
 
 // Replaces some segments with new ones, which own the same stretch of keys. It can also leave out
@@ -213,17 +148,23 @@ spec fn PredictMap.is_refitted_around(self, before: PredictMap<V>, at: Int, star
     and (@is_refit_of(before, at, start, at + 1) or @is_refit_of(before, at, start, at + 2))
 }
 
-// Whether the edits of segment `at` were absorbed, by refitting those from `start` up to `end`.
+// Whether the edits of segment `at` were absorbed, by refitting those from `start` up to `end`. If
+// its later neighbor isn't among them, at most that one's obstacle has changed.
 spec fn PredictMap.is_refit_of(self, before: PredictMap<V>, at: Int, start: Int, end: Int) -> Bool {
-  start <= at < end
-    and @only_refitted(before, start, end)
+  next = end + @segments.size - before.segments.size
+  0 <= start <= at < end <= before.segments.size
+    and start < next
+    and @keeps_segments_outside(before, start, at + 2)
+    and (end == min(at + 2, before.segments.size)
+      or @segments[next].differs_only_in_obstacle(before.segments[end]))
     and @has_same_entries(before)
     and @has_no_empty_piece(before, start, end)
     and (@segments[start].is_used() or not before.segments[start].is_used())
-    and (end == before.segments.size or @has_same_end(before))
-    and every other in start..end + @segments.size - before.segments.size {
-      @segments[other].keys.size() <= @options.refit_size
-        or @segments[other].carries_on(before.segments[at])
+    and (at + 2 >= before.segments.size or @has_same_end(before))
+    and every other in start..next {
+      @segments[other].pending() == 0
+        and (@segments[other].keys.size() <= @options.refit_size
+          or @segments[other].carries_on(before.segments[at]))
     }
 }
 

@@ -24,6 +24,7 @@ pub fn PredictMap.remove_between(edit self, low: Int, high: Int) -> ignorable Si
   count
 }
 
+// Drops the segments that lie inside the range, and trims the one at each end.
 fn PredictMap.cut_out(edit self, low: Int, high: Int) {
   proved require low <= high
   claim @is_without(old self, low, high) and @keeps_segments_beyond(old self, low, high)
@@ -44,7 +45,7 @@ fn PredictMap.cut_out(edit self, low: Int, high: Int) {
 
   // A refit renumbers the later segments, so these places are counted from the end.
   after_last = @segments.size - min(last, first + 1) - 1
-  is_last_worn = last > first and @trim(high, low, high)
+  is_last_refitted = last > first and @trim(high, low, high)
   spec trimmed = self
   proof @refit_size_stays_kept(dropped, old self)
   prove every key in low..=high {
@@ -64,12 +65,15 @@ fn PredictMap.cut_out(edit self, low: Int, high: Int) {
   }
 
   after_first = @segments.size - first - 1
-  is_first_worn = @trim(low, low, high)
+  is_first_refitted = @trim(low, low, high)
   prove @is_without(old self, low, high) and @only_replaced(old self, first, last + 1)
   proof @refit_size_stays_kept(trimmed, old self)
   spec cut = self
-  if is_first_worn or is_last_worn or last > first + 1 {
-    @join_scraps(first, @segments.size - after_first, @segments.size - after_last)
+
+  // A range that only left a few holes is like so many single removals. Those wait, and a join
+  // would refit them early.
+  if is_first_refitted or is_last_refitted or last > first + 1 {
+    @join_at_cut(first, @segments.size - after_first, @segments.size - after_last)
   }
 
   proof @refit_size_stays_kept(cut, old self)
@@ -134,54 +138,6 @@ fn PredictMap.trim(edit self, key: Int, low: Int, high: Int) -> Bool {
   if not @segments[at].needs_refit(@options.buffer_size) { return false }
   @refit_range(at, at + 1, @options.refit_size)
   true
-}
-
-// Joins short segments where one line fits both, or what removals leave would pile up. The two
-// trimmed segments are now those from `start` up to `seam`, and from there up to `end`.
-fn PredictMap.join_scraps(edit self, start: Size, seam: Size, end: Size) {
-  proved require start < seam <= end <= @segments.size
-  claim @has_same_entries(old self)
-  claim @has_no_new_long_segment(old self, may_grow: false)
-  claim if (old self).has_small_buffers() { @has_small_buffers() }
-  claim @only_replaced(old self, start - 1, end + 1)
-  claim if every at, segment in old @segments {
-    segment.is_used()
-      or (segment.size() == 0
-        and ((at == start and seam == at + 1) or (at == seam and end == at + 1)))
-  } {
-    @uses_every_segment()
-  }
-
-  @join_if_short(end)
-  if seam < end { @join_if_short(seam) }
-  @join_if_short(start)
-}
-
-// Tries this segment, if there is one, with the one before it. If either is empty, it just goes.
-fn PredictMap.join_if_short(edit self, at: Size) {
-  proved require at <= @segments.size
-  claim @has_same_entries(old self)
-  claim @has_no_new_long_segment(old self, may_grow: false)
-  claim if (old self).has_small_buffers() { @has_small_buffers() }
-  claim @only_replaced(old self, at - 1, at + 1)
-  claim @segments.size >= at
-  claim if 0 < at < old @segments.size {
-    (left, right) = ((old @segments)[at - 1], (old @segments)[at])
-    if left.size() == 0 or right.size() == 0 {
-      @segments.size == old @segments.size - 1
-        and identical(@segments[at - 1], if right.size() == 0 { left } else { right })
-    } else {
-      @segments[at - 1].is_used() or not left.is_used()
-    }
-  }
-
-  claim identical(@segments, old @segments)
-    or (0 < at < old @segments.size and @has_no_empty_piece(old self, at - 1, at + 1))
-
-  if at == 0 or at == @segments.size or @drop_if_empty(at) or @drop_if_empty(at - 1) { return }
-  if @is_short(at - 1) and @is_short(at) and @can_join(at - 1) {
-    @refit_range(at - 1, at + 1, @options.refit_size)
-  }
 }
 
 // The claims above are written in these terms.

@@ -394,6 +394,10 @@ pub spec fn Segment.has_contents_of(self, before: Segment<V>) -> Bool {
     and identical(@added, before.added)
 }
 
+pub spec fn Segment.differs_only_in_obstacle(self, before: Segment<V>) -> Bool {
+  identical(self, Segment { ..before, obstacle: @obstacle })
+}
+
 // Whether it has a fitted entry. Waiting ones don't count, since removing those sets off no refit.
 pub spec fn Segment.is_used(self) -> Bool { @values.items.size > 0 }
 

@@ -42,6 +42,17 @@ test "a range that drops no segment and refits none joins none" {
   expect map.outlines().map(outline => outline.pending) == [0, 0, 2, 2, 0, 0, 0]
 }
 
+test "a long segment takes in a short neighbor at a refit, but not at a range's cut" {
+  var map = numbered(List.filled_by(1200, at => at) + [2000, 2001, 2002, 2003], 0)
+  map.set_error(1000)
+  expect map.remove_between(1100, 1199) == 100
+  expect fitted_counts(map) == [1100, 4]
+
+  map.put(1100, 0)
+  map.refit()
+  expect fitted_counts(map) == [1105]
+}
+
 test "an emptied first segment leaves its stretch of keys to the next" {
   var map = burst_map(12)
   for key in 0..4 { map.remove(key) }

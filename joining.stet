@@ -1,0 +1,118 @@
+// Joins short segments, or the scraps that refits and removals leave would pile up.
+//
+// Every join goes through `join_to_previous`. A refit and the removal of a range only differ in
+// which pairs of segments they offer it.
+
+part of predictmap
+
+// Refits a segment, and returns the position of the first one that it changed. Each short neighbor
+// then tries the piece beside it. That piece may be long, since a refit is allowed the time to go
+// over all of its keys.
+fn PredictMap.refit_around(edit self, at: Size) -> Size {
+  require at < @segments.size
+  claim @is_refitted_around(old self, at, result)
+
+  later = @segments.size - at - 1
+  @absorb(at)
+
+  // The order shows when there's only room for one neighbor. The later goes first, so that `at`
+  // keeps its meaning.
+  next = @segments.size - later
+  if later > 0 and @is_short(next) { @join_to_previous(next) }
+  prove @is_refitted_around(old self, at, at)
+  if at > 0 and @is_short(at - 1) and @join_to_previous(at) { at - 1 } else { at }
+}
+
+// Tries the three seams where a range has been removed. The two trimmed segments are now those from
+// `start` up to `seam`, and from there up to `end`.
+fn PredictMap.join_at_cut(edit self, start: Size, seam: Size, end: Size) {
+  proved require start < seam <= end <= @segments.size
+  claim @has_same_entries(old self)
+  claim @has_no_new_long_segment(old self, may_grow: false)
+  claim if (old self).has_small_buffers() { @has_small_buffers() }
+  claim @only_replaced(old self, start - 1, end + 1)
+  claim if every at, segment in old @segments {
+    segment.is_used()
+      or (segment.size() == 0
+        and ((at == start and seam == at + 1) or (at == seam and end == at + 1)))
+  } {
+    @uses_every_segment()
+  }
+
+  @drop_empty_or_join(end)
+  if seam < end { @drop_empty_or_join(seam) }
+  @drop_empty_or_join(start)
+}
+
+// Tries the seam before this segment, if there is one. An emptied segment on either side just goes,
+// even beside a long one. Otherwise both have to be short, since the removal may not have refitted
+// either, and a join would then be the only reason to go over a long one's keys.
+fn PredictMap.drop_empty_or_join(edit self, at: Size) {
+  proved require at <= @segments.size
+  claim @has_same_entries(old self)
+  claim @has_no_new_long_segment(old self, may_grow: false)
+  claim if (old self).has_small_buffers() { @has_small_buffers() }
+  claim @only_replaced(old self, at - 1, at + 1)
+  claim @segments.size >= at
+  claim if 0 < at < old @segments.size {
+    (left, right) = ((old @segments)[at - 1], (old @segments)[at])
+    if left.size() == 0 or right.size() == 0 {
+      @segments.size == old @segments.size - 1
+        and identical(@segments[at - 1], if right.size() == 0 { left } else { right })
+    } else {
+      @segments[at - 1].is_used() or not left.is_used()
+    }
+  }
+
+  claim identical(@segments, old @segments)
+    or @only_noted_obstacle(old self, at)
+    or (0 < at < old @segments.size and @has_no_empty_piece(old self, at - 1, at + 1))
+
+  if at == 0 or at == @segments.size { return }
+  if @drop_if_empty(at) or @drop_if_empty(at - 1) { return }
+  if @is_short(at - 1) and @is_short(at) { @join_to_previous(at) }
+}
+
+// Makes a single segment of this one and the one before it, if it can. Returns whether it did.
+// Taking in only part of one would just leave a scrap on its far side.
+fn PredictMap.join_to_previous(edit self, at: Size) -> ignorable Bool {
+  proved require 0 < at < @segments.size
+  claim @has_same_entries(old self)
+  claim if at + 1 < old @segments.size { @has_same_end(old self) }
+  claim if result {
+    @only_refitted(old self, at - 1, at + 1)
+      and @has_no_empty_piece(old self, at - 1, at + 1)
+      and (@segments[at - 1].is_used() or not (old @segments)[at - 1].is_used())
+      and every other in at - 1..at + 1 + @segments.size - old @segments.size {
+        @segments[other].keys.size() <= @options.refit_size
+      }
+  } else {
+    @only_noted_obstacle(old self, at)
+  }
+
+  if @segments[at - 1].size() + @segments[at].size() > @options.refit_size { return false }
+  if @segments[at].find_obstacle(@segments[at - 1], @error) is some(obstacle) {
+    // Without this, each refit in a run of edits could go over both segments again.
+    @segments[at].obstacle = obstacle
+    return false
+  }
+
+  @refit_range(at - 1, at + 1, @options.refit_size)
+  true
+}
+
+fn PredictMap.is_short(self, at: Size) -> Bool {
+  require at < @segments.size
+
+  @segments[at].keys.size() * 2 <= @options.refit_size
+}
+
+// The claims above are written in these terms.
+
+// Whether all the segments are as they were, apart from this one's obstacle.
+spec fn PredictMap.only_noted_obstacle(self, before: PredictMap<V>, at: Int) -> Bool {
+  0 <= at < @segments.size
+    and @segments.size == before.segments.size
+    and @keeps_segments_outside(before, at, at + 1)
+    and @segments[at].differs_only_in_obstacle(before.segments[at])
+}
