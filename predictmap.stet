@@ -12,6 +12,7 @@ import ./index/fit
 import ./index/keys { Keys }
 import ./index/line
 import ./index/ordered { is_ascending, look_up }
+import ./index/room { is_row_roomy }
 import ./index/segment { Cursor, Gap, Segment, keys_in, values_in }
 import ./index/sums { sum_before }
 import ./index/tally { Tally, sizes_of }

@@ -93,14 +93,13 @@ fn PredictMap.drop_segments(edit self, start: Size, end: Size, lost: Size) {
   @shrink_if_roomy()
 }
 
-// Follows each change to the number of segments. Once over half have gone, it gives back the room
-// that they had in the map's own lists.
+// Once enough segments have gone, gives back the room that they had in the map's own lists.
 fn PredictMap.shrink_if_roomy(edit self) {
   claim identical(@segments, old @segments) and @boundaries() == (old self).boundaries()
   claim @size == old @size and @error == old @error and @options == old @options
 
   @index.room = max(@index.room, @segments.size)
-  if @index.room <= 2 * @segments.size + 16 { return }
+  if not is_row_roomy(@index.room, @segments.size) { return }
   @segments.shrink_to_fit()
   @index = Index.of(@segments, copy @index.directory.boundaries, @size)
 }

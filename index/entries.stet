@@ -3,6 +3,7 @@
 import ./buffer { Buffer }
 import ./keys { Keys }
 import ./ordered { is_ascending, look_up, look_up_live }
+import ./room { is_mostly_removed }
 import ./splicing
 import ./values { Values }
 
@@ -110,9 +111,7 @@ pub fn Entries.remove_between(edit self, low: Int, high: Int) -> Size {
   proof ordered.look_up_without(@keys.list(), @values, start, end)
   @keys.remove_range(start, end)
   @values.remove_range(start, end)
-
-  // Otherwise the few that are left of a long segment would keep all of its memory.
-  if end - start > @values.size {
+  if is_mostly_removed(end - start, @values.size) {
     @keys.shrink_to_fit()
     @values.shrink_to_fit()
   }

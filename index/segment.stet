@@ -9,6 +9,7 @@ import ./keys { Keys, listed }
 import ./line { Line }
 import ./obstacle { Obstacle, Point, blocks_every_line, no_obstacle }
 import ./ordered { is_ascending, is_rank, look_up, look_up_live, rank_in }
+import ./room { is_drained, is_roomy_after_refit }
 import ./values { Values }
 
 part backward, joining, ranking, runs
@@ -25,8 +26,7 @@ pub type Segment<V: Owned> {
   // What its line is known to meet, which may be less than the map permits.
   pub readonly error: Size,
 
-  // A list keeps the room that it has once needed, and doesn't say how much that is. So before any
-  // keys go, this notes the most that there have been since the lists were last cut to size.
+  // The most keys since its lists were last cut to size. It's only noted just before some go.
   room: Int = 0,
 
   // What last kept it apart from the segment before it.
@@ -167,13 +167,12 @@ pub fn Segment.remove_range(edit self, start: Cursor, end: Cursor) -> Size {
   size - @size()
 }
 
-// Waiting keys can go without ever setting off a refit. This waits until most entries have gone,
-// since a buffer often fills again.
+// Waiting keys can go without ever setting off a refit, so their room is given back here.
 inline fn Segment.shrink_if_drained(edit self, size_before: Int) {
   claim identical(self, Segment { ..old self, room: @room })
 
   @room = max(@room, size_before)
-  if @room > 4 * @size() + 16 { @shrink_to_fit() }
+  if is_drained(@room, @size()) { @shrink_to_fit() }
 }
 
 fn Segment.shrink_to_fit(edit self) {
@@ -265,8 +264,7 @@ pub fn Segment.refit(
   @room = max(@room, all.keys.size())
   all.keys.truncate(size)
 
-  // A segment that has only lost a few keys is likely to grow again, unless it's full.
-  is_roomy = @room > size and (size == max_size or @room - size > size / 4)
+  is_roomy = is_roomy_after_refit(@room, size, is_full: size == max_size)
   if is_roomy {
     all.keys.shrink_to_fit()
     all.values.shrink_to_fit()

@@ -2,7 +2,7 @@
 import predictmap { Options, PredictMap }
 import random
 import tasks
-import ../test/support/samples { burst_key, burst_map }
+import ../test/support/samples { burst_key, burst_map, numbered }
 
 const count = 20_000
 
@@ -106,5 +106,16 @@ test "holes that were filled again give theirs back" {
     for at in count - 2000..count { map.put(key_at(:steady, at), 0) }
     map.remove_between(4, Int.max_value())
     map
+  })
+}
+
+// The refit copies what's left into new segments, and the long lists have to be cut before that.
+test "removing most of a long segment needs less memory than a copy of what's left" {
+  (size, left) = (500_000, 240_000)
+  expect tasks.isolated(limits: tasks.Limits { memory: heap_size }, () => {
+    var map = numbered(List.filled_by(size, at => at), 0)
+    filler = List.filled(heap_size - 12 * size - 8 * left, u8(0))
+    map.remove_between(left, size)
+    filler.size + 12 * size + 8 * map.size == heap_size
   })
 }
