@@ -1,7 +1,7 @@
 // Joins short segments, or the scraps that refits and removals leave would pile up.
 //
-// Every join goes through `join_to_previous`. A refit and the removal of a range only differ in
-// which pairs of segments they offer it.
+// Every join goes through `join_to_previous`. A refit and the removal of a range differ in which
+// pairs of segments they offer it, and each says why.
 
 part of predictmap
 
@@ -20,7 +20,13 @@ fn PredictMap.refit_around(edit self, at: Size) -> Size {
   next = @segments.size - later
   if later > 0 and @is_short(next) { @join_to_previous(next) }
   prove @is_refitted_around(old self, at, at)
-  if at > 0 and @is_short(at - 1) and @join_to_previous(at) { at - 1 } else { at }
+
+  // A run of appends tries this seam again and again, and leaves the keys around it alone.
+  if at > 0 and @is_short(at - 1) and @join_to_previous(at, remembers_obstacle: true) {
+    at - 1
+  } else {
+    at
+  }
 }
 
 // Tries the three seams where a range has been removed. The two trimmed segments are now those from
@@ -65,7 +71,6 @@ fn PredictMap.drop_empty_or_join(edit self, at: Size) {
   }
 
   claim identical(@segments, old @segments)
-    or @only_noted_obstacle(old self, at)
     or (0 < at < old @segments.size and @has_no_empty_piece(old self, at - 1, at + 1))
 
   if at == 0 or at == @segments.size { return }
@@ -75,7 +80,14 @@ fn PredictMap.drop_empty_or_join(edit self, at: Size) {
 
 // Makes a single segment of this one and the one before it, if it can. Returns whether it did.
 // Taking in only part of one would just leave a scrap on its far side.
-fn PredictMap.join_to_previous(edit self, at: Size) -> ignorable Bool {
+//
+// Remembering what kept them apart spares the next try from going over both again. That only pays
+// where the obstacle is likely to last, and doing it at every seam slows the removal of old keys.
+fn PredictMap.join_to_previous(
+  edit self,
+  at: Size,
+  remembers_obstacle: Bool = false,
+) -> ignorable Bool {
   proved require 0 < at < @segments.size
   claim @has_same_entries(old self)
   claim if at + 1 < old @segments.size { @has_same_end(old self) }
@@ -86,14 +98,17 @@ fn PredictMap.join_to_previous(edit self, at: Size) -> ignorable Bool {
       and every other in at - 1..at + 1 + @segments.size - old @segments.size {
         @segments[other].keys.size() <= @options.refit_size
       }
+  } else if remembers_obstacle {
+    @segments.size == old @segments.size
+      and @keeps_segments_outside(old self, at, at + 1)
+      and @segments[at].differs_only_in_obstacle((old @segments)[at])
   } else {
-    @only_noted_obstacle(old self, at)
+    identical(self, old self)
   }
 
   if @segments[at - 1].size() + @segments[at].size() > @options.refit_size { return false }
   if @segments[at].find_obstacle(@segments[at - 1], @error) is some(obstacle) {
-    // Without this, each refit in a run of edits could go over both segments again.
-    @segments[at].obstacle = obstacle
+    if remembers_obstacle { @segments[at].obstacle = obstacle }
     return false
   }
 
@@ -105,14 +120,4 @@ fn PredictMap.is_short(self, at: Size) -> Bool {
   require at < @segments.size
 
   @segments[at].keys.size() * 2 <= @options.refit_size
-}
-
-// The claims above are written in these terms.
-
-// Whether all the segments are as they were, apart from this one's obstacle.
-spec fn PredictMap.only_noted_obstacle(self, before: PredictMap<V>, at: Int) -> Bool {
-  0 <= at < @segments.size
-    and @segments.size == before.segments.size
-    and @keeps_segments_outside(before, at, at + 1)
-    and @segments[at].differs_only_in_obstacle(before.segments[at])
 }

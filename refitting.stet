@@ -27,8 +27,7 @@ fn PredictMap.refit_or_drop(edit self, at: Size) {
 // Absorbs one segment's waiting edits, which may cut it into several.
 fn PredictMap.absorb(edit self, at: Size) {
   proved require at < @segments.size
-  claim @is_refit_of(old self, at, at, at + 1) and @only_refitted(old self, at, at + 1)
-  claim if at + 1 < old @segments.size { @has_same_end(old self) }
+  claim @is_refit_of(old self, at, at, at + 1)
 
   @index.gap = Gap {}
   if not @segments[at].extend_along_line(@error) { @refit_range(at, at + 1, @options.refit_size) }
@@ -148,23 +147,17 @@ spec fn PredictMap.is_refitted_around(self, before: PredictMap<V>, at: Int, star
     and (@is_refit_of(before, at, start, at + 1) or @is_refit_of(before, at, start, at + 2))
 }
 
-// Whether the edits of segment `at` were absorbed, by refitting those from `start` up to `end`. If
-// its later neighbor isn't among them, at most that one's obstacle has changed.
+// Whether the edits of segment `at` were absorbed, by refitting those from `start` up to `end`.
 spec fn PredictMap.is_refit_of(self, before: PredictMap<V>, at: Int, start: Int, end: Int) -> Bool {
-  next = end + @segments.size - before.segments.size
-  0 <= start <= at < end <= before.segments.size
-    and start < next
-    and @keeps_segments_outside(before, start, at + 2)
-    and (end == min(at + 2, before.segments.size)
-      or @segments[next].differs_only_in_obstacle(before.segments[end]))
+  start <= at < end
+    and @only_refitted(before, start, end)
     and @has_same_entries(before)
     and @has_no_empty_piece(before, start, end)
     and (@segments[start].is_used() or not before.segments[start].is_used())
-    and (at + 2 >= before.segments.size or @has_same_end(before))
-    and every other in start..next {
-      @segments[other].pending() == 0
-        and (@segments[other].keys.size() <= @options.refit_size
-          or @segments[other].carries_on(before.segments[at]))
+    and (end == before.segments.size or @has_same_end(before))
+    and every other in start..end + @segments.size - before.segments.size {
+      @segments[other].keys.size() <= @options.refit_size
+        or @segments[other].carries_on(before.segments[at])
     }
 }
 
