@@ -73,7 +73,7 @@ fn PredictMap.drop_empty_or_join(edit self, at: Size) {
   claim identical(@segments, old @segments)
     or (0 < at < old @segments.size and @has_no_empty_piece(old self, at - 1, at + 1))
 
-  if at == 0 or at == @segments.size { return }
+  if not 0 < at < @segments.size { return }
   if @drop_if_empty(at) or @drop_if_empty(at - 1) { return }
   if @is_short(at - 1) and @is_short(at) { @join_to_previous(at) }
 }
@@ -88,7 +88,7 @@ fn PredictMap.join_to_previous(
   at: Size,
   remembers_obstacle: Bool = false,
 ) -> ignorable Bool {
-  proved require 0 < at < @segments.size
+  require 0 < at < @segments.size
   claim @has_same_entries(old self)
   claim if at + 1 < old @segments.size { @has_same_end(old self) }
   claim if result {

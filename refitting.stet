@@ -4,7 +4,8 @@
 part of predictmap
 
 // It includes both ends.
-data KeyRange { low: Int, high: Int } where low <= high
+type KeyRange { low: Int, high: Int }
+  claim @low <= @high
 
 inline fn PredictMap.refit_if_needed(edit self, at: Size) {
   require at < @segments.size

@@ -24,7 +24,8 @@ fn Index.of<V: Owned>(
   size: Size,
 ) -> Index {
   proved require is_laid_out(segments, boundaries), size == total_size(segments)
-  claim result.is_ready_for(segments, old boundaries) and result.tally.total() == size
+  claim result.directory.boundaries == old boundaries
+  claim result.is_ready_for(segments) and result.tally.total() == size
 
   proof sizes_add_up(segments, 0, segments.size)
   proof sums.sums_never_fall(sizes_of(segments))
@@ -47,7 +48,8 @@ fn Index.replace<V: Owned>(
   proved require start < end <= limits.size + 1
   spec boundaries = limits[..start] + old inner + limits[end - 1..]
   proved require @tally.is_replaced_by(sizes_of(segments), boundaries, start, end, lost)
-  claim @is_ready_for(segments, boundaries)
+  claim @directory.boundaries == boundaries
+  claim @is_ready_for(segments)
 
   (@gap, @next_removal) = (Gap {}, (0, 0))
   @directory.replace(start, end - 1, inner)
@@ -106,10 +108,9 @@ fn PredictMap.shrink_if_roomy(edit self) {
 
 // The claims above are written in these terms.
 
-// Whether it describes this row, and has no notes left from earlier edits.
-spec fn Index.is_ready_for<V: Owned>(self, segments: [Box<Segment<V>>], boundaries: [Int]) -> Bool {
-  @directory.boundaries == boundaries
-    and @tally.boundaries == boundaries
+// Whether its tally counts this row, and it has no notes left from earlier edits.
+spec fn Index.is_ready_for<V: Owned>(self, segments: [Box<Segment<V>>]) -> Bool {
+  @tally.boundaries == @directory.boundaries
     and @tally.sizes == sizes_of(segments)
     and @tally.is_at_rest()
     and @gap == Gap {}

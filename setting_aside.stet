@@ -15,12 +15,12 @@ fn PredictMap.set_aside(edit self, start: Size, edit aside: Aside<V>) {
   proved require 0 < start < @segments.size
   claim @is_cut_short(old self, start, aside, old aside)
 
-  (end, boundaries) = (@segments.size, @index.directory.boundaries[start - 1..])
+  (end, boundaries) = (@segments.size, @index.directory.boundaries[..])
   proof @segments_can_go(start, end)
   proof sizes_add_up(@segments, start, end)
-  lost: Size = @size - @index.tally.count_before(boundaries[0], start, @segments)
+  lost: Size = @size - @index.tally.count_before(boundaries[start - 1], start, @segments)
 
-  aside.boundaries.append(boundaries.reversed())
+  aside.boundaries.append(boundaries[start - 1..].reversed())
   var later = @segments.split_off(start)
   later.reverse()
   aside.segments.append(later)
