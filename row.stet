@@ -48,8 +48,11 @@ fn Index.replace<V: Owned>(
   proved require start < end <= limits.size + 1
   spec boundaries = limits[..start] + old inner + limits[end - 1..]
   proved require @tally.is_replaced_by(sizes_of(segments), boundaries, start, end, lost)
-  claim @directory.boundaries == boundaries
-  claim @is_ready_for(segments)
+  claim @directory.boundaries == boundaries and @is_ready_for(segments)
+
+  // This follows from the claim above, but a release needs it to drop the callers' checks.
+  claim @directory.boundaries.size
+    == old @directory.boundaries.size + old inner.size - (end - 1 - start)
 
   (@gap, @next_removal) = (Gap {}, (0, 0))
   @directory.replace(start, end - 1, inner)
