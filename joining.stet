@@ -12,21 +12,23 @@ fn PredictMap.refit_around(edit self, at: Size) -> Size {
   require at < @segments.size
   claim @is_refitted_around(old self, at, result)
 
-  later = @segments.size - at - 1
-  @absorb(at)
-
-  // The order shows when there's only room for one neighbor. The later goes first, so that `at`
-  // keeps its meaning.
-  next = @segments.size - later
-  if later > 0 and @is_short(next) { @join_to_previous(next) }
-  prove @is_refitted_around(old self, at, at)
+  // The order shows when there's only room for one neighbor. The later goes first, since that
+  // doesn't renumber the earlier.
+  @refit_with_next(at)
+  if at == 0 or not @is_short(at - 1) { return at }
 
   // A run of appends tries this seam again and again, and leaves the keys around it alone.
-  if at > 0 and @is_short(at - 1) and @join_to_previous(at, remembers_obstacle: true) {
-    at - 1
-  } else {
-    at
-  }
+  if @join_to_previous(at, remembers_obstacle: true) { at - 1 } else { at }
+}
+
+fn PredictMap.refit_with_next(edit self, at: Size) {
+  require at < @segments.size
+  claim @is_refitted_around(old self, at, at)
+
+  later = @segments.size - at - 1
+  @absorb(at)
+  next = @segments.size - later
+  if later > 0 and @is_short(next) { @join_to_previous(next) }
 }
 
 // Tries the three seams where a range has been removed. The two trimmed segments are now those from

@@ -64,6 +64,7 @@ fn PredictMap.cut_out(edit self, low: Int, high: Int) {
     )
   }
 
+  prove if (old self).uses_every_segment() { @segments.size == 1 or @segments[first].is_used() }
   after_first = @segments.size - first - 1
   is_first_refitted = @trim(low, low, high)
   prove @is_without(old self, low, high) and @only_replaced(old self, first, last + 1)
