@@ -35,8 +35,8 @@ None.
 - Two segments only join if one line fits both, and they have at most `refit_size` entries in all.
   A neighbor joins whole, or else keeps its line and its waiting edits. A refit tries the later
   neighbor first.
-- Removing a range only joins segments if it drops or refits one. It refits a segment at either end
-  if that's left with too many waiting edits or holes, as a single removal would, or if it loses
-  over `buffer_size` fitted keys. It then tries three seams, from last to first: after the segment
-  at the high end, between the two ends, and before the one at the low end. An emptied segment goes,
-  which makes one seam of its two. The segments at a seam only join if both are short.
+- Removing a range only joins segments if it drops one or refits one. It refits the segment at
+  either end on the same terms as a single removal. It then tries three seams, from last to first:
+  after the segment at the high end, between the two ends, and before the one at the low end. An
+  emptied segment goes, which makes one seam of its two. The segments at a seam only join if both
+  are short.

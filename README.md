@@ -62,7 +62,7 @@ reading 1
 An entry has a `key`, and a `value` that's borrowed from the map. Every range includes both ends, and is empty if `low` is above `high`. A rank counts the entries of the whole map, while a prediction's positions are within one segment.
 
 ## Edits and refits
-A key is *fitted* once its segment's line covers it. Until then, a new key waits in the segment's buffer, and a removed one leaves a hole. Every call sees those edits at once, so you never have to call `refit`. When too many are waiting, the segment is *refitted*: it gets a new line, and may be cut up or joined to a short neighbor. Reading the map never sets off a refit. [NOTES.md](NOTES.md) has the exact rules.
+A key is *fitted* once its segment's line covers it. Until then, a new key waits in the segment's buffer, and a removed one leaves a hole. Every call sees those edits at once, so you never have to call `refit`. When too many are waiting, the segment is *refitted*: it absorbs them, and may be cut up or joined to a short neighbor. Reading the map never sets off a refit. [NOTES.md](NOTES.md) has the exact rules.
 
 `new` and `of_pairs` take `Options` as their last argument, as in `Options { buffer_size: 16 }`.
 
@@ -71,7 +71,7 @@ A key is *fitted* once its segment's line covers it. Until then, a new key waits
 | `buffer_size` | 64 | The most edits that may wait in one segment. |
 | `refit_size` | 2048 | The most keys that a local refit puts in one segment, which keeps later refits short. New keys at a segment's end that its line already predicts don't count against it. |
 
-Raising the error with `set_error` touches no segment, so call `rebuild` if you want fewer of them at once. Lowering it refits each segment whose line misses the new error, at once and without its neighbors. That test is stricter than what `prediction` shows, since it counts the keys of holes, and any amount by which the line overshoots the segment's ends.
+After `set_error`, every refit and rebuild fits to the new error. Raising it touches no segment, so call `rebuild` if you want fewer of them at once. Lowering it refits each segment whose line misses the new error, at once and without its neighbors. That test is stricter than what `prediction` shows, since it counts the keys of holes, and any amount by which the line overshoots the segment's ends.
 
 ## Memory
 An entry takes 4 bytes for its key plus the size of its value, or 8 for its key in a segment whose keys span 2^32 or more. A segment takes about 400 bytes more. The map gives memory back as entries go, in any order and with no call to `refit`. By the rules in index/room.stet, it may keep this much spare:
