@@ -1,6 +1,5 @@
-#!/bin/sh
 # Releases the program on standard input as a user of the package would, and runs it. Only what the
-# program prints goes to standard output. Run it from the project's top.
+# program prints goes to standard output. Run it with sh, from the project's top.
 set -e
 package=$PWD
 folder=$(mktemp -d)
